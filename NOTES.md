@@ -1,0 +1,33 @@
+# Notes
+
+## Open questions
+- **Does "missing" mean "vanished"?** We assume so. A prospect that has sat out just one update can't be pinned yet, and a vanished one can be pinned however it was last marked.
+- **What is good news?** We count the lines marked warmer or won. A name is brand-new in the first update that mentions it, so all of the first update's good news is from new names.
+- **Is "weekly" a rule?** We assume not. A founder publishes when they like, and silence is counted in updates, never in days.
+- **Does a pin outlive its adviser?** We assume so. Otherwise a founder could get rid of a question by removing the person who asked it.
+
+## Rules that must always hold
+Who may see and do what:
+- Anyone may join and start a company, and is then its founder for good. Nobody is in charge of the whole site.
+- A founder writes the company's draft, publishes it, renames the company, and invites and removes advisers.
+- An adviser reads all that the company has published, sees its other advisers and their pins, pins one prospect, and may leave.
+- Nobody becomes an adviser without an invitation to their address, which they accept themselves. A founder can't advise their own company.
+- Everyone else sees nothing of a company, not even that it exists. Someone who is invited sees its name and its founder's.
+- Only the founder sees the advisers' addresses and who has been invited.
+
+The story:
+- A draft is its founder's alone. Nobody else can read it, change it, or tell that there is one.
+- A published update is never edited or removed. Only the founder publishes, and updates are numbered from 1 with no gaps.
+- A prospect has vanished when two published updates have followed its last mention, unless that marked it won or lost.
+- An adviser has at most one pin in a company, and can only put it on a prospect that has vanished.
+- No update is published that leaves out a pinned prospect.
+- A pin stays until its adviser moves it or takes it back, or an update answers it.
+
+## Other rules that a user would notice
+- A prospect is known by its name, whatever the capitals or spacing, and keeps the spelling that was first published.
+- An update has from 1 to 200 lines, and at most one for each prospect. A line or a question has up to 240 characters.
+- Only the latest mark counts. A prospect that was won or lost and is later marked warmer is open again, and can vanish.
+- Several advisers may pin the same prospect. A pin may carry a question, which is published for good beside the line that answers it.
+- If the draft or the pins change while the founder is reviewing, publishing is refused, and they review again.
+- A company has room for 50 advisers, counting invitations, and a founder can send 50 invitations in 24 hours. An invitation lasts until it's answered or withdrawn.
+- Advisers are mailed a link to each new update. The mail names no prospect.
