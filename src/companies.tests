@@ -1,0 +1,21 @@
+import test_tabs { css, open_tab }
+import server/scenarios
+import ./account { join_by_form, joined }
+import ./main { play }
+
+with scenarios
+
+test "someone joins and starts a company, which only they see" with test_tabs {
+  play(() => {
+    tab = open_tab("/")
+    join_by_form(tab, "fay")
+    tab.type("Company name", " ")
+    tab.click("Start a company")
+    expect tab.is_visible("Enter a name of up to 80 characters.")
+    tab.type("Company name", "Tidewater")
+    tab.click("Start a company")
+    tab.visit("/")
+    expect tab.texts(css(".company h2")) == ["Tidewater"]
+    expect joined("sam").send(Server.companies.mine()).is_empty()
+  })
+}
