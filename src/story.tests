@@ -1,0 +1,59 @@
+pub fn line(name: Name, mark: Mark) -> Line {
+  Line { prospect: prospect_key(name), name, mark, news: "Some news." }
+}
+
+// Where Acme stands after updates that give it these marks, or leave it out.
+fn standing_after(given: [Mark?]) -> Standing {
+  story = Story.of(given.map(mark => lines_for(mark, :unchanged)))
+  story.standing(story.prospects.get("acme") else panic("Acme isn't mentioned"))
+}
+
+fn lines_for(acme: Mark?, birch: Mark?) -> List<Line> {
+  var lines = List<Line>()
+  if acme is some(mark) { lines.push(line("Acme", mark)) }
+  if birch is some(mark) { lines.push(line("Birch", mark)) }
+  lines
+}
+
+test "a prospect vanishes at the second update that leaves it out" {
+  expect standing_after([:warmer]) == :current
+  expect standing_after([:warmer, none]) == :quiet
+  expect standing_after([:warmer, none, none]) == :vanished_warming
+  expect standing_after([:warmer, each(Mark.unchanged, Mark.cooler), none, none, none]) == :vanished
+}
+
+test "a prospect that was won or lost doesn't vanish, unless it's opened again" {
+  expect standing_after([:warmer, :won, none, none, none]) == :won
+  expect standing_after([:warmer, :lost, none, none, none]) == :lost
+  expect standing_after([:lost, :warmer, none, none]) == :vanished_warming
+}
+
+test "a mention starts the count again" {
+  expect standing_after([:warmer, none, :warmer, none]) == :quiet
+  expect standing_after([:warmer, none, none, :cooler]) == :current
+}
+
+test "capitals and spacing don't make a new prospect" {
+  story = Story.of([[line("Café Noir", :warmer)], [line(" CAFÉ\u{a0} noir ", :won)]])
+  expect story.prospects.values().map(it => (it.name, it.mentions().size)) == [("Café Noir", 2)]
+}
+
+test "good news is what's warmer or won, and a name is only new once" {
+  first = [line("Acme", :cooler), line("Birch", :warmer)]
+  last = [line("Acme", :warmer), line("Birch", :won), line("Cole", :won), line("Dune", :unchanged)]
+  story = Story.of([first, [], [], last])
+  expect story.good_news(1, first) == GoodNews { total: 1, from_new_names: 1 }
+  expect story.good_news(4, last) == GoodNews { total: 3, from_new_names: 1 }
+}
+
+test "a prospect's mentions are all of its lines, in order" (given: List<(Mark?, Mark?)>) {
+  story = Story.of(given.map(((acme, birch)) => lines_for(acme, birch)))
+  var expected = List<Mention>()
+  for at, (acme, _) in given {
+    if acme is some(mark) {
+      expected.push(Mention { update: at + 1, mark, news: "Some news." })
+    }
+  }
+
+  expect (story.prospects.get("acme")?.mentions() else []) == expected
+}
