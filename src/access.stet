@@ -2,9 +2,9 @@
 // user themselves.
 import calls
 import server/backend { User }
-import ./state { Company, State }
+import ./state { Company, Seat, State }
 
-pub type Role = founder
+pub type Role = founder | adviser
 
 // A user who belongs to a company. Only this module can make one, so an export can't skip the
 // check.
@@ -14,14 +14,74 @@ const no_such_company = "There's no such company, or you aren't one of its advis
 
 // A stranger gets the same answer whether or not the company exists.
 pub fn member(db: State, user: User, company_id: Str) -> Member {
-  if not db.is_founder(company_id, user.id) { fail calls.not_found(no_such_company) }
-  Member { company_id, id: user.id, role: :founder }
+  claim succeeds == (db.is_founder(company_id, user.id) or db.is_adviser(company_id, user.id))
+
+  role: Role = if db.is_founder(company_id, user.id) {
+    :founder
+  } else if db.is_adviser(company_id, user.id) {
+    :adviser
+  } else {
+    fail calls.not_found(no_such_company)
+  }
+
+  Member { company_id, id: user.id, role }
+}
+
+pub fn founder(db: State, user: User, company_id: Str) -> Member {
+  found = member(db, user, company_id)
+  if found.role != :founder {
+    fail calls.forbidden("That's only for the company's founder.")
+  }
+
+  found
+}
+
+pub fn adviser(db: State, user: User, company_id: Str) -> Member {
+  found = member(db, user, company_id)
+  if found.role != :adviser {
+    fail calls.forbidden("That's only for the company's advisers.")
+  }
+
+  found
 }
 
 pub fn memberships(db: State, user: User) -> List<Member> {
-  db.companies.all_with_key(it => it.founder, user.id).keys().map(id => member(db, user, id))
+  founded = db.companies.all_with_key(it => it.founder, user.id).keys()
+  advised = db.seats.all_with_key(it => it.adviser, user.id).keys().map(key => key.0)
+  (founded + advised).map(id => member(db, user, id))
+}
+
+// The companies that have invited this user, each with its id.
+pub fn inviting(db: State, user: User) -> List<(Text, Company)> {
+  email = db.email_of(user.id) else return []
+  keys = db.invitations.all_with_key(it => it.email, email).keys()
+  db.companies.get_all(keys.map(key => key.0))
+}
+
+// The key of this user's invitation from a company.
+pub fn own_invitation(db: State, user: User, company_id: Str) -> (Text, Text) {
+  if db.email_of(user.id) is some(email) and db.invitations.has((company_id, email)) {
+    return (company_id, email)
+  }
+
+  fail calls.not_found("That invitation has been withdrawn, or you've already answered it.")
 }
 
 pub fn Member.company(self, db: State) -> Company {
   db.companies.get(@company_id) else fail calls.not_found(no_such_company)
+}
+
+// The company's advisers, each with their user id.
+pub fn Member.seats(self, db: State) -> List<(Text, Seat)> {
+  db.seats.all().under(@company_id).map(row => (row.key().1, row.value()))
+}
+
+// Only the founder sees addresses.
+pub fn Member.email_of(self, db: State, adviser_id: Str) -> Text? {
+  if @role == :founder { db.email_of(adviser_id) } else { none }
+}
+
+pub fn Member.invited_emails(self, db: State) -> List<Text> {
+  if @role != :founder { return [] }
+  db.invitations.all().under(@company_id).map(row => row.key().1)
 }

@@ -1,0 +1,38 @@
+// Who advises a company, and how they stop.
+import calls
+import server/backend { User }
+import ./access
+import ./account
+import ./state { State }
+
+pub data Adviser { key id: Text, name: Text, email: Text?, since: Moment, is_me: Bool }
+
+// Only the founder is sent addresses, so `invited` is empty for an adviser.
+pub data Roster { advisers: List<Adviser>, invited: List<Text> }
+
+export query roster(user: User, db: State, company_id: Text) -> Roster {
+  member = access.member(db, user, company_id)
+  advisers = member.seats(db).map(((id, seat)) => Adviser {
+    id,
+    name: account.name_of(db, id),
+    email: member.email_of(db, id),
+    since: seat.since,
+    is_me: id == member.id,
+  })
+
+  Roster { advisers: advisers.sorted_by(it => it.since), invited: member.invited_emails(db) }
+}
+
+export mutation remove(user: User, edit db: State, company_id: Text, adviser_id: Text) {
+  founder = access.founder(db, user, company_id)
+  if not db.is_adviser(company_id, adviser_id) {
+    fail calls.not_found("They no longer advise you.")
+  }
+
+  db.seats.remove((founder.company_id, adviser_id))
+}
+
+export mutation leave(user: User, edit db: State, company_id: Text) {
+  adviser = access.adviser(db, user, company_id)
+  db.seats.remove((company_id, adviser.id))
+}

@@ -1,0 +1,72 @@
+import server/scenarios
+import ./account { joined }
+import ./advisers
+import ./companies
+import ./helpers { address_of, tidewater }
+import ./main { play }
+
+with scenarios
+
+test "an invitation waits for its address to join, whatever its capitals, and works once" {
+  play(() => {
+    team = tidewater()
+    team.invite("ADA")
+    (ada, sam) = (joined("Ada"), joined("sam"))
+    expect sam.send(Server.invitations.received()).is_empty()
+    expect sam.send(Server.invitations.accept(team.id)) fails e and e.kind is :not_found
+
+    expect ada.send(Server.invitations.received()).map(it => it.company) == ["Tidewater"]
+    expect ada.send(Server.advisers.roster(team.id)) fails e and e.kind is :not_found
+    ada.send(Server.invitations.accept(team.id))
+    expect ada.send(Server.companies.mine()).size == 1
+
+    team.founder.send(Server.advisers.remove(team.id, team.id_of("Ada")))
+    expect ada.send(Server.invitations.accept(team.id)) fails e and e.kind is :not_found
+    expect ada.send(Server.companies.mine()).is_empty()
+  })
+}
+
+test "whoever comes second to an invitation is told that it has gone" {
+  play(() => {
+    (team, ivy) = (tidewater(), joined("ivy"))
+    team.invite("ivy")
+    team.founder.send(Server.invitations.withdraw(team.id, "ivy@example.com"))
+    expect ivy.send(Server.invitations.accept(team.id)) fails e and e.message.contains("withdrawn")
+
+    _ = team.add_adviser("ada")
+    expect team.founder.send(Server.invitations.withdraw(team.id, "ada@example.com")) fails e
+      and e.message.contains("already been answered")
+  })
+}
+
+test "a founder can't invite themselves, or anyone twice, or more than there's room for" {
+  play(() => {
+    team = tidewater()
+    _ = team.add_adviser("ada")
+    for number in 2..=50 { team.invite("guest{number}") }
+    expect team.invite("fay") fails e and e.message == "You can't advise your own company."
+    expect team.invite("ada") fails e and e.message == "They already advise you."
+    expect team.invite("guest2") fails e and e.message == "You've already invited them."
+    expect team.invite("guest51") fails e and e.message.contains("only room for 50")
+  })
+}
+
+test "an adviser sees no addresses, and can't invite or remove anyone" {
+  play(() => {
+    team = tidewater()
+    (ada, _) = (team.add_adviser("ada"), team.add_adviser("ben"))
+    team.invite("ivy")
+    roster = ada.send(Server.advisers.roster(team.id))
+    expect roster.advisers.map(it => it.name) == ["ada", "ben"]
+    expect roster.advisers.all(it => it.email is none) and roster.invited.is_empty()
+    for call in [
+      Server.invitations.send(team.id, address_of("sam")),
+      Server.invitations.withdraw(team.id, "ivy@example.com"),
+      Server.advisers.remove(team.id, team.id_of("ben")),
+    ] {
+      expect ada.send(call) fails e and e.message == "That's only for the company's founder."
+    }
+
+    expect team.founder.send(Server.advisers.leave(team.id)) fails e and e.kind is :forbidden
+  })
+}
