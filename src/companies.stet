@@ -1,17 +1,25 @@
 // Starting a company, and finding the ones that a user belongs to.
+import calls { Edit }
 import server/backend { Tx, User }
 import ../share/words { Name }
 import ./access { Member, Role }
+import ./account
 import ./state { Company, State }
 
-pub data Profile { key id: Text, name: Name, role: Role }
+pub data Profile { key id: Text, name: Name, founder: Text, role: Role }
 
 fn profile(db: State, member: Member) -> Profile {
-  Profile { id: member.company_id, name: member.company(db).name, role: member.role }
+  company = member.company(db)
+  founder = account.name_of(db, company.founder_id)
+  Profile { id: member.company_id, name: company.name, founder, role: member.role }
 }
 
 export query mine(user: User, db: State) -> List<Profile> {
   access.memberships(db, user).map(member => profile(db, member))
+}
+
+export query one(user: User, db: State, company_id: Text) -> Profile {
+  profile(db, access.member(db, user, company_id))
 }
 
 // Returns the new company's id.
@@ -19,4 +27,11 @@ export mutation start(user: User, edit db: State, edit tx: Tx, name: Name) -> Te
   id = tx.new_id()
   db.companies.insert(id, Company { name, founder_id: user.id })
   id
+}
+
+export mutation rename(user: User, edit db: State, company_id: Text, name: Edit<Name>) -> Name {
+  var company = access.founder(db, user, company_id).company(db)
+  company.name = name.over(company.name)
+  db.companies.put(company_id, company)
+  company.name
 }

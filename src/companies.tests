@@ -1,6 +1,7 @@
 import test_tabs { css, open_tab }
 import server/scenarios
 import ./account { join_by_form, joined }
+import ./helpers { tidewater }
 import ./main { play }
 
 with scenarios
@@ -17,5 +18,17 @@ test "someone joins and starts a company, which only they see" with test_tabs {
     tab.visit("/")
     expect tab.texts(css(".company h2")) == ["Tidewater"]
     expect joined("sam").send(Server.companies.mine()).is_empty()
+  })
+}
+
+test "only the founder can rename the company" with test_tabs {
+  play(() => {
+    team = tidewater()
+    (ada, tab) = (team.add_adviser("ada"), team.founder.open_tab("/c/{team.id}/advisers"))
+    tab.type("Company name", "Ebb")
+    tab.click("Rename")
+    expect ada.send(Server.companies.one(team.id)).name == "Ebb"
+    expect ada.send(Server.companies.rename(team.id, Edit.of("Ebb", "Mine"))) fails e
+      and e.kind is :forbidden
   })
 }

@@ -1,0 +1,50 @@
+import test_tabs { css }
+import server/scenarios { becomes_true }
+import ./account { joined }
+import ./helpers { tidewater }
+import ./main { play }
+
+with scenarios, test_tabs
+
+test "a founder invites three people, of whom one accepts, one declines and one is withdrawn" {
+  play(() => {
+    team = tidewater()
+    (ada, ben) = (joined("ada").open_tab("/"), joined("ben").open_tab("/"))
+    fay = team.founder.open_tab("/c/{team.id}/advisers")
+    for name in ["ada", "ben", "ivy"] {
+      fay.type("Their email", "{name}@example.com")
+      fay.click("Invite")
+    }
+
+    fay.click("Withdraw ivy@example.com")
+    expect fay.texts(css(".invited strong")) == ["ada@example.com", "ben@example.com"]
+    expect becomes_true(15s, () => ben.is_visible("fay has invited you to advise Tidewater"))
+    ada.click("Accept Tidewater")
+    ben.click("Decline Tidewater")
+    expect ada.is_visible("You advise fay") and ben.count(css(".company, .invitation")) == 0
+    expect becomes_true(15s, () => fay.count(css(".invited")) == 0)
+    expect fay.texts(css(".adviser small")) == ["ada@example.com · Since Mar 1, 2027"]
+  })
+}
+
+test "an adviser who is removed loses the screen that they have open" {
+  play(() => {
+    team = tidewater()
+    ada = team.add_adviser("ada").open_tab("/c/{team.id}/advisers")
+    fay = team.founder.open_tab("/c/{team.id}/advisers")
+    expect fay.is_visible("Invite") and not ada.is_visible("Invite")
+    fay.click("Remove ada")
+    fay.click(css("dialog button", text: "Remove"))
+    expect becomes_true(15s, () => ada.has_text(css("h1"), "you aren't one of its advisers"))
+  })
+}
+
+test "an adviser leaves" {
+  play(() => {
+    team = tidewater()
+    ada = team.add_adviser("ada").open_tab("/c/{team.id}/advisers")
+    ada.click("Stop advising")
+    ada.click("Leave")
+    expect ada.address() == "/" and ada.count(css(".company")) == 0
+  })
+}
