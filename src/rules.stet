@@ -1,6 +1,8 @@
 // The rules in NOTES.md about saved data. Each compares the State before and after a change that's
 // made for `user_id`, and `State.rules` applies them all to every change.
-import ./state { State }
+import server/private_rows { Reader }
+import ./state { State, story_of }
+import ./story { mentions }
 
 pub fn people_set_own_details(before: State, after: State, user_id: Str) -> Bool {
   after.people.all_changes(before.people, (id, _, _) => id == user_id)
@@ -30,5 +32,56 @@ pub fn advisers_accept_invitations(before: State, after: State, user_id: Str) ->
       and not is_founder
       and before.invitations.has((company_id, email))
       and not after.invitations.has((company_id, email))
+  })
+}
+
+pub fn founders_write_drafts(before: State, after: State, user_id: Str) -> Bool {
+  after.drafts.all_changes(before.drafts, (company_id, _, now) => {
+    before.is_founder(company_id, user_id) and (now is none or now?.owner == user_id)
+  })
+}
+
+pub fn updates_never_change(before: State, after: State) -> Bool {
+  after.updates.all_old_rows(before.updates, _ => false)
+}
+
+pub fn founders_publish_in_order(before: State, after: State, user_id: Str) -> Bool {
+  after.updates.all_changes(before.updates, ((company_id, number), _, now) => {
+    before.is_founder(company_id, user_id)
+      and number == before.next_number(company_id)
+      and now?.owner == company_id
+  })
+}
+
+// Only `State.rules` may make a Reader for any company, so it passes in `reader_for`.
+pub fn updates_answer_pins(before: State, after: State, reader_for: fn(Str) -> Reader) -> Bool {
+  after.updates.all_changes(before.updates, ((company_id, _), _, now) => {
+    stored = now else return true
+    update = stored.read(reader_for(company_id)) else return false
+    pins = before.pins_in(company_id)
+    update.pins == pins and pins.all(pin => mentions(update.lines, pin.prospect))
+  })
+}
+
+pub fn advisers_pin_the_vanished(
+  before: State,
+  after: State,
+  user_id: Str,
+  reader_for: fn(Str) -> Reader,
+) -> Bool {
+  after.pins.all_changes(before.pins, ((company_id, adviser_id), _, now) => {
+    pin = now else return true
+    adviser_id == user_id
+      and pin.adviser_id == user_id
+      and before.is_adviser(company_id, user_id)
+      and story_of(before.published(reader_for(company_id))).has_vanished(pin.prospect)
+  })
+}
+
+// Any new update answers the pin, by `updates_answer_pins`.
+pub fn pins_stay(before: State, after: State, user_id: Str) -> Bool {
+  after.pins.all_changes(before.pins, ((company_id, adviser_id), _, _) => {
+    next = (company_id, before.next_number(company_id))
+    adviser_id == user_id or (after.updates.has(next) and not before.updates.has(next))
   })
 }

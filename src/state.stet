@@ -1,9 +1,11 @@
 // What the server saves. rules.stet has the rules that every change to it must pass.
 import server/members
+import server/private_rows { Private, Reader }
 import server/saved_state
 import server/store
-import ../share/words { Name }
+import ../share/words { Name, Question }
 import ./rules
+import ./story { Line, Story }
 
 // The address has been confirmed by a mailed code, and is in lower case.
 pub data Person { name: Name, email: Text }
@@ -30,6 +32,23 @@ pub InvitationIndexes is store.Indexes<(Text, Text), Invitation> {
   fn add_keys(edit self, key: (Text, Text), _invitation: Invitation) { @email.add(key.1) }
 }
 
+pub const max_lines = 200
+
+// The lines of a draft or an update. No two are about the same prospect.
+pub type Lines = List<Line> where it.size <= max_lines and are_distinct(it)
+
+fn are_distinct(lines: [Line]) -> Bool {
+  Set.of(lines.map(line => line.prospect)).size == lines.size
+}
+
+pub data Draft { lines: Lines }
+
+// `prospect` is a key, as a Line's is.
+pub data Pin { adviser_id: Text, prospect: Text, question: Question }
+
+// `pins` are those that the update answered.
+pub data Update { published_at: Moment, lines: Lines, pins: List<Pin> } where not lines.is_empty()
+
 pub type State {
   pub people: store.Table<Text, Person> = store.Table(),  // by user id
   pub companies: store.Table<Text, Company, store.InMemory, CompanyIndexes> = store.Table(),
@@ -40,6 +59,15 @@ pub type State {
   // By company and address.
   pub invitations: store.Table<(Text, Text), Invitation, store.InMemory, InvitationIndexes> =
     store.Table(),
+
+  // By company. Each row's owner is the founder.
+  pub drafts: store.Table<Text, Private<Draft>> = store.Table(),
+
+  // By company and number. Each row's owner is the company.
+  pub updates: store.Table<(Text, Int), Private<Update>> = store.Table(),
+
+  // By company and adviser, so that nobody can have two.
+  pub pins: store.Table<(Text, Text), Pin> = store.Table(),
 }
 
 pub State is store.Tables
@@ -53,6 +81,18 @@ pub fn State.is_adviser(self, company_id: Str, user_id: Str) -> Bool {
 }
 
 pub fn State.email_of(self, user_id: Str) -> Text? { @people.get(user_id)?.email }
+
+pub fn State.next_number(self, company_id: Str) -> Int { @updates.count_under(company_id) + 1 }
+
+pub fn State.pins_in(self, company_id: Str) -> List<Pin> { @pins.all().under(company_id).values() }
+
+// All that the reader's company has published, oldest first.
+pub fn State.published(self, reader: Reader) -> List<Update> {
+  stored = @updates.all().under(reader.owner).values()
+  stored.map(update => copy (update.read(reader) else panic("an update is owned by its company")))
+}
+
+pub fn story_of(updates: [Update]) -> Story { Story.of(updates.map(update => update.lines)) }
 
 pub const database = saved_state.Database<State>.new()
 
@@ -69,7 +109,8 @@ pub State is saved_state.Stored {
   // has `stet prove` show that no mutation can break that rule.
   fn rules(before: State, after: State, edit tx: saved_state.Tx) {
     // A new table won't compile until it's listed here, as a reminder to give it a rule.
-    State { people: _, companies: _, seats: _, invitations: _ } = after
+    State { people: _, companies: _, seats: _, invitations: _, drafts: _, updates: _, pins: _ } =
+      after
 
     kept_people = tx.keeps_rule(
       "a person's details are their own",
@@ -92,5 +133,41 @@ pub State is saved_state.Stored {
       rules.advisers_accept_invitations(before, after, tx.user_id),
     )
     proved require kept_seats
+
+    kept_drafts = tx.keeps_rule(
+      "a draft is its founder's alone",
+      rules.founders_write_drafts(before, after, tx.user_id),
+    )
+    proved require kept_drafts
+
+    kept_updates = tx.keeps_rule(
+      "a published update is never edited or removed",
+      rules.updates_never_change(before, after),
+    )
+    proved require kept_updates
+
+    kept_order = tx.keeps_rule(
+      "only the founder publishes, and in order",
+      rules.founders_publish_in_order(before, after, tx.user_id),
+    )
+    proved require kept_order
+
+    kept_answers = tx.keeps_rule(
+      "no update leaves out a pinned prospect",
+      rules.updates_answer_pins(before, after, id => private_rows.read_as(id)),
+    )
+    proved require kept_answers
+
+    kept_pinning = tx.keeps_rule(
+      "an adviser pins for themselves, and only a vanished prospect",
+      rules.advisers_pin_the_vanished(before, after, tx.user_id, id => private_rows.read_as(id)),
+    )
+    proved require kept_pinning
+
+    kept_pins = tx.keeps_rule(
+      "a pin stays until it's taken back or answered",
+      rules.pins_stay(before, after, tx.user_id),
+    )
+    proved require kept_pins
   }
 }
