@@ -2,7 +2,9 @@
 // user themselves.
 import calls
 import server/backend { User }
-import ./state { Company, Seat, State }
+import server/private_rows
+import ./state { Company, Pin, Seat, State, Update }
+import ./story { Line }
 
 pub type Role = founder | adviser
 
@@ -84,4 +86,18 @@ pub fn Member.email_of(self, db: State, adviser_id: Str) -> Text? {
 pub fn Member.invited_emails(self, db: State) -> List<Text> {
   if @role != :founder { return [] }
   db.invitations.all().under(@company_id).map(row => row.key().1)
+}
+
+pub fn Member.published(self, db: State) -> List<Update> {
+  db.published(private_rows.read_as(@company_id))
+}
+
+pub fn Member.pins(self, db: State) -> List<Pin> { db.pins_in(@company_id) }
+
+// This reads as the member and not as the company, so an adviser would find nothing.
+pub fn Member.draft(self, db: State) -> List<Line> {
+  claim result.is_empty() or db.drafts.get(@company_id)?.owner == @id
+
+  stored = db.drafts.get(@company_id) else return []
+  stored.read(private_rows.read_as(@id))?.lines else []
 }

@@ -1,11 +1,14 @@
 import server/access_test { Customer }
 import server/scenarios
+import server/two_worlds
 import ./account { joined }
 import ./advisers
 import ./companies
-import ./helpers { Team }
+import ./helpers { Team, tidewater }
+import ./shown { Wording }
 import ./main { play }
 import ./invitations
+import ./drafts
 
 with scenarios
 
@@ -18,8 +21,23 @@ test "each route keeps companies apart" {
   ])
 }
 
+// This plays the scene with the line and without it, and fails if any export then sends an outsider
+// something different.
+test "nobody but the founder can tell that there's a draft" {
+  set_time_limit(5m)
+  two_worlds.run(play, worlds => {
+    team = tidewater()
+    outsiders = [team.add_adviser("ada"), joined("sam"), scenarios.anonymous()]
+    wording = Wording { name: "Elm", mark: :warmer, news: "They asked for a quote." }
+    _ = worlds.secretly(owner: team.founder, outsiders: outsiders, () => {
+      team.founder.post_call(Server.drafts.add_line(team.id, wording))
+    })
+  })
+}
+
 const only_for_founders = """
   /_calls/advisers/remove /_calls/invitations/send /_calls/invitations/withdraw
+  /_calls/companies/rename /_calls/drafts/*
   """
 
 // This is called for each of two companies, on one server.
@@ -34,6 +52,7 @@ fn set_up_company(name: Str) -> Customer {
   invitee = joined("new-{name}")
   team.invite("new-{name}")
   helper = team.add_adviser("aid-{name}")
+  team.write("Elm {name}", :warmer)
   Customer {
     people: [owner, helper, invitee],
     refused: [(signed_out, "/_calls/account/my_name"), (helper, only_for_founders)],

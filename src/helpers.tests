@@ -1,10 +1,14 @@
 // What scenes use to set up a company, by the calls that the page would make.
 import email { Email }
 import server/scenarios { TestClient }
+import ../share/marks { Mark }
+import ../share/words { Name, News }
 import ./account { joined }
 import ./advisers
 import ./companies
+import ./drafts { Desk }
 import ./invitations
+import ./shown { Wording }
 
 pub data Team { id: Text, founder: TestClient }
 
@@ -33,3 +37,9 @@ pub fn Team.id_of(self, name: Str) -> Text {
   roster = @founder.send(Server.advisers.roster(@id))
   roster.advisers.first_where(it => it.name == name)?.id else panic("there's no such adviser")
 }
+
+pub fn Team.write(self, name: Name, mark: Mark, news: News = "Some news.") {
+  @founder.send(Server.drafts.add_line(@id, Wording { name, mark, news }))
+}
+
+pub fn Team.desk(self) -> Desk { @founder.send(Server.drafts.desk(@id)) }

@@ -5,6 +5,7 @@ import ./account
 import ./account_mail
 import ./advisers
 import ./companies
+import ./drafts
 import ./invitations
 import ./reset
 import ./state { database }
@@ -21,6 +22,7 @@ pub fn add(edit router: backend.Router) {
   account.add_routes(edit router)
   advisers.add_routes(edit router)
   companies.add_routes(edit router)
+  drafts.add_routes(edit router)
   invitations.add_routes(edit router)
   reset.add_routes(edit router)
   backend.add_sign_out(edit router, database)

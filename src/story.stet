@@ -19,7 +19,7 @@ pub data Mention { update: Size, mark: Mark, news: Text }
 // `number` counts the prospects in the order that they first came up, so it never changes.
 pub data Prospect {
   number: Int,
-  name: Text,
+  name: Name,
   first_update: Size,
   last: Mention,
   earlier: List<Mention>,

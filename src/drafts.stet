@@ -1,0 +1,96 @@
+// The founder's draft of the next update. A name in it isn't a prospect until it's published.
+import calls { Edit, Seen }
+import server/backend { User }
+import server/private_rows { Private }
+import ./access { Member }
+import ./shown { Ask, Record, ShownLine, Summary, Wording, wording_of }
+import ./state { Draft, Lines, State, max_lines, story_of }
+import ./story { GoodNews, Line, mentions, prospect_key }
+
+// All that publishing would make public, for the founder to send back as what they reviewed.
+pub data Contents { number: Int, wordings: List<Wording>, asks: List<Ask> }
+
+pub fn contents(db: State, founder: Member) -> Contents {
+  Contents {
+    number: db.next_number(founder.company_id),
+    wordings: founder.draft(db).map(wording_of),
+    asks: shown.asks_of(db, founder, founder.pins(db)),
+  }
+}
+
+// `left_out` has every published prospect that the draft doesn't mention.
+pub data Desk {
+  contents: Contents,
+  lines: List<ShownLine>,
+  good_news: GoodNews,
+  left_out: List<Summary>,
+}
+
+export query desk(user: User, db: State, company_id: Text) -> Desk {
+  founder = access.founder(db, user, company_id)
+  (record, lines, number) = (Record(db, founder), founder.draft(db), db.next_number(company_id))
+  var left_out = List<Summary>()
+  for key, prospect in record.story.prospects {
+    if not mentions(lines, key) { left_out.push(record.summary(key, prospect)) }
+  }
+
+  Desk {
+    contents: contents(db, founder),
+    lines: lines.map(line => record.line(number, line, record.asks)),
+    good_news: record.story.good_news(number, lines),
+    left_out,
+  }
+}
+
+export mutation add_line(user: User, edit db: State, company_id: Text, wording: Wording) {
+  founder = access.founder(db, user, company_id)
+  save(edit db, founder, founder.draft(db) + [line_for(db, founder, wording)])
+}
+
+export mutation change_line(
+  user: User,
+  edit db: State,
+  company_id: Text,
+  prospect: Text,
+  change: Edit<Wording>,
+) -> Wording {
+  founder = access.founder(db, user, company_id)
+  var lines = founder.draft(db)
+  at = position(lines, prospect)
+  lines[at] = line_for(db, founder, change.over(wording_of(lines[at])))
+  save(edit db, founder, lines)
+  wording_of(lines[at])
+}
+
+export mutation remove_line(user: User, edit db: State, company_id: Text, seen: Seen<Wording>) {
+  founder = access.founder(db, user, company_id)
+  var lines = founder.draft(db)
+  removed = lines.remove(position(lines, prospect_key(seen.value.name)))
+  seen.check_unchanged(wording_of(removed))
+  save(edit db, founder, lines)
+}
+
+fn position(lines: [Line], prospect: Str) -> Size {
+  lines.find_where(line => line.prospect == prospect)
+    else fail calls.not_found("That line is no longer in the draft. It was removed or published.")
+}
+
+// A prospect keeps the spelling that was first published.
+fn line_for(db: State, founder: Member, wording: Wording) -> Line {
+  prospect = prospect_key(wording.name)
+  story = story_of(founder.published(db))
+  name = story.prospects.get(prospect)?.name else wording.name
+  Line { prospect, name, mark: wording.mark, news: wording.news }
+}
+
+fn save(edit db: State, founder: Member, wanted: List<Line>) {
+  if wanted.size > max_lines {
+    fail calls.invalid("An update only has room for {max_lines} lines.")
+  }
+
+  lines = Lines.of(wanted) else fail calls.invalid(
+    "The draft already has a line about them. Edit that one.",
+    field: "name",
+  )
+  db.drafts.put(founder.company_id, Private(founder.id, Draft { lines }))
+}

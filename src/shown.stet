@@ -1,0 +1,83 @@
+// Prospects, lines and pins in the forms that the page is sent.
+import ../share/marks { Mark, Standing }
+import ../share/words { Name, News }
+import ./access { Member }
+import ./account
+import ./state { Pin, State, Update, story_of }
+import ./story { Line, Mention, Prospect, Story }
+
+// What a founder writes on one line.
+pub data Wording { name: Name, mark: Mark, news: News }
+
+pub fn wording_of(line: Line) -> Wording {
+  Wording { name: line.name, mark: line.mark, news: line.news }
+}
+
+// A pin, as everyone in the company sees it.
+pub data Ask { key adviser_id: Text, adviser: Text, prospect: Text, question: Text, is_mine: Bool }
+
+pub fn asks_of(db: State, member: Member, pins: [Pin]) -> List<Ask> {
+  pins.map(pin => Ask {
+    adviser_id: pin.adviser_id,
+    adviser: account.name_of(db, pin.adviser_id),
+    prospect: pin.prospect,
+    question: pin.question,
+    is_mine: pin.adviser_id == member.id,
+  })
+}
+
+// Where a prospect stands today. `silence` counts the updates since its last mention, and `asks`
+// are the pins that are on it.
+pub data Summary {
+  key number: Int,
+  name: Text,
+  standing: Standing,
+  silence: Int,
+  last: Mention,
+  asks: List<Ask>,
+}
+
+// `previous` is the mention before this one, and `asks` are the pins that the line answers. `today`
+// is none for a name that's only in the draft.
+pub data ShownLine {
+  key prospect: Text,
+  wording: Wording,
+  is_new: Bool,
+  previous: Mention?,
+  asks: List<Ask>,
+  today: Summary?,
+}
+
+// All that a company has published, what that adds up to, and the pins that wait for an answer.
+pub data Record { updates: List<Update>, story: Story, asks: List<Ask> }
+
+pub fn Record.new(db: State, member: Member) -> Record {
+  updates = member.published(db)
+  story = story_of(updates)
+  Record { updates, story, asks: asks_of(db, member, member.pins(db)) }
+}
+
+pub fn Record.summary(self, key: Str, prospect: Prospect) -> Summary {
+  Summary {
+    number: prospect.number,
+    name: prospect.name,
+    standing: @story.standing(prospect),
+    silence: @story.latest - prospect.last.update,
+    last: prospect.last,
+    asks: @asks.filter(ask => ask.prospect == key),
+  }
+}
+
+// Shows a line of the update with this number, which answers `asks`.
+pub fn Record.line(self, number: Int, line: Line, asks: [Ask]) -> ShownLine {
+  known = @story.prospects.get(line.prospect)
+  mentions = known?.mentions() else []
+  ShownLine {
+    prospect: line.prospect,
+    wording: wording_of(line),
+    is_new: @story.is_new_in(number, line.prospect),
+    previous: mentions.last_where(mention => mention.update < number),
+    asks: asks.filter(ask => ask.prospect == line.prospect),
+    today: known.map(prospect => @summary(line.prospect, prospect)),
+  }
+}
