@@ -3,8 +3,7 @@
 import calls
 import server/backend { User }
 import server/private_rows
-import ./state { Company, Pin, Seat, State, Update }
-import ./story { Line }
+import ./state { Company, Lines, Pin, Seat, State, Update }
 
 pub type Role = founder | adviser
 
@@ -95,7 +94,7 @@ pub fn Member.published(self, db: State) -> List<Update> {
 pub fn Member.pins(self, db: State) -> List<Pin> { db.pins_in(@company_id) }
 
 // This reads as the member and not as the company, so an adviser would find nothing.
-pub fn Member.draft(self, db: State) -> List<Line> {
+pub fn Member.draft(self, db: State) -> Lines {
   claim result.is_empty() or db.drafts.get(@company_id)?.owner == @id
 
   stored = db.drafts.get(@company_id) else return []

@@ -1,3 +1,4 @@
+import calls { Edit, Seen }
 import server/access_test { Customer }
 import server/scenarios
 import server/two_worlds
@@ -5,10 +6,12 @@ import ./account { joined }
 import ./advisers
 import ./companies
 import ./helpers { Team, tidewater }
+import ./pins
+import ./publishing
 import ./shown { Wording }
 import ./main { play }
 import ./invitations
-import ./drafts
+import ./drafts { Contents }
 
 with scenarios
 
@@ -32,12 +35,18 @@ test "nobody but the founder can tell that there's a draft" {
     _ = worlds.secretly(owner: team.founder, outsiders: outsiders, () => {
       team.founder.post_call(Server.drafts.add_line(team.id, wording))
     })
+
+    // Even an exact guess at the draft isn't confirmed.
+    guess = Seen.of(Contents { number: 1, wordings: [wording], asks: [] })
+    for outsider in outsiders {
+      _ = outsider.post_call(Server.publishing.publish(team.id, guess))
+    }
   })
 }
 
 const only_for_founders = """
   /_calls/advisers/remove /_calls/invitations/send /_calls/invitations/withdraw
-  /_calls/companies/rename /_calls/drafts/*
+  /_calls/companies/rename /_calls/drafts/* /_calls/publishing/*
   """
 
 // This is called for each of two companies, on one server.
@@ -52,7 +61,14 @@ fn set_up_company(name: Str) -> Customer {
   invitee = joined("new-{name}")
   team.invite("new-{name}")
   helper = team.add_adviser("aid-{name}")
-  team.write("Elm {name}", :warmer)
+  team.write("Fir {name}", :warmer)
+  team.publish_three()
+  helper.send(team.pin("acme"))
+  helper.send(Server.pins.take_back(team.id, "acme"))
+  helper.send(team.pin("acme", "What now, {name}?", replacing: "acme"))
+  elm = Wording { name: "Elm", mark: :warmer, news: "They like {name}." }
+  owner.send(Server.drafts.add_line(team.id, elm))
+  _ = owner.send(Server.drafts.change_line(team.id, "elm", Edit.of(elm, elm)))
   Customer {
     people: [owner, helper, invitee],
     refused: [(signed_out, "/_calls/account/my_name"), (helper, only_for_founders)],

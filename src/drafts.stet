@@ -55,7 +55,7 @@ export mutation change_line(
   change: Edit<Wording>,
 ) -> Wording {
   founder = access.founder(db, user, company_id)
-  var lines = founder.draft(db)
+  var lines: List<Line> = founder.draft(db)
   at = position(lines, prospect)
   lines[at] = line_for(db, founder, change.over(wording_of(lines[at])))
   save(edit db, founder, lines)
@@ -64,7 +64,7 @@ export mutation change_line(
 
 export mutation remove_line(user: User, edit db: State, company_id: Text, seen: Seen<Wording>) {
   founder = access.founder(db, user, company_id)
-  var lines = founder.draft(db)
+  var lines: List<Line> = founder.draft(db)
   removed = lines.remove(position(lines, prospect_key(seen.value.name)))
   seen.check_unchanged(wording_of(removed))
   save(edit db, founder, lines)

@@ -1,13 +1,16 @@
 // What scenes use to set up a company, by the calls that the page would make.
+import calls { ExportCall, Seen }
 import email { Email }
 import server/scenarios { TestClient }
 import ../share/marks { Mark }
-import ../share/words { Name, News }
+import ../share/words { Name, News, Question }
 import ./account { joined }
 import ./advisers
 import ./companies
 import ./drafts { Desk }
 import ./invitations
+import ./pins
+import ./publishing
 import ./shown { Wording }
 
 pub data Team { id: Text, founder: TestClient }
@@ -43,3 +46,36 @@ pub fn Team.write(self, name: Name, mark: Mark, news: News = "Some news.") {
 }
 
 pub fn Team.desk(self) -> Desk { @founder.send(Server.drafts.desk(@id)) }
+
+// The call that publishes the draft as it is now.
+pub fn Team.review(self) -> ExportCall<()> {
+  Server.publishing.publish(@id, Seen.of(@desk().contents))
+}
+
+// Adds these lines to the draft, and publishes it.
+pub fn Team.publish(self, lines: [(Name, Mark)]) {
+  for (name, mark) in lines { @write(name, mark) }
+  @founder.send(@review())
+}
+
+// Publishes three updates. Then Acme has vanished while warming, Birch has vanished, Cole is won,
+// Dune has missed one update, and Elm is still in the story.
+pub fn Team.publish_three(self) {
+  @publish([("Acme", :warmer), ("Birch", :cooler), ("Cole", :won)])
+  @publish([("Dune", :warmer), ("Elm", :unchanged)])
+  @publish([("Elm", :warmer)])
+}
+
+pub fn Team.pin(
+  self,
+  prospect: Str,
+  question: Question = "",
+  replacing: Text? = none,
+) -> ExportCall<()> {
+  Server.pins.put(@id, prospect, replacing, question)
+}
+
+// Each pin, as "adviser: prospect".
+pub fn Team.pinned(self) -> List<Text> {
+  @desk().contents.asks.map(ask => "{ask.adviser}: {ask.prospect}")
+}

@@ -7,6 +7,8 @@ import ./advisers
 import ./companies
 import ./drafts
 import ./invitations
+import ./pins
+import ./publishing
 import ./reset
 import ./state { database }
 
@@ -24,6 +26,8 @@ pub fn add(edit router: backend.Router) {
   companies.add_routes(edit router)
   drafts.add_routes(edit router)
   invitations.add_routes(edit router)
+  pins.add_routes(edit router)
+  publishing.add_routes(edit router)
   reset.add_routes(edit router)
   backend.add_sign_out(edit router, database)
   router.background(() => account_mail.send_codes(database))

@@ -1,0 +1,50 @@
+// An adviser's one pin, on a vanished prospect that the next update has to mention.
+import calls
+import server/backend { User }
+import ../share/words { Question }
+import ./access
+import ./state { Pin, State, story_of }
+import ./story { Story }
+
+// `replacing` is the prospect that the adviser saw their pin on, if any, so that a screen that's
+// behind can't drop a pin that it never showed.
+export mutation put(
+  user: User,
+  edit db: State,
+  company_id: Text,
+  prospect: Text,
+  replacing: Text?,
+  question: Question,
+) {
+  adviser = access.adviser(db, user, company_id)
+  story = story_of(adviser.published(db))
+  if not story.has_vanished(prospect) { fail calls.invalid(why_not_missing(story, prospect)) }
+
+  key = (company_id, adviser.id)
+  if db.pins.get(key) is some(current) and replacing != current.prospect {
+    fail calls.invalid(
+      "You've placed your pin from another screen since this one was drawn. Look again first."
+    )
+  }
+
+  db.pins.put(key, Pin { adviser_id: adviser.id, prospect, question })
+}
+
+fn why_not_missing(story: Story, key: Str) -> Text {
+  prospect = story.prospects.get(key) else return "No published update mentions that prospect."
+  what = match prospect.last.mark {
+    :won | :lost => prospect.last.mark.name
+    else => "mentioned"
+  }
+
+  "{prospect.name} isn't missing. It was {what} in update {prospect.last.update}."
+}
+
+export mutation take_back(user: User, edit db: State, company_id: Text, prospect: Text) {
+  key = (company_id, access.adviser(db, user, company_id).id)
+  if db.pins.get(key)?.prospect != prospect {
+    fail calls.invalid("That pin has already been answered, moved or taken back.")
+  }
+
+  db.pins.remove(key)
+}

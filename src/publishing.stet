@@ -1,0 +1,62 @@
+// Turning the draft into the next update, which answers every pin.
+import calls { Seen }
+import server/backend { Now, User }
+import server/private_rows { Private }
+import ./access { Member }
+import ./drafts { Contents }
+import ./state { Lines, Pin, State, Update, story_of }
+import ./story { Line, mentions }
+
+export mutation publish(
+  user: User,
+  now: Now,
+  edit db: State,
+  company_id: Text,
+  reviewed: Seen<Contents>,
+) {
+  founder = access.founder(db, user, company_id)
+  (lines, pins, number) = (founder.draft(db), founder.pins(db), db.next_number(company_id))
+  if reviewed.value.number < number {
+    fail calls.invalid("Update {reviewed.value.number} has already been published.")
+  }
+
+  if obstacle(lines, pins) is some(found) { fail calls.invalid(explain(db, founder, found)) }
+  reviewed.check_unchanged(
+    drafts.contents(db, founder),
+    message: "The draft or its pins have changed since you reviewed it. Please review it again.",
+  )
+
+  db.updates.insert((company_id, number), Private(company_id, Update {
+    published_at: now,
+    lines,
+    pins,
+  }))
+
+  db.drafts.remove(company_id)
+  _ = db.pins.remove_range(:under(company_id))
+}
+
+// What keeps a draft from being published. `unanswered` has the keys of the pinned prospects.
+type Obstacle = empty | unanswered(List<Text>)
+
+fn obstacle(lines: [Line], pins: [Pin]) -> Obstacle? {
+  // The rules would all hold if every draft were refused, so this says exactly when one isn't.
+  claim (result is none)
+    == (lines.size > 0 and every pin in pins {
+      any line in lines { line.prospect == pin.prospect }
+    })
+
+  unanswered = pins.filter(pin => not mentions(lines, pin.prospect))
+  if not unanswered.is_empty() { return :unanswered(unanswered.map(pin => pin.prospect)) }
+  if lines.is_empty() { :empty } else { none }
+}
+
+fn explain(db: State, founder: Member, found: Obstacle) -> Text {
+  :unanswered(keys) = found else return "Write at least one line before you publish."
+  var names = List<Text>()
+  for key, prospect in story_of(founder.published(db)).prospects {
+    if keys.has(key) { names.push(prospect.name) }
+  }
+
+  "You can't publish until the update mentions every pinned prospect. It leaves out {names.join(", ")}."
+}
