@@ -5,7 +5,26 @@
 :root {
   --font-heading: "Iowan Old Style", Charter, "Palatino Linotype", Georgia, "Liberation Serif", serif;
   --font-size: 15px;
+  --warmer: light-dark(#c2410c, #fb923c);
+  --unchanged: light-dark(#736b64, #a8a29e);
+  --cooler: light-dark(#1d6fb8, #7db9f0);
+  --won: light-dark(#17794a, #5fd39a);
+  --lost: light-dark(#3b3531, #d6d3d1);
+  --new-name: light-dark(#8347ad, #c9a2e8);
+  --old-name: light-dark(#cfc6bc, #5d554e);
+  --warm-paper: light-dark(#fff6ec, #2b2018);
 }
+
+/* Whatever is drawn for a mark takes its color from --mark. */
+.mark-warmer { --mark: var(--warmer) }
+.mark-unchanged { --mark: var(--unchanged) }
+.mark-cooler { --mark: var(--cooler) }
+.mark-won { --mark: var(--won) }
+.mark-lost { --mark: var(--lost) }
+
+/* A prospect's name, as a link to its history. */
+a.prospect { color: inherit; text-decoration: none }
+a.prospect:hover { text-decoration: underline }
 
 h1 { font-size: 2.1rem; letter-spacing: -0.015em }
 h2 { font-size: 1.3rem }
@@ -20,6 +39,9 @@ button, th, .badge { overflow-wrap: normal }
 @media (width >= 56rem) {
   .with-aside { grid-template-columns: minmax(0, 1fr) 23rem; gap: 3rem }
 }
+
+.lines { padding: 0; list-style: none }
+.lines > li { margin: 0; padding-block: 0.9rem; border-top: 1px solid var(--border) }
 
 .short-form { max-width: 30rem }
 

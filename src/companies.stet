@@ -6,12 +6,19 @@ import ./access { Member, Role }
 import ./account
 import ./state { Company, State }
 
-pub data Profile { key id: Text, name: Name, founder: Text, role: Role }
+// `latest` is the number of the last update, or 0 if there's none.
+pub data Profile { key id: Text, name: Name, founder: Text, role: Role, latest: Int }
 
 fn profile(db: State, member: Member) -> Profile {
   company = member.company(db)
   founder = account.name_of(db, company.founder_id)
-  Profile { id: member.company_id, name: company.name, founder, role: member.role }
+  Profile {
+    id: member.company_id,
+    name: company.name,
+    founder,
+    role: member.role,
+    latest: db.next_number(member.company_id) - 1,
+  }
 }
 
 export query mine(user: User, db: State) -> List<Profile> {

@@ -18,6 +18,10 @@ pub view CompanyLayout(company_id: Text, children: view()) at "/c/{company_id}" 
         <span>{@company.name}</span>
       </a>
       <nav>
+        <a href="/c/{company_id}" aria-current={if @section == "updates" { "page" }}>
+          <Icon name={icons.newspaper}/>
+          "Updates"
+        </a>
         <a href="/c/{company_id}/advisers" aria-current={if @section == "advisers" { "page" }}>
           <Icon name={icons.users}/>
           "Advisers"

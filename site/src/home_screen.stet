@@ -27,7 +27,7 @@ view HomeScreen() at "/" in HomeLayout {
       class="inline-form short-form"
       on.submit={
         id = await Server.companies.start(form)
-        router.push("/c/{id}/advisers")
+        router.push("/c/{id}")
       }
     >
       <Field label="Company name" name="name" required autocomplete="organization"/>
@@ -63,7 +63,7 @@ view InvitationCard(invitation: Received) {
 
 view CompanyCard(company: Profile) {
   <li class="card company">
-    <h2><a href="/c/{company.id}/advisers">{company.name}</a></h2>
+    <h2><a href="/c/{company.id}">{company.name}</a></h2>
     <p class="muted">
       match company.role {
         :founder => "You're the founder"

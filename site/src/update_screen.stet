@@ -1,0 +1,98 @@
+// A published update, with what has become of each prospect in it.
+import icons { Icon }
+import locale
+import ../../src/companies { Profile }
+import ../../src/shown { Summary }
+import ../../src/updates { Published }
+import ./company_layout { CompanyLayout }
+import ./line_views { GoodNewsNote, LineView }
+
+view LatestUpdate(company_id: Text) at "/c/{company_id}" in CompanyLayout {
+  live company = await Server.companies.one(company_id)
+  live found = await Server.updates.one(company_id, none)
+
+  if @found is some(update) {
+    <Reading company={@company} update={update}/>
+  } else {
+    <NothingYet company={@company}/>
+  }
+}
+
+view NumberedUpdate(
+  company_id: Text,
+  number: Int,
+) at "/c/{company_id}/updates/{number}" in CompanyLayout {
+  live company = await Server.companies.one(company_id)
+  live found = await Server.updates.one(company_id, number)
+
+  if @found is some(update) { <Reading company={@company} update={update}/> }
+}
+
+view Reading(company: Profile, update: Published) {
+  <title>"Update {update.number} · {company.name}"</title>
+  <UpdateArticle company={company} update={update}/>
+}
+
+view UpdateArticle(company: Profile, update: Published) {
+  <article class="stack update">
+    <header class="row">
+      <hgroup>
+        <h1>"Update {update.number}"</h1>
+        <p>"{company.founder} · {locale.moment_date(update.published_at, :long)}"</p>
+      </hgroup>
+      <Pager company={company} number={update.number}/>
+    </header>
+    <GoodNewsNote good_news={update.good_news}/>
+    <ul class="lines">
+      for line in update.lines {
+        <li>
+          <LineView company_id={company.id} number={update.number} line={line}>
+            if line.today is some(today) and hindsight(update.number, today) is some(words) {
+              <p class="since" class.alarming={today.standing is :vanished_warming}>
+                "Since then: {words}"
+              </p>
+            }
+          </LineView>
+        </li>
+      }
+    </ul>
+  </article>
+}
+
+// What has become of a prospect since the update with this number, if anything has.
+fn hindsight(number: Int, today: Summary) -> Text? {
+  last = today.last
+  if today.standing.has_vanished {
+    return if last.update == number {
+      "never mentioned again"
+    } else {
+      "vanished after update {last.update}"
+    }
+  }
+
+  if last.update > number { "{last.mark.name} in update {last.update}" } else { none }
+}
+
+view Pager(company: Profile, number: Int) {
+  <nav class="row end pager" aria-label="Other updates">
+    if number > 1 {
+      <a class="button small" href="/c/{company.id}/updates/{number - 1}">
+        <Icon name={icons.chevron_left}/>
+        "Earlier"
+      </a>
+    }
+    if number < company.latest {
+      <a class="button small" href="/c/{company.id}/updates/{number + 1}">
+        "Later"
+        <Icon name={icons.chevron_right}/>
+      </a>
+    }
+  </nav>
+}
+
+view NothingYet(company: Profile) {
+  <div class="empty">
+    <h1>"No updates yet"</h1>
+    <p>"When {company.founder} publishes the first, you'll read it here."</p>
+  </div>
+}

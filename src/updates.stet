@@ -1,0 +1,35 @@
+// Reading a published update.
+import calls
+import server/backend { User }
+import ./access
+import ./shown { Record, ShownLine }
+import ./state { State }
+import ./story { GoodNews }
+
+pub data Published {
+  number: Int,
+  published_at: Moment,
+  lines: List<ShownLine>,
+  good_news: GoodNews,
+}
+
+// With no number, this gives the latest update, or none if nothing has been published.
+export query one(user: User, db: State, company_id: Text, number: Int?) -> Published? {
+  member = access.member(db, user, company_id)
+  record = Record(db, member)
+  if number is none and record.updates.is_empty() { return none }
+
+  wanted = number else record.story.latest
+  if not (1 <= wanted <= record.updates.size) {
+    fail calls.not_found("Update {wanted} hasn't been published.")
+  }
+
+  update = record.updates[wanted - 1]
+  answered = shown.asks_of(db, member, update.pins)
+  Published {
+    number: wanted,
+    published_at: update.published_at,
+    lines: update.lines.map(line => record.line(wanted, line, answered)),
+    good_news: record.story.good_news(wanted, update.lines),
+  }
+}

@@ -1,0 +1,84 @@
+import test_tabs { css }
+import server/scenarios { becomes_true }
+import ./account { joined }
+import ./helpers { tidewater }
+import ./main { play }
+
+with scenarios
+
+test "an adviser reads each update as it's published, and nothing of the draft" with test_tabs {
+  play(() => {
+    team = tidewater()
+    tab = team.add_adviser("ada").open_tab("/c/{team.id}")
+    team.write("Acme", :warmer, "They asked for a quote.")
+    tab.reload()
+    expect tab.is_visible("No updates yet") and not tab.screen().contains("Acme")
+
+    team.publish([("Birch", :lost)])
+    expect becomes_true(15s, () => tab.is_visible("Update 1"))
+    expect tab.is_visible("fay · March 1, 2027")
+    expect tab.texts(css(".update h3, .update .word")) == ["Acme", "Warmer", "Birch", "Lost"]
+    expect tab.texts(css(".update .news")) == ["They asked for a quote.", "Some news."]
+
+    team.publish([("Acme", :cooler)])
+    expect becomes_true(15s, () => tab.is_visible("There's no good news in this update."))
+  })
+}
+
+test "an update shows its new names, its returning ones and the questions that it answers"
+    with test_tabs {
+  play(() => {
+    team = tidewater()
+    (ada, ben) = (team.add_adviser("ada"), team.add_adviser("ben"))
+    team.publish_three()
+    ada.send(team.pin("acme", "Any word?"))
+    ben.send(team.pin("acme"))
+    team.publish([
+      ("ACME", :warmer), ("Dune", :cooler), ("Fir", :won), ("Gum", :warmer), ("Hay", :lost),
+    ])
+
+    tab = ben.open_tab("/c/{team.id}")
+    expect tab.is_visible("67% of the good news comes from brand-new names (2 of 3 lines).")
+    expect tab.texts(css(".update h3, .update .badge, .update .ask")) == [
+      "Acme", "First word since update 1", "ada asked: Any word?", "You pinned this",
+      "Dune", "Fir", "New name", "Gum", "New name", "Hay", "New name",
+    ]
+  })
+}
+
+test "an earlier update says what has become of each prospect since" with test_tabs {
+  play(() => {
+    team = tidewater()
+    team.publish([("Birch", :warmer), ("Cole", :warmer)])
+    team.publish_three()
+    team.add_adviser("ada").send(team.pin("acme", "Any word?"))
+    tab = team.founder.open_tab("/c/{team.id}")
+    expect not tab.is_visible("Later")
+    for _ in 0..2 { tab.click("Earlier") }
+    expect tab.texts(css(".update h3, .update .since, .update .ask")) == [
+      "Acme",
+      "Since then: never mentioned again",
+      "Birch",
+      "Since then: never mentioned again",
+      "Cole",
+    ]
+
+    tab.click("Earlier")
+    expect tab.texts(css(".since"))
+      == ["Since then: vanished after update 2", "Since then: won in update 2"]
+    expect tab.is_visible("Later") and not tab.is_visible("Earlier")
+  })
+}
+
+test "there's no reading an update that isn't published, or another company's" {
+  play(() => {
+    team = tidewater()
+    team.publish([("Acme", :warmer)])
+    team.write("Birch", :warmer)
+    for number in [Int.min_value(), 0, 2] {
+      expect team.founder.send(Server.updates.one(team.id, number)) fails e and e.kind is :not_found
+    }
+
+    expect joined("sam").send(Server.updates.one(team.id, 1)) fails e and e.kind is :not_found
+  })
+}
