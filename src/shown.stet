@@ -30,7 +30,7 @@ pub fn asks_of(db: State, member: Member, pins: [Pin]) -> List<Ask> {
 // are the pins that are on it.
 pub data Summary {
   key number: Int,
-  name: Text,
+  name: Name,
   standing: Standing,
   silence: Int,
   last: Mention,

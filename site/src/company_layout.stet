@@ -26,6 +26,12 @@ pub view CompanyLayout(company_id: Text, children: view()) at "/c/{company_id}" 
           <Icon name={icons.users}/>
           "Advisers"
         </a>
+        if @company.role is :founder {
+          <a href="/c/{company_id}/draft" aria-current={if @section == "draft" { "page" }}>
+            <Icon name={icons.pen_line}/>
+            "Draft"
+          </a>
+        }
       </nav>
     }
     children()

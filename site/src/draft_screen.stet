@@ -1,0 +1,79 @@
+// Where the founder writes the next update.
+import calls
+import icons { Icon }
+import ../../share/words { Name }
+import ../../src/drafts { Desk }
+import ../../src/shown { ShownLine }
+import ./company_layout { CompanyLayout }
+import ./left_out { LeftOut }
+import ./line_forms { LineEditor, NewLineForm }
+import ./line_views { LineView }
+
+view DraftScreen(company_id: Text) at "/c/{company_id}/draft" in CompanyLayout {
+  live desk = await Server.drafts.desk(company_id)
+  var chosen: Name? = none
+
+  <title>"Draft of update {@desk.contents.number}"</title>
+  <header>
+    <hgroup>
+      <h1>"Draft of update {@desk.contents.number}"</h1>
+      <p>"Only you can see this until you publish it."</p>
+    </hgroup>
+  </header>
+  <div class="with-aside">
+    <div class="stack">
+      <NewLineForm company_id={company_id} known={@desk.left_out} chosen={edit @chosen}/>
+      <DraftLines company_id={company_id} desk={@desk}/>
+    </div>
+    <LeftOut prospects={@desk.left_out} on.choose={@chosen = value}/>
+  </div>
+}
+
+view DraftLines(company_id: Text, desk: Desk) {
+  var editing: Text? = none
+
+  if desk.lines.is_empty() {
+    <p class="empty">"Write one short line for each prospect, and mark which way it moved."</p>
+  }
+  <ul class="lines draft" tabindex="-1">
+    for line in desk.lines {
+      <li tabindex="-1">
+        if @editing == line.prospect {
+          <LineEditor
+            company_id={company_id}
+            line={line}
+            known={desk.left_out}
+            on.close={@editing = none}
+          />
+        } else {
+          <LineView company_id={company_id} number={desk.contents.number} line={line}>
+            if line.previous is some(previous) {
+              <small class="muted">
+                "{previous.mark.label} in update {previous.update}: “{previous.news}”"
+              </small>
+            }
+          </LineView>
+          <LineButtons company_id={company_id} line={line} on.edit={@editing = line.prospect}/>
+        }
+      </li>
+    }
+  </ul>
+}
+
+view LineButtons(company_id: Text, line: ShownLine, on.edit) {
+  live name = line.wording.name
+  live decision = calls.deciding_on(line.wording)
+
+  <div class="buttons">
+    <button class="ghost icon" aria-label="Edit {@name}" on.click={on.edit()}>
+      <Icon name={icons.pencil}/>
+    </button>
+    <button
+      class="ghost icon"
+      aria-label="Remove {@name}"
+      on.click={await Server.drafts.remove_line(company_id, @decision.seen)}
+    >
+      <Icon name={icons.trash}/>
+    </button>
+  </div>
+}

@@ -1,0 +1,113 @@
+// The forms that add a line to the draft, and edit one.
+import editing { Draft }
+import text_search
+import widgets/combobox
+import ../../share/marks { Mark }
+import ../../share/words { Name }
+import ../../src/drafts
+import ../../src/shown { ShownLine, Summary, Wording }
+import ./mark_views { MarkDot }
+
+// `known` are the prospects to suggest. Setting `chosen` starts a line about that one.
+pub view NewLineForm(company_id: Text, known: List<Summary>, edit chosen: Name?) {
+  var wording = Draft<Wording>.blank()
+
+  task take_up_choice {
+    restart on @chosen
+
+    @wording.name.set(@chosen else return)
+    Window.focus("new-line-news")
+    @chosen = none
+  }
+
+  <form
+    class="card"
+    aria-label="New line"
+    edits={edit @wording}
+    key={company_id}
+    on.submit={
+      await Server.drafts.add_line(company_id, form)
+      form.reset()
+      Window.focus("new-line-name")
+    }
+  >
+    <LineFields id="new-line" wording={edit @wording} known={known}/>
+    <footer><button>"Add to the draft"</button></footer>
+  </form>
+}
+
+pub view LineEditor(company_id: Text, line: ShownLine, known: List<Summary>, on.close) {
+  var wording = Draft.of(line.wording)
+
+  task take_focus { Window.focus("edited-line-news") }
+
+  <form
+    aria-label="Edit the line"
+    edits={edit @wording}
+    key={line.prospect}
+    on.submit={
+      await Server.drafts.change_line(company_id, line.prospect, form)
+      await on.close()
+    }
+  >
+    <LineFields id="edited-line" wording={edit @wording} known={known}/>
+    <footer>
+      <button>"Save"</button>
+      <button type="button" class="ghost" on.click={on.close()}>"Cancel"</button>
+    </footer>
+  </form>
+}
+
+view LineFields(id: Literal, edit wording: Draft<Wording>, known: List<Summary>) {
+  live typed = @wording.name.text()
+  live matches = known.filter(prospect => text_search.contains(prospect.name, @typed))
+  live list =
+    combobox.choices(@matches[..min(8, @matches.size)], on.pick: @wording.name.set(value.name))
+
+  <div>
+    <label>
+      "Prospect"
+      <input
+        id="{id}-name"
+        value={edit @wording.name}
+        required
+        autocomplete="off"
+        role="combobox"
+        aria-autocomplete="list"
+        aria-expanded={@list.is_showing}
+        aria-controls={@list.id}
+        aria-activedescendant={@list.active_id}
+        on.input={@list.start_over()}
+        on.keydown={_ = @list.press(event)}
+        on.blur={@list.close()}
+      />
+    </label>
+    <combobox.Listbox list={@list}>
+      view row(prospect) {
+        <span class="suggestion">{prospect.name}</span>
+        <small class="muted">"{prospect.last.mark.name} in update {prospect.last.update}"</small>
+      }
+    </combobox.Listbox>
+  </div>
+  <fieldset name="mark" class="marks" aria-label="How it's going">
+    for mark in Mark.all {
+      <label class="mark-{mark.name}">
+        <input
+          type="radio"
+          name="mark"
+          class="sr-only"
+          value={mark.name}
+          checked={edit @wording.mark}
+        />
+        <MarkDot mark={mark}/>
+        {mark.label}
+      </label>
+    }
+  </fieldset>
+  <div>
+    <label>
+      "What happened"
+      <input id="{id}-news" value={edit @wording.news} required autocomplete="off"/>
+    </label>
+  </div>
+}

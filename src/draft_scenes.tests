@@ -1,0 +1,99 @@
+// The founder's screen, through the page.
+import test_tabs { BrowserTab, css }
+import server/scenarios { wait }
+import ./helpers { tidewater }
+import ./main { play }
+
+with scenarios, test_tabs
+
+fn finish_line(tab: BrowserTab, mark: Str, news: Str) {
+  tab.click(mark)
+  tab.type("What happened", news)
+  tab.click("Add to the draft")
+}
+
+fn draft_lines(tab: BrowserTab) -> List<Text> {
+  tab.texts(css(".draft h3, .draft .word, .draft .news"))
+}
+
+test "a founder adds, corrects and removes a line" {
+  play(() => {
+    team = tidewater()
+    tab = team.founder.open_tab("/c/{team.id}")
+    tab.click("Draft")
+    tab.type("Prospect", "Acne")
+    finish_line(tab, "Cooler", "No reply.")
+    expect draft_lines(tab) == ["Acne", "Cooler", "No reply."] and tab.value("Prospect") == ""
+
+    tab.click("Edit Acne")
+    tab.type(css("#edited-line-name"), "Acme")
+    tab.click(css(".draft input[value=lost]"))
+    tab.click("Save")
+    expect draft_lines(tab) == ["Acme", "Lost", "No reply."]
+    tab.click("Remove Acme")
+    expect draft_lines(tab).is_empty()
+  })
+}
+
+test "a mistake is explained, and what was typed stays" {
+  play(() => {
+    team = tidewater()
+    team.write("Acme", :warmer)
+    tab = team.founder.open_tab("/c/{team.id}/draft")
+    tab.type("Prospect", "Birch")
+    tab.type("What happened", "No mark is chosen.")
+    tab.click("Add to the draft")
+    expect tab.count(css(".marks .field-error")) == 1
+    finish_line(tab, "Won", "x".repeat(241))
+    expect tab.is_visible("Say what happened, in up to 240 characters.")
+
+    tab.type("Prospect", "acme")
+    finish_line(tab, "Won", "Signed.")
+    expect tab.is_visible("The draft already has a line about them. Edit that one.")
+    expect tab.value("What happened") == "Signed." and team.desk().lines.size == 1
+  })
+}
+
+test "the founder is reminded of each open prospect until the draft mentions it" {
+  play(() => {
+    team = tidewater()
+    team.publish_three()
+    team.add_adviser("ada").send(team.pin("birch", "Any word?"))
+    tab = team.founder.open_tab("/c/{team.id}/draft")
+    expect tab.texts(css("aside h2, aside strong, aside .ask")) == [
+      "Pinned", "Birch", "ada asked: Any word?", "About to vanish", "Dune",
+      "In your last update", "Elm", "Already vanished", "Acme",
+    ]
+
+    tab.click("Write about Birch")
+    finish_line(tab, "Lost", "They built their own.")
+    tab.type("Prospect", "du")
+    tab.click(css(".suggestion", text: "Dune"))
+    finish_line(tab, "Won", "Signed.")
+    expect tab.texts(css(".draft h3")) == ["Birch", "Dune"]
+    expect tab.is_visible("Warmer in update 2: “Some news.”")
+    expect tab.texts(css("aside strong")) == ["Elm", "Acme"]
+  })
+}
+
+test "a line is added once, whatever the network does" {
+  play(() => {
+    team = tidewater()
+    tab = team.founder.open_tab("/c/{team.id}/draft")
+    tab.type("Prospect", "Acme")
+    tab.set_network(each(:lost_request(1), :lost_reply(1), :repeat(5s)))
+    finish_line(tab, "Warmer", "A good call.")
+    wait(45s)
+    expect draft_lines(tab) == ["Acme", "Warmer", "A good call."] and tab.value("Prospect") == ""
+  })
+}
+
+test "an adviser isn't offered the draft, and is refused at its address" {
+  play(() => {
+    team = tidewater()
+    tab = team.add_adviser("ada").open_tab("/c/{team.id}")
+    expect tab.is_visible("Advisers") and not tab.is_visible("Draft")
+    tab.visit("/c/{team.id}/draft")
+    expect tab.is_visible("That's only for the company's founder.")
+  })
+}
