@@ -1,6 +1,6 @@
 // The founder's screen, through the page.
 import test_tabs { BrowserTab, css }
-import server/scenarios { wait }
+import server/scenarios { becomes_true, wait }
 import ./helpers { tidewater }
 import ./main { play }
 
@@ -95,5 +95,50 @@ test "an adviser isn't offered the draft, and is refused at its address" {
     expect tab.is_visible("Advisers") and not tab.is_visible("Draft")
     tab.visit("/c/{team.id}/draft")
     expect tab.is_visible("That's only for the company's founder.")
+  })
+}
+
+// ## Publishing
+
+test "the review says who is about to vanish, and a lost reply doesn't publish twice" {
+  play(() => {
+    team = tidewater()
+    team.publish_three()
+    team.write("Acme", :won)
+    team.write("Fir", :warmer)
+    tab = team.founder.open_tab("/c/{team.id}/draft")
+    tab.click("Review and publish")
+    expect tab.texts(css("dialog h3")) == ["Acme", "Fir"]
+    expect tab.is_visible("50% of the good news comes from brand-new names (1 of 2 lines).")
+    expect tab.is_visible("With this update, Dune will have vanished.")
+
+    tab.set_network(each(:ok, :lost_reply(1)))
+    tab.click("Publish update 4")
+    expect becomes_true(45s, () => tab.is_visible("Update 4"))
+    tab.click("Draft")
+    expect tab.is_visible("Draft of update 5") and tab.is_disabled("Review and publish")
+  })
+}
+
+test "a pin that arrives during the review holds the update up until it's answered" {
+  play(() => {
+    team = tidewater()
+    ada = team.add_adviser("ada")
+    team.publish_three()
+    team.write("Elm", :won)
+    tab = team.founder.open_tab("/c/{team.id}/draft")
+    tab.click("Review and publish")
+    ada.send(team.pin("acme"))
+    tab.click("Publish update 4")
+    expect tab.has_text(css("dialog"), "It leaves out Acme.")
+
+    tab.click("Back to the draft")
+    expect tab.is_visible("You can't publish until you say what happened to Acme.")
+    expect tab.is_disabled("Review and publish")
+    tab.click("Write about Acme")
+    finish_line(tab, "Lost", "Their champion left.")
+    tab.click("Review and publish")
+    tab.click("Publish update 4")
+    expect tab.texts(css(".update h3")) == ["Elm", "Acme"]
   })
 }

@@ -1,6 +1,7 @@
 // Where the founder writes the next update.
 import calls
 import icons { Icon }
+import locale
 import ../../share/words { Name }
 import ../../src/drafts { Desk }
 import ../../src/shown { ShownLine }
@@ -8,10 +9,14 @@ import ./company_layout { CompanyLayout }
 import ./left_out { LeftOut }
 import ./line_forms { LineEditor, NewLineForm }
 import ./line_views { LineView }
+import ./review_dialog { ReviewDialog }
 
 view DraftScreen(company_id: Text) at "/c/{company_id}/draft" in CompanyLayout {
   live desk = await Server.drafts.desk(company_id)
+  live unanswered: List<Text> =
+    @desk.left_out.filter(it => not it.asks.is_empty()).map(it => Text(it.name))
   var chosen: Name? = none
+  var reviewing: Desk? = none
 
   <title>"Draft of update {@desk.contents.number}"</title>
   <header>
@@ -19,7 +24,23 @@ view DraftScreen(company_id: Text) at "/c/{company_id}/draft" in CompanyLayout {
       <h1>"Draft of update {@desk.contents.number}"</h1>
       <p>"Only you can see this until you publish it."</p>
     </hgroup>
+    <button
+      class="primary"
+      disabled={@desk.lines.is_empty() or not @unanswered.is_empty()}
+      on.click={@reviewing = @desk}
+    >
+      "Review and publish"
+    </button>
   </header>
+  if not @unanswered.is_empty() {
+    <p class="alert primary" role="status">
+      <Icon name={icons.pin}/>
+      "You can't publish until you say what happened to {locale.list(@unanswered)}."
+    </p>
+  }
+  if @reviewing is some(reviewed) {
+    <ReviewDialog company_id={company_id} desk={reviewed} on.close={@reviewing = none}/>
+  }
   <div class="with-aside">
     <div class="stack">
       <NewLineForm company_id={company_id} known={@desk.left_out} chosen={edit @chosen}/>

@@ -93,6 +93,16 @@ view Pager(company: Profile, number: Int) {
 view NothingYet(company: Profile) {
   <div class="empty">
     <h1>"No updates yet"</h1>
-    <p>"When {company.founder} publishes the first, you'll read it here."</p>
+    if company.role is :founder {
+      <p>
+        "Once a week, write a short line about each prospect. Every name is remembered from then on."
+      </p>
+      <div class="row">
+        <a class="button primary" href="/c/{company.id}/draft">"Write your first update"</a>
+        <a class="button" href="/c/{company.id}/advisers">"Invite your advisers"</a>
+      </div>
+    } else {
+      <p>"When {company.founder} publishes the first, you'll read it here."</p>
+    }
   </div>
 }

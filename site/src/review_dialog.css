@@ -1,0 +1,2 @@
+.review { width: 40rem }
+h2:focus { outline: none }

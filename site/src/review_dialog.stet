@@ -1,0 +1,45 @@
+// The founder's last look at an update, before it's published for good.
+import calls { Seen }
+import locale
+import router
+import widgets/dialog
+import widgets/toasts
+import ../../src/drafts { Desk }
+import ../../src/publishing
+import ./line_views { GoodNewsNote, LineView }
+
+// `desk` is a copy from when the review began. If the draft or its pins change after that, the
+// server refuses, and doesn't publish what the founder hasn't read.
+pub view ReviewDialog(company_id: Text, desk: Desk, on.close) {
+  live number = desk.contents.number
+  live vanishing: List<Text> =
+    desk.left_out.filter(it => it.standing is :quiet).map(it => Text(it.name))
+
+  <dialog.Dialog class="review" aria-label="Review update {@number}" on.close={on.close()}>
+    <form
+      on.submit={
+        await Server.publishing.publish(company_id, Seen.of(desk.contents))
+        toasts.show("Update {@number} is published.", kind: :success)
+        router.push("/c/{company_id}")
+      }
+    >
+      <h2 tabindex="-1" autofocus>"Update {@number}, as your advisers will read it"</h2>
+      <GoodNewsNote good_news={desk.good_news}/>
+      <ul class="lines">
+        for line in desk.lines {
+          <li><LineView company_id={company_id} number={@number} line={line}/></li>
+        }
+      </ul>
+      if not @vanishing.is_empty() {
+        <p class="alert warning">
+          "With this update, {locale.list(@vanishing)} will have vanished."
+        </p>
+      }
+      <p class="muted">"Once it's published, it can't be edited or taken down."</p>
+      <footer>
+        <button class="primary">"Publish update {@number}"</button>
+        <button type="button" class="ghost" on.click={on.close()}>"Back to the draft"</button>
+      </footer>
+    </form>
+  </dialog.Dialog>
+}
