@@ -40,6 +40,10 @@ button, th, .badge { overflow-wrap: normal }
   .with-aside { grid-template-columns: minmax(0, 1fr) 23rem; gap: 3rem }
 }
 
+/* A row of the chart, with a column for each update. */
+.track { display: grid; grid-auto-flow: column; grid-auto-columns: minmax(0, 1fr); align-self: stretch }
+.track > .selected { background: var(--secondary) }
+
 .lines { padding: 0; list-style: none }
 .lines > li { margin: 0; padding-block: 0.9rem; border-top: 1px solid var(--border) }
 

@@ -4,6 +4,7 @@ import server/http
 import ./account
 import ./account_mail
 import ./advisers
+import ./chart
 import ./companies
 import ./drafts
 import ./invitations
@@ -24,6 +25,7 @@ pub fn config() -> http.Config {
 pub fn add(edit router: backend.Router) {
   account.add_routes(edit router)
   advisers.add_routes(edit router)
+  chart.add_routes(edit router)
   companies.add_routes(edit router)
   drafts.add_routes(edit router)
   invitations.add_routes(edit router)

@@ -1,18 +1,21 @@
-// A published update, with what has become of each prospect in it.
+// A published update, beside the chart of every prospect.
 import icons { Icon }
 import locale
+import ../../src/chart { Chart }
 import ../../src/companies { Profile }
 import ../../src/shown { Summary }
 import ../../src/updates { Published }
+import ./chart_view { ChartView }
 import ./company_layout { CompanyLayout }
 import ./line_views { GoodNewsNote, LineView }
 
 view LatestUpdate(company_id: Text) at "/c/{company_id}" in CompanyLayout {
   live company = await Server.companies.one(company_id)
   live found = await Server.updates.one(company_id, none)
+  live everyone = await Server.chart.around(company_id, none)
 
   if @found is some(update) {
-    <Reading company={@company} update={update}/>
+    <Reading company={@company} update={update} everyone={@everyone}/>
   } else {
     <NothingYet company={@company}/>
   }
@@ -24,13 +27,19 @@ view NumberedUpdate(
 ) at "/c/{company_id}/updates/{number}" in CompanyLayout {
   live company = await Server.companies.one(company_id)
   live found = await Server.updates.one(company_id, number)
+  live everyone = await Server.chart.around(company_id, number)
 
-  if @found is some(update) { <Reading company={@company} update={update}/> }
+  if @found is some(update) {
+    <Reading company={@company} update={update} everyone={@everyone}/>
+  }
 }
 
-view Reading(company: Profile, update: Published) {
+view Reading(company: Profile, update: Published, everyone: Chart) {
   <title>"Update {update.number} · {company.name}"</title>
-  <UpdateArticle company={company} update={update}/>
+  <div class="reading">
+    <UpdateArticle company={company} update={update}/>
+    <ChartView company={company} chart={everyone} selected={update.number}/>
+  </div>
 }
 
 view UpdateArticle(company: Profile, update: Published) {
