@@ -5,14 +5,15 @@
 :root {
   --font-heading: "Iowan Old Style", Charter, "Palatino Linotype", Georgia, "Liberation Serif", serif;
   --font-size: 15px;
-  --warmer: light-dark(#c2410c, #fb923c);
+  --warmer: light-dark(#b93d0a, #fb923c);
   --unchanged: light-dark(#736b64, #a8a29e);
   --cooler: light-dark(#1d6fb8, #7db9f0);
   --won: light-dark(#17794a, #5fd39a);
   --lost: light-dark(#3b3531, #d6d3d1);
   --new-name: light-dark(#8347ad, #c9a2e8);
   --old-name: light-dark(#cfc6bc, #5d554e);
-  --warm-paper: light-dark(#fff6ec, #2b2018);
+  --selected: light-dark(#f5edfa, #2c2235);
+  --warm-paper: light-dark(#fff1e2, #2b2018);
 }
 
 /* Whatever is drawn for a mark takes its color from --mark. */
@@ -22,12 +23,15 @@
 .mark-won { --mark: var(--won) }
 .mark-lost { --mark: var(--lost) }
 
+.standing-vanished_warming { background: var(--warm-paper); color: var(--warmer) }
+
 /* A prospect's name, as a link to its history. */
 a.prospect { color: inherit; text-decoration: none }
 a.prospect:hover { text-decoration: underline }
 
 h1 { font-size: 2.1rem; letter-spacing: -0.015em }
-h2 { font-size: 1.3rem }
+h2 { font-family: var(--font-heading); font-size: 1.35rem }
+p { margin-block: 0 }
 main { overflow-wrap: anywhere }
 button, th, .badge { overflow-wrap: normal }
 

@@ -4,20 +4,34 @@ import server/backend { Tx, User }
 import ../share/words { Name }
 import ./access { Member, Role }
 import ./account
+import ./shown { Record, Summary }
 import ./state { Company, State }
 
-// `latest` is the number of the last update, or 0 if there's none.
-pub data Profile { key id: Text, name: Name, founder: Text, role: Role, latest: Int }
+// `latest` is the number of the last update, or 0 if there's none. `pinned` are the prospects that
+// the next has to mention.
+pub data Profile {
+  key id: Text,
+  name: Name,
+  founder: Text,
+  role: Role,
+  latest: Int,
+  published_at: Moment?,
+  vanished_warming: Int,
+  pinned: List<Summary>,
+}
 
 fn profile(db: State, member: Member) -> Profile {
-  company = member.company(db)
-  founder = account.name_of(db, company.founder_id)
+  (company, record) = (member.company(db), Record(db, member))
+  prospects = record.summaries()
   Profile {
     id: member.company_id,
     name: company.name,
-    founder,
+    founder: account.name_of(db, company.founder_id),
     role: member.role,
-    latest: db.next_number(member.company_id) - 1,
+    latest: record.story.latest,
+    published_at: record.updates.last()?.published_at,
+    vanished_warming: prospects.count(prospect => prospect.standing is :vanished_warming),
+    pinned: prospects.filter(prospect => not prospect.asks.is_empty()),
   }
 }
 

@@ -29,16 +29,11 @@ pub data Desk {
 export query desk(user: User, db: State, company_id: Text) -> Desk {
   founder = access.founder(db, user, company_id)
   (record, lines, number) = (Record(db, founder), founder.draft(db), db.next_number(company_id))
-  var left_out = List<Summary>()
-  for key, prospect in record.story.prospects {
-    if not mentions(lines, key) { left_out.push(record.summary(key, prospect)) }
-  }
-
   Desk {
     contents: contents(db, founder),
     lines: lines.map(line => record.line(number, line, record.asks)),
     good_news: record.story.good_news(number, lines),
-    left_out,
+    left_out: record.summaries().filter(prospect => not mentions(lines, prospect.key)),
   }
 }
 

@@ -30,6 +30,7 @@ pub fn asks_of(db: State, member: Member, pins: [Pin]) -> List<Ask> {
 // are the pins that are on it.
 pub data Summary {
   key number: Int,
+  key: Text,
   name: Name,
   standing: Standing,
   silence: Int,
@@ -60,12 +61,18 @@ pub fn Record.new(db: State, member: Member) -> Record {
 pub fn Record.summary(self, key: Str, prospect: Prospect) -> Summary {
   Summary {
     number: prospect.number,
+    key,
     name: prospect.name,
     standing: @story.standing(prospect),
     silence: @story.latest - prospect.last.update,
     last: prospect.last,
     asks: @asks.filter(ask => ask.prospect == key),
   }
+}
+
+// Every prospect, in the order that they first came up.
+pub fn Record.summaries(self) -> List<Summary> {
+  @story.prospects.map((key, prospect) => @summary(key, prospect))
 }
 
 // Shows a line of the update with this number, which answers `asks`.

@@ -15,9 +15,10 @@ h3 {
 h3.vanished_warming { color: var(--warmer) }
 
 /* A name, its track, and room for a pin. */
-.chart-row { display: grid; grid-template-columns: 10.5rem minmax(0, 1fr) 3rem; align-items: center; margin: 0 }
+.chart-row { display: grid; grid-template-columns: 10.5rem minmax(0, 1fr) 2rem; align-items: center; margin: 0 }
 li.chart-row:hover { background: var(--muted) }
-.chart-row > a { padding-inline-end: 0.5rem; font-size: 0.9rem; line-height: 1.2 }
+.name { display: grid; padding: 0.15rem 0.5rem 0.15rem 0; font-size: 0.9rem; line-height: 1.2 }
+.pinned { color: var(--primary-text); font-size: 0.75rem }
 
 @container (width < 33rem) {
   .chart-row { grid-template-columns: minmax(0, 1fr) auto; padding-top: 0.35rem }

@@ -2,10 +2,11 @@
 import locale
 import widgets/tooltips
 import ../../share/marks { Mark, Standing }
-import ../../src/chart { Chart, Column }
+import ../../src/chart { Chart, Column, Trail }
 import ../../src/companies { Profile }
 import ./line_views { describe, new_name_percent }
 import ./mark_views { MarkDot }
+import ./pin_button { PinButton }
 import ./trail_view { TrailView }
 
 // `selected` is the number of the update that's being read.
@@ -41,18 +42,30 @@ pub view ChartView(company: Profile, chart: Chart, selected: Int) {
       <h3 class={standing.name}>"{standing.label} · {trails.size}"</h3>
       <ul>
         for trail in trails key trail.prospect.number {
-          <li class="chart-row" id="trail-{trail.prospect.number}">
-            <a class="prospect" href="/c/{company.id}/prospects/{trail.prospect.number}">
-              {trail.prospect.name}
-            </a>
-            <TrailView trail={trail} numbers={@numbers} selected={selected}/>
-          </li>
+          <ProspectRow company={company} trail={trail} numbers={@numbers} selected={selected}/>
         }
       </ul>
     }
     <Legend/>
     <tooltips.Tooltips delay={100ms}/>
   </section>
+}
+
+view ProspectRow(company: Profile, trail: Trail, numbers: List<Int>, selected: Int) {
+  live prospect = trail.prospect
+
+  <li class="chart-row" id="trail-{@prospect.number}">
+    <div class="name">
+      <a class="prospect" href="/c/{company.id}/prospects/{@prospect.number}">{@prospect.name}</a>
+      if not @prospect.asks.is_empty() {
+        <small class="pinned">
+          "Pinned by {locale.list(@prospect.asks.map(ask => ask.adviser))}"
+        </small>
+      }
+    </div>
+    <TrailView trail={trail} numbers={numbers} selected={selected}/>
+    <PinButton company={company} prospect={@prospect} is_compact={true}/>
+  </li>
 }
 
 view Bar(company_id: Str, column: Column, tallest: Int, is_selected: Bool) {

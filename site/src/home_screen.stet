@@ -1,5 +1,6 @@
 // The first screen after signing in: a person's invitations and companies.
 import icons { Icon }
+import locale
 import router
 import ../../src/companies { Profile }
 import ../../src/invitations { Received }
@@ -70,5 +71,20 @@ view CompanyCard(company: Profile) {
         :adviser => "You advise {company.founder}"
       }
     </p>
+    if company.published_at is some(moment) {
+      <p>"Update {company.latest}, on {locale.moment_date(moment)}"</p>
+    } else {
+      <p>"No updates yet"</p>
+    }
+    <div class="row">
+      if company.vanished_warming > 0 {
+        <span class="badge standing-vanished_warming">
+          "{company.vanished_warming} vanished while warming"
+        </span>
+      }
+      if not company.pinned.is_empty() {
+        <span class="badge primary">"{company.pinned.size} pinned"</span>
+      }
+    </div>
   </li>
 }

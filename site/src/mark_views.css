@@ -17,4 +17,3 @@
 .dot.new { box-shadow: 0 0 0 2px var(--background), 0 0 0 3.5px var(--new-name) }
 
 .word { color: var(--mark); font-size: 0.85rem; font-weight: 600 }
-.standing-vanished_warming { background: var(--warm-paper); color: var(--warmer) }

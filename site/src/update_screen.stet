@@ -8,6 +8,7 @@ import ../../src/updates { Published }
 import ./chart_view { ChartView }
 import ./company_layout { CompanyLayout }
 import ./line_views { GoodNewsNote, LineView }
+import ./missing_view { MissingView }
 
 view LatestUpdate(company_id: Text) at "/c/{company_id}" in CompanyLayout {
   live company = await Server.companies.one(company_id)
@@ -36,6 +37,7 @@ view NumberedUpdate(
 
 view Reading(company: Profile, update: Published, everyone: Chart) {
   <title>"Update {update.number} · {company.name}"</title>
+  <MissingView company={company} prospects={everyone.trails.map(trail => trail.prospect)}/>
   <div class="reading">
     <UpdateArticle company={company} update={update}/>
     <ChartView company={company} chart={everyone} selected={update.number}/>

@@ -1,0 +1,2 @@
+.mine { color: var(--primary-text) }
+.mine :global(svg) { fill: currentColor }
