@@ -9,6 +9,7 @@ import ./companies
 import ./drafts
 import ./invitations
 import ./pins
+import ./prospects
 import ./publishing
 import ./reset
 import ./state { database }
@@ -30,6 +31,7 @@ pub fn add(edit router: backend.Router) {
   drafts.add_routes(edit router)
   invitations.add_routes(edit router)
   pins.add_routes(edit router)
+  prospects.add_routes(edit router)
   publishing.add_routes(edit router)
   reset.add_routes(edit router)
   updates.add_routes(edit router)

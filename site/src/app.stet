@@ -6,7 +6,9 @@ import ./layout { Layout }
 import ./account_screen
 import ./advisers_screen
 import ./draft_screen
+import ./history_screen
 import ./home_screen
+import ./prospects_screen
 import ./reset_screens
 import ./sign_in { SignInForm }
 import ./update_screen

@@ -22,9 +22,9 @@ pub view CompanyLayout(company_id: Text, children: view()) at "/c/{company_id}" 
           <Icon name={icons.newspaper}/>
           "Updates"
         </a>
-        <a href="/c/{company_id}/advisers" aria-current={if @section == "advisers" { "page" }}>
-          <Icon name={icons.users}/>
-          "Advisers"
+        <a href="/c/{company_id}/prospects" aria-current={if @section == "prospects" { "page" }}>
+          <Icon name={icons.list}/>
+          "Prospects"
         </a>
         if @company.role is :founder {
           <a href="/c/{company_id}/draft" aria-current={if @section == "draft" { "page" }}>
@@ -32,6 +32,10 @@ pub view CompanyLayout(company_id: Text, children: view()) at "/c/{company_id}" 
             "Draft"
           </a>
         }
+        <a href="/c/{company_id}/advisers" aria-current={if @section == "advisers" { "page" }}>
+          <Icon name={icons.users}/>
+          "Advisers"
+        </a>
       </nav>
     }
     children()

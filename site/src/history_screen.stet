@@ -1,0 +1,60 @@
+// All that was ever said about one prospect, with the silences in between.
+import locale
+import ../../src/companies
+import ../../src/prospects { Entry }
+import ./company_layout { CompanyLayout }
+import ./line_views { AskNote }
+import ./mark_views { MarkDot, MarkWord, StandingBadge }
+import ./pin_button { PinButton }
+
+view HistoryScreen(
+  company_id: Text,
+  number: Int,
+) at "/c/{company_id}/prospects/{number}" in CompanyLayout {
+  live company = await Server.companies.one(company_id)
+  live history = await Server.prospects.history(company_id, number)
+  live today = @history.today
+
+  <title>"{@today.name} · {@company.name}"</title>
+  <div class="stack history">
+    <div class="row">
+      <h1>{@today.name}</h1>
+      <StandingBadge standing={@today.standing}/>
+      <div class="end"><PinButton company={@company} prospect={@today}/></div>
+    </div>
+    for ask in @today.asks { <AskNote ask={ask}/> }
+    <ol class="card">
+      for at, entry in @history.entries key entry.mention.update {
+        if entry.silence_before > 0 {
+          <li class="silence">
+            "Left out of {entry.silence_before.with_noun("update", "updates")}"
+          </li>
+        }
+        <EntryView company_id={company_id} entry={entry} is_first={at == 0}/>
+      }
+      if @today.silence > 0 and @today.standing is not :won | :lost {
+        <li class="silence">
+          "No word in the {@today.silence.with_noun("update", "updates")} since"
+        </li>
+      }
+    </ol>
+  </div>
+}
+
+view EntryView(company_id: Str, entry: Entry, is_first: Bool) {
+  live mention = entry.mention
+
+  <li class="entry">
+    <MarkDot mark={@mention.mark} is_new={is_first}/>
+    <div>
+      <p class="when">
+        <MarkWord mark={@mention.mark}/>
+        " in "
+        <a href="/c/{company_id}/updates/{@mention.update}">"update {@mention.update}"</a>
+        ", on {locale.moment_date(entry.published_at)}"
+      </p>
+      for ask in entry.asks { <AskNote ask={ask}/> }
+      <p class="news">{@mention.news}</p>
+    </div>
+  </li>
+}
