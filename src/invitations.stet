@@ -2,18 +2,41 @@
 // tells the founder whether it has an account.
 import calls
 import email { Email }
-import server/backend { Now, User }
+import server/backend { Now, Tx, User }
 import ./access
 import ./account
+import ./notices { Notice }
 import ./state { Invitation, Seat, State }
 
 const max_advisers = 50
+const max_per_day = 50
 
-export mutation send(user: User, now: Now, edit db: State, company_id: Text, email: Email) {
+export mutation send(
+  user: User,
+  now: Now,
+  edit db: State,
+  edit tx: Tx,
+  company_id: Text,
+  email: Email,
+) {
   founder = access.founder(db, user, company_id)
   address = "{email.local_part}@{email.domain}".lower_ascii()
   if refusal(db, founder, address) is some(reason) { fail calls.invalid(reason, field: "email") }
+  count_against_limit(edit db, user.id, now)
   db.invitations.put((company_id, address), Invitation { sent_at: now })
+  notices.queue(edit tx, Notice { company_id, address, topic: :invitation })
+}
+
+// Anyone can start a company, so without this anyone could use the site to flood a mailbox.
+fn count_against_limit(edit db: State, user_id: Str, now: Moment) {
+  var person = db.people.get(user_id) else panic("joining saves a person")
+  person.invited_at.retain(moment => now - moment < 24h)
+  if person.invited_at.size >= max_per_day {
+    fail calls.invalid("You've sent {max_per_day} invitations in a day. Please try again tomorrow.")
+  }
+
+  person.invited_at.push(now)
+  db.people.put(user_id, person)
 }
 
 fn refusal(db: State, founder: access.Member, address: Str) -> Text? {

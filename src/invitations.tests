@@ -51,6 +51,21 @@ test "a founder can't invite themselves, or anyone twice, or more than there's r
   })
 }
 
+test "withdrawing an invitation doesn't get round the daily limit" {
+  play(() => {
+    team = tidewater()
+    for _ in 0..50 {
+      team.invite("ivy")
+      team.founder.send(Server.invitations.withdraw(team.id, "ivy@example.com"))
+    }
+
+    scenarios.wait(23h)
+    expect team.invite("ivy") fails e and e.message.contains("try again tomorrow")
+    scenarios.wait(1h)
+    team.invite("ivy")
+  })
+}
+
 test "an adviser sees no addresses, and can't invite or remove anyone" {
   play(() => {
     team = tidewater()

@@ -1,9 +1,10 @@
 // Turning the draft into the next update, which answers every pin.
 import calls { Seen }
-import server/backend { Now, User }
+import server/backend { Now, Tx, User }
 import server/private_rows { Private }
 import ./access { Member }
 import ./drafts { Contents }
+import ./notices { Notice }
 import ./state { Lines, Pin, State, Update, story_of }
 import ./story { Line, mentions }
 
@@ -11,6 +12,7 @@ export mutation publish(
   user: User,
   now: Now,
   edit db: State,
+  edit tx: Tx,
   company_id: Text,
   reviewed: Seen<Contents>,
 ) {
@@ -34,6 +36,18 @@ export mutation publish(
 
   db.drafts.remove(company_id)
   _ = db.pins.remove_range(:under(company_id))
+  tell_advisers(db, edit tx, founder, number)
+}
+
+fn tell_advisers(db: State, edit tx: Tx, founder: Member, number: Int) {
+  for (id, _) in founder.seats(db) {
+    address = founder.email_of(db, id) else continue
+    notices.queue(edit tx, Notice {
+      company_id: founder.company_id,
+      address,
+      topic: :update(number, id),
+    })
+  }
 }
 
 // What keeps a draft from being published. `unanswered` has the keys of the pinned prospects.

@@ -8,6 +8,7 @@ import ./chart
 import ./companies
 import ./drafts
 import ./invitations
+import ./notices
 import ./pins
 import ./prospects
 import ./publishing
@@ -38,6 +39,7 @@ pub fn add(edit router: backend.Router) {
   backend.add_sign_out(edit router, database)
   router.background(() => account_mail.send_codes(database))
   router.background(() => account_mail.send_links(database))
+  router.background(() => notices.send_queued())
 }
 
 // Says who sent each request.

@@ -7,8 +7,9 @@ import ../share/words { Name, Question }
 import ./rules
 import ./story { Line, Story }
 
-// The address has been confirmed by a mailed code, and is in lower case.
-pub data Person { name: Name, email: Text }
+// The address has been confirmed by a mailed code, and is in lower case. `invited_at` has the times
+// of the last invitations that this person sent.
+pub data Person { name: Name, email: Text, invited_at: List<Moment> = [] }
 
 pub data Company { name: Name, founder_id: Text }
 pub data CompanyIndexes { founder: store.Index<Text> }

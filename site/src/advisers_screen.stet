@@ -115,7 +115,9 @@ view InviteForm(company_id: Text) {
   >
     <h2>"Invite an adviser"</h2>
     <Field label="Their email" name="email" type="email" required autocomplete="off"/>
-    <p class="muted">"They'll see every update that you've published, and never a draft."</p>
+    <p class="muted">
+      "We'll email them. They'll see every update that you've published, and never a draft."
+    </p>
     <button class="primary">"Invite"</button>
   </form>
 }

@@ -1,0 +1,72 @@
+// The mail that tells someone of an invitation or a new update. Each is queued in the change that
+// causes it, so a crash can't lose it. None names a prospect, since mail gets forwarded.
+import error
+import json { Json }
+import smtp
+import unicode
+import server/backend { Tx }
+import server/jobs
+import server/mail
+import ./account
+import ./mail_settings { Mailer }
+import ./state { State, database }
+
+pub type Topic = invitation | update(number: Int, adviser_id: Text)
+pub Topic is Json { is_saved = true }
+
+pub data Notice { company_id: Text, address: Text, topic: Topic }
+pub Notice is Json { is_saved = true }
+
+data Notices {}
+
+Notices is jobs.Queue {
+  name = "notices"
+  Value = Notice
+}
+
+pub fn queue(edit tx: Tx, notice: Notice) { Notices {}.add(edit tx, notice.company_id, notice) }
+
+// Runs until the server stops. `account_mail.send_links` logs what's wrong with the settings.
+pub fn send_queued() {
+  (mailer, site_url) = (mail_settings.mailer(), mail_settings.site_url()) catch _ { return }
+  Notices {}.run_calls(database, :one_peer, job => {
+    if letter_for(database.state(), job.value, site_url) is some(letter) {
+      send(mailer, job.value.address, letter)
+    }
+  })
+}
+
+data Letter { subject: Text, text: Text }
+
+// Returns none if the invitation or the adviser has gone since the notice was queued.
+fn letter_for(db: State, notice: Notice, site_url: Href) -> Letter? {
+  company = try db.companies.get(notice.company_id)
+  founder = account.name_of(db, company.founder_id)
+  match notice.topic {
+    :invitation if db.invitations.has((notice.company_id, notice.address)) => Letter {
+      subject: "{founder} has invited you to advise {company.name}",
+      text: "To accept, and read their weekly updates, sign in or create an account with this address.\n\n{site_url}\n",
+    }
+    :update(number, adviser_id) if db.is_adviser(notice.company_id, adviser_id) => {
+      link: Href = "{site_url}/c/{notice.company_id}/updates/{number}"
+      Letter {
+        subject: "{company.name}: update {number}",
+        text: "{founder} has published a new update. See who is in it, and who isn't.\n\n{link}\n",
+      }
+    }
+    else => none
+  }
+}
+
+// If this fails, it's called again later.
+fn send(mailer: Mailer, to: Str, letter: Letter) {
+  address = smtp.Address.parse_international(to) else fail jobs.give_up(error.other("bad address"))
+  message = smtp.Mail {
+    sender: smtp.Mailbox { name: "", address: mailer.sender },
+    to: [smtp.Mailbox { name: "", address }],
+    subject: unicode.words(letter.subject).join(" "),  // A name could have a line break in it.
+    text: letter.text,
+  }
+
+  with mail.Transport = mailer.relay { jobs.require_sent(mail.try_send("", message)) }
+}
