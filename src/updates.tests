@@ -1,6 +1,6 @@
-import test_tabs { css }
+import test_tabs { css, open_tab }
 import server/scenarios { becomes_true }
-import ./account { joined }
+import ./account { joined, sign_in_by_form }
 import ./helpers { tidewater }
 import ./main { play }
 
@@ -80,5 +80,21 @@ test "there's no reading an update that isn't published, or another company's" {
     }
 
     expect joined("sam").send(Server.updates.one(team.id, 1)) fails e and e.kind is :not_found
+  })
+}
+
+test "a mailed link shows a visitor only the welcome, and the update once they sign in"
+    with test_tabs {
+  play(() => {
+    team = tidewater()
+    _ = team.add_adviser("ada")
+    team.publish_three()
+    tab = open_tab("/c/{team.id}/updates/2")
+    expect tab.is_visible("Whatever Happened to Them") and not tab.screen().contains("Tidewater")
+    sign_in_by_form(tab, "ada", "a-password")
+    expect tab.is_visible("Update 2")
+    tab.click("Your menu")
+    tab.click("Sign out")
+    expect tab.is_visible("Sign in")
   })
 }
