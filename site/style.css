@@ -31,12 +31,18 @@ a.prospect:hover { text-decoration: underline }
 
 h1 { font-size: 2.1rem; letter-spacing: -0.015em }
 h2 { font-family: var(--font-heading); font-size: 1.35rem }
-p { margin-block: 0 }
+:where(main, dialog) :where(div, li, form, section) > p { margin-block: 0 }
 main { overflow-wrap: anywhere }
 button, th, .badge { overflow-wrap: normal }
 
 .brand { min-width: 0; font-family: var(--font-heading); font-size: 1.15rem }
-.brand span, .user-name { max-width: 14rem; overflow: hidden; text-overflow: ellipsis; white-space: nowrap }
+
+.brand span, .user-name {
+  max-width: 14rem;
+  overflow: hidden;
+  text-overflow: ellipsis;
+  white-space: nowrap;
+}
 
 /* A main column with a narrower one beside it, which goes below on a phone. */
 .with-aside { display: grid; grid-template-columns: minmax(0, 1fr); gap: 2rem; align-items: start }
@@ -45,7 +51,13 @@ button, th, .badge { overflow-wrap: normal }
 }
 
 /* A row of the chart, with a column for each update. */
-.track { display: grid; grid-auto-flow: column; grid-auto-columns: minmax(0, 1fr); align-self: stretch }
+.track {
+  display: grid;
+  grid-auto-flow: column;
+  grid-auto-columns: minmax(0, 4.5rem);
+  align-self: stretch;
+}
+
 .track > .selected { background: var(--secondary) }
 
 .lines { padding: 0; list-style: none }

@@ -40,7 +40,7 @@ test "a prospect's history has its mentions, its silences and what was asked" wi
     expect tab.texts(css("h1, .history .badge, .history li p, .silence")) == [
       "Acme", "Missed one update", "Warmer in update 1, on Mar 1, 2027", "Some news.",
       "Left out of 2 updates", "Cooler in update 4, on Mar 3, 2027", "ada asked: Any word?",
-      "They've gone quiet.", "No word in the 1 update since",
+      "They've gone quiet.", "Left out of 1 update since",
     ]
     tab.visit("/c/{team.id}/prospects/3")
     expect tab.texts(css("h1, .history .badge, .silence")) == ["Cole", "Won"]

@@ -99,4 +99,7 @@ view Legend() {
     for mark in Mark.all { <span><MarkDot mark={mark}/>{mark.label}</span> }
     <span><span class="ring"></span>"First mention"</span>
   </div>
+  <p class="terms">
+    "Each column is an update. Good news is a line marked warmer or won. A prospect has vanished after two updates without a mention, unless it was won or lost."
+  </p>
 }

@@ -32,17 +32,17 @@ view DraftScreen(company_id: Text) at "/c/{company_id}/draft" in CompanyLayout {
       "Review and publish"
     </button>
   </header>
-  if not @unanswered.is_empty() {
-    <p class="alert primary" role="status">
-      <Icon name={icons.pin}/>
-      "You can't publish until you say what happened to {locale.list(@unanswered)}."
-    </p>
-  }
   if @reviewing is some(reviewed) {
     <ReviewDialog company_id={company_id} desk={reviewed} on.close={@reviewing = none}/>
   }
   <div class="with-aside">
     <div class="stack">
+      if not @unanswered.is_empty() {
+        <p class="alert primary" role="status">
+          <Icon name={icons.pin}/>
+          "You can't publish until you say what happened to {locale.list(@unanswered)}."
+        </p>
+      }
       <NewLineForm company_id={company_id} known={@desk.left_out} chosen={edit @chosen}/>
       <DraftLines company_id={company_id} desk={@desk}/>
     </div>

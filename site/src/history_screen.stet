@@ -33,9 +33,7 @@ view HistoryScreen(
         <EntryView company_id={company_id} entry={entry} is_first={at == 0}/>
       }
       if @today.silence > 0 and @today.standing is not :won | :lost {
-        <li class="silence">
-          "No word in the {@today.silence.with_noun("update", "updates")} since"
-        </li>
+        <li class="silence">"Left out of {@today.silence.with_noun("update", "updates")} since"</li>
       }
     </ol>
   </div>

@@ -8,10 +8,11 @@
 
 .company { position: relative; display: grid; gap: 0.35rem; align-content: start }
 .company:hover { border-color: var(--ring) }
-.company h2 { font-size: 1.5rem }
+.company h2 { margin: 0; font-size: 1.5rem }
 .company a { color: inherit; text-decoration: none }
 
 /* The link covers its whole card. */
 .company a::after { content: ""; position: absolute; inset: 0 }
 
 .invitation { background: var(--selected) }
+section { border-top: 1px solid var(--border) }

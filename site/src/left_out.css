@@ -7,3 +7,5 @@ h2 { margin: 0; font-size: 1.15rem }
 ul { padding: 0; list-style: none }
 li { display: flex; align-items: start; gap: 0.75rem; margin: 0.85rem 0 0 }
 li > div { display: grid; flex: 1; gap: 0.15rem }
+button { border: 1px solid var(--border); background: var(--card) }
+button:hover { border-color: var(--input) }

@@ -52,8 +52,8 @@ pub view LineEditor(company_id: Text, line: ShownLine, known: List<Summary>, on.
   >
     <LineFields id="edited-line" wording={edit @wording} known={known}/>
     <footer>
-      <button>"Save"</button>
       <button type="button" class="ghost" on.click={on.close()}>"Cancel"</button>
+      <button>"Save"</button>
     </footer>
   </form>
 }

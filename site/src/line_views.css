@@ -1,4 +1,10 @@
-.line { display: grid; grid-template-columns: auto minmax(0, 1fr); gap: 0.85rem; padding-inline-start: 4px }
+.line {
+  display: grid;
+  grid-template-columns: auto minmax(0, 1fr);
+  gap: 0.85rem;
+  padding-inline-start: 4px;
+}
+
 .body { display: grid; gap: 0.3rem; justify-items: start }
 .heading { display: flex; flex-wrap: wrap; align-items: baseline; gap: 0.15rem 0.6rem }
 h3 { margin: 0; font-family: var(--font-sans); font-size: 1rem; line-height: 1.5rem }

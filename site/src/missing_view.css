@@ -1,4 +1,11 @@
-.missing { margin-block: 0 1rem; padding: 1.1rem 1.25rem 1.25rem; border: 0; border-radius: 0.75rem; background: var(--warm-paper) }
+.missing {
+  margin-block: 0 1.75rem;
+  padding: 1.1rem 1.25rem 1.25rem;
+  border: 0;
+  border-radius: 0.75rem;
+  background: var(--warm-paper);
+}
+
 .title { display: flex; flex-wrap: wrap; align-items: baseline; gap: 0.1rem 0.9rem }
 .title button { margin-inline-start: auto }
 h2 { margin: 0; color: var(--warmer) }
@@ -26,3 +33,9 @@ li {
 .name { display: flex; align-items: center; justify-content: space-between; gap: 0.5rem }
 h3 { margin: 0; font-size: 1rem }
 q { font: italic 1.1rem/1.3 var(--font-heading) }
+
+/* On a phone the cards scroll sideways, so that they don't push the update off the screen. */
+@media (width < 42rem) {
+  ul { display: flex; overflow-x: auto; scroll-snap-type: x mandatory }
+  li { flex: 1 0 86%; min-width: 0; scroll-snap-align: start }
+}

@@ -14,9 +14,9 @@ view ProspectsScreen(company_id: Text) at "/c/{company_id}/prospects" in Company
     data_table.column("news", "Last word", sortable: false, cell_class: "wrap", also_shows: [
       "mark",
     ]),
-    data_table.column("first_update", "First update"),
+    data_table.column("first_update", "First update", cell_class: "wide-only"),
     data_table.column("last_update", "Last update"),
-    data_table.column("mentions", "Mentions"),
+    data_table.column("mentions", "Mentions", cell_class: "wide-only"),
   ]
   live table =
     data_table.table(@rows, row => "{row.number}", @columns, default_sort: "standing,name")

@@ -18,6 +18,7 @@ pub view ReviewDialog(company_id: Text, desk: Desk, on.close) {
   <dialog.Dialog class="review" aria-label="Review update {@number}" on.close={on.close()}>
     <form
       on.submit={
+        // allow(unchecked-edit): `desk` is a copy, which no refresh changes.
         await Server.publishing.publish(company_id, Seen.of(desk.contents))
         toasts.show("Update {@number} is published.", kind: :success)
         router.push("/c/{company_id}")
@@ -37,8 +38,8 @@ pub view ReviewDialog(company_id: Text, desk: Desk, on.close) {
       }
       <p class="muted">"Once it's published, it can't be edited or taken down."</p>
       <footer>
-        <button class="primary">"Publish update {@number}"</button>
         <button type="button" class="ghost" on.click={on.close()}>"Back to the draft"</button>
+        <button class="primary">"Publish update {@number}"</button>
       </footer>
     </form>
   </dialog.Dialog>

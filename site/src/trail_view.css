@@ -1,7 +1,23 @@
-.cell { position: relative; isolation: isolate; display: grid; place-items: center; min-height: 2.1rem; --dot-size: 1.1rem }
+.cell {
+  position: relative;
+  isolation: isolate;
+  display: grid;
+  place-items: center;
+  min-height: 2.1rem;
+  --dot-size: 1.1rem;
+}
 
 /* Each cell draws the half of a stroke on either side of its middle. */
-.cell::before, .cell::after { content: ""; position: absolute; z-index: -1; top: calc(50% - 1px); width: 50%; height: 2px; print-color-adjust: exact }
+.cell::before, .cell::after {
+  content: "";
+  position: absolute;
+  z-index: -1;
+  top: calc(50% - 1px);
+  width: 50%;
+  height: 2px;
+  print-color-adjust: exact;
+}
+
 .cell::before { inset-inline-start: 0 }
 .cell::after { inset-inline-end: 0 }
 .from-solid::before, .to-solid::after { background: var(--old-name) }

@@ -7,6 +7,7 @@ import ../../src/shown { Summary }
 import ../../src/updates { Published }
 import ./chart_view { ChartView }
 import ./company_layout { CompanyLayout }
+import ./example_chart { ExampleChart }
 import ./line_views { GoodNewsNote, LineView }
 import ./missing_view { MissingView }
 
@@ -102,7 +103,7 @@ view Pager(company: Profile, number: Int) {
 }
 
 view NothingYet(company: Profile) {
-  <div class="empty">
+  <div class="stack nothing-yet">
     <h1>"No updates yet"</h1>
     if company.role is :founder {
       <p>
@@ -115,5 +116,6 @@ view NothingYet(company: Profile) {
     } else {
       <p>"When {company.founder} publishes the first, you'll read it here."</p>
     }
+    <ExampleChart/>
   </div>
 }
