@@ -16,7 +16,7 @@ fn draft_lines(tab: BrowserTab) -> List<Text> {
   tab.texts(css(".draft h3, .draft .word, .draft .news"))
 }
 
-test "a founder adds, corrects and removes a line" {
+test "a founder adds, corrects and removes a line, and undoes that" {
   play(() => {
     team = tidewater()
     tab = team.founder.open_tab("/c/{team.id}")
@@ -32,6 +32,8 @@ test "a founder adds, corrects and removes a line" {
     expect draft_lines(tab) == ["Acme", "Lost", "No reply."]
     tab.click("Remove Acme")
     expect draft_lines(tab).is_empty()
+    tab.click("Undo")
+    expect draft_lines(tab) == ["Acme", "Lost", "No reply."]
   })
 }
 
@@ -65,6 +67,7 @@ test "the founder is reminded of each open prospect until the draft mentions it"
       "In your last update", "Elm", "Already vanished", "Acme",
     ]
 
+    expect tab.texts(css("nav .badge")) == ["1 pinned"]
     tab.click("Write about Birch")
     finish_line(tab, "Lost", "They built their own.")
     tab.type("Prospect", "du")

@@ -30,6 +30,9 @@ pub view CompanyLayout(company_id: Text, children: view()) at "/c/{company_id}" 
           <a href="/c/{company_id}/draft" aria-current={if @section == "draft" { "page" }}>
             <Icon name={icons.pen_line}/>
             "Draft"
+            if not @company.pinned.is_empty() {
+              <span class="badge primary wide-only">"{@company.pinned.size} pinned"</span>
+            }
           </a>
         }
         <a href="/c/{company_id}/advisers" aria-current={if @section == "advisers" { "page" }}>

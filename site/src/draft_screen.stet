@@ -1,10 +1,11 @@
 // Where the founder writes the next update.
-import calls
+import calls { Seen }
 import icons { Icon }
 import locale
+import widgets/toasts
 import ../../share/words { Name }
 import ../../src/drafts { Desk }
-import ../../src/shown { ShownLine }
+import ../../src/shown { ShownLine, Wording }
 import ./company_layout { CompanyLayout }
 import ./left_out { LeftOut }
 import ./line_forms { LineEditor, NewLineForm }
@@ -92,9 +93,19 @@ view LineButtons(company_id: Text, line: ShownLine, on.edit) {
     <button
       class="ghost icon"
       aria-label="Remove {@name}"
-      on.click={await Server.drafts.remove_line(company_id, @decision.seen)}
+      on.click={remove_line(company_id, @decision.seen)}
     >
       <Icon name={icons.trash}/>
     </button>
   </div>
+}
+
+// This is outside the views, since its Undo has to outlast the line's row.
+action remove_line(company_id: Text, seen: Seen<Wording>) {
+  overlap if running
+
+  await Server.drafts.remove_line(company_id, seen)
+  if await toasts.show_with_button("Removed the line about {seen.value.name}.", "Undo") {
+    await Server.drafts.add_line(company_id, seen.value)
+  }
 }
