@@ -7,7 +7,11 @@ import ../share/words { Name, News }
 // `prospect` is the name's `prospect_key`, which links the lines about one prospect.
 pub data Line { prospect: Text, name: Name, mark: Mark, news: News }
 
-pub fn prospect_key(name: Str) -> Text { unicode.name_key(unicode.words(name).join(" ")) }
+// Capitals, spacing and invisible characters can't make an old name pass for a new one.
+pub fn prospect_key(name: Str) -> Text {
+  visible = unicode.split_where(name, unicode.is_default_ignorable).join("")
+  unicode.name_key(unicode.words(visible).join(" "))
+}
 
 pub fn mentions(lines: [Line], prospect: Str) -> Bool {
   lines.any(line => line.prospect == prospect)

@@ -33,8 +33,8 @@ test "a mention starts the count again" {
   expect standing_after([:warmer, none, none, :cooler]) == :current
 }
 
-test "capitals and spacing don't make a new prospect" {
-  story = Story.of([[line("Café Noir", :warmer)], [line(" CAFÉ\u{a0} noir ", :won)]])
+test "capitals, spacing and invisible characters don't make a new prospect" {
+  story = Story.of([[line("Café Noir", :warmer)], [line(" CAFÉ\u{a0} no\u{200b}ir ", :won)]])
   expect story.prospects.values().map(it => (it.name, it.mentions().size)) == [("Café Noir", 2)]
 }
 
