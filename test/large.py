@@ -1,0 +1,111 @@
+#!/usr/bin/env python3
+"""Starts the built server with no data, publishes three years of updates and then
+the largest that's allowed, and reads them back after the server is killed."""
+import json
+import os
+import re
+import subprocess
+import time
+import urllib.error
+import urllib.request
+
+URL = os.environ["URL"]
+WEEKS = 156
+browser = urllib.request.build_opener(urllib.request.HTTPCookieProcessor())
+
+
+class Refused(Exception):
+    pass
+
+
+def call(export, **arguments):
+    headers = {"content-type": "application/json", "origin": URL}
+    body = json.dumps(arguments, ensure_ascii=False).encode()
+    try:
+        with browser.open(urllib.request.Request(f"{URL}/_calls/{export}", body, headers)) as reply:
+            return json.loads(reply.read() or "null")
+    except urllib.error.HTTPError as refusal:
+        raise Refused(refusal.read().decode()) from None
+
+
+def eventually(attempt):
+    for _ in range(600):
+        try:
+            if result := attempt():
+                return result
+        except OSError:
+            pass
+        time.sleep(0.1)
+    raise TimeoutError(open("server.log").read())
+
+
+def start():
+    log = open("server.log", "a")
+    settings = {**os.environ, "SMTP": "log"}
+    return subprocess.Popen([os.environ["PROGRAM"]], stdout=log, stderr=log, env=settings)
+
+
+def wait_until_serving():
+    eventually(lambda: browser.open(f"{URL}/healthz"))
+
+
+def join():
+    account = {"name": "Fay", "email": "fay@example.com", "password": "a-long-password"}
+    call("account/join", **account, code=None)
+    code = eventually(lambda: re.search(r"mail: +(\w+-\w+-\w+)", open("server.log").read()))
+    call("account/join", **account, code=code[1])
+
+
+def write(company, name, news):
+    wording = {"name": name, "mark": "warmer", "news": news}
+    call("drafts/add_line", company_id=company, wording=wording)
+
+
+def publish(company):
+    contents = call("drafts/desk", company_id=company)["contents"]
+    call("publishing/publish", company_id=company, reviewed=contents)
+
+
+def publish_three_years(company):
+    # Each week has three new names, and the three from the week before.
+    for week in range(WEEKS):
+        for number in range(week * 3, week * 3 + 6):
+            write(company, f"Prospect {number}", "They asked for a quote.")
+        publish(company)
+
+
+def publish_the_largest(company):
+    for number in range(200):
+        write(company, f"{number:03}" + "🚚" * 77, "🎉" * 240)
+    try:
+        write(company, "One more", "There's no room for this.")
+        raise AssertionError("a line over the limit was accepted")
+    except Refused as refusal:
+        assert "only has room for 200 lines" in str(refusal), refusal
+    publish(company)
+
+
+def read_back(company):
+    began = time.monotonic()
+    chart = call("chart/around", company_id=company, number=None)
+    print(f"The chart took {time.monotonic() - began:.3f} s.")
+    standings = [trail["prospect"]["standing"] for trail in chart["trails"]]
+    assert standings == ["vanished_warming"] * (WEEKS * 3 - 3) + ["quiet"] * 6 + ["current"] * 200
+    assert chart["columns"][-2]["good_news"] == {"total": 6, "from_new_names": 3}
+    assert len(call("updates/one", company_id=company, number=WEEKS + 1)["lines"]) == 200
+
+
+server = start()
+try:
+    wait_until_serving()
+    join()
+    tidewater = call("companies/start", name="Tidewater")
+    publish_three_years(tidewater)
+    publish_the_largest(tidewater)
+    server.kill()
+    server.wait()
+    server = start()
+    wait_until_serving()
+    read_back(tidewater)
+finally:
+    server.kill()
