@@ -35,10 +35,10 @@ h2 { font-family: var(--font-heading); font-size: 1.35rem }
 main { overflow-wrap: anywhere }
 button, th, .badge { overflow-wrap: normal }
 
-.brand { min-width: 0; font-family: var(--font-heading); font-size: 1.15rem }
+.brand { min-width: 0; font-family: var(--font-heading); font-size: clamp(0.95rem, 4vw, 1.15rem) }
 
 .brand span, .user-name {
-  max-width: 14rem;
+  max-width: 18rem;
   overflow: hidden;
   text-overflow: ellipsis;
   white-space: nowrap;
@@ -60,7 +60,7 @@ button, th, .badge { overflow-wrap: normal }
 
 .track > .selected { background: var(--secondary) }
 
-.lines { padding: 0; list-style: none }
+.lines { margin: 0; padding: 0; list-style: none }
 .lines > li { margin: 0; padding-block: 0.9rem; border-top: 1px solid var(--border) }
 
 .short-form { max-width: 30rem }

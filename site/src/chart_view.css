@@ -34,6 +34,7 @@ li.chart-row:hover { background: var(--muted) }
 
 .column {
   display: grid;
+  grid-template-columns: minmax(0, 1fr);
   justify-items: center;
   border-radius: 6px;
   color: var(--muted-foreground);
@@ -54,7 +55,7 @@ li.chart-row:hover { background: var(--muted) }
   padding-top: 1.4rem;
 }
 
-.percent { color: var(--new-name); font-size: 0.66rem; white-space: nowrap }
+.percent { color: var(--new-name); font-size: min(0.66rem, 3cqi); white-space: nowrap }
 
 .bar {
   display: flex;

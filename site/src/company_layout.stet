@@ -31,7 +31,7 @@ pub view CompanyLayout(company_id: Text, children: view()) at "/c/{company_id}" 
             <Icon name={icons.pen_line}/>
             "Draft"
             if not @company.pinned.is_empty() {
-              <span class="badge primary wide-only">"{@company.pinned.size} pinned"</span>
+              <span class="badge wide-only">"{@company.pinned.size} pinned"</span>
             }
           </a>
         }

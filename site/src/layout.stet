@@ -34,7 +34,7 @@ pub view HomeLayout(children: view()) in Layout {
 
   <Shell user_name={@name}>
     view bar() {
-      <a class="brand" href="/"><Icon name={icons.circle_dashed}/>{app_name}</a>
+      <a class="brand" href="/"><Icon name={icons.circle_dashed}/><span>{app_name}</span></a>
     }
     children()
   </Shell>
