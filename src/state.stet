@@ -73,11 +73,17 @@ pub type State {
 
 pub State is store.Tables
 
+// The rules and the mutations share these helpers, so only their claims would notice a slip in one.
+
 pub fn State.is_founder(self, company_id: Str, user_id: Str) -> Bool {
+  claim result == (@companies.row(company_id)?.founder_id == user_id)
+
   @companies.get(company_id) is some(company) and company.founder_id == user_id
 }
 
 pub fn State.is_adviser(self, company_id: Str, user_id: Str) -> Bool {
+  claim result == (@seats.row((company_id, user_id)) is not none)
+
   @seats.has((company_id, user_id))
 }
 
@@ -85,7 +91,13 @@ pub fn State.email_of(self, user_id: Str) -> Text? { @people.get(user_id)?.email
 
 pub fn State.next_number(self, company_id: Str) -> Int { @updates.count_under(company_id) + 1 }
 
-pub fn State.pins_in(self, company_id: Str) -> List<Pin> { @pins.all().under(company_id).values() }
+pub fn State.pins_in(self, company_id: Str) -> List<Pin> {
+  claim every adviser_id: Text {
+    if @pins.row((company_id, adviser_id)) is some(pin) { result.has(pin) }
+  }
+
+  @pins.all().under(company_id).values()
+}
 
 // All that the reader's company has published, oldest first.
 pub fn State.published(self, reader: Reader) -> List<Update> {

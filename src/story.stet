@@ -14,6 +14,8 @@ pub fn prospect_key(name: Str) -> Text {
 }
 
 pub fn mentions(lines: [Line], prospect: Str) -> Bool {
+  claim result == any line in lines { line.prospect == prospect }
+
   lines.any(line => line.prospect == prospect)
 }
 
