@@ -1,5 +1,6 @@
 import calls { Edit, Seen }
 import server/access_test { Customer }
+import server/request_search
 import server/scenarios
 import server/two_worlds
 import ./account { joined }
@@ -42,6 +43,13 @@ test "nobody but the founder can tell that there's a draft" {
       _ = outsider.post_call(Server.publishing.publish(team.id, guess))
     }
   })
+}
+
+// This sends generated requests, and fails if one panics or gets a 500 in place of a refusal.
+// A seed takes half a minute, so it tries just two.
+test "no request breaks a rule" {
+  set_time_limit(10m)
+  request_search.run(play, each(0, 1), set_up_company)
 }
 
 const only_for_founders = """
