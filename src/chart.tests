@@ -84,3 +84,17 @@ test "a prospect stays on the chart after its mentions have scrolled off it" {
     expect drawing(tab, 1).join("") == "*warmer{".".repeat(23)}"
   })
 }
+
+test "each bar and mark explains itself, and the update that's being read is shaded" {
+  play(() => {
+    team = tidewater()
+    team.publish([("Acme", :warmer)])
+    scenarios.wait(48h)
+    team.write("Acme", :won, "Signed.")
+    team.publish([])
+    tab = team.founder.open_tab("/c/{team.id}")
+    expect tab.attribute(css(".cell.selected .dot"), "data-tip") == "Won in update 2: Signed."
+    expect tab.attribute(css(".column.selected"), "data-tip")
+      == "Update 2, Mar 3. 0% of the good news comes from brand-new names (0 of 1 line)."
+  })
+}

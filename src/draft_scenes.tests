@@ -76,6 +76,11 @@ test "the founder is reminded of each open prospect until the draft mentions it"
     expect tab.texts(css(".draft h3")) == ["Birch", "Dune"]
     expect tab.is_visible("Warmer in update 2: “Some news.”")
     expect tab.texts(css("aside strong")) == ["Elm", "Acme"]
+
+    // Elm has been mentioned twice, and it's the later mention that's quoted.
+    tab.click("Write about Elm")
+    finish_line(tab, "Won", "Signed.")
+    expect tab.is_visible("Warmer in update 3: “Some news.”")
   })
 }
 

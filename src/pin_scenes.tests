@@ -40,6 +40,8 @@ test "a long list of them is folded, and an empty one isn't drawn" {
     expect becomes_true(15s, () => tab.count(css(".missing h3")) == 3)
     tab.click("Show all 4")
     expect tab.texts(css(".missing h3")) == ["Acme", "Birch", "Cole", "Dune"]
+    tab.visit("/")
+    expect tab.texts(css(".company .badge")) == ["4 vanished while warming"]
   })
 }
 
