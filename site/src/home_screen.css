@@ -16,3 +16,4 @@
 
 .invitation { background: var(--selected) }
 section { border-top: 1px solid var(--border) }
+.first-visit { max-width: 38rem; font-size: 1.1rem }

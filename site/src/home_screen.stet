@@ -13,7 +13,7 @@ view HomeScreen() at "/" in HomeLayout {
   <h1>"Your companies"</h1>
   for invitation in @received { <InvitationCard invitation={invitation}/> }
   if @mine.is_empty() and @received.is_empty() {
-    <p class="empty">
+    <p class="muted first-visit">
       "If you're a founder, start your company below. If you're an adviser, ask the founder to invite the address that you joined with, and the invitation will appear here."
     </p>
   }
