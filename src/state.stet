@@ -87,7 +87,11 @@ pub fn State.is_adviser(self, company_id: Str, user_id: Str) -> Bool {
   @seats.has((company_id, user_id))
 }
 
-pub fn State.email_of(self, user_id: Str) -> Text? { @people.get(user_id)?.email }
+pub fn State.email_of(self, user_id: Str) -> Text? {
+  claim result == @people.row(user_id)?.email
+
+  @people.get(user_id)?.email
+}
 
 pub fn State.next_number(self, company_id: Str) -> Int { @updates.count_under(company_id) + 1 }
 
