@@ -11,11 +11,19 @@ pub type Role = founder | adviser
 // check.
 pub check Member { pub readonly company_id: Text, pub readonly id: Text, pub readonly role: Role }
 
+pub spec fn Member.is_for(self, user: User, company_id: Str) -> Bool {
+  @id == user.id and @company_id == company_id
+}
+
 const no_such_company = "There's no such company, or you aren't one of its advisers."
 
 // A stranger gets the same answer whether or not the company exists.
 pub fn member(db: State, user: User, company_id: Str) -> Member {
   claim succeeds == (db.is_founder(company_id, user.id) or db.is_adviser(company_id, user.id))
+  claim if succeeds {
+    result.is_for(user, company_id)
+      and (result.role == :founder) == db.is_founder(company_id, user.id)
+  }
 
   role: Role = if db.is_founder(company_id, user.id) {
     :founder
@@ -29,6 +37,9 @@ pub fn member(db: State, user: User, company_id: Str) -> Member {
 }
 
 pub fn founder(db: State, user: User, company_id: Str) -> Member {
+  claim succeeds == db.is_founder(company_id, user.id)
+  claim if succeeds { result.is_for(user, company_id) and result.role == :founder }
+
   found = member(db, user, company_id)
   if found.role != :founder {
     fail calls.forbidden("That's only for the company's founder.")
@@ -38,6 +49,9 @@ pub fn founder(db: State, user: User, company_id: Str) -> Member {
 }
 
 pub fn adviser(db: State, user: User, company_id: Str) -> Member {
+  claim succeeds == (db.is_adviser(company_id, user.id) and not db.is_founder(company_id, user.id))
+  claim if succeeds { result.is_for(user, company_id) and result.role == :adviser }
+
   found = member(db, user, company_id)
   if found.role != :adviser {
     fail calls.forbidden("That's only for the company's advisers.")
@@ -61,6 +75,9 @@ pub fn inviting(db: State, user: User) -> List<(Text, Company)> {
 
 // The key of this user's invitation from a company.
 pub fn own_invitation(db: State, user: User, company_id: Str) -> (Text, Text) {
+  claim succeeds == (db.email_of(user.id) is some(own) and db.invitations.has((company_id, own)))
+  claim if succeeds { result.0 == company_id and db.email_of(user.id) == result.1 }
+
   if db.email_of(user.id) is some(email) and db.invitations.has((company_id, email)) {
     return (company_id, email)
   }
@@ -79,10 +96,14 @@ pub fn Member.seats(self, db: State) -> List<(Text, Seat)> {
 
 // Only the founder sees addresses.
 pub fn Member.email_of(self, db: State, adviser_id: Str) -> Text? {
+  claim @role == :founder or result is none
+
   if @role == :founder { db.email_of(adviser_id) } else { none }
 }
 
 pub fn Member.invited_emails(self, db: State) -> List<Text> {
+  claim @role == :founder or result.is_empty()
+
   if @role != :founder { return [] }
   db.invitations.all().under(@company_id).map(row => row.key().1)
 }

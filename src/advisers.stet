@@ -11,6 +11,10 @@ pub data Adviser { key id: Text, name: Text, email: Text?, since: Moment, is_me:
 pub data Roster { advisers: List<Adviser>, invited: List<Text> }
 
 export query roster(user: User, db: State, company_id: Text) -> Roster {
+  claim if succeeds and not db.is_founder(company_id, user.id) {
+    result.invited.is_empty() and every adviser in result.advisers { adviser.email is none }
+  }
+
   member = access.member(db, user, company_id)
   advisers = member.seats(db).map(((id, seat)) => Adviser {
     id,
