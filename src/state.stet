@@ -4,6 +4,7 @@ import server/private_rows { Private, Reader }
 import server/saved_state
 import server/store
 import ../share/words { Name, Question }
+import ./invariants { has_no_gaps, is_valid }
 import ./rules
 import ./story { Line, Story }
 
@@ -93,20 +94,67 @@ pub fn State.email_of(self, user_id: Str) -> Text? {
   @people.get(user_id)?.email
 }
 
-pub fn State.next_number(self, company_id: Str) -> Int { @updates.count_under(company_id) + 1 }
+pub fn State.next_number(self, company_id: Str) -> Int {
+  claim result == @updates.count_in(:under(company_id)) + 1
+  claim if has_no_gaps(self) { @has_published(company_id, result - 1) }
+
+  @update_keys(company_id).size + 1
+}
+
+fn State.update_keys(self, company_id: Str) -> List<(Text, Int)> {
+  claim result.size == @updates.count_in(:under(company_id))
+  claim if has_no_gaps(self) {
+    every at, key in result { key == (company_id, at + 1) }
+  }
+
+  claim if has_no_gaps(self) { @has_published(company_id, result.size) }
+
+  keys = @updates.keys_in(:under(company_id))
+  prove every key in keys { key.0 == company_id }
+  prove every number: Int {
+    if @updates.row((company_id, number)) is not none { keys.has((company_id, number)) }
+  }
+
+  proof invariants.keys_count_up(self, company_id, keys)
+  keys
+}
+
+// The company's updates have the numbers from 1 to `count`, and no others.
+pub spec fn State.has_published(self, company_id: Str, count: Int) -> Bool {
+  every number: Int {
+    (@updates.row((company_id, number)) is not none) == (1 <= number <= count)
+  }
+}
 
 pub fn State.pins_in(self, company_id: Str) -> List<Pin> {
   claim every adviser_id: Text {
     if @pins.row((company_id, adviser_id)) is some(pin) { result.has(pin) }
   }
 
-  @pins.all().under(company_id).values()
+  claim every pin in result {
+    any adviser_id: Text { @pins.row((company_id, adviser_id)) == pin }
+  }
+
+  claim result.size == @pins.count_in(:under(company_id))
+
+  rows = @pins.all().under(company_id).to_list()
+  prove every (key, _) in rows { key.0 == company_id }
+  prove every (key, pin) in rows { @pins.row((company_id, key.1)) == pin }
+  rows.map(row => row.1)
 }
 
 // All that the reader's company has published, oldest first.
 pub fn State.published(self, reader: Reader) -> List<Update> {
-  stored = @updates.all().under(reader.owner).values()
-  stored.map(update => copy (update.read(reader) else panic("an update is owned by its company")))
+  claim result.size == @updates.count_in(:under(reader.owner))
+  claim if has_no_gaps(self) { @has_published(reader.owner, result.size) }
+  claim if has_no_gaps(self) {
+    every at, update in result { @updates.row((reader.owner, at + 1))?.read(reader) == update }
+  }
+
+  @update_keys(reader.owner).map(key => {
+    stored = @updates.get(key) else panic("each key has a row")
+    copy (stored.read(reader) else panic("an update is owned by its company"))
+  })
 }
 
 pub fn story_of(updates: [Update]) -> Story { Story.of(updates.map(update => update.lines)) }
@@ -186,5 +234,17 @@ pub State is saved_state.Stored {
       rules.pins_stay(before, after, tx.user_id),
     )
     proved require kept_pins
+
+    // Nor can a mutation break an invariant.
+    if not tx.skips_proof {
+      proved require if is_valid(before) { is_valid(after) }
+    }
+  }
+
+  // This runs after every change too, and on all of the rows when a new release first starts.
+  fn invariants(before: State, after: State, edit checks: saved_state.Checks) {
+    is_numbered = invariants.updates_leave_no_gaps(before, after)
+    checks.guard_rule("updates are numbered from 1 with no gaps", is_numbered)
+    proved require if is_valid(before) and checks.have_passed() { is_valid(after) }
   }
 }
