@@ -18,6 +18,7 @@ Who may see and do what:
 The story:
 - A draft is its founder's alone. Nobody else can read it, change it, or tell that there is one.
 - A published update is never edited or removed. Only the founder publishes, and updates are numbered from 1 with no gaps.
+- An update has just the draft's lines. Publishing empties the draft and frees every pin.
 - A prospect has vanished when two published updates have followed its last mention, unless that marked it won or lost.
 - An adviser has at most one pin in a company, and can only put it on a prospect that has vanished.
 - No update is published that leaves out a pinned prospect.

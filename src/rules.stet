@@ -63,6 +63,27 @@ pub fn updates_answer_pins(before: State, after: State, reader_for: fn(Str) -> R
   })
 }
 
+pub fn updates_are_the_draft(
+  before: State,
+  after: State,
+  user_id: Str,
+  reader_for: fn(Str) -> Reader,
+) -> Bool {
+  after.updates.all_changes(before.updates, ((company_id, _), _, now) => {
+    stored = now else return true
+    update = stored.read(reader_for(company_id)) else return false
+    stored_draft = before.drafts.get(company_id) else return false
+    draft = stored_draft.read(reader_for(user_id)) else return false
+    update.lines == draft.lines and not after.drafts.has(company_id)
+  })
+}
+
+pub fn updates_free_pins(before: State, after: State) -> Bool {
+  after.updates.all_changes(before.updates, ((company_id, _), _, _) => {
+    after.pins.count_under(company_id) == 0
+  })
+}
+
 pub fn advisers_pin_the_vanished(
   before: State,
   after: State,

@@ -6,8 +6,11 @@ import ../share/words { Name }
 import ./state { Company, Draft, Invitation, Person, Pin, Seat, Update }
 import ./story { line }
 
+const drafted: List<Name> = ["Acme", "Elm"]
+
 // Fay has founded the company "co". Ada and Ben advise it, and Ivy has been invited. Sam is a
-// stranger. After three updates Acme and Birch have vanished, and Ada has pinned Acme.
+// stranger. After three updates Acme and Birch have vanished, and Ada has pinned Acme. Fay's draft
+// answers that pin.
 fn sample() -> State {
   var db = State {}
   for id in ["fay", "ada", "ben", "ivy", "sam"] { db.people.put(id, person(id)) }
@@ -18,17 +21,23 @@ fn sample() -> State {
   publish(edit db, 2, ["Cole"])
   publish(edit db, 3, ["Dune"])
   pin(edit db, "ada", "acme")
-  write_draft(edit db, "fay", "Elm")
+  write_draft(edit db, "fay", drafted)
   db
 }
 
 // These make each edit with none of the mutations' checks.
 
-fn write_draft(edit db: State, owner: Str, name: Name) {
-  db.drafts.put("co", Private(owner, Draft { lines: [line(name, :warmer)] }))
+fn write_draft(edit db: State, owner: Str, names: [Name]) {
+  db.drafts.put("co", Private(owner, Draft { lines: names.map(name => line(name, :warmer)) }))
 }
 
 fn publish(edit db: State, number: Int, names: [Name]) {
+  save_update(edit db, number, names)
+  db.drafts.remove("co")
+  _ = db.pins.remove_range(:under("co"))
+}
+
+fn save_update(edit db: State, number: Int, names: [Name]) {
   lines = names.map(name => line(name, :warmer))
   update = Update { published_at: Moment.epoch(), lines, pins: db.pins_in("co") }
   db.updates.put(("co", number), Private("co", update))
@@ -50,83 +59,116 @@ fn accept(edit db: State, id: Str) {
 fn person(id: Str) -> Person { Person { name: "Someone", email: "{id}@example.com" } }
 
 fn is_allowed(user_id: Str, make_edit: fn(edit State)) -> Bool {
+  broken_by(user_id, make_edit) is none
+}
+
+// The name of the first rule that the edit breaks, so that one rule can't cover for another.
+fn broken_by(user_id: Str, make_edit: fn(edit State)) -> Text? {
   before = sample()
   var after = copy before, tx = saved_state.fake_tx(user_id, Moment.epoch())
   make_edit(edit after)
   saved_state.run_rules(before, after, edit tx)
-  tx.broken_rule is none
+  tx.broken_rule.map(broken => "{broken.text()}")
 }
 
 test "a person's details are their own" {
+  rule = "a person's details are their own"
   expect is_allowed("ada", db => db.people.put("ada", person("new")))
-  expect not is_allowed("fay", db => db.people.put("ada", person("new")))
+  expect broken_by("fay", db => db.people.put("ada", person("new"))) == rule
 }
 
 test "a company is its founder's for good" {
+  rule = "a company is its founder's for good"
   fays = Company { name: "Ebb", founder_id: "fay" }
   sams = Company { name: "Ebb", founder_id: "sam" }
   expect is_allowed("fay", db => db.companies.put(each("co", "new"), fays))
-  expect not is_allowed("sam", db => db.companies.put(each("co", "new"), fays))
-  expect not is_allowed(each("fay", "sam"), db => db.companies.put("co", sams))
-  expect not is_allowed("fay", db => db.companies.remove("co"))
+  expect broken_by("sam", db => db.companies.put(each("co", "new"), fays)) == rule
+  expect broken_by(each("fay", "sam"), db => db.companies.put("co", sams)) == rule
+  expect broken_by("fay", db => db.companies.remove("co")) == rule
 }
 
 test "only the founder invites" {
+  rule = "only the founder invites"
   expect is_allowed("fay", db => invite(edit db, "sam"))
-  expect not is_allowed(each("ada", "sam"), db => invite(edit db, "sam"))
+  expect broken_by(each("ada", "sam"), db => invite(edit db, "sam")) == rule
   expect is_allowed(each("fay", "ivy"), db => db.invitations.remove(("co", "ivy@example.com")))
-  expect not is_allowed("ada", db => db.invitations.remove(("co", "ivy@example.com")))
+  expect broken_by("ada", db => db.invitations.remove(("co", "ivy@example.com"))) == rule
 }
 
 test "an adviser accepts their own invitation, and stays until they leave or are removed" {
+  rule = "an adviser accepts their own invitation, and stays until they leave or are removed"
   expect is_allowed("ivy", db => accept(edit db, "ivy"))
-  expect not is_allowed("fay", db => accept(edit db, "ivy"))
-  expect not is_allowed("sam", db => accept(edit db, "sam"))
-  expect not is_allowed("ivy", db => db.seats.put(("co", "ivy"), Seat { since: Moment.epoch() }))
+  expect broken_by("fay", db => accept(edit db, "ivy")) == rule
+  expect broken_by("sam", db => accept(edit db, "sam")) == rule
+  expect broken_by("ivy", db => db.seats.put(("co", "ivy"), Seat { since: Moment.epoch() })) == rule
   expect is_allowed(each("fay", "ada"), db => db.seats.remove(("co", "ada")))
-  expect not is_allowed("ben", db => db.seats.remove(("co", "ada")))
+  expect broken_by("ben", db => db.seats.remove(("co", "ada"))) == rule
 }
 
 test "a draft is its founder's alone" {
-  expect is_allowed("fay", db => write_draft(edit db, "fay", "Fir"))
-  expect not is_allowed("fay", db => write_draft(edit db, each("ada", "co"), "Fir"))
-  expect not is_allowed("ada", db => write_draft(edit db, each("ada", "fay"), "Fir"))
-  expect not is_allowed("ada", db => db.drafts.remove("co"))
+  rule = "a draft is its founder's alone"
+  expect is_allowed("fay", db => write_draft(edit db, "fay", ["Fir"]))
+  expect broken_by("fay", db => write_draft(edit db, each("ada", "co"), ["Fir"])) == rule
+  expect broken_by("ada", db => write_draft(edit db, each("ada", "fay"), ["Fir"])) == rule
+  expect broken_by("ada", db => db.drafts.remove("co")) == rule
 }
 
 test "a published update is never edited or removed" {
-  expect not is_allowed("fay", db => publish(edit db, each(1, 3), ["Acme"]))
-  expect not is_allowed("fay", db => db.updates.remove(("co", each(1, 3))))
+  rule = "a published update is never edited or removed"
+  expect broken_by("fay", db => publish(edit db, each(1, 3), ["Acme"])) == rule
+  expect broken_by("fay", db => db.updates.remove(("co", each(1, 3)))) == rule
 }
 
 test "only the founder publishes, and in order" {
-  expect is_allowed("fay", db => publish(edit db, 4, ["Acme"]))
-  expect not is_allowed(each("ada", "sam", ""), db => publish(edit db, 4, ["Acme"]))
-  expect not is_allowed("fay", db => publish(edit db, each(0, 5), ["Acme"]))
+  rule = "only the founder publishes, and in order"
+  expect is_allowed("fay", db => publish(edit db, 4, drafted))
+  expect broken_by(each("ada", "sam", ""), db => save_update(edit db, 4, drafted)) == rule
+  expect broken_by("fay", db => publish(edit db, each(0, 5), drafted)) == rule
 }
 
 test "no update leaves out a pinned prospect" {
-  expect not is_allowed("fay", db => publish(edit db, 4, ["Birch"]))
+  rule = "no update leaves out a pinned prospect"
+  expect broken_by("fay", db => publish(edit db, 4, ["Birch"])) == rule
 
   // Nor can it drop the pin first, to lose the prospect or just the question.
-  expect not is_allowed("fay", db => {
+  expect broken_by("fay", db => {
     db.pins.remove(("co", "ada"))
     publish(edit db, 4, [each("Acme", "Birch")])
-  })
+  }) == rule
+}
+
+test "an update has just the draft's lines, and uses the draft up" {
+  rule = "an update has just the draft's lines, and uses the draft up"
+  expect broken_by("fay", db => publish(edit db, 4, ["Acme"])) == rule
+  expect broken_by("fay", db => publish(edit db, 4, ["Elm", "Acme"])) == rule
+  expect broken_by("fay", db => publish(edit db, 4, ["Acme", "Elm", "Fir"])) == rule
+  expect broken_by("fay", db => {
+    publish(edit db, 4, drafted)
+    write_draft(edit db, "fay", drafted)
+  }) == rule
+}
+
+test "publishing frees every pin" {
+  rule = "publishing frees every pin"
+  expect broken_by("fay", db => {
+    save_update(edit db, 4, drafted)
+    db.drafts.remove("co")
+  }) == rule
 }
 
 test "an adviser pins for themselves, and only a vanished prospect" {
+  rule = "an adviser pins for themselves, and only a vanished prospect"
   expect is_allowed("ben", db => pin(edit db, "ben", each("acme", "birch")))
-  expect not is_allowed("ben", db => pin(edit db, "ben", each("cole", "dune", "elm")))
-  expect not is_allowed("ben", db => pin(edit db, "ada", "birch"))
-  for id in ["fay", "ivy", "sam"] { expect not is_allowed(id, db => pin(edit db, id, "birch")) }
+  expect broken_by("ben", db => pin(edit db, "ben", each("cole", "dune", "elm"))) == rule
+  expect broken_by("ben", db => pin(edit db, "ada", "birch")) == rule
+  for id in ["fay", "ivy", "sam"] {
+    expect broken_by(id, db => pin(edit db, id, "birch")) == rule
+  }
 }
 
 test "a pin stays until it's taken back or answered" {
+  rule = "a pin stays until it's taken back or answered"
   expect is_allowed("ada", db => db.pins.remove(("co", "ada")))
-  expect not is_allowed(each("fay", "ben"), db => db.pins.remove(("co", "ada")))
-  expect is_allowed("fay", db => {
-    publish(edit db, 4, ["Acme"])
-    db.pins.remove(("co", "ada"))
-  })
+  expect broken_by(each("fay", "ben"), db => db.pins.remove(("co", "ada"))) == rule
+  expect is_allowed("fay", db => publish(edit db, 4, drafted))
 }

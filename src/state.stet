@@ -223,6 +223,16 @@ pub State is saved_state.Stored {
     )
     proved require kept_answers
 
+    kept_lines = tx.keeps_rule(
+      "an update has just the draft's lines, and uses the draft up",
+      rules.updates_are_the_draft(before, after, tx.user_id, id => private_rows.read_as(id)),
+    )
+    proved require kept_lines
+
+    kept_freeing =
+      tx.keeps_rule("publishing frees every pin", rules.updates_free_pins(before, after))
+    proved require kept_freeing
+
     kept_pinning = tx.keeps_rule(
       "an adviser pins for themselves, and only a vanished prospect",
       rules.advisers_pin_the_vanished(before, after, tx.user_id, id => private_rows.read_as(id)),
