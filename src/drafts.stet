@@ -3,9 +3,10 @@ import calls { Edit, Seen }
 import server/backend { User }
 import server/private_rows { Private }
 import ./access { Member }
+import ./invariants { is_valid }
 import ./shown { Ask, Record, ShownLine, Summary, Wording, wording_of }
 import ./state { Draft, Lines, State, max_lines, story_of }
-import ./story { GoodNews, Line, mentions, prospect_key }
+import ./story { GoodNews, Line, is_key_of, mentions, prospect_key }
 
 // All that publishing would make public, for the founder to send back as what they reviewed.
 pub data Contents { number: Int, wordings: List<Wording>, asks: List<Ask> }
@@ -72,6 +73,10 @@ fn position(lines: [Line], prospect: Str) -> Size {
 
 // A prospect keeps the spelling that was first published.
 fn line_for(db: State, founder: Member, wording: Wording) -> Line {
+  claim is_key_of(result.prospect, wording.name)
+  claim result.mark == wording.mark and result.news == wording.news
+  claim if is_valid(db) { is_key_of(result.prospect, result.name) }
+
   prospect = prospect_key(wording.name)
   story = story_of(founder.published(db))
   name = story.prospects.get(prospect)?.name else wording.name

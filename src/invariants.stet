@@ -1,10 +1,14 @@
-// What's true of all the saved rows, whoever saved them. Each fact is stated once for proofs, about
-// every row, and once as a test of the rows that changed, which `State.invariants` runs.
+// What's true of all the saved rows at once. A new server's State is valid, and `State.rules` has
+// `stet prove` show that every mutation keeps it so.
+import server/private_rows
 import ./state { State }
+import ./story { is_key_of }
 
-pub spec fn is_valid(db: State) -> Bool { has_no_gaps(db) }
+pub spec fn is_valid(db: State) -> Bool { has_no_gaps(db) and has_true_names(db) }
 
 pub proof fn new_state_is_valid() { claim is_valid(State {}) }
+
+// ## Numbers
 
 // Each update is its company's, and is either the first or follows another.
 pub spec fn has_no_gaps(db: State) -> Bool {
@@ -61,4 +65,25 @@ spec fn are_its_keys(db: State, company_id: Str, keys: [(Text, Int)]) -> Bool {
   }
 
   are_saved and are_all and are_in_order
+}
+
+// ## Names
+
+// Each line is filed under the prospect that it names, so it can't answer another's pin.
+pub spec fn has_true_names(db: State) -> Bool {
+  in_drafts = every company_id: Text {
+    if db.drafts.row(company_id) is some(stored)
+        and stored.read(private_rows.read_as(stored.owner)) is some(draft) {
+      every line in draft.lines { is_key_of(line.prospect, line.name) }
+    }
+  }
+
+  in_updates = every key: (Text, Int) {
+    if db.updates.row(key) is some(stored)
+        and stored.read(private_rows.read_as(stored.owner)) is some(update) {
+      every line in update.lines { is_key_of(line.prospect, line.name) }
+    }
+  }
+
+  in_drafts and in_updates
 }

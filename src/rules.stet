@@ -2,7 +2,7 @@
 // made for `user_id`, and `State.rules` applies them all to every change.
 import server/private_rows { Reader }
 import ./state { State, story_of }
-import ./story { mentions }
+import ./story { Line, is_key_of, mentions, prospect_key }
 
 pub fn people_set_own_details(before: State, after: State, user_id: Str) -> Bool {
   after.people.all_changes(before.people, (id, _, _) => id == user_id)
@@ -105,4 +105,26 @@ pub fn pins_stay(before: State, after: State, user_id: Str) -> Bool {
     next = (company_id, before.next_number(company_id))
     adviser_id == user_id or (after.updates.has(next) and not before.updates.has(next))
   })
+}
+
+// This isn't a `where` on Line, or tested at a start, since a newer Unicode could change the key of
+// some rare name, and that mustn't keep the server from starting.
+pub fn lines_have_true_names(before: State, after: State, reader_for: fn(Str) -> Reader) -> Bool {
+  in_drafts = after.drafts.all_changes(before.drafts, (_, _, now) => {
+    stored = now else return true
+    stored.read(reader_for(stored.owner)) is some(draft) and are_filed_by_name(draft.lines)
+  })
+
+  in_updates = after.updates.all_changes(before.updates, (_, _, now) => {
+    stored = now else return true
+    stored.read(reader_for(stored.owner)) is some(update) and are_filed_by_name(update.lines)
+  })
+
+  in_drafts and in_updates
+}
+
+fn are_filed_by_name(lines: [Line]) -> Bool {
+  claim result == every line in lines { is_key_of(line.prospect, line.name) }
+
+  lines.all(line => line.prospect == prospect_key(line.name))
 }

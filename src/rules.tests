@@ -172,3 +172,10 @@ test "a pin stays until it's taken back or answered" {
   expect broken_by(each("fay", "ben"), db => db.pins.remove(("co", "ada"))) == rule
   expect is_allowed("fay", db => publish(edit db, 4, drafted))
 }
+
+test "a line is filed under the prospect that it names" {
+  rule = "a line is filed under the prospect that it names"
+  misfiled = Line { ..line("Fir", :won), prospect: "acme" }
+  draft = Private("fay", Draft { lines: [line("Elm", :won), misfiled] })
+  expect broken_by("fay", db => db.drafts.put("co", draft)) == rule
+}

@@ -245,7 +245,9 @@ pub State is saved_state.Stored {
     )
     proved require kept_pins
 
-    // Nor can a mutation break an invariant.
+    // This one holds because the rows were valid before the change.
+    is_named = rules.lines_have_true_names(before, after, id => private_rows.read_as(id))
+    tx.guard_rule("a line is filed under the prospect that it names", is_named)
     if not tx.skips_proof {
       proved require if is_valid(before) { is_valid(after) }
     }
@@ -255,6 +257,6 @@ pub State is saved_state.Stored {
   fn invariants(before: State, after: State, edit checks: saved_state.Checks) {
     is_numbered = invariants.updates_leave_no_gaps(before, after)
     checks.guard_rule("updates are numbered from 1 with no gaps", is_numbered)
-    proved require if is_valid(before) and checks.have_passed() { is_valid(after) }
+    proved require if has_no_gaps(before) and checks.have_passed() { has_no_gaps(after) }
   }
 }

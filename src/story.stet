@@ -13,6 +13,11 @@ pub fn prospect_key(name: Str) -> Text {
   unicode.name_key(unicode.words(visible).join(" "))
 }
 
+pub spec fn is_key_of(key: Str, name: Str) -> Bool {
+  opaque
+  if prospect_key(name) returns expected { key == expected }
+}
+
 pub fn mentions(lines: [Line], prospect: Str) -> Bool {
   claim result == any line in lines { line.prospect == prospect }
 
@@ -149,7 +154,7 @@ spec fn is_true_to(updates: [List<Line>], key: Str, found: Prospect?) -> Bool {
   prospect = found else return every at in 0..updates.size { not mentions(updates[at], key) }
   (first, last) = (prospect.first_update, prospect.last.update)
   1 <= first <= last <= updates.size
-    and mentions(updates[first - 1], key)
+    and spells(updates[first - 1], key, prospect.name)
     and says(updates[last - 1], key, prospect.last)
     and every at in 0..updates.size {
       if mentions(updates[at], key) { first <= at + 1 <= last }
@@ -161,6 +166,11 @@ spec fn follows(was: Prospect?, update: Int, lines: [Line], key: Str, now: Prosp
   if not mentions(lines, key) { return identical(now, was) }
   now is some(prospect)
     and prospect.first_update == (was?.first_update else update)
+    and (if was is some(known) {
+      prospect.name == known.name and prospect.number == known.number
+    } else {
+      spells(lines, key, prospect.name)
+    })
     and prospect.last.update == update
     and says(lines, key, prospect.last)
 }
@@ -169,4 +179,8 @@ spec fn says(lines: [Line], key: Str, mention: Mention) -> Bool {
   any line in lines {
     line.prospect == key and line.mark == mention.mark and line.news == mention.news
   }
+}
+
+spec fn spells(lines: [Line], key: Str, name: Str) -> Bool {
+  any line in lines { line.prospect == key and line.name == name }
 }
