@@ -5,6 +5,7 @@
 - **What is good news?** We count the lines marked warmer or won. A name is brand-new in the first update that mentions it, so all of the first update's good news is from new names.
 - **Is "weekly" a rule?** We assume not. A founder publishes when they like, and silence is counted in updates, never in days.
 - **Does a pin outlive its adviser?** We assume so. Otherwise a founder could get rid of a question by removing the person who asked it.
+- **What if former advisers leave more pins than an update has lines?** We stop it from happening, at the founder's expense. They can't invite anyone else while those pins, the advisers and the invitations come to 200, and publishing makes room again.
 
 ## Rules that must always hold
 Who may see and do what:
@@ -22,6 +23,7 @@ The story:
 - A prospect has vanished when two published updates have followed its last mention, unless that marked it won or lost.
 - An adviser has at most one pin in a company, and can only put it on a prospect that has vanished.
 - No update is published that leaves out a pinned prospect.
+- A founder can always answer every pin, since a company never has more pins than an update has lines.
 - A pin stays until its adviser moves it or takes it back, or an update answers it.
 
 ## Other rules that a user would notice

@@ -117,6 +117,7 @@ pub fn Member.pins(self, db: State) -> List<Pin> { db.pins_in(@company_id) }
 // This reads as the member and not as the company, so an adviser would find nothing.
 pub fn Member.draft(self, db: State) -> Lines {
   claim result.is_empty() or db.drafts.get(@company_id)?.owner == @id
+  claim result == db.drafted(@company_id, @id)
 
   stored = db.drafts.get(@company_id) else return []
   stored.read(private_rows.read_as(@id))?.lines else []

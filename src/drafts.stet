@@ -39,6 +39,19 @@ export query desk(user: User, db: State, company_id: Text) -> Desk {
 }
 
 export mutation add_line(user: User, edit db: State, company_id: Text, wording: Wording) {
+  spec was = (old db).drafted(company_id, user.id)
+  claim succeeds
+    == ((old db).is_founder(company_id, user.id)
+      and was.size < max_lines
+      and every line in was { line.prospect != prospect_key(wording.name) })
+  claim if succeeds {
+    db.drafted(company_id, user.id).last() is some(added)
+      and db.drafted(company_id, user.id) == was + [added]
+      and is_key_of(added.prospect, wording.name)
+      and added.mark == wording.mark
+      and added.news == wording.news
+  }
+
   founder = access.founder(db, user, company_id)
   save(edit db, founder, founder.draft(db) + [line_for(db, founder, wording)])
 }

@@ -6,7 +6,7 @@ import server/backend { Now, Tx, User }
 import ./access
 import ./account
 import ./notices { Notice }
-import ./state { Invitation, Seat, State }
+import ./state { Invitation, Seat, State, max_pins }
 
 const max_advisers = 50
 const max_per_day = 50
@@ -46,6 +46,12 @@ fn refusal(db: State, founder: access.Member, address: Str) -> Text? {
   if invited.has(address) { return "You've already invited them." }
   if seats.size + invited.size >= max_advisers {
     return "There's only room for {max_advisers} advisers, counting those you've invited."
+  }
+
+  // Pins outlive their advisers, and everyone who's let in has to have room for theirs.
+  left_behind = founder.pins(db).count(pin => not db.is_adviser(founder.company_id, pin.adviser_id))
+  if seats.size + invited.size + left_behind >= max_pins {
+    return "Publish an update first. Former advisers have left so many pins that there's no room for another."
   }
 
   none

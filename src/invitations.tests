@@ -4,6 +4,7 @@ import ./advisers
 import ./companies
 import ./helpers { address_of, tidewater }
 import ./main { play }
+import ./rules
 
 with scenarios
 
@@ -84,4 +85,12 @@ test "an adviser sees no addresses, and can't invite or remove anyone" {
 
     expect team.founder.send(Server.advisers.leave(team.id)) fails e and e.kind is :forbidden
   })
+}
+
+test "there's always room for a pin from each adviser, and from everyone who's invited" {
+  var db = rules.sample()  // Ada, Ben and Ivy need three places, and Ada's pin is in one of them.
+  left_behind = each(196, 197)
+  for at in 0..left_behind { rules.pin(edit db, "left{at}", "acme") }
+  founder = access.founder(db, backend.fake_user("fay"), "co")
+  expect (refusal(db, founder, "sam@example.com") is none) == (left_behind == 196)
 }

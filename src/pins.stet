@@ -3,7 +3,7 @@ import calls
 import server/backend { User }
 import ../share/words { Question }
 import ./access
-import ./state { Pin, State, story_of }
+import ./state { Pin, State, max_pins, story_of }
 import ./story { Story }
 
 // `replacing` is the prospect that the adviser saw their pin on, if any, so that a screen that's
@@ -16,6 +16,21 @@ export mutation put(
   replacing: Text?,
   question: Question,
 ) {
+  spec placed = (old db).pins.row((company_id, user.id))
+  claim if access.adviser(old db, user, company_id) returns member {
+    succeeds
+      == (story_of(member.published(old db)).has_vanished(prospect)
+        and if placed is some(pin) {
+          replacing == pin.prospect
+        } else {
+          (old db).pins.count_in(:under(company_id)) < max_pins
+        })
+  }
+
+  claim if succeeds {
+    db.pins.row((company_id, user.id)) == Pin { adviser_id: user.id, prospect, question }
+  }
+
   adviser = access.adviser(db, user, company_id)
   story = story_of(adviser.published(db))
   if not story.has_vanished(prospect) { fail calls.invalid(why_not_missing(story, prospect)) }
@@ -25,6 +40,10 @@ export mutation put(
     fail calls.invalid(
       "You've placed your pin from another screen since this one was drawn. Look again first."
     )
+  }
+
+  if not db.pins.has(key) and db.pins.count_under(company_id) >= max_pins {
+    fail calls.invalid("The next update already has {max_pins} pins to answer. Pin after it's out.")
   }
 
   db.pins.put(key, Pin { adviser_id: adviser.id, prospect, question })

@@ -1,8 +1,11 @@
 import server/scenarios { wait }
+import ../share/marks { Mark }
+import ../share/words { Name }
 import ./account { joined }
 import ./advisers
 import ./helpers { tidewater }
 import ./main { play }
+import ./rules
 
 with scenarios
 
@@ -58,4 +61,39 @@ test "nobody else can pin or unpin, and removing an adviser doesn't remove their
     team.publish([("Acme", :lost)])
     expect team.pinned().is_empty()
   })
+}
+
+test "however many advisers come and go, each can pin, and one update can answer them all" {
+  set_time_limit(5m)
+  play(() => {
+    team = tidewater()
+    names = List.filled_by(201, at => Name("p{at}"))
+    for some_names in names.chunks(200) {
+      team.publish(some_names.map(name => (name, Mark.warmer)))
+    }
+
+    for _ in 0..2 { team.publish([("Elm", :warmer)]) }
+    for at in 0..200 {
+      if at % 50 == 0 { wait(24h) }
+      adviser = team.add_adviser("guest{at}")
+      adviser.send(team.pin(names[at]))
+      adviser.send(Server.advisers.leave(team.id))
+    }
+
+    wait(24h)
+    expect team.invite("ivy") fails e and e.message.starts_with("Publish an update first.")
+    team.publish(names[..200].map(name => (name, Mark.lost)))
+    team.add_adviser("ivy").send(team.pin("p200"))
+    expect team.pinned() == ["ivy: p200"]
+  })
+}
+
+// Only an earlier release could have let so many advisers in.
+test "a full company takes no new pin, but one can still be moved" {
+  var db = rules.sample()
+  for at in 1..200 { rules.pin(edit db, "left{at}", "acme") }
+  expect put(backend.fake_user("ben"), edit db, "co", "birch", none, "") fails calls.CallError(e)
+    and e.message.contains("already has 200 pins")
+  put(backend.fake_user("ada"), edit db, "co", "birch", "acme", "")
+  expect db.pins.get(("co", "ada"))?.prospect == "birch"
 }

@@ -16,6 +16,17 @@ export mutation publish(
   company_id: Text,
   reviewed: Seen<Contents>,
 ) {
+  // The rules would all hold if every draft were refused, so this says exactly when one isn't.
+  spec drafted = (old db).drafted(company_id, user.id)
+  claim if access.founder(old db, user, company_id) returns member {
+    succeeds
+      == (drafted.size > 0
+        and reviewed.value == drafts.contents(old db, member)
+        and every pin in (old db).pins_in(company_id) {
+          any line in drafted { line.prospect == pin.prospect }
+        })
+  }
+
   founder = access.founder(db, user, company_id)
   (lines, pins, number) = (founder.draft(db), founder.pins(db), db.next_number(company_id))
   if reviewed.value.number < number {
@@ -54,7 +65,6 @@ fn tell_advisers(db: State, edit tx: Tx, founder: Member, number: Int) {
 type Obstacle = empty | unanswered(List<Text>)
 
 fn obstacle(lines: [Line], pins: [Pin]) -> Obstacle? {
-  // The rules would all hold if every draft were refused, so this says exactly when one isn't.
   claim (result is none)
     == (lines.size > 0 and every pin in pins {
       any line in lines { line.prospect == pin.prospect }

@@ -1,7 +1,7 @@
 // The rules in NOTES.md about saved data. Each compares the State before and after a change that's
 // made for `user_id`, and `State.rules` applies them all to every change.
 import server/private_rows { Reader }
-import ./state { State, story_of }
+import ./state { State, max_lines, story_of }
 import ./story { Line, is_key_of, mentions, prospect_key }
 
 pub fn people_set_own_details(before: State, after: State, user_id: Str) -> Bool {
@@ -104,6 +104,12 @@ pub fn pins_stay(before: State, after: State, user_id: Str) -> Bool {
   after.pins.all_changes(before.pins, ((company_id, adviser_id), _, _) => {
     next = (company_id, before.next_number(company_id))
     adviser_id == user_id or (after.updates.has(next) and not before.updates.has(next))
+  })
+}
+
+pub fn pins_fit_in_an_update(before: State, after: State) -> Bool {
+  after.pins.all_changes(before.pins, ((company_id, _), was, _) => {
+    was is not none or after.pins.count_under(company_id) <= max_lines
   })
 }
 

@@ -11,7 +11,7 @@ const drafted: List<Name> = ["Acme", "Elm"]
 // Fay has founded the company "co". Ada and Ben advise it, and Ivy has been invited. Sam is a
 // stranger. After three updates Acme and Birch have vanished, and Ada has pinned Acme. Fay's draft
 // answers that pin.
-fn sample() -> State {
+pub fn sample() -> State {
   var db = State {}
   for id in ["fay", "ada", "ben", "ivy", "sam"] { db.people.put(id, person(id)) }
   db.companies.put("co", Company { name: "Tidewater", founder_id: "fay" })
@@ -43,7 +43,7 @@ fn save_update(edit db: State, number: Int, names: [Name]) {
   db.updates.put(("co", number), Private("co", update))
 }
 
-fn pin(edit db: State, adviser_id: Str, prospect: Str) {
+pub fn pin(edit db: State, adviser_id: Str, prospect: Str) {
   db.pins.put(("co", adviser_id), Pin { adviser_id, prospect, question: "" })
 }
 
@@ -178,4 +178,14 @@ test "a line is filed under the prospect that it names" {
   misfiled = Line { ..line("Fir", :won), prospect: "acme" }
   draft = Private("fay", Draft { lines: [line("Elm", :won), misfiled] })
   expect broken_by("fay", db => db.drafts.put("co", draft)) == rule
+}
+
+test "a company has no more pins than an update can answer" {
+  var before = sample()
+  others = each(198, 199)
+  for at in 0..others { pin(edit before, "left{at}", "acme") }
+  var after = copy before, tx = saved_state.fake_tx("ben", Moment.epoch())
+  pin(edit after, "ben", "birch")
+  saved_state.run_rules(before, after, edit tx)
+  expect (tx.broken_rule is none) == (others == 198)
 }

@@ -36,10 +36,15 @@ pub InvitationIndexes is store.Indexes<(Text, Text), Invitation> {
 
 pub const max_lines = 200
 
+// Each pin may need a line of its own, so with any more a company might never publish again.
+pub const max_pins = max_lines
+
 // The lines of a draft or an update. No two are about the same prospect.
 pub type Lines = List<Line> where it.size <= max_lines and are_distinct(it)
 
 fn are_distinct(lines: [Line]) -> Bool {
+  claim result == lines.all_distinct(line => line.prospect)
+
   Set.of(lines.map(line => line.prospect)).size == lines.size
 }
 
@@ -157,6 +162,13 @@ pub fn State.published(self, reader: Reader) -> List<Update> {
   })
 }
 
+// The saved draft's lines, for claims. Code has to ask a Member.
+pub spec fn State.drafted(self, company_id: Str, user_id: Str) -> [Line] {
+  stored = @drafts.row(company_id) else return []
+  draft = stored.read(private_rows.read_as(user_id)) else return []
+  draft.lines
+}
+
 pub fn story_of(updates: [Update]) -> Story { Story.of(updates.map(update => update.lines)) }
 
 pub const database = saved_state.Database<State>.new()
@@ -244,6 +256,12 @@ pub State is saved_state.Stored {
       rules.pins_stay(before, after, tx.user_id),
     )
     proved require kept_pins
+
+    kept_room = tx.keeps_rule(
+      "a company has no more pins than an update can answer",
+      rules.pins_fit_in_an_update(before, after),
+    )
+    proved require kept_room
 
     // This one holds because the rows were valid before the change.
     is_named = rules.lines_have_true_names(before, after, id => private_rows.read_as(id))

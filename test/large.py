@@ -82,7 +82,23 @@ def publish_the_largest(company):
         raise AssertionError("a line over the limit was accepted")
     except Refused as refusal:
         assert "only has room for 200 lines" in str(refusal), refusal
+    review_with_the_most_pins(company)
     publish(company)
+
+
+def review_with_the_most_pins(company):
+    # The page sends back all that was reviewed. If that were too large for a request, the founder
+    # couldn't publish. These pins are made up, so it should get as far as comparing them.
+    contents = call("drafts/desk", company_id=company)["contents"]
+    widest = "\x01"  # JSON takes six bytes for it.
+    ask = {"adviser": widest * 80, "prospect": widest * 80, "question": widest * 240}
+    contents["asks"] = [{**ask, "adviser_id": f"{at:064}", "is_mine": False} for at in range(200)]
+    contents["wordings"] = [{"name": widest * 80, "mark": "unchanged", "news": widest * 240}] * 200
+    try:
+        call("publishing/publish", company_id=company, reviewed=contents)
+        raise AssertionError("a review of other pins was accepted")
+    except Refused as refusal:
+        assert "review it again" in str(refusal), refusal
 
 
 def read_back(company):
