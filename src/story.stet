@@ -45,12 +45,17 @@ pub type Story { pub readonly latest: Size, pub readonly prospects: Map<Text, Pr
 pub fn Story.of(updates: [List<Line>]) -> Story {
   claim result.latest == updates.size
   claim every key: Text { is_true_to(updates, key, result.prospects.get(key)) }
+  claim are_numbered(result.prospects, debuts(updates))
 
   var prospects = Map<Text, Prospect>()
   for at, lines in updates {
     invariant every key: Text { is_true_to(updates[..at], key, prospects.get(key)) }
+    invariant are_numbered(prospects, debuts(updates[..at]))
 
+    spec known = Debuts { lines: debuts(updates[..at]) }
+    prove are_numbered(prospects, known.lines)
     add_update(edit prospects, at + 1, lines)
+    prove are_numbered(prospects, with_debuts(known.lines, lines))
   }
 
   Story { latest: updates.size, prospects }
@@ -61,7 +66,19 @@ fn add_update(edit prospects: Map<Text, Prospect>, update: Size, lines: [Line]) 
     follows(old prospects.get(key), update, lines, key, prospects.get(key))
   }
 
+  claim every known: Debuts {
+    if are_numbered(old prospects, known.lines) {
+      are_numbered(prospects, with_debuts(known.lines, lines))
+    }
+  }
+
   for at, line in lines {
+    invariant every known: Debuts {
+      if are_numbered(old prospects, known.lines) {
+        are_numbered(prospects, with_debuts(known.lines, lines[..at]))
+      }
+    }
+
     invariant every key: Text {
       follows(old prospects.get(key), update, lines[..at], key, prospects.get(key))
     }
@@ -148,6 +165,87 @@ pub proof fn names_are_new_once(updates: [List<Line>], key: Str, at: Size) {
   require at <= updates.size
   claim Story.of(updates).is_new_in(at + 1, key)
     == every earlier in 0..at { not mentions(updates[earlier], key) }
+}
+
+// Good news is the lines marked warmer or won, and a line's is from a new name just when no earlier
+// update mentions its prospect. The lines may be a draft's, for the update that's to come.
+pub proof fn good_news_is_counted(updates: [List<Line>], at: Size, lines: [Line]) {
+  require at <= updates.size
+  claim if Story.of(updates) returns story {
+    is_good_news_of(story.good_news(at + 1, lines), lines, updates[..at])
+  }
+}
+
+pub spec fn is_good_news_of(counts: GoodNews, lines: [Line], earlier: [List<Line>]) -> Bool {
+  counts.total == lines.count(is_good)
+    and counts.from_new_names
+      == lines.count(line => is_good(line) and is_unheard_of(earlier, line.prospect))
+}
+
+spec fn is_good(line: Line) -> Bool { line.mark == :warmer or line.mark == :won }
+
+spec fn is_unheard_of(updates: [List<Line>], key: Str) -> Bool {
+  every lines in updates {
+    every line in lines { line.prospect != key }
+  }
+}
+
+// Whatever is published later, a prospect keeps its number and its spelling.
+pub proof fn prospects_stay_themselves(updates: [List<Line>], so_far: Size, key: Str) {
+  require so_far <= updates.size
+  claim if Story.of(updates[..so_far]) returns then
+      and Story.of(updates) returns today
+      and then.prospects.get(key) is some(was) {
+    today.prospects.get(key) is some(now) and now.number == was.number and now.name == was.name
+  }
+
+  debuts_only_grow(updates, so_far)
+}
+
+// A prospect's address has its number, so no other may have the same one.
+pub proof fn numbers_are_not_shared(updates: [List<Line>], key: Str, other_key: Str) {
+  claim if Story.of(updates).prospects.get(key) is some(one)
+      and Story.of(updates).prospects.get(other_key) is some(other) {
+    key == other_key or one.number != other.number
+  }
+}
+
+spec data Debuts { lines: [Line] }
+
+// The first line about each prospect, in the order that they were published.
+spec fn debuts(updates: [List<Line>]) -> [Line] {
+  latest = updates.last() else return []
+  with_debuts(debuts(updates[..updates.size - 1]), latest)
+}
+
+spec fn with_debuts(known: [Line], lines: [Line]) -> [Line] {
+  claim result.size >= known.size and result[..known.size] == known
+
+  last = lines.last() else return known
+  earlier = with_debuts(known, lines[..lines.size - 1])
+  if any line in earlier { line.prospect == last.prospect } { earlier } else { earlier + [last] }
+}
+
+proof fn debuts_only_grow(updates: [List<Line>], so_far: Int) {
+  require 0 <= so_far <= updates.size
+
+  spec early = debuts(updates[..so_far])
+  claim debuts(updates).size >= early.size and debuts(updates)[..early.size] == early
+
+  if so_far < updates.size { debuts_only_grow(updates[..updates.size - 1], so_far) }
+}
+
+// Each prospect has the position and the spelling of its first line.
+spec fn are_numbered(prospects: Map<Text, Prospect>, first_lines: [Line]) -> Bool {
+  prospects.size == first_lines.size
+    and every at, line in first_lines {
+      prospects.get(line.prospect) is some(it) and it.number == at + 1
+    }
+    and every key, prospect in prospects {
+      1 <= prospect.number <= first_lines.size
+        and first_lines[prospect.number - 1].prospect == key
+        and first_lines[prospect.number - 1].name == prospect.name
+    }
 }
 
 spec fn is_true_to(updates: [List<Line>], key: Str, found: Prospect?) -> Bool {
