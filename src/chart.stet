@@ -1,6 +1,8 @@
 // The chart of every prospect that was ever mentioned, with a column for each update.
 import server/backend { User }
 import ./access
+import ./as_saved
+import ./invariants { has_no_gaps }
 import ./shown { Record, Summary }
 import ./state { State }
 import ./story { GoodNews, Mention }
@@ -17,6 +19,25 @@ pub data Chart { columns: List<Column>, trails: List<Trail> }
 // The columns include the update with this number, or else the latest. Whichever they are, the rows
 // are all of the prospects, as they stand today.
 export query around(user: User, db: State, company_id: Text, number: Int?) -> Chart {
+  claim succeeds == (db.is_founder(company_id, user.id) or db.is_adviser(company_id, user.id))
+  claim if succeeds and has_no_gaps(db) {
+    every update: Int {
+      every line in as_saved.lines(db, company_id, update) {
+        any trail in result.trails { trail.prospect.key == line.prospect }
+      }
+    }
+  }
+
+  claim if succeeds and has_no_gaps(db) {
+    every trail in result.trails { as_saved.is_true(db, company_id, trail.prospect) }
+  }
+
+  claim if succeeds and has_no_gaps(db) {
+    every column in result.columns {
+      as_saved.is_good_news_of(db, company_id, column.number, column.good_news)
+    }
+  }
+
   record = Record(db, access.member(db, user, company_id))
   (start, end) = window(record.updates.size, number else record.updates.size)
   var columns = List<Column>()

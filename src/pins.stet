@@ -3,8 +3,11 @@ import calls
 import server/backend { User }
 import ../share/words { Question }
 import ./access
-import ./state { Pin, State, max_pins, story_of }
-import ./story { Story }
+import ./as_saved
+import ./invariants { has_no_gaps }
+import ./shown { Record }
+import ./state { Pin, State, max_pins }
+import ./story { Mention, Story }
 
 // `replacing` is the prospect that the adviser saw their pin on, if any, so that a screen that's
 // behind can't drop a pin that it never showed.
@@ -19,7 +22,7 @@ export mutation put(
   spec placed = (old db).pins.row((company_id, user.id))
   claim if access.adviser(old db, user, company_id) returns member {
     succeeds
-      == (story_of(member.published(old db)).has_vanished(prospect)
+      == (Record(old db, member).story.has_vanished(prospect)
         and if placed is some(pin) {
           replacing == pin.prospect
         } else {
@@ -31,8 +34,15 @@ export mutation put(
     db.pins.row((company_id, user.id)) == Pin { adviser_id: user.id, prospect, question }
   }
 
+  claim if succeeds and has_no_gaps(old db) {
+    any last: Mention {
+      as_saved.is_last_mention(old db, company_id, prospect, last)
+        and as_saved.has_vanished_since(old db, company_id, last)
+    }
+  }
+
   adviser = access.adviser(db, user, company_id)
-  story = story_of(adviser.published(db))
+  story = Record(db, adviser).story
   if not story.has_vanished(prospect) { fail calls.invalid(why_not_missing(story, prospect)) }
 
   key = (company_id, adviser.id)

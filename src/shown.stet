@@ -3,6 +3,8 @@ import ../share/marks { Mark, Standing }
 import ../share/words { Name, News }
 import ./access { Member }
 import ./account
+import ./as_saved
+import ./invariants { has_no_gaps }
 import ./state { Pin, State, Update, story_of }
 import ./story { Line, Mention, Prospect, Story }
 
@@ -53,6 +55,36 @@ pub data ShownLine {
 pub data Record { updates: List<Update>, story: Story, asks: List<Ask> }
 
 pub fn Record.new(db: State, member: Member) -> Record {
+  spec id = member.company_id
+  claim result.story.latest == result.updates.size
+    and result.updates.size == db.updates.count_in(:under(id))
+  claim if has_no_gaps(db) {
+    every at, update in result.updates {
+      identical(update.lines[..], as_saved.lines(db, id, at + 1))
+    }
+  }
+
+  claim if has_no_gaps(db) {
+    every number: Int {
+      every line in as_saved.lines(db, id, number) { result.story.prospects.has(line.prospect) }
+    }
+  }
+
+  claim if has_no_gaps(db) {
+    every key, prospect in result.story.prospects {
+      as_saved.is_last_mention(db, id, key, prospect.last)
+    }
+  }
+
+  claim if has_no_gaps(db) {
+    every at, update in result.updates {
+      every line in update.lines {
+        result.story.is_new_in(at + 1, line.prospect)
+          == as_saved.is_brand_new(db, id, at + 1, line.prospect)
+      }
+    }
+  }
+
   updates = member.published(db)
   story = story_of(updates)
   Record { updates, story, asks: asks_of(db, member, member.pins(db)) }

@@ -176,7 +176,7 @@ pub proof fn good_news_is_counted(updates: [List<Line>], at: Size, lines: [Line]
   }
 }
 
-pub spec fn is_good_news_of(counts: GoodNews, lines: [Line], earlier: [List<Line>]) -> Bool {
+spec fn is_good_news_of(counts: GoodNews, lines: [Line], earlier: [List<Line>]) -> Bool {
   counts.total == lines.count(is_good)
     and counts.from_new_names
       == lines.count(line => is_good(line) and is_unheard_of(earlier, line.prospect))

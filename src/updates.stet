@@ -2,6 +2,8 @@
 import calls
 import server/backend { User }
 import ./access
+import ./as_saved
+import ./invariants { has_no_gaps }
 import ./shown { Record, ShownLine }
 import ./state { State }
 import ./story { GoodNews }
@@ -15,6 +17,20 @@ pub data Published {
 
 // With no number, this gives the latest update, or none if nothing has been published.
 export query one(user: User, db: State, company_id: Text, number: Int?) -> Published? {
+  claim if succeeds {
+    (result?.number else 0) == (number else db.updates.count_in(:under(company_id)))
+  }
+
+  claim if succeeds and has_no_gaps(db) and result is some(sent) {
+    sent.lines.map(line => line.wording)
+      == as_saved.lines(db, company_id, sent.number)
+        .map(line => shown.Wording { name: line.name, mark: line.mark, news: line.news })
+  }
+
+  claim if succeeds and has_no_gaps(db) and result is some(sent) {
+    as_saved.is_good_news_of(db, company_id, sent.number, sent.good_news)
+  }
+
   member = access.member(db, user, company_id)
   record = Record(db, member)
   if number is none and record.updates.is_empty() { return none }
