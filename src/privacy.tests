@@ -1,0 +1,132 @@
+// Each test plays a scene with a secret and without it, and fails if any export then sends an
+// outsider something different. They find the exports by themselves, so they cover a new one too.
+import calls { Edit, Seen }
+import json
+import server/scenarios { Reply, TestClient }
+import server/two_worlds
+import ./account { joined }
+import ./advisers
+import ./companies
+import ./drafts { Contents }
+import ./helpers { Team, address_of, tidewater }
+import ./invitations
+import ./main { play }
+import ./pins
+import ./publishing
+import ./shown { Wording }
+
+with scenarios
+
+const acme = Wording { name: "Acme", mark: :lost, news: "They chose a rival." }
+const birch = Wording { name: "Birch", mark: :won, news: "They signed." }
+const fir = Wording { name: "Fir", mark: :warmer, news: "They asked for a quote." }
+
+type DraftChange = answer_pin | mention_vanished | add_new_name | change_mark | rename | remove
+
+// Ada has pinned Acme, and Birch has vanished too, so Ben could pin either.
+test "an adviser can't tell what the draft does about a pinned, a vanished or a new prospect" {
+  set_time_limit(20m)
+  change = each(DraftChange.all)
+  two_worlds.run(play, worlds => {
+    team = tidewater()
+    (ada, ben) = (team.add_adviser("ada"), team.add_adviser("ben"))
+    team.publish_three()
+    ada.send(team.pin("acme", "Any word?"))
+    if change is :change_mark | :rename | :remove { team.write(acme.name, acme.mark, acme.news) }
+    _ = worlds.secretly(owner: team.founder, outsiders: [ada, ben], () => make(team, change))
+    guess_at_draft(team, ada)
+    for prospect in ["acme", "birch", "fir"] {
+      _ = ben.post_call(team.pin(prospect))
+      _ = ben.post_call(Server.pins.take_back(team.id, prospect))
+    }
+  })
+}
+
+fn make(team: Team, change: DraftChange) -> Reply {
+  match change {
+    :answer_pin => team.founder.post_call(Server.drafts.add_line(team.id, acme))
+    :mention_vanished => team.founder.post_call(Server.drafts.add_line(team.id, birch))
+    :add_new_name => team.founder.post_call(Server.drafts.add_line(team.id, fir))
+    :change_mark => change_acme(team, team.founder, Wording { ..acme, mark: :warmer })
+    :rename => change_acme(team, team.founder, birch)
+    :remove => team.founder.post_call(Server.drafts.remove_line(team.id, Seen.of(acme)))
+  }
+}
+
+fn change_acme(team: Team, client: TestClient, wanted: Wording) -> Reply {
+  client.post_call(Server.drafts.change_line(team.id, "acme", Edit.of(acme, wanted)))
+}
+
+// Several of these calls' inputs have to agree, so `two_worlds` wouldn't make them up.
+fn guess_at_draft(team: Team, outsider: TestClient) {
+  for wording in [acme, birch, fir] {
+    _ = outsider.post_call(Server.drafts.add_line(team.id, wording))
+    _ = change_acme(team, outsider, wording)
+    _ = outsider.post_call(Server.drafts.remove_line(team.id, Seen.of(wording)))
+    guess = Contents { number: 4, wordings: [wording], asks: [] }
+    _ = outsider.post_call(Server.publishing.publish(team.id, Seen.of(guess)))
+  }
+}
+
+test "nobody outside a company can tell that it has a new update or pin" {
+  set_time_limit(10m)
+  is_update = each(true, false)
+  two_worlds.run(
+    play,
+    worlds => {
+      team = tidewater()
+      (ada, removed) = (team.add_adviser("ada"), team.add_adviser("ben"))
+      outsiders = [removed, joined("ivy"), joined("sam")]
+      team.invite("ivy")
+      team.publish_three()
+      removed.send(team.pin("acme"))
+      team.founder.send(Server.advisers.remove(team.id, team.id_of("ben")))
+      team.write("Acme", :lost)
+      review = team.review()
+      _ = worlds.secretly(owner: team.founder, outsiders: outsiders, () => {
+        if is_update { team.founder.post_call(review) } else { ada.post_call(team.pin("birch")) }
+      })
+
+      for outsider in outsiders {
+        _ = outsider.post_call(review)
+        _ = outsider.post_call(Server.invitations.withdraw(team.id, "ivy@example.com"))
+        _ = outsider.post_call(Server.pins.take_back(team.id, "acme"))
+      }
+    },
+    except: ["POST /_calls/invitations/accept"],
+  )  // Ivy is no outsider once she accepts.
+}
+
+test "an adviser can't tell who has been invited" {
+  set_time_limit(5m)
+  two_worlds.run(play, worlds => {
+    team = tidewater()
+    ada = team.add_adviser("ada")
+    inviting = Server.invitations.send(team.id, address_of("ivy"))
+    _ = worlds.secretly(
+      owner: team.founder,
+      outsiders: [ada],
+      () => team.founder.post_call(inviting),
+    )
+    _ = ada.post_call(inviting)
+    _ = ada.post_call(team.review())
+    _ = ada.post_call(Server.invitations.withdraw(team.id, "ivy@example.com"))
+  })
+}
+
+test "a stranger can't tell that a company exists" {
+  set_time_limit(5m)
+  two_worlds.run(play, worlds => {
+    (fay, sam) = (joined("fay"), joined("sam"))
+    outsiders = [sam, scenarios.anonymous()]
+    started = worlds.secretly(owner: fay, outsiders: outsiders, () => {
+      fay.post_call(Server.companies.start("Tidewater"))
+    })
+
+    team = Team { id: json.decode<Text>(started.body), founder: fay }
+    for outsider in outsiders {
+      guess_at_draft(team, outsider)
+      _ = outsider.post_call(Server.invitations.withdraw(team.id, "ivy@example.com"))
+    }
+  })
+}
