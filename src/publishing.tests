@@ -3,6 +3,8 @@ import server/scenarios { kill, start }
 import ./companies
 import ./helpers { Team, tidewater }
 import ./main { play }
+import ./shown { Wording }
+import ./updates
 
 with scenarios
 
@@ -101,5 +103,35 @@ test "the updates, the pins and the draft outlast a restart" {
     kill()
     start([])
     expect team.desk() == before
+  })
+}
+
+test "a pin can be answered under the name that's shown, however odd that is" {
+  play(() => {
+    team = tidewater()
+    ada = team.add_adviser("ada")
+    team.publish([
+      (each("a\u{200b}b", " İpek\u{a0}\tLtd ", "Cafe\u{200d}\u{301}", "ΟΔΟΣ"), :warmer),
+    ])
+    for _ in 0..2 { team.publish([("Elm", :warmer)]) }
+    missing = team.desk().left_out[0]
+    ada.send(team.pin(missing.key))
+    team.publish([(missing.name, :lost)])
+    expect team.pinned().is_empty() and team.desk().left_out.size == 2
+  })
+}
+
+test "when two screens publish while a third adds a line, no line is lost or goes out unreviewed" {
+  play(() => {
+    team = tidewater()
+    team.write("Acme", :warmer)
+    fir = Wording { name: "Fir", mark: :won, news: "They signed." }
+    sent = [team.review(), team.review(), Server.drafts.add_line(team.id, fir)]
+    replies = simulate(only: [], () => tasks.map_index(3, i => team.founder.post_call(sent[i])))
+    published = team.founder.send(Server.updates.one(team.id, none))
+    expect replies[..2].count(reply => reply.status() == 200) == (published?.number else 0)
+    expect published is none or published?.lines.map(line => line.prospect) == some(["acme"])
+    left = team.desk().lines.map(line => line.prospect).join(" ")
+    expect left == if published is none { "acme fir" } else { "fir" }
   })
 }
