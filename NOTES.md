@@ -22,7 +22,7 @@ The story:
 - An update has just the draft's lines. Publishing empties the draft and frees every pin.
 - A prospect has vanished when two published updates have followed its last mention, unless that marked it won or lost.
 - An adviser has at most one pin in a company, and can only put it on a prospect that has vanished.
-- No update is published that leaves out a pinned prospect.
+- No update is published that leaves out a pinned prospect. Only a line with that prospect's name counts.
 - A founder can always answer every pin, since a company never has more pins than an update has lines.
 - A pin stays until its adviser moves it or takes it back, or an update answers it.
 
