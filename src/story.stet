@@ -13,6 +13,7 @@ pub fn prospect_key(name: Str) -> Text {
   unicode.name_key(unicode.words(visible).join(" "))
 }
 
+// This is opaque since no proof needs to know how a key is worked out.
 pub spec fn is_key_of(key: Str, name: Str) -> Bool {
   opaque
   if prospect_key(name) returns expected { key == expected }
