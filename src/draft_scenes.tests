@@ -96,6 +96,35 @@ test "a line is added once, whatever the network does" {
   })
 }
 
+test "a correction isn't lost to the pencil of another line" {
+  play(() => {
+    team = tidewater()
+    team.write("Acme", :warmer)
+    team.write("Birch", :warmer)
+    tab = team.founder.open_tab("/c/{team.id}/draft")
+    tab.click("Edit Acme")
+    tab.type(css("#edited-line-news"), "They said no.")
+    expect tab.is_disabled("Edit Birch")
+    tab.click("Save")
+    tab.click("Edit Birch")
+    expect team.desk().contents.wordings.map(it => it.news) == ["They said no.", "Some news."]
+  })
+}
+
+test "next week's line doesn't open in an editor that was left open last week" {
+  play(() => {
+    team = tidewater()
+    team.write("Acme", :warmer)
+    tab = team.founder.open_tab("/c/{team.id}/draft")
+    tab.click("Edit Acme")
+    team.publish([])
+    wait(5s)
+    tab.click("Write about Acme")
+    finish_line(tab, "Won", "Signed.")
+    expect draft_lines(tab) == ["Acme", "Won", "Signed."]
+  })
+}
+
 test "an adviser isn't offered the draft, and is refused at its address" {
   play(() => {
     team = tidewater()
@@ -125,6 +154,40 @@ test "the review says who is about to vanish, and a lost reply doesn't publish t
     expect becomes_true(45s, () => tab.is_visible("Update 4"))
     tab.click("Draft")
     expect tab.is_visible("Draft of update 5") and tab.is_disabled("Review and publish")
+  })
+}
+
+test "a line that's being corrected isn't published as it was" {
+  play(() => {
+    team = tidewater()
+    team.write("Acme", :warmer)
+    tab = team.founder.open_tab("/c/{team.id}/draft")
+    tab.click("Edit Acme")
+    tab.click(css(".draft input[value=lost]"))
+    expect tab.is_disabled("Review and publish")
+    expect tab.is_visible("Save or cancel your change to Acme before you publish.")
+    tab.click("Save")
+    tab.click("Review and publish")
+    tab.click("Publish update 1")
+    expect tab.texts(css(".update h3, .update .word")) == ["Acme", "Lost"]
+  })
+}
+
+test "the review says when a line has been typed but not added" {
+  play(() => {
+    team = tidewater()
+    team.write("Acme", :warmer)
+    tab = team.founder.open_tab("/c/{team.id}/draft")
+    warning = "You've begun a line that you haven't added to the draft, so it isn't in this update."
+    tab.type(each("Prospect", "What happened"), "Birch")
+    tab.click("Review and publish")
+    expect tab.is_visible(warning)
+
+    tab.click("Back to the draft")
+    tab.type("Prospect", "Birch")
+    finish_line(tab, "Won", "Signed.")
+    tab.click("Review and publish")
+    expect tab.texts(css("dialog h3")) == ["Acme", "Birch"] and not tab.is_visible(warning)
   })
 }
 
