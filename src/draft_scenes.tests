@@ -1,5 +1,5 @@
 // The founder's screen, through the page.
-import test_tabs { BrowserTab, css }
+import test_tabs { BrowserTab, css, role }
 import server/scenarios { becomes_true, wait }
 import ./helpers { tidewater }
 import ./main { play }
@@ -108,6 +108,37 @@ test "a correction isn't lost to the pencil of another line" {
     tab.click("Save")
     tab.click("Edit Birch")
     expect team.desk().contents.wordings.map(it => it.news) == ["They said no.", "Some news."]
+  })
+}
+
+// The label of each button that can be pressed now, read off the screen so that it has new ones
+// too.
+fn pressable(tab: BrowserTab) -> List<Text> {
+  screen = tab.screen()
+  labels = screen.split('[').list().map(part => Text(part.cut(']').0))
+  labels.filter(label => tab.count(role(:button, label)) == 1)
+}
+
+type Presses = List<u8> where it.size <= 4
+
+test "no button but Cancel drops a correction, or publishes without it" (presses: Presses) {
+  set_time_limit(2m)
+  play(() => {
+    team = tidewater()
+    team.publish([("Cole", :warmer)])
+    team.write("Acme", :warmer)
+    team.write("Birch", :warmer)
+    tab = team.founder.open_tab("/c/{team.id}/draft")
+    tab.click("Edit Acme")
+    tab.type(css("#edited-line-news"), "They said no.")
+    for press in presses {
+      labels = pressable(tab).filter(label => label != "Cancel")
+      label = labels[Int(press) % labels.size]
+      tab.click(role(:button, label))
+      wait(1s)
+      expect tab.screen().contains("They said no.") and team.desk().contents.number == 2
+      if label == "Save" { break }
+    }
   })
 }
 
