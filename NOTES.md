@@ -32,6 +32,7 @@ The story:
 - Only the latest mark counts. A prospect that was won or lost and is later marked warmer is open again, and can vanish.
 - Several advisers may pin the same prospect. A pin may carry a question, which is published for good beside the line that answers it.
 - If the draft or the pins change while the founder is reviewing, publishing is refused, and they review again.
+- While a founder is editing a line, they can't edit another or publish from that screen. The review warns of a new line that they've typed but not added.
 - Undo puts a removed line back at the end of the draft.
 - The chart has twelve updates at a time, and always groups prospects by where they stand today, even beside an older update.
 - A company has room for 50 advisers, counting invitations, and a founder can send 50 invitations in 24 hours. An invitation lasts until it's answered or withdrawn.

@@ -18,23 +18,44 @@ view DraftScreen(company_id: Text) at "/c/{company_id}/draft" in CompanyLayout {
     @desk.left_out.filter(it => not it.asks.is_empty()).map(it => Text(it.name))
   var chosen: Name? = none
   var reviewing: Desk? = none
+  var has_begun_line = false
+
+  // While a line is being edited, nothing else may close its editor or publish the old wording.
+  var editing: Text? = none
+  live edited = @desk.lines.first_where(line => @editing == line.prospect)
+
+  // Another screen may have removed or published the line.
+  task forget_missing_line {
+    run while @editing is not none and @edited is none
+
+    @editing = none
+  }
 
   <title>"Draft of update {@desk.contents.number}"</title>
   <header>
     <hgroup>
       <h1>"Draft of update {@desk.contents.number}"</h1>
-      <p>"Only you can see this until you publish it."</p>
+      if @edited is some(line) {
+        <p>"Save or cancel your change to {line.wording.name} before you publish."</p>
+      } else {
+        <p>"Only you can see this until you publish it."</p>
+      }
     </hgroup>
     <button
       class="primary"
-      disabled={@desk.lines.is_empty() or not @unanswered.is_empty()}
+      disabled={@desk.lines.is_empty() or not @unanswered.is_empty() or @edited is not none}
       on.click={@reviewing = @desk}
     >
       "Review and publish"
     </button>
   </header>
   if @reviewing is some(reviewed) {
-    <ReviewDialog company_id={company_id} desk={reviewed} on.close={@reviewing = none}/>
+    <ReviewDialog
+      company_id={company_id}
+      desk={reviewed}
+      has_begun_line={@has_begun_line}
+      on.close={@reviewing = none}
+    />
   }
   <div class="with-aside">
     <div class="stack">
@@ -44,16 +65,19 @@ view DraftScreen(company_id: Text) at "/c/{company_id}/draft" in CompanyLayout {
           "You can't publish until you say what happened to {locale.list(@unanswered)}."
         </p>
       }
-      <NewLineForm company_id={company_id} known={@desk.left_out} chosen={edit @chosen}/>
-      <DraftLines company_id={company_id} desk={@desk}/>
+      <NewLineForm
+        company_id={company_id}
+        known={@desk.left_out}
+        chosen={edit @chosen}
+        is_begun={edit @has_begun_line}
+      />
+      <DraftLines company_id={company_id} desk={@desk} editing={edit @editing}/>
     </div>
     <LeftOut prospects={@desk.left_out} on.choose={@chosen = value}/>
   </div>
 }
 
-view DraftLines(company_id: Text, desk: Desk) {
-  var editing: Text? = none
-
+view DraftLines(company_id: Text, desk: Desk, edit editing: Text?) {
   if desk.lines.is_empty() {
     <p class="empty">"Write one short line for each prospect, and mark which way it moved."</p>
   }
@@ -75,19 +99,29 @@ view DraftLines(company_id: Text, desk: Desk) {
               </small>
             }
           </LineView>
-          <LineButtons company_id={company_id} line={line} on.edit={@editing = line.prospect}/>
+          <LineButtons
+            company_id={company_id}
+            line={line}
+            can_edit={@editing is none}
+            on.edit={@editing = line.prospect}
+          />
         }
       </li>
     }
   </ul>
 }
 
-view LineButtons(company_id: Text, line: ShownLine, on.edit) {
+view LineButtons(company_id: Text, line: ShownLine, can_edit: Bool, on.edit) {
   live name = line.wording.name
   live decision = calls.deciding_on(line.wording)
 
   <div class="buttons">
-    <button class="ghost icon" aria-label="Edit {@name}" on.click={on.edit()}>
+    <button
+      class="ghost icon"
+      aria-label="Edit {@name}"
+      disabled={not can_edit}
+      on.click={on.edit()}
+    >
       <Icon name={icons.pencil}/>
     </button>
     <button

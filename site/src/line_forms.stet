@@ -8,9 +8,22 @@ import ../../src/drafts
 import ../../src/shown { ShownLine, Summary, Wording }
 import ./mark_views { MarkDot }
 
-// `known` are the prospects to suggest. Setting `chosen` starts a line about that one.
-pub view NewLineForm(company_id: Text, known: List<Summary>, edit chosen: Name?) {
+// `known` are the prospects to suggest. Setting `chosen` starts a line about that one. `is_begun`
+// follows whether the form has text that hasn't been added.
+pub view NewLineForm(
+  company_id: Text,
+  known: List<Summary>,
+  edit chosen: Name?,
+  edit is_begun: Bool,
+) {
   var wording = Draft<Wording>.blank()
+  live has_text = not (@wording.name.text().is_blank() and @wording.news.text().is_blank())
+
+  task report_text {
+    restart on @has_text
+
+    @is_begun = @has_text
+  }
 
   task take_up_choice {
     restart on @chosen

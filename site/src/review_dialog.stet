@@ -10,7 +10,7 @@ import ./line_views { GoodNewsNote, LineView }
 
 // `desk` is a copy from when the review began. If the draft or its pins change after that, the
 // server refuses, and doesn't publish what the founder hasn't read.
-pub view ReviewDialog(company_id: Text, desk: Desk, on.close) {
+pub view ReviewDialog(company_id: Text, desk: Desk, has_begun_line: Bool, on.close) {
   live number = desk.contents.number
   live vanishing: List<Text> =
     desk.left_out.filter(it => it.standing is :quiet).map(it => Text(it.name))
@@ -31,6 +31,11 @@ pub view ReviewDialog(company_id: Text, desk: Desk, on.close) {
           <li><LineView company_id={company_id} number={@number} line={line}/></li>
         }
       </ul>
+      if has_begun_line {
+        <p class="alert warning">
+          "You've begun a line that you haven't added to the draft, so it isn't in this update."
+        </p>
+      }
       if not @vanishing.is_empty() {
         <p class="alert warning">
           "With this update, {locale.list(@vanishing)} will have vanished."
