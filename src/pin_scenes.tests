@@ -84,3 +84,17 @@ test "an adviser whose pin is overtaken by the answer is told so" {
     expect team.pinned().is_empty()
   })
 }
+
+test "a dialog that was left open doesn't wipe out the question asked from another screen" {
+  play(() => {
+    team = tidewater()
+    team.publish_three()
+    ada = team.add_adviser("ada")
+    tab = ada.open_tab("/c/{team.id}")
+    press_on_chart(tab, "Pin Acme")
+    ada.send(team.pin("acme", "Did they ever reply?"))
+    scenarios.wait(5s)
+    tab.click("Pin for the next update")
+    expect team.desk().contents.asks.map(ask => ask.question) == ["Did they ever reply?"]
+  })
+}
