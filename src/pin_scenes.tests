@@ -98,3 +98,23 @@ test "a dialog that was left open doesn't wipe out the question asked from anoth
     expect team.desk().contents.asks.map(ask => ask.question) == ["Did they ever reply?"]
   })
 }
+
+test "a dialog only takes off the pin that the adviser had when they opened it" {
+  play(() => {
+    team = tidewater()
+    team.publish_three()
+    team.publish([("Elm", :warmer)])  // Now Dune has vanished too.
+    ada = team.add_adviser("ada")
+    at_first = each(none, some(Text("birch")))
+    if at_first is some(prospect) { ada.send(team.pin(prospect)) }
+    tab = ada.open_tab("/c/{team.id}")
+    press_on_chart(tab, "Pin Acme")
+
+    ada.send(team.pin(each("acme", "dune"), "Any word?", replacing: at_first))
+    placed = team.desk().contents.asks
+    scenarios.wait(each(0s, 5s))
+    tab.click("Pin for the next update")
+    expect team.desk().contents.asks == placed
+    expect tab.has_text(css("dialog"), "You've placed your pin from another screen")
+  })
+}
