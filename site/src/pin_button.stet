@@ -35,12 +35,18 @@ pub view PinButton(company: Profile, prospect: Summary, is_compact: Bool = false
     </button>
   }
   if @is_asking {
-    <PinDialog company={company} prospect={prospect} on.close={@is_asking = false}/>
+    <PinDialog
+      key={prospect.number}
+      company={company}
+      prospect={prospect}
+      on.close={@is_asking = false}
+    />
   }
 }
 
 view PinDialog(company: Profile, prospect: Summary, on.close) {
-  live current = company.pinned.first_where(it => it.asks.any(ask => ask.is_mine))
+  // This isn't live, so that the server refuses if another screen places the pin meanwhile.
+  var current = company.pinned.first_where(it => it.asks.any(ask => ask.is_mine))
 
   <dialog.Dialog aria-label="Pin a prospect" on.close={on.close()}>
     <form
