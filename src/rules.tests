@@ -37,7 +37,7 @@ fn publish(edit db: State, number: Int, names: [Name]) {
   _ = db.pins.remove_range(:under("co"))
 }
 
-fn save_update(edit db: State, number: Int, names: [Name]) {
+pub fn save_update(edit db: State, number: Int, names: [Name]) {
   lines = names.map(name => line(name, :warmer))
   update = Update { published_at: Moment.epoch(), lines, pins: db.pins_in("co") }
   db.updates.put(("co", number), Private("co", update))
