@@ -28,6 +28,7 @@ The story:
 
 ## Other rules that a user would notice
 - A prospect is known by its name, whatever the capitals, spacing or invisible characters, and keeps the spelling that was first published.
+- A name or a line's news has to have something that can be seen. A new prospect's name is refused if it has a hidden character that could make it pass for another, or one that Unicode hasn't assigned.
 - An update has from 1 to 200 lines, and at most one for each prospect. A line or a question has up to 240 characters.
 - Only the latest mark counts. A prospect that was won or lost and is later marked warmer is open again, and can vanish.
 - Several advisers may pin the same prospect. A pin may carry a question, which is published for good beside the line that answers it.

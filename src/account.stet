@@ -1,6 +1,7 @@
 // Joining, signing in, and a user's own account.
 import server/backend { Password, Session, User }
 import ./account_mail
+import ./invisible
 import ../share/words { Name }
 import ./state { database, Person, State }
 
@@ -21,6 +22,7 @@ export mutation join(
 ) by anyone {
   safe to repeat
 
+  invisible.check_name(name)
   account_mail.check_can_send()
   backend.sign_up_with_code(edit session, email, password, code, database, (draft, user) => {
     draft.state.people.insert(user.id, Person { name, email: user.name.lower_ascii() })

@@ -4,6 +4,7 @@ import server/backend { Tx, User }
 import ../share/words { Name }
 import ./access { Member, Role }
 import ./account
+import ./invisible
 import ./shown { Record, Summary }
 import ./state { Company, State }
 
@@ -45,6 +46,7 @@ export query one(user: User, db: State, company_id: Text) -> Profile {
 
 // Returns the new company's id.
 export mutation start(user: User, edit db: State, edit tx: Tx, name: Name) -> Text {
+  invisible.check_name(name)
   id = tx.new_id()
   db.companies.insert(id, Company { name, founder_id: user.id })
   id
@@ -53,6 +55,7 @@ export mutation start(user: User, edit db: State, edit tx: Tx, name: Name) -> Te
 export mutation rename(user: User, edit db: State, company_id: Text, name: Edit<Name>) -> Name {
   var company = access.founder(db, user, company_id).company(db)
   company.name = name.over(company.name)
+  invisible.check_name(company.name)
   db.companies.put(company_id, company)
   company.name
 }

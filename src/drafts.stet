@@ -4,9 +4,10 @@ import server/backend { User }
 import server/private_rows { Private }
 import ./access { Member }
 import ./invariants { is_valid }
+import ./invisible
 import ./shown { Ask, Record, ShownLine, Summary, Wording, wording_of }
 import ./state { Draft, Lines, State, max_lines, story_of }
-import ./story { GoodNews, Line, is_key_of, mentions, prospect_key }
+import ./story { GoodNews, Line, Story, is_key_of, mentions, prospect_key }
 
 // All that publishing would make public, for the founder to send back as what they reviewed.
 pub data Contents { number: Int, wordings: List<Wording>, asks: List<Ask> }
@@ -40,10 +41,14 @@ export query desk(user: User, db: State, company_id: Text) -> Desk {
 
 export mutation add_line(user: User, edit db: State, company_id: Text, wording: Wording) {
   spec was = (old db).drafted(company_id, user.id)
-  claim succeeds
-    == ((old db).is_founder(company_id, user.id)
-      and was.size < max_lines
-      and every line in was { line.prospect != prospect_key(wording.name) })
+  claim if succeeds { (old db).is_founder(company_id, user.id) }
+  claim if access.founder(old db, user, company_id) returns member {
+    succeeds
+      == (is_readable(wording, story_of(member.published(old db)))
+        and was.size < max_lines
+        and every line in was { line.prospect != prospect_key(wording.name) })
+  }
+
   claim if succeeds {
     db.drafted(company_id, user.id).last() is some(added)
       and db.drafted(company_id, user.id) == was + [added]
@@ -86,14 +91,34 @@ fn position(lines: [Line], prospect: Str) -> Size {
 
 // A prospect keeps the spelling that was first published.
 fn line_for(db: State, founder: Member, wording: Wording) -> Line {
-  claim is_key_of(result.prospect, wording.name)
-  claim result.mark == wording.mark and result.news == wording.news
-  claim if is_valid(db) { is_key_of(result.prospect, result.name) }
+  claim succeeds == is_readable(wording, story_of(founder.published(db)))
+  claim if succeeds { is_key_of(result.prospect, wording.name) }
+  claim if succeeds { result.mark == wording.mark and result.news == wording.news }
+  claim if succeeds and is_valid(db) { is_key_of(result.prospect, result.name) }
 
   prospect = prospect_key(wording.name)
   story = story_of(founder.published(db))
+  if not story.prospects.has(prospect) { check_new_name(wording.name) }
+  if not invisible.shows(wording.news) { fail calls.invalid("Say what happened.", field: "news") }
   name = story.prospects.get(prospect)?.name else wording.name
   Line { prospect, name, mark: wording.mark, news: wording.news }
+}
+
+fn check_new_name(name: Str) {
+  invisible.check_name(name)
+  if not invisible.hides_nothing(name) {
+    fail calls.invalid(
+      "That name has a hidden character in it, or one that we don't know. Please type it afresh.",
+      field: "name",
+    )
+  }
+}
+
+// A name that has been published always passes, so that a pin on it can be answered.
+spec fn is_readable(wording: Wording, story: Story) -> Bool {
+  invisible.shows(wording.news)
+    and (story.prospects.has(prospect_key(wording.name))
+      or (invisible.shows(wording.name) and invisible.hides_nothing(wording.name)))
 }
 
 fn save(edit db: State, founder: Member, wanted: List<Line>) {
