@@ -1,5 +1,5 @@
 import server/scenarios
-import ./account { joined }
+import ./account { joined, joined_at }
 import ./advisers
 import ./companies
 import ./helpers { address_of, tidewater }
@@ -24,6 +24,16 @@ test "an invitation waits for its address to join, whatever its capitals, and wo
     team.founder.send(Server.advisers.remove(team.id, team.id_of("Ada")))
     expect ada.send(Server.invitations.accept(team.id)) fails e and e.kind is :not_found
     expect ada.send(Server.companies.mine()).is_empty()
+  })
+}
+
+test "someone whose domain has an accent finds the invitation that was mailed to them" {
+  play(() => {
+    team = tidewater()
+    di = joined_at("di@bücher.example", mailbox: "di@xn--bcher-kva.example")
+    invited = Email.read("di@xn--bcher-kva.example") else panic("that's an address")
+    team.founder.send(Server.invitations.send(team.id, invited))
+    expect di.send(Server.invitations.received()).map(it => it.company) == ["Tidewater"]
   })
 }
 
