@@ -1,4 +1,5 @@
 // Joining, signing in, and a user's own account.
+import smtp
 import server/backend { Password, Session, User }
 import ./account_mail
 import ./invisible
@@ -25,8 +26,15 @@ export mutation join(
   invisible.check_name(name)
   account_mail.check_can_send()
   backend.sign_up_with_code(edit session, email, password, code, database, (draft, user) => {
-    draft.state.people.insert(user.id, Person { name, email: user.name.lower_ascii() })
+    draft.state.people.insert(user.id, Person { name, email: mailbox(user.name) })
   })
+}
+
+// The address that the code to join was mailed to, spelled as an invitation would have it.
+fn mailbox(account_name: Str) -> Text {
+  address =
+    smtp.Address.parse_international(account_name.lower_ascii()) else panic("it was mailed a code")
+  address.with_ascii_domain().as_str()
 }
 
 export mutation sign_in(edit session: Session, email: Text, password: Password) by anyone {

@@ -30,8 +30,14 @@ test "an invitation waits for its address to join, whatever its capitals, and wo
 test "someone whose domain has an accent finds the invitation that was mailed to them" {
   play(() => {
     team = tidewater()
-    di = joined_at("di@bücher.example", mailbox: "di@xn--bcher-kva.example")
-    invited = Email.read("di@xn--bcher-kva.example") else panic("that's an address")
+    (typed, mailbox) = each(
+      ("di@bücher.example", "di@xn--bcher-kva.example"),
+      ("Di@BÜCHER.example", "di@xn--bcher-kva.example"),
+      ("di@faß.example", "di@xn--fa-hia.example"),
+      ("di@οδος.example", "di@xn--pxavbm.example"),
+    )
+    di = joined_at(typed, mailbox)
+    invited = Email.read(mailbox) else panic("that's an address")
     team.founder.send(Server.invitations.send(team.id, invited))
     expect di.send(Server.invitations.received()).map(it => it.company) == ["Tidewater"]
   })
