@@ -13,6 +13,7 @@ Who may see and do what:
 - A founder writes the company's draft, publishes it, renames the company, and invites and removes advisers.
 - An adviser reads all that the company has published, sees its other advisers and their pins, pins one prospect, and may leave.
 - Nobody becomes an adviser without an invitation to their address, which they accept themselves. A founder can't advise their own company.
+- A person keeps the address that they confirmed when they joined.
 - Everyone else sees nothing of a company, not even that it exists. Someone who is invited sees its name and its founder's.
 - Only the founder sees the advisers' addresses and who has been invited.
 

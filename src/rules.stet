@@ -8,6 +8,11 @@ pub fn people_set_own_details(before: State, after: State, user_id: Str) -> Bool
   after.people.all_changes(before.people, (id, _, _) => id == user_id)
 }
 
+// Invitations go by the address, so whoever could change theirs could take someone else's.
+pub fn addresses_never_change(before: State, after: State) -> Bool {
+  after.people.all_changes(before.people, (_, was, now) => was is none or now?.email == was?.email)
+}
+
 pub fn founders_keep_companies(before: State, after: State, user_id: Str) -> Bool {
   after.companies.all_changes(before.companies, (_, was, now) => {
     (was is none or was?.founder_id == user_id) and now?.founder_id == user_id

@@ -73,8 +73,16 @@ fn broken_by(user_id: Str, make_edit: fn(edit State)) -> Text? {
 
 test "a person's details are their own" {
   rule = "a person's details are their own"
-  expect is_allowed("ada", db => db.people.put("ada", person("new")))
-  expect broken_by("fay", db => db.people.put("ada", person("new"))) == rule
+  renamed = Person { ..person("ada"), name: "Ada" }
+  expect is_allowed("ada", db => db.people.put("ada", renamed))
+  expect broken_by("fay", db => db.people.put("ada", renamed)) == rule
+}
+
+test "a person keeps the address that they joined with" {
+  rule = "a person keeps the address that they joined with"
+  expect is_allowed("new", db => db.people.put("new", person("new")))
+  expect broken_by("sam", db => db.people.put("sam", person("ivy"))) == rule
+  expect broken_by("sam", db => db.people.remove("sam")) == rule
 }
 
 test "a company is its founder's for good" {

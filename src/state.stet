@@ -195,6 +195,12 @@ pub State is saved_state.Stored {
     )
     proved require kept_people
 
+    kept_addresses = tx.keeps_rule(
+      "a person keeps the address that they joined with",
+      rules.addresses_never_change(before, after),
+    )
+    proved require kept_addresses
+
     kept_companies = tx.keeps_rule(
       "a company is its founder's for good",
       rules.founders_keep_companies(before, after, tx.user_id),
