@@ -6,6 +6,9 @@
 - **Is "weekly" a rule?** We assume not. A founder publishes when they like, and silence is counted in updates, never in days.
 - **Does a pin outlive its adviser?** We assume so. Otherwise a founder could get rid of a question by removing the person who asked it.
 - **What if former advisers leave more pins than an update has lines?** We stop it from happening, at the founder's expense. They can't invite anyone else while those pins, the advisers and the invitations come to 200, and publishing makes room again.
+- **Are names that only look alike one prospect?** We assume not. McDonald's with a straight and a curly apostrophe is two prospects, as are "A & B" and "A&B", or a name with a Cyrillic letter. Once both are published they can't be merged, and the first will vanish. The alternative is to let a founder say that two are one.
+- **Should one account's use be limited?** It isn't, apart from invitations. Anyone can join, start any number of companies and publish until the server is full, and each update mails every adviser. A founder can also invite the same address 50 times a day, even after it declines. The alternatives are quotas, or joining only by invitation.
+- **Does everyone who can join have to be able to advise?** We assume not. An address with a /, a ? or a non-ASCII letter before its @ can join, but an invitation to it is refused.
 
 ## Rules that must always hold
 Who may see and do what:
