@@ -1,6 +1,7 @@
 // What scenes use to set up a company, by the calls that the page would make.
 import calls { ExportCall, Seen }
 import email { Email }
+import json
 import server/scenarios { TestClient }
 import ../share/marks { Mark }
 import ../share/words { Name, News, Question }
@@ -27,6 +28,13 @@ pub fn address_of(name: Str) -> Email {
 
 pub fn Team.invite(self, name: Str) {
   @founder.send(Server.invitations.send(@id, address_of(name)))
+}
+
+// This sends the text as it is, since an Email can't hold every address.
+pub fn Team.invite_at(self, email: Str) {
+  body = "\{\"company_id\":\"{@id}\",\"email\":{json.encode(Text(email))}\}"
+  reply = @founder.post("/_calls/invitations/send", body)
+  if reply.status() != 200 { fail calls.invalid(reply.text_at("message")) }
 }
 
 pub fn Team.add_adviser(self, name: Str) -> TestClient {

@@ -5,6 +5,7 @@ import ./companies
 import ./helpers { address_of, tidewater }
 import ./main { play }
 import ./rules
+import ./updates
 
 with scenarios
 
@@ -40,6 +41,44 @@ test "someone whose domain has an accent finds the invitation that was mailed to
     invited = Email.read(mailbox) else panic("that's an address")
     team.founder.send(Server.invitations.send(team.id, invited))
     expect di.send(Server.invitations.received()).map(it => it.company) == ["Tidewater"]
+  })
+}
+
+test "an accented domain is invited as it's spelled, and is one address with its xn-- spelling" {
+  play(() => {
+    team = tidewater()
+    team.publish_three()
+    di = joined_at("di@bücher.example", "di@xn--bcher-kva.example")
+    team.invite_at("Di@bücher.example")
+    expect di.send(Server.invitations.received()).map(it => it.company) == ["Tidewater"]
+    expect team.invite_at("di@xn--bcher-kva.example") fails e
+      and e.message == "You've already invited them."
+    di.send(Server.invitations.accept(team.id))
+    expect di.send(Server.updates.one(team.id, none))?.number == 3
+  })
+}
+
+test "an address with an accent, a slash or a question mark is invited, and then joins" {
+  play(() => {
+    team = tidewater()
+    emails: List<Text> = ["josé@example.com", "a/b@example.com", "a?b@example.com"]
+    for email in emails { team.invite_at(email) }
+    scenarios.wait(1m)
+    jose = joined("jose")
+    expect jose.send(Server.invitations.received()).is_empty()
+    expect jose.send(Server.invitations.accept(team.id)) fails e and e.kind is :not_found
+
+    for email in emails {
+      guest = joined_at(email, email)
+      expect guest.send(Server.invitations.received()).map(it => it.company) == ["Tidewater"]
+      guest.send(Server.invitations.accept(team.id))
+    }
+
+    roster = team.founder.send(Server.advisers.roster(team.id))
+    expect roster.advisers.filter_map(it => it.email).sorted() == emails.sorted()
+    for email in ["ada", "ada@"] {
+      expect team.invite_at(email) fails e and e.message.contains("email address")
+    }
   })
 }
 
