@@ -1,0 +1,166 @@
+// Joining decides what an address is, so these tests compare inviting with that.
+import test_tabs { css, open_tab }
+import server/scenarios { Checkpoint, TestClient, anonymous, as_user, checkpoint, wait }
+import ./account { joined_at }
+import ./helpers { Team, tidewater }
+import ./invitations
+import ./main { play }
+
+with scenarios
+
+const local_parts: List<Text> = [
+  "Di",
+  "a/b",
+  "a..b",
+  "josé",
+  "JOSÉ",
+  "jose\u{301}",
+  "İpek",
+  "νίκος",
+  "用户",
+  "a b",
+  "",
+]
+
+const domains: List<Text> = [
+  "Example.com", "BÜCHER.example", "xn--bcher-kva.example", "faß.example", "ｅxample.com",
+  "☃.example", "℀.example", "1.2.3.4", "[1.2.3.4]", "localhost", "example.com.", "",
+]
+
+// Returns none if the server won't let that address join.
+fn join_if_allowed(email: Str) -> TestClient? {
+  since = checkpoint()
+  anonymous().send(Server.account.join("Di", email, "a-password", none)) catch _ { return none }
+  joining = Server.account.join("Di", email, "a-password", code_mailed(since))
+  as_user("di").with_login(anonymous().post_call(joining))
+}
+
+fn code_mailed(since: Checkpoint) -> Text {
+  wait(5s)
+  mails = since.outgoing_calls("MAIL").filter(it => it.header("subject") == "Your code to join")
+  expect mails.size == 1
+  copy mails[0].body.lines()[0]
+}
+
+fn expect_invitable_if_it_can_join(team: Team, email: Str, joins_first: Bool) {
+  var guest = if joins_first { join_if_allowed(email) } else { none }
+  (since, is_invited) = (checkpoint(), is_sent(team, email))
+  wait(5s)
+  expect since.outgoing_calls("MAIL").size == if is_invited { 1 } else { 0 }
+  if not joins_first { guest = join_if_allowed(email) }
+  expect is_invited == (guest is not none)
+
+  adviser = guest else return
+  expect adviser.send(Server.invitations.received()).map(it => it.company) == ["Tidewater"]
+  adviser.send(Server.invitations.accept(team.id))
+}
+
+fn is_sent(team: Team, email: Str) -> Bool {
+  team.invite_at(email) catch _ { return false }
+  true
+}
+
+test "an address can be invited just if it can join, whichever happens first" {
+  set_time_limit(2m)
+  (domain, local_part, joins_first) = (each(domains), each(local_parts), each(true, false))
+  play(() => expect_invitable_if_it_can_join(tidewater(), "{local_part}@{domain}", joins_first))
+}
+
+test "so it is with any ASCII character in it" {
+  set_time_limit(2m)
+  c = Char(u8(each(0..128)))
+  play(() => {
+    team = tidewater()
+    for email in ["a{c}b@example.com", "c@d{c}e.example"] {
+      expect_invitable_if_it_can_join(team, email, true)
+    }
+  })
+}
+
+// Whether someone who joined with one spelling sees an invitation to the other.
+fn is_seen(joined_as: Str, invited_as: Str) -> Bool {
+  team = tidewater()
+  guest = join_if_allowed(joined_as) else panic("that can join")
+  team.invite_at(invited_as)
+  is_listed = not guest.send(Server.invitations.received()).is_empty()
+  expect (guest.post_call(Server.invitations.accept(team.id)).status() == 200) == is_listed
+  is_listed
+}
+
+test "an invitation is found under any spelling of its address" {
+  spellings: List<Text> = each(
+    [
+      "di@bücher.example",
+      "DI@BÜCHER.example",
+      "di@bu\u{308}cher.example",
+      "di@XN--bcher-kva.example",
+    ],
+    ["josé@bücher.example", "JOSÉ@xn--bcher-kva.example", "jose\u{301}@Bücher.example"],
+    ["ada@example.com", "ada@ｅxample.com", "ada@example\u{2024}com"],
+  )
+  (joined_as, invited_as) = (each(spellings), each(spellings))
+  play(() => { expect is_seen(joined_as, invited_as) })
+}
+
+test "an invitation isn't found under an address that only resembles its own" {
+  pair: List<Text> = each(
+    ["josé@example.com", "jose@example.com"],
+    ["kate@example.com", "\u{212a}ate@example.com"],  // the sign for kelvins
+    ["sam@example.com", "ſam@example.com"],
+    ["ipek@example.com", "İpek@example.com"],
+    ["ada@example.com", "ａda@example.com"],
+    ["ada@example.com", "ada+1@example.com"],
+    ["di@bücher.example", "di@bucher.example"],
+    ["di@faß.example", "di@fass.example"],
+  )
+  first = each(0, 1)
+  play(() => { expect not is_seen(pair[first], pair[1 - first]) })
+}
+
+// A browser's email field has rules of its own, and tidies what's typed in it.
+test "what the page takes for inviting, it takes for joining and signing in" with test_tabs {
+  set_time_limit(2m)
+  email = each(
+    "josé@example.com",
+    "josé@bücher.example",
+    " Di@bücher.example ",
+    "a/b?c@example.com",
+    "ada@ｅxam\u{ad}ple。com",
+  )
+  play(() => {
+    team = tidewater()
+    fay = team.founder.open_tab("/c/{team.id}/advisers")
+    fay.type("Their email", email)
+    fay.click("Invite")
+    expect fay.count(css(".invited")) == 1
+
+    (guest, since) = (open_tab("/", browser: "laptop"), checkpoint())
+    guest.click("Create an account")
+    guest.type("Email", email)
+    guest.type("Name", "Di")
+    guest.type("Password", "a-password")
+    guest.click("Join")
+    guest.type("Code", code_mailed(since))
+    guest.click("Join")
+    expect guest.is_visible("Accept Tidewater")
+
+    phone = open_tab("/", browser: "phone")
+    phone.type("Email", email)
+    phone.type("Password", "a-password")
+    phone.click("Sign in")
+    phone.click("Accept Tidewater")
+    expect phone.is_visible("You advise fay")
+  })
+}
+
+test "the page invites the domain that was typed, though a browser would respell it"
+    with test_tabs {
+  play(() => {
+    team = tidewater()
+    di = joined_at("di@faß.example", "di@xn--fa-hia.example")
+    fay = team.founder.open_tab("/c/{team.id}/advisers")
+    fay.type("Their email", "di@faß.example")
+    fay.click("Invite")
+    expect di.send(Server.invitations.received()).size == 1
+  })
+}
