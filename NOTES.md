@@ -8,7 +8,7 @@
 - **What if former advisers leave more pins than an update has lines?** We stop it from happening, at the founder's expense. They can't invite anyone else while those pins, the advisers and the invitations come to 200, and publishing makes room again.
 - **Are names that only look alike one prospect?** We assume not. McDonald's with a straight and a curly apostrophe is two prospects, as are "A & B" and "A&B", or a name with a Cyrillic letter. Once both are published they can't be merged, and the first will vanish. The alternative is to let a founder say that two are one.
 - **Should one account's use be limited?** It isn't, apart from invitations. Anyone can join, start any number of companies and publish until the server is full, and each update mails every adviser. A founder can also invite the same address 50 times a day, even after it declines. The alternatives are quotas, or joining only by invitation.
-- **Does everyone who can join have to be able to advise?** We assume not. An address with a /, a ? or a non-ASCII letter before its @ can join, but an invitation to it is refused.
+- **Should joining ignore how Chromium respells a domain?** We assume not, since it also names the account. It turns ß into ss, ς into σ and an emoji domain into its xn-- spelling. An invitation goes to the domain as it's typed, so someone who joined that way has to be invited at the address that their code was mailed to.
 
 ## Rules that must always hold
 Who may see and do what:
@@ -16,6 +16,8 @@ Who may see and do what:
 - A founder writes the company's draft, publishes it, renames the company, and invites and removes advisers.
 - An adviser reads all that the company has published, sees its other advisers and their pins, pins one prospect, and may leave.
 - Nobody becomes an adviser without an invitation to their address, which they accept themselves. A founder can't advise their own company.
+- An invitation is seen and accepted only by someone who has confirmed the address that it was sent to.
+- Inviting a stranger never tells a founder whether they have an account.
 - A person keeps the address that they confirmed when they joined.
 - Everyone else sees nothing of a company, not even that it exists. Someone who is invited sees its name and its founder's.
 - Only the founder sees the advisers' addresses and who has been invited.
@@ -40,5 +42,7 @@ The story:
 - While a founder is editing a line, they can't edit another or publish from that screen. The review warns of a new line that they've typed but not added.
 - Undo puts a removed line back at the end of the draft.
 - The chart has twelve updates at a time, and always groups prospects by where they stand today, even beside an older update.
+- Every address that can join can be invited, before or after it joins, and nothing else can.
+- Spellings are one address if they differ only in capitals, in how an accent is encoded, or in a domain's accented, wide or xn-- form. josé@ isn't jose@. A founder is shown the address in lower case, with the xn-- form.
 - A company has room for 50 advisers, counting invitations, and a founder can send 50 invitations in 24 hours. An invitation lasts until it's answered or withdrawn.
 - Advisers are mailed a link to each new update. The mail names no prospect.

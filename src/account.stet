@@ -1,7 +1,7 @@
 // Joining, signing in, and a user's own account.
-import smtp
 import server/backend { Password, Session, User }
 import ./account_mail
+import ./addresses
 import ./invisible
 import ../share/words { Name }
 import ./state { database, Person, State }
@@ -26,15 +26,9 @@ export mutation join(
   invisible.check_name(name)
   account_mail.check_can_send()
   backend.sign_up_with_code(edit session, email, password, code, database, (draft, user) => {
-    draft.state.people.insert(user.id, Person { name, email: mailbox(user.name) })
+    address = addresses.read(user.name) else panic("it was mailed a code")
+    draft.state.people.insert(user.id, Person { name, email: address })
   })
-}
-
-// The address that the code to join was mailed to, spelled as an invitation would have it.
-fn mailbox(account_name: Str) -> Text {
-  address =
-    smtp.Address.parse_international(account_name.lower_ascii()) else panic("it was mailed a code")
-  address.with_ascii_domain().as_str()
 }
 
 export mutation sign_in(edit session: Session, email: Text, password: Password) by anyone {

@@ -77,6 +77,15 @@ test "so it is with any ASCII character in it" {
   })
 }
 
+// A founder is shown the saved spelling, and may invite that.
+test "a saved address is read as itself" (text: Text) {
+  for local_part in local_parts + [text] {
+    for domain in domains + ["{text}.example"] {
+      if read("{local_part}@{domain}") is some(address) { expect read(address) == address }
+    }
+  }
+}
+
 // Whether someone who joined with one spelling sees an invitation to the other.
 fn is_seen(joined_as: Str, invited_as: Str) -> Bool {
   team = tidewater()
@@ -96,7 +105,7 @@ test "an invitation is found under any spelling of its address" {
       "di@XN--bcher-kva.example",
     ],
     ["josé@bücher.example", "JOSÉ@xn--bcher-kva.example", "jose\u{301}@Bücher.example"],
-    ["ada@example.com", "ada@ｅxample.com", "ada@example\u{2024}com"],
+    ["ada@example.com", "ada@ｅxample.com", "ada@exampᴸe.com"],
   )
   (joined_as, invited_as) = (each(spellings), each(spellings))
   play(() => { expect is_seen(joined_as, invited_as) })
@@ -150,6 +159,22 @@ test "what the page takes for inviting, it takes for joining and signing in" wit
     phone.click("Sign in")
     phone.click("Accept Tidewater")
     expect phone.is_visible("You advise fay")
+  })
+}
+
+test "an address with an accent can ask for a new password, and what's no address can't"
+    with test_tabs {
+  play(() => {
+    _ = joined_at("josé@example.com", "josé@example.com")
+    (tab, since) = (open_tab("/forgot-password"), checkpoint())
+    tab.type("Email", "jose")
+    tab.click("Send a link")
+    expect tab.count(css(".field-error")) == 1
+    tab.type("Email", "josé@example.com")
+    tab.reload()  // The page puts back what was typed.
+    tab.click("Send a link")
+    wait(20s)
+    expect since.outgoing_calls("MAIL josé@example.com").size == 1
   })
 }
 

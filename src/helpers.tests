@@ -1,7 +1,5 @@
 // What scenes use to set up a company, by the calls that the page would make.
 import calls { ExportCall, Seen }
-import email { Email }
-import json
 import server/scenarios { TestClient }
 import ../share/marks { Mark }
 import ../share/words { Name, News, Question }
@@ -22,20 +20,9 @@ pub fn tidewater() -> Team {
   Team { id: founder.send(Server.companies.start("Tidewater")), founder }
 }
 
-pub fn address_of(name: Str) -> Email {
-  Email.read("{name}@example.com") else panic("that isn't an address")
-}
+pub fn Team.invite(self, name: Str) { @invite_at("{name}@example.com") }
 
-pub fn Team.invite(self, name: Str) {
-  @founder.send(Server.invitations.send(@id, address_of(name)))
-}
-
-// This sends the text as it is, since an Email can't hold every address.
-pub fn Team.invite_at(self, email: Str) {
-  body = "\{\"company_id\":\"{@id}\",\"email\":{json.encode(Text(email))}\}"
-  reply = @founder.post("/_calls/invitations/send", body)
-  if reply.status() != 200 { fail calls.invalid(reply.text_at("message")) }
-}
+pub fn Team.invite_at(self, email: Str) { @founder.send(Server.invitations.send(@id, email)) }
 
 pub fn Team.add_adviser(self, name: Str) -> TestClient {
   adviser = joined(name)

@@ -1,10 +1,10 @@
 // A founder invites an address, and whoever has confirmed that address may accept. Nothing here
 // tells the founder whether it has an account.
 import calls
-import email { Email }
 import server/backend { Now, Tx, User }
 import ./access
 import ./account
+import ./addresses
 import ./notices { Notice }
 import ./state { Invitation, Seat, State, max_pins }
 
@@ -17,10 +17,11 @@ export mutation send(
   edit db: State,
   edit tx: Tx,
   company_id: Text,
-  email: Email,
+  email: Text,
 ) {
   founder = access.founder(db, user, company_id)
-  address = "{email.local_part}@{email.domain}".lower_ascii()
+  address = addresses.read(email)
+    else fail calls.invalid("That isn't a valid email address.", field: "email")
   if refusal(db, founder, address) is some(reason) { fail calls.invalid(reason, field: "email") }
   count_against_limit(edit db, user.id, now)
   db.invitations.put((company_id, address), Invitation { sent_at: now })

@@ -2,7 +2,7 @@ import server/scenarios
 import ./account { joined, joined_at }
 import ./advisers
 import ./companies
-import ./helpers { address_of, tidewater }
+import ./helpers { tidewater }
 import ./main { play }
 import ./rules
 import ./updates
@@ -38,8 +38,7 @@ test "someone whose domain has an accent finds the invitation that was mailed to
       ("di@οδος.example", "di@xn--pxavbm.example"),
     )
     di = joined_at(typed, mailbox)
-    invited = Email.read(mailbox) else panic("that's an address")
-    team.founder.send(Server.invitations.send(team.id, invited))
+    team.invite_at(mailbox)
     expect di.send(Server.invitations.received()).map(it => it.company) == ["Tidewater"]
   })
 }
@@ -131,7 +130,7 @@ test "an adviser sees no addresses, and can't invite or remove anyone" {
     expect roster.advisers.map(it => it.name) == ["ada", "ben"]
     expect roster.advisers.all(it => it.email is none) and roster.invited.is_empty()
     for call in [
-      Server.invitations.send(team.id, address_of("sam")),
+      Server.invitations.send(team.id, "sam@example.com"),
       Server.invitations.withdraw(team.id, "ivy@example.com"),
       Server.advisers.remove(team.id, team.id_of("ben")),
     ] {

@@ -1,7 +1,6 @@
 // Proves that a draft makes no difference to anyone but its founder. Nothing calls this code.
 // Add a case here for each new export that takes the State.
 import calls { Edit, Seen }
-import email { Email }
 import server/backend { Now, Tx, User }
 import server/private_rows { Private }
 import ../share/words { Name, Question }
@@ -61,7 +60,7 @@ pub fn no_query_reveals_a_draft(
 pub type Mutation =
   | start(Name)
   | rename(Edit<Name>)
-  | invite(Email)
+  | invite(email: Text)
   | withdraw(address: Text)
   | accept
   | decline

@@ -8,7 +8,7 @@ import ./account { joined }
 import ./advisers
 import ./companies
 import ./drafts { Contents }
-import ./helpers { Team, address_of, tidewater }
+import ./helpers { Team, tidewater }
 import ./invitations
 import ./main { play }
 import ./pins
@@ -102,7 +102,7 @@ test "an adviser can't tell who has been invited" {
   two_worlds.run(play, worlds => {
     team = tidewater()
     ada = team.add_adviser("ada")
-    inviting = Server.invitations.send(team.id, address_of("ivy"))
+    inviting = Server.invitations.send(team.id, "ivy@example.com")
     _ = worlds.secretly(
       owner: team.founder,
       outsiders: [ada],

@@ -8,8 +8,8 @@ import ./invariants { has_no_gaps, is_valid }
 import ./rules
 import ./story { Line, Story }
 
-// The address has been confirmed by a mailed code, and is in lower case, with its domain as mail
-// spells it. `invited_at` has the times of the last invitations that this person sent.
+// The address has been confirmed by a mailed code, and is spelled as `addresses.read` gives it.
+// `invited_at` has the times of the last invitations that this person sent.
 pub data Person { name: Name, email: Text, invited_at: List<Moment> = [] }
 
 pub data Company { name: Name, founder_id: Text }

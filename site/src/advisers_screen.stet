@@ -114,7 +114,16 @@ view InviteForm(company_id: Text) {
     }
   >
     <h2>"Invite an adviser"</h2>
-    <Field label="Their email" name="email" type="email" required autocomplete="off"/>
+    // With type="email", Chromium would refuse josé@, and turn faß.example into fass.example.
+    <Field
+      label="Their email"
+      name="email"
+      inputmode="email"
+      required
+      autocomplete="off"
+      autocapitalize="none"
+      spellcheck="false"
+    />
     <p class="muted">
       "We'll email them. They'll see every update that you've published, and never a draft."
     </p>

@@ -66,3 +66,7 @@ pub view Shell(user_name: Str, bar: view(), children: view()) {
 // An input and its label. If what's typed is refused, Stet puts the reason after the label, inside
 // the div.
 pub view Field(label: Str, ...input) {<div><label>{label} <input .../></label></div>}
+
+// A browser refuses an address such as josé@example.com, so a form with one leaves it to the
+// server.
+pub fn baffles_browsers(email: Str) -> Bool { email.bytes.any(byte => byte >= 128) }

@@ -2,10 +2,11 @@
 import calls
 import ../../share/words { Name }
 import ../../src/account
-import ./layout { Field }
+import ./layout { Field, baffles_browsers }
 
 pub view SignInForm() {
   var is_joining = false
+  var skips_checks = false
 
   <div class="card stack sign-in">
     <h2>
@@ -14,8 +15,15 @@ pub view SignInForm() {
     if @is_joining {
       <JoinForm/>
     } else {
-      <form on.submit={await Server.account.sign_in(form)}>
-        <Field label="Email" name="email" type="email" required autocomplete="username"/>
+      <form novalidate={@skips_checks} on.submit={await Server.account.sign_in(form)}>
+        <Field
+          label="Email"
+          name="email"
+          type="email"
+          required
+          autocomplete="username"
+          on.input={@skips_checks = baffles_browsers(value)}
+        />
         <Field
           label="Password"
           name="password"
@@ -37,6 +45,7 @@ pub view SignInForm() {
 // The server first answers by mailing a code. The form is then sent again with that.
 view JoinForm() {
   var needs_code = false
+  var skips_checks = false
 
   action join(name: Name, email: Text, password: Text, code: Text?) {
     skip if running
@@ -52,7 +61,7 @@ view JoinForm() {
     if code is none { @needs_code = true }
   }
 
-  <form on.submit={join(form)}>
+  <form novalidate={@skips_checks} on.submit={join(form)}>
     <Field
       label="Email"
       name="email"
@@ -61,6 +70,7 @@ view JoinForm() {
       readonly={@needs_code}
       autocomplete="username"
       autofocus
+      on.input={@skips_checks = baffles_browsers(value)}
     />
     <Field label="Name" name="name" required autocomplete="name"/>
     <Field label="Password" name="password" type="password" required autocomplete="new-password"/>
