@@ -1,8 +1,8 @@
-import server/scenarios
-import ./account { joined, joined_at }
+import server/scenarios { Checkpoint, checkpoint, day, kill, start, wait }
+import ./account { joined, joined_at, signed_in }
 import ./advisers
 import ./companies
-import ./helpers { tidewater }
+import ./helpers { Team, tidewater }
 import ./main { play }
 import ./rules
 import ./updates
@@ -62,7 +62,7 @@ test "an address with an accent, a slash or a question mark is invited, and then
     team = tidewater()
     emails: List<Text> = ["josé@example.com", "a/b@example.com", "a?b@example.com"]
     for email in emails { team.invite_at(email) }
-    scenarios.wait(1m)
+    wait(1m)
     jose = joined("jose")
     expect jose.send(Server.invitations.received()).is_empty()
     expect jose.send(Server.invitations.accept(team.id)) fails e and e.kind is :not_found
@@ -114,10 +114,104 @@ test "withdrawing an invitation doesn't get round the daily limit" {
       team.founder.send(Server.invitations.withdraw(team.id, "ivy@example.com"))
     }
 
-    scenarios.wait(23h)
+    wait(23h)
     expect team.invite("ivy") fails e and e.message.contains("try again tomorrow")
-    scenarios.wait(1h)
+    wait(1h)
     team.invite("ivy")
+  })
+}
+
+fn expect_told_to_wait(team: Team, name: Str, time: Str) {
+  expect team.invite(name) fails e
+    and e.field == "email"
+    and e.message
+      == "You've invited them 3 times in the last 30 days. You can invite them again in {time}."
+}
+
+fn invite_and_withdraw(team: Team, name: Str) {
+  team.invite(name)
+  team.founder.send(Server.invitations.withdraw(team.id, "{name}@example.com"))
+}
+
+fn mails_to(name: Str, since: Checkpoint) -> Int {
+  wait(1m)
+  since.outgoing_calls("MAIL {name}@example.com").size
+}
+
+test "someone who declines three times gets no fourth invitation, even after a restart" {
+  play(() => {
+    (team, ada) = (tidewater(), joined("ada"))
+    since = checkpoint()
+    for count in 1..=3 {
+      team.invite("ada")
+      expect mails_to("ada", since) == count
+      ada.send(Server.invitations.decline(team.id))
+    }
+
+    expect_told_to_wait(team, "ADA", "30 days")
+    expect mails_to("ada", since) == 3 and ada.send(Server.invitations.received()).is_empty()
+    kill()
+    start([])
+    expect_told_to_wait(team, "ada", "30 days")
+  })
+}
+
+test "withdrawn invitations count in all of their founder's companies, and for nobody else" {
+  play(() => {
+    (team, gus) = (tidewater(), joined("gus"))
+    second = Team { ..team, id: team.founder.send(Server.companies.start("Ebb")) }
+    for _ in 0..3 { invite_and_withdraw(team, "sam") }
+    expect_told_to_wait(team, "sam", "30 days")
+    expect_told_to_wait(second, "sam", "30 days")
+    team.invite("ben")
+    Team { id: gus.send(Server.companies.start("Gusts")), founder: gus }.invite("sam")
+  })
+}
+
+test "each invitation stops counting when it's 30 days old, and a refused one never counts" {
+  play(() => {
+    (team, _) = (tidewater(), joined("ada"))
+    for pause in [day * 10, day * 10, day * 10 - 1h] {
+      team.invite("ada")
+      signed_in("ada").send(Server.invitations.decline(team.id))
+      wait(pause)
+    }
+
+    expect_told_to_wait(team, "ada", "1 day")
+    fay = Team { ..team, founder: signed_in("fay") }  // A session only lasts for 30 days.
+    wait(1h)
+    fay.invite("ada")
+    signed_in("ada").send(Server.invitations.decline(team.id))
+    expect_told_to_wait(fay, "ada", "10 days")
+  })
+}
+
+test "an invitation that was accepted counts too" {
+  play(() => {
+    team = tidewater()
+    ada = team.add_adviser("ada")
+    ada.send(Server.advisers.leave(team.id))
+    team.invite("ada")
+    ada.send(Server.invitations.accept(team.id))
+    team.founder.send(Server.advisers.remove(team.id, team.id_of("ada")))
+    invite_and_withdraw(team, "ada")
+    expect_told_to_wait(team, "ada", "30 days")
+  })
+}
+
+test "trying again while an invitation waits doesn't count" {
+  play(() => {
+    team = tidewater()
+    for _ in 0..3 {
+      team.invite("ada")
+      for _ in 0..5 {
+        expect team.invite("ada") fails e and e.message == "You've already invited them."
+      }
+
+      team.founder.send(Server.invitations.withdraw(team.id, "ada@example.com"))
+    }
+
+    expect_told_to_wait(team, "ada", "30 days")
   })
 }
 
