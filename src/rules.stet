@@ -1,7 +1,7 @@
 // The rules in NOTES.md about saved data. Each compares the State before and after a change that's
 // made for `user_id`, and `State.rules` applies them all to every change.
 import server/private_rows { Reader }
-import ./state { State, max_lines, story_of }
+import ./state { Sent, State, max_lines, story_of }
 import ./story { Line, is_key_of, mentions, prospect_key }
 
 pub fn people_set_own_details(before: State, after: State, user_id: Str) -> Bool {
@@ -23,6 +23,24 @@ pub fn founders_keep_companies(before: State, after: State, user_id: Str) -> Boo
 pub fn founders_invite(before: State, after: State, user_id: Str) -> Bool {
   after.invitations.all_changes(before.invitations, ((company_id, email), _, now) => {
     before.is_founder(company_id, user_id) or (now is none and before.email_of(user_id) == email)
+  })
+}
+
+// The tally names the company, so that one entry can't cover invitations from two.
+pub fn invitations_are_counted(before: State, after: State, user_id: Str, time: Moment) -> Bool {
+  after.invitations.all_changes(before.invitations, ((company_id, email), _, now) => {
+    if now is none { return true }
+    tally = after.tallies.get((user_id, email)) else return false
+    earlier = before.counted(user_id, email, time)
+    earlier.size < 3 and tally.sent == earlier + [Sent { company_id, at: time }]
+  })
+}
+
+pub fn tallies_only_grow(before: State, after: State, time: Moment) -> Bool {
+  after.tallies.all_changes(before.tallies, ((founder_id, email), _, now) => {
+    earlier = before.counted(founder_id, email, time)
+    tally = now else return earlier.is_empty()
+    tally.sent.size >= earlier.size and tally.sent[..earlier.size] == earlier
   })
 }
 

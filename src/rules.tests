@@ -3,7 +3,7 @@
 import server/private_rows { Private }
 import server/saved_state
 import ../share/words { Name }
-import ./state { Company, Draft, Invitation, Person, Pin, Seat, Update }
+import ./state { Company, Draft, Invitation, Person, Pin, Seat, Sent, Tally, Update }
 import ./story { line }
 
 const drafted: List<Name> = ["Acme", "Elm"]
@@ -48,7 +48,14 @@ pub fn pin(edit db: State, adviser_id: Str, prospect: Str) {
 }
 
 fn invite(edit db: State, id: Str) {
-  db.invitations.put(("co", "{id}@example.com"), Invitation { sent_at: Moment.epoch() })
+  invite_uncounted(edit db, "co", id)
+  var tally = db.tallies.get(("fay", "{id}@example.com")) else Tally { sent: [] }
+  tally.sent.push(Sent { company_id: "co", at: Moment.epoch() })
+  db.tallies.put(("fay", "{id}@example.com"), tally)
+}
+
+fn invite_uncounted(edit db: State, company_id: Str, id: Str) {
+  db.invitations.put((company_id, "{id}@example.com"), Invitation { sent_at: Moment.epoch() })
 }
 
 fn accept(edit db: State, id: Str) {
@@ -64,8 +71,11 @@ fn is_allowed(user_id: Str, make_edit: fn(edit State)) -> Bool {
 
 // The name of the first rule that the edit breaks, so that one rule can't cover for another.
 fn broken_by(user_id: Str, make_edit: fn(edit State)) -> Text? {
-  before = sample()
-  var after = copy before, tx = saved_state.fake_tx(user_id, Moment.epoch())
+  broken_in(sample(), Moment.epoch(), user_id, make_edit)
+}
+
+fn broken_in(before: State, now: Moment, user_id: Str, make_edit: fn(edit State)) -> Text? {
+  var after = copy before, tx = saved_state.fake_tx(user_id, now)
   make_edit(edit after)
   saved_state.run_rules(before, after, edit tx)
   tx.broken_rule.map(broken => "{broken.text()}")
@@ -101,6 +111,35 @@ test "only the founder invites" {
   expect broken_by(each("ada", "sam"), db => invite(edit db, "sam")) == rule
   expect is_allowed(each("fay", "ivy"), db => db.invitations.remove(("co", "ivy@example.com")))
   expect broken_by("ada", db => db.invitations.remove(("co", "ivy@example.com"))) == rule
+}
+
+test "every invitation is counted, and none is the fourth in 30 days" {
+  rule = "every invitation is counted, and none is the fourth in 30 days"
+  var before = sample()
+  before.companies.put("co2", Company { name: "Ebb", founder_id: "fay" })
+  expect broken_by("fay", db => invite_uncounted(edit db, "co", "sam")) == rule
+  expect broken_in(before, Moment.epoch(), "fay", db => {
+    invite(edit db, "sam")
+    invite_uncounted(edit db, "co2", "sam")
+  }) == rule
+
+  for earlier in 0..=3 {
+    broken = broken_in(before, Moment.epoch(), "fay", db => invite(edit db, "sam"))
+    expect if earlier < 3 { broken is none } else { broken == rule }
+    invite(edit before, "sam")
+    before.invitations.remove(("co", "sam@example.com"))
+  }
+}
+
+test "an invitation counts until it's 30 days old" {
+  rule = "an invitation counts until it's 30 days old"
+  ivys: (Text, Text) = ("fay", "ivy@example.com")
+  expiry = Moment.epoch() + 720h
+  backdated = Tally { sent: [Sent { company_id: "co", at: Moment.epoch() - 1ms }] }
+  expect broken_by("fay", db => db.tallies.put(ivys, each(Tally { sent: [] }, backdated))) == rule
+  expect broken_in(sample(), expiry - 1ms, each("fay", "ivy"), db => db.tallies.remove(ivys))
+    == rule
+  expect broken_in(sample(), expiry, "fay", db => db.tallies.remove(ivys)) is none
 }
 
 test "an adviser accepts their own invitation, and stays until they leave or are removed" {

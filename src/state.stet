@@ -34,6 +34,14 @@ pub InvitationIndexes is store.Indexes<(Text, Text), Invitation> {
   fn add_keys(edit self, key: (Text, Text), _invitation: Invitation) { @email.add(key.1) }
 }
 
+// The invitations that one founder has lately sent to one address, whatever became of them.
+pub data Tally { sent: List<Sent> }
+pub data Sent { company_id: Text, at: Moment }
+
+// A founder may invite one address this many times in this many days.
+pub const max_per_address = 3
+pub const days_counted = 30
+
 pub const max_lines = 200
 
 // Each pin may need a line of its own, so with any more a company might never publish again.
@@ -67,6 +75,9 @@ pub type State {
   pub invitations: store.Table<(Text, Text), Invitation, store.InMemory, InvitationIndexes> =
     store.Table(),
 
+  // By founder and address.
+  pub tallies: store.Table<(Text, Text), Tally> = store.Table(),
+
   // By company. Each row's owner is the founder.
   pub drafts: store.Table<Text, Private<Draft>> = store.Table(),
 
@@ -97,6 +108,18 @@ pub fn State.email_of(self, user_id: Str) -> Text? {
   claim result == @people.row(user_id)?.email
 
   @people.get(user_id)?.email
+}
+
+// The founder's invitations to this address that still count against them.
+pub fn State.counted(self, founder_id: Str, address: Str, now: Moment) -> List<Sent> {
+  claim if @tallies.row((founder_id, address)) is some(tally) {
+    result == tally.sent.filter(sent => now - sent.at < 720h)
+  } else {
+    result.is_empty()
+  }
+
+  tally = @tallies.get((founder_id, address)) else return []
+  tally.sent.filter(sent => now - sent.at < 24h * days_counted)
 }
 
 pub fn State.next_number(self, company_id: Str) -> Int {
@@ -186,7 +209,7 @@ pub State is saved_state.Stored {
   // has `stet prove` show that no mutation can break that rule.
   fn rules(before: State, after: State, edit tx: saved_state.Tx) {
     // A new table won't compile until it's listed here, as a reminder to give it a rule.
-    State { people: _, companies: _, seats: _, invitations: _, drafts: _, updates: _, pins: _ } =
+    State { people: _, companies: _, seats: _, invitations: _, tallies: _, drafts: _, updates: _, pins: _ } =
       after
 
     kept_people = tx.keeps_rule(
@@ -210,6 +233,18 @@ pub State is saved_state.Stored {
     kept_invitations =
       tx.keeps_rule("only the founder invites", rules.founders_invite(before, after, tx.user_id))
     proved require kept_invitations
+
+    kept_limit = tx.keeps_rule(
+      "every invitation is counted, and none is the fourth in 30 days",
+      rules.invitations_are_counted(before, after, tx.user_id, tx.now),
+    )
+    proved require kept_limit
+
+    kept_tallies = tx.keeps_rule(
+      "an invitation counts until it's 30 days old",
+      rules.tallies_only_grow(before, after, tx.now),
+    )
+    proved require kept_tallies
 
     kept_seats = tx.keeps_rule(
       "an adviser accepts their own invitation, and stays until they leave or are removed",

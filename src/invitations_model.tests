@@ -1,0 +1,110 @@
+// Takes generated steps through the exports, and compares each invitation's fate with a plain list
+// of all that were ever sent.
+import calls
+import server/backend { fake_user }
+import server/saved_state
+import ./advisers
+import ./invitations
+import ./state { Company, Person, State }
+
+table Firm  | founder: Str {
+  tidewater | "fay"
+  ebb       | "fay"
+  gusts     | "gus"
+}
+
+// Only José has an account.
+table Guest | saved: Str                   | respelled: Str {
+  jose      | "josé@xn--bcher-kva.example" | "JOSÉ@bücher.example"
+  sam       | "sam@example.com"            | " Sam@ｅxample.com"
+}
+
+table Pause       | length: Duration {
+  no_time         | 0s
+  a_moment        | 1ms
+  a_day           | 24h
+  nearly_ten_days | 240h - 1ms
+  ten_days        | 240h
+}
+
+type Ending = waits | withdrawn | declined | accepted_and_left | accepted_and_removed
+data Attempt { pause: Pause, firm: Firm, guest: Guest, is_respelled: Bool, ending: Ending }
+data Mailed { founder: Text, guest: Guest, at: Moment }
+
+// This tries each day in turn.
+fn days_until_allowed(mailed: [Mailed], founder: Str, guest: Guest, now: Moment) -> Int {
+  var days = 0
+  theirs = mailed.filter(it => it.founder == founder and it.guest == guest)
+  while theirs.count(it => it.at + 720h > now + 24h * days) >= 3 { days += 1 }
+  days
+}
+
+// Returns the refusal's message, or "" if it was sent.
+fn invite(edit db: State, attempt: Attempt, now: Moment) -> Text {
+  Attempt { firm, guest, .. } = attempt
+  email = if attempt.is_respelled { guest.respelled } else { guest.saved }
+  var after = copy db, tx = saved_state.fake_tx(firm.founder, now)
+  invitations.send(
+    fake_user(firm.founder),
+    now,
+    edit after,
+    edit tx,
+    firm.name,
+    email,
+  ) catch calls.CallError(e) {
+    return e.message
+  }
+
+  db = after
+  ""
+}
+
+fn end(edit db: State, attempt: Attempt, now: Moment) {
+  Attempt { firm, guest, ending, .. } = attempt
+  (founder, invitee) = (fake_user(firm.founder), fake_user(guest.name))
+  if ending is :withdrawn or guest is :sam {
+    invitations.withdraw(founder, edit db, firm.name, guest.saved)
+  } else if ending is :declined {
+    invitations.decline(invitee, edit db, firm.name)
+  } else {
+    invitations.accept(invitee, now, edit db, firm.name)
+    if ending is :accepted_and_left {
+      advisers.leave(invitee, edit db, firm.name)
+    } else {
+      advisers.remove(founder, edit db, firm.name, guest.name)
+    }
+  }
+}
+
+test "a founder can invite an address three times in any 30 days, and no more" (
+  attempts: List<Attempt>,
+) {
+  var db = State {}, now = Moment.epoch()
+  for firm in Firm.all {
+    db.people.put(firm.founder, Person { name: "Founder", email: "{firm.founder}@example.com" })
+    db.companies.put(firm.name, Company { name: "Firm", founder_id: firm.founder })
+  }
+
+  db.people.put("jose", Person { name: "José", email: Guest.jose.saved })
+  var mailed = List<Mailed>(), waiting = Set<(Firm, Guest)>()
+  for attempt in attempts {
+    Attempt { firm, guest, .. } = attempt
+    now += attempt.pause.length
+    days = days_until_allowed(mailed, firm.founder, guest, now)
+    refusal = invite(edit db, attempt, now)
+    if waiting.has((firm, guest)) {
+      expect refusal == "You've already invited them."
+    } else if days > 0 {
+      expect refusal.ends_with("again in {days.with_noun("day", "days")}.")
+    } else {
+      expect refusal == ""
+      mailed.push(Mailed { founder: firm.founder, guest, at: now })
+      waiting.add((firm, guest))
+    }
+
+    if attempt.ending is not :waits and waiting.has((firm, guest)) {
+      end(edit db, attempt, now)
+      waiting.swap_remove((firm, guest))
+    }
+  }
+}
