@@ -7,7 +7,7 @@
 - **Does a pin outlive its adviser?** We assume so. Otherwise a founder could get rid of a question by removing the person who asked it.
 - **What if former advisers leave more pins than an update has lines?** We stop it from happening, at the founder's expense. They can't invite anyone else while those pins, the advisers and the invitations come to 200, and publishing makes room again.
 - **Are names that only look alike one prospect?** We assume not. McDonald's with a straight and a curly apostrophe is two prospects, as are "A & B" and "A&B", or a name with a Cyrillic letter. Once both are published they can't be merged, and the first will vanish. The alternative is to let a founder say that two are one.
-- **Should one account's use be limited?** It isn't, apart from invitations. Anyone can join, start any number of companies and publish until the server is full, and each update mails every adviser. A founder can also invite the same address 50 times a day, even after it declines. The alternatives are quotas, or joining only by invitation.
+- **Should one account's use be limited?** It isn't, apart from invitations. Anyone can join, start any number of companies and publish until the server is full, and each update mails every adviser. The alternatives are quotas, or joining only by invitation.
 - **Should joining ignore how Chromium respells a domain?** We assume not, since it also names the account. It turns ß into ss, ς into σ and an emoji domain into its xn-- spelling. An invitation goes to the domain as it's typed, so someone who joined that way has to be invited at the address that their code was mailed to.
 
 ## Rules that must always hold
@@ -18,6 +18,7 @@ Who may see and do what:
 - Nobody becomes an adviser without an invitation to their address, which they accept themselves. A founder can't advise their own company.
 - An invitation is seen and accepted only by someone who has confirmed the address that it was sent to.
 - Inviting a stranger never tells a founder whether they have an account.
+- No founder invites one address more than three times in 30 days, whatever they do in between.
 - A person keeps the address that they confirmed when they joined.
 - Everyone else sees nothing of a company, not even that it exists. Someone who is invited sees its name and its founder's.
 - Only the founder sees the advisers' addresses and who has been invited.
@@ -45,4 +46,6 @@ The story:
 - Every address that can join can be invited, before or after it joins, and nothing else can.
 - Spellings are one address if they differ only in capitals, in how an accent is encoded, or in a domain's accented, wide or xn-- form. josé@ isn't jose@. A founder is shown the address in lower case, with the xn-- form.
 - A company has room for 50 advisers, counting invitations, and a founder can send 50 invitations in 24 hours. An invitation lasts until it's answered or withdrawn.
+- Each invitation that a founder sends to an address counts toward their three until it's 30 days old, whichever company it's from and whatever became of it. A fourth is refused beside the address, with the days left to wait, rounded up.
+- A refused invitation sends no mail and counts toward no limit.
 - Advisers are mailed a link to each new update. The mail names no prospect.

@@ -27,6 +27,23 @@ test "a founder invites three people, of whom one accepts, one declines and one 
   })
 }
 
+test "a fourth invitation is refused beside the address, which stays" {
+  play(() => {
+    team = tidewater()
+    fay = team.founder.open_tab("/c/{team.id}/advisers")
+    for count in 1..=4 {
+      fay.type("Their email", "ivy@example.com")
+      fay.click("Invite")
+      if count < 4 { fay.click("Withdraw ivy@example.com") }
+    }
+
+    expect fay.texts(css(".field-error"))
+      == ["You've invited them 3 times in the last 30 days. You can invite them again in 30 days."]
+    expect fay.attribute("Their email", "aria-invalid") == "true"
+    expect fay.value("Their email") == "ivy@example.com" and fay.count(css(".invited")) == 0
+  })
+}
+
 test "an adviser who is removed loses the screen that they have open" {
   play(() => {
     team = tidewater()

@@ -6,7 +6,7 @@ import ./access
 import ./account
 import ./addresses
 import ./notices { Notice }
-import ./state { Invitation, Seat, State, max_pins }
+import ./state { Invitation, Seat, Sent, State, Tally, days_counted, max_per_address, max_pins }
 
 const max_advisers = 50
 const max_per_day = 50
@@ -23,13 +23,30 @@ export mutation send(
   address = addresses.read(email)
     else fail calls.invalid("That isn't a valid email address.", field: "email")
   if refusal(db, founder, address) is some(reason) { fail calls.invalid(reason, field: "email") }
-  count_against_limit(edit db, user.id, now)
+  count_for_address(edit db, founder, address, now)
+  count_for_day(edit db, user.id, now)
   db.invitations.put((company_id, address), Invitation { sent_at: now })
   notices.queue(edit tx, Notice { company_id, address, topic: :invitation })
 }
 
-// Anyone can start a company, so without this anyone could use the site to flood a mailbox.
-fn count_against_limit(edit db: State, user_id: Str, now: Moment) {
+// Otherwise saying no wouldn't stop the mail.
+fn count_for_address(edit db: State, founder: access.Member, address: Str, now: Moment) {
+  var sent = db.counted(founder.id, address, now)
+  if sent.size >= max_per_address {
+    oldest = sent.map(it => it.at).min() else panic("there are several")
+    days_left = (oldest + 24h * days_counted - now).round_up(24h) / 24h
+    fail calls.invalid(
+      "You've invited them {max_per_address} times in the last {days_counted} days. You can invite them again in {days_left.with_noun("day", "days")}.",
+      field: "email",
+    )
+  }
+
+  sent.push(Sent { company_id: founder.company_id, at: now })
+  db.tallies.put((founder.id, address), Tally { sent })
+}
+
+// Anyone can start a company, so without this anyone could use the site to mail a crowd.
+fn count_for_day(edit db: State, user_id: Str, now: Moment) {
   var person = db.people.get(user_id) else panic("joining saves a person")
   person.invited_at.retain(moment => now - moment < 24h)
   if person.invited_at.size >= max_per_day {

@@ -1,3 +1,4 @@
+import tasks
 import server/scenarios { Checkpoint, checkpoint, day, kill, start, wait }
 import ./account { joined, joined_at, signed_in }
 import ./advisers
@@ -109,11 +110,7 @@ test "a founder can't invite themselves, or anyone twice, or more than there's r
 test "withdrawing an invitation doesn't get round the daily limit" {
   play(() => {
     team = tidewater()
-    for _ in 0..50 {
-      team.invite("ivy")
-      team.founder.send(Server.invitations.withdraw(team.id, "ivy@example.com"))
-    }
-
+    for number in 0..50 { invite_and_withdraw(team, "guest{number}") }
     wait(23h)
     expect team.invite("ivy") fails e and e.message.contains("try again tomorrow")
     wait(1h)
@@ -212,6 +209,50 @@ test "trying again while an invitation waits doesn't count" {
     }
 
     expect_told_to_wait(team, "ada", "30 days")
+  })
+}
+
+test "a refusal by either limit doesn't count toward the other" {
+  play(() => {
+    team = tidewater()
+    for _ in 0..3 { invite_and_withdraw(team, "ada") }
+    for _ in 0..5 { expect_told_to_wait(team, "ada", "30 days") }
+    for number in 0..47 { invite_and_withdraw(team, "guest{number}") }
+    for _ in 0..5 {
+      expect team.invite("ivy") fails e and e.message.contains("try again tomorrow")
+    }
+
+    expect_told_to_wait(team, "ada", "30 days")  // Tomorrow would be too soon.
+    wait(day)
+    for _ in 0..3 { invite_and_withdraw(team, "ivy") }
+    expect_told_to_wait(team, "ada", "29 days")
+  })
+}
+
+test "of five companies that invite one address at once, three get through" {
+  play(() => {
+    (fay, since) = (joined("fay"), checkpoint())
+    ids = List.filled_by(5, _ => fay.send(Server.companies.start("Ebb")))
+    replies = simulate(only: [], () => {
+      tasks.map_index(5, i => fay.post_call(Server.invitations.send(ids[i], "sam@example.com")))
+    })
+
+    expect replies.count(reply => reply.status() == 200) == 3
+    expect replies.count(reply => reply.contains("again in 30 days")) == 2
+    expect mails_to("sam", since) == 3
+  })
+}
+
+test "an invitation counts once, even if the server crashes or its disk fails" {
+  play(() => {
+    team = tidewater()
+    same_call = team.founder.with_header("idempotency-key", "first")
+    inviting = Server.invitations.send(team.id, "sam@example.com")
+    _ = simulate(() => same_call.post_call(inviting))
+    same_call.send(inviting)
+    team.founder.send(Server.invitations.withdraw(team.id, "sam@example.com"))
+    for _ in 0..2 { invite_and_withdraw(team, "sam") }
+    expect_told_to_wait(team, "sam", "30 days")
   })
 }
 
