@@ -68,8 +68,12 @@ pub fn memberships(db: State, user: User) -> List<Member> {
 
 // The companies that have invited this user, each with its id.
 pub fn inviting(db: State, user: User) -> List<(Text, Company)> {
+  claim every (company_id, _) in result { db.has_invited(company_id, user.id) }
+
   email = db.email_of(user.id) else return []
   keys = db.invitations.all_with_key(it => it.email, email).keys()
+  prove every key in keys { key.1 == email and db.invitations.row(key) is not none }
+  prove every key in keys { db.has_invited(key.0, user.id) }
   db.companies.get_all(keys.map(key => key.0))
 }
 
@@ -91,7 +95,12 @@ pub fn Member.company(self, db: State) -> Company {
 
 // The company's advisers, each with their user id.
 pub fn Member.seats(self, db: State) -> List<(Text, Seat)> {
-  db.seats.all().under(@company_id).map(row => (row.key().1, row.value()))
+  claim every (id, _) in result { db.is_adviser(@company_id, id) }
+  claim every id: Text {
+    if db.seats.row((@company_id, id)) is some(seat) { result.has((id, seat)) }
+  }
+
+  db.seats.all().under(@company_id).to_list().map(((key, seat)) => (key.1, seat))
 }
 
 // Only the founder sees addresses.

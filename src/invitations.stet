@@ -60,7 +60,7 @@ fn count_for_day(edit db: State, user_id: Str, now: Moment) {
 fn refusal(db: State, founder: access.Member, address: Str) -> Text? {
   (seats, invited) = (founder.seats(db), founder.invited_emails(db))
   if db.email_of(founder.id) == address { return "You can't advise your own company." }
-  if seats.any(((id, _)) => db.email_of(id) == address) { return "They already advise you." }
+  if is_advised_by(db, founder, address) { return "They already advise you." }
   if invited.has(address) { return "You've already invited them." }
   if seats.size + invited.size >= max_advisers {
     return "There's only room for {max_advisers} advisers, counting those you've invited."
@@ -75,6 +75,14 @@ fn refusal(db: State, founder: access.Member, address: Str) -> Text? {
   none
 }
 
+fn is_advised_by(db: State, founder: access.Member, address: Str) -> Bool {
+  claim result == any id: Text {
+    db.seats.row((founder.company_id, id)) is not none and db.people.row(id)?.email == address
+  }
+
+  founder.seats(db).any(((id, _)) => db.email_of(id) == address)
+}
+
 export mutation withdraw(user: User, edit db: State, company_id: Text, address: Text) {
   if not access.founder(db, user, company_id).invited_emails(db).has(address) {
     fail calls.invalid("That invitation has already been answered or withdrawn.")
@@ -86,6 +94,10 @@ export mutation withdraw(user: User, edit db: State, company_id: Text, address: 
 pub data Received { key company_id: Text, company: Text, founder: Text }
 
 export query received(user: User, db: State) -> List<Received> {
+  claim if succeeds {
+    every shown in result { db.has_invited(shown.company_id, user.id) }
+  }
+
   access.inviting(db, user).map(((company_id, company)) => Received {
     company_id,
     company: company.name,

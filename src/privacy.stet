@@ -1,4 +1,5 @@
-// Proves that a draft makes no difference to anyone but its founder. Nothing calls this code.
+// Proves that a draft makes no difference to anyone but its founder, and that a stranger's account
+// makes none to an invitation. Nothing calls this code.
 // Add a case here for each new export that takes the State.
 import calls { Edit, Seen }
 import server/backend { Now, Tx, User }
@@ -14,7 +15,7 @@ import ./pins
 import ./prospects
 import ./publishing
 import ./shown { Wording }
-import ./state { Draft, State }
+import ./state { Draft, Person, State }
 import ./updates
 
 // What a company's draft might be instead, where none is no draft at all.
@@ -151,4 +152,41 @@ spec fn differ_only_in_draft(first: State, second: State, company_id: Str) -> Bo
   identical(first, State { ..second, drafts: first.drafts }) and every id: Text {
     id == company_id or identical(first.drafts.row(id), second.drafts.row(id))
   }
+}
+
+// The stranger may have any address, including the one that's invited.
+pub fn no_invitation_reveals_an_account(
+  db: State,
+  tx: Tx,
+  user: User,
+  now: Now,
+  id: Text,
+  email: Text,
+  stranger_id: Text,
+  stranger: Person,
+) -> ProofOnly<Bool> fails nothing {
+  claim result
+
+  if stranger_id == user.id or db.is_adviser(id, stranger_id) { return proof_only(true) }
+  var first = copy db, second = copy db
+
+  // allow(lost-edit): the two runs are only compared.
+  second.people.put(stranger_id, stranger)
+  prove every other: Text {
+    other == stranger_id or identical(first.people.row(other), second.people.row(other))
+  }
+
+  // allow(lost-edit): each run has a Tx of its own too.
+  outcomes = (
+    outcome(edit first, it => {
+      var own = copy tx
+      invitations.send(user, now, edit it, edit own, id, email)
+    }),
+    outcome(edit second, it => {
+      var own = copy tx
+      invitations.send(user, now, edit it, edit own, id, email)
+    }),
+  )
+
+  proof_only(identical(outcomes.0, outcomes.1))
 }

@@ -4,7 +4,7 @@ import calls { Edit, Seen }
 import json
 import server/scenarios { Reply, TestClient }
 import server/two_worlds
-import ./account { joined }
+import ./account { joined, mailed_code }
 import ./advisers
 import ./companies
 import ./drafts { Contents }
@@ -129,4 +129,29 @@ test "a stranger can't tell that a company exists" {
       _ = outsider.post_call(Server.invitations.withdraw(team.id, "ivy@example.com"))
     }
   })
+}
+
+test "a founder can't tell whether someone they invite has an account" {
+  set_time_limit(5m)
+  two_worlds.run(
+    play,
+    worlds => {
+      (team, sam, since) = (tidewater(), scenarios.anonymous(), scenarios.checkpoint())
+      sam.send(Server.account.join("Sam", "sam@example.com", "a-password", none))
+      joining =
+        Server.account.join("Sam", "sam@example.com", "a-password", mailed_code("sam", since))
+      _ = worlds.secretly(owner: sam, outsiders: [team.founder], () => sam.post_call(joining))
+      _ = sam.post_call(Server.account.sign_in("sam@example.com", "a-password"))
+      for _ in 0..4 {
+        for _ in 0..2 {
+          _ = team.founder.post_call(Server.invitations.send(team.id, "sam@example.com"))
+        }
+
+        _ = team.founder.post_call(Server.advisers.roster(team.id))
+        _ = team.founder.post_call(Server.invitations.withdraw(team.id, "sam@example.com"))
+      }
+    },
+    // There Fay would be handed Sam's own code and password.
+    except: ["POST /_calls/account/join", "POST /_calls/account/sign_in"],
+  )
 }

@@ -110,6 +110,11 @@ pub fn State.email_of(self, user_id: Str) -> Text? {
   @people.get(user_id)?.email
 }
 
+// Whether the company has an invitation waiting for this user's own address.
+pub spec fn State.has_invited(self, company_id: Str, user_id: Str) -> Bool {
+  @people.row(user_id) is some(person) and @invitations.row((company_id, person.email)) is not none
+}
+
 // The founder's invitations to this address that still count against them.
 pub fn State.counted(self, founder_id: Str, address: Str, now: Moment) -> List<Sent> {
   claim if @tallies.row((founder_id, address)) is some(tally) {
@@ -209,8 +214,16 @@ pub State is saved_state.Stored {
   // has `stet prove` show that no mutation can break that rule.
   fn rules(before: State, after: State, edit tx: saved_state.Tx) {
     // A new table won't compile until it's listed here, as a reminder to give it a rule.
-    State { people: _, companies: _, seats: _, invitations: _, tallies: _, drafts: _, updates: _, pins: _ } =
-      after
+    State {
+      people: _,
+      companies: _,
+      seats: _,
+      invitations: _,
+      tallies: _,
+      drafts: _,
+      updates: _,
+      pins: _,
+    } = after
 
     kept_people = tx.keeps_rule(
       "a person's details are their own",
