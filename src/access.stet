@@ -73,7 +73,6 @@ pub fn inviting(db: State, user: User) -> List<(Text, Company)> {
   email = db.email_of(user.id) else return []
   keys = db.invitations.all_with_key(it => it.email, email).keys()
   prove every key in keys { key.1 == email and db.invitations.row(key) is not none }
-  prove every key in keys { db.has_invited(key.0, user.id) }
   db.companies.get_all(keys.map(key => key.0))
 }
 
