@@ -1,13 +1,6 @@
 # Notes
 
 ## Open questions
-- **Does "missing" mean "vanished"?** We assume so. A prospect that has sat out just one update can't be pinned yet, and a vanished one can be pinned however it was last marked.
-- **What is good news?** We count the lines marked warmer or won. A name is brand-new in the first update that mentions it, so all of the first update's good news is from new names.
-- **Is "weekly" a rule?** We assume not. A founder publishes when they like, and silence is counted in updates, never in days.
-- **Does a pin outlive its adviser?** We assume so. Otherwise a founder could get rid of a question by removing the person who asked it.
-- **What if former advisers leave more pins than an update has lines?** We stop it from happening, at the founder's expense. They can't invite anyone else while those pins, the advisers and the invitations come to 200, and publishing makes room again.
-- **Are names that only look alike one prospect?** We assume not. McDonald's with a straight and a curly apostrophe is two prospects, as are "A & B" and "A&B", or a name with a Cyrillic letter. Once both are published they can't be merged, and the first will vanish. The alternative is to let a founder say that two are one.
-- **Should one account's use be limited?** It isn't, apart from invitations. Anyone can join, start any number of companies and publish until the server is full, and each update mails every adviser. The alternatives are quotas, or joining only by invitation.
 - **Should joining ignore how Chromium respells a domain?** We assume not, since it also names the account. It turns ß into ss, ς into σ and an emoji domain into its xn-- spelling. An invitation goes to the domain as it's typed, so someone who joined that way has to be invited at the address that their code was mailed to.
 
 ## Rules that must always hold
@@ -31,21 +24,26 @@ The story:
 - An adviser has at most one pin in a company, and can only put it on a prospect that has vanished.
 - No update is published that leaves out a pinned prospect. Only a line with that prospect's name counts.
 - A founder can always answer every pin, since a company never has more pins than an update has lines.
-- A pin stays until its adviser moves it or takes it back, or an update answers it.
+- A pin stays until its adviser moves it or takes it back, or an update answers it, even if they leave or are removed.
 
 ## Other rules that a user would notice
 - A prospect is known by its name, whatever the capitals, spacing or invisible characters, and keeps the spelling that was first published.
+- Names that only look alike, such as McDonald's with a straight and a curly apostrophe, are separate prospects, and can't be merged.
 - A name or a line's news has to have something that can be seen. A new prospect's name is refused if it has a hidden character that could make it pass for another, or one that Unicode hasn't assigned.
 - An update has from 1 to 200 lines, and at most one for each prospect. A line or a question has up to 240 characters.
+- A founder publishes when they like. Silence is counted in updates, never in days.
+- Good news is the lines marked warmer or won. A name is brand-new in the first update that mentions it.
 - Only the latest mark counts. A prospect that was won or lost and is later marked warmer is open again, and can vanish.
 - Several advisers may pin the same prospect. A pin may carry a question, which is published for good beside the line that answers it.
 - If the draft or the pins change while the founder is reviewing, publishing is refused, and they review again.
 - While a founder is editing a line, they can't edit another or publish from that screen. The review warns of a new line that they've typed but not added.
 - Undo puts a removed line back at the end of the draft.
-- The chart has twelve updates at a time, and always groups prospects by where they stand today, even beside an older update.
+- The chart draws every prospect, has twelve updates at a time, and always groups prospects by where they stand today, even beside an older update.
 - Every address that can join can be invited, before or after it joins, and nothing else can.
 - Spellings are one address if they differ only in capitals, in how an accent is encoded, or in a domain's accented, wide or xn-- form. josé@ isn't jose@. A founder is shown the address in lower case, with the xn-- form.
 - A company has room for 50 advisers, counting invitations, and a founder can send 50 invitations in 24 hours. An invitation lasts until it's answered or withdrawn.
+- A founder can't invite anyone while the advisers, the invitations and the pins of former advisers come to 200. Publishing makes room again.
 - Each invitation that a founder sends to an address counts toward their three until it's 30 days old, whichever company it's from and whatever became of it. A fourth is refused beside the address, with the days left to wait, rounded up.
 - A refused invitation sends no mail and counts toward no limit.
-- Advisers are mailed a link to each new update. The mail names no prospect.
+- Nothing but invitations has a quota. One account can start any number of companies, and publish any number of updates.
+- Advisers are mailed a link to every update, until they leave. The mail names no prospect.
