@@ -1,6 +1,7 @@
 #!/usr/bin/env python3
 """Starts the built server with no data, publishes three years of updates and then
-the largest that's allowed, and reads them back after the server is killed."""
+the largest that's allowed, invites the longest address, and reads them back after
+the server is killed."""
 import json
 import os
 import re
@@ -11,6 +12,7 @@ import urllib.request
 
 URL = os.environ["URL"]
 WEEKS = 156
+LONGEST_ADDRESS = "é" * 32 + "@" + ("d" * 60 + ".") * 3 + "museum"  # 254 bytes
 browser = urllib.request.build_opener(urllib.request.HTTPCookieProcessor())
 
 
@@ -101,6 +103,23 @@ def review_with_the_most_pins(company):
         assert "review it again" in str(refusal), refusal
 
 
+def expect_no_invitation(company, email, reason):
+    try:
+        call("invitations/send", company_id=company, email=email)
+        raise AssertionError("the invitation was sent")
+    except Refused as refusal:
+        assert reason in str(refusal), refusal
+
+
+def invite_the_longest(company):
+    for _ in range(3):
+        call("invitations/send", company_id=company, email=LONGEST_ADDRESS)
+        call("invitations/withdraw", company_id=company, address=LONGEST_ADDRESS)
+    # Each of these characters would be respelled as 18.
+    for count in [250, 300_000]:
+        expect_no_invitation(company, "a@" + "\ufdfa" * count, "isn't a valid email address")
+
+
 def read_back(company):
     began = time.monotonic()
     chart = call("chart/around", company_id=company, number=None)
@@ -118,10 +137,12 @@ try:
     tidewater = call("companies/start", name="Tidewater")
     publish_three_years(tidewater)
     publish_the_largest(tidewater)
+    invite_the_longest(tidewater)
     server.kill()
     server.wait()
     server = start()
     wait_until_serving()
     read_back(tidewater)
+    expect_no_invitation(tidewater, LONGEST_ADDRESS, "again in 30 days")
 finally:
     server.kill()
