@@ -1,7 +1,7 @@
 # Notes
 
 ## Open questions
-- **Should joining ignore how Chromium respells a domain?** We assume not, since it also names the account. It turns ß into ss, ς into σ and an emoji domain into its xn-- spelling. An invitation goes to the domain as it's typed, so someone who joined that way has to be invited at the address that their code was mailed to.
+- **Which name does a line show as its former one, if the founder types a name that the prospect has already dropped?** We assume the name that it had just before that line, which is the one that advisers know. Otherwise a forgotten name could hide who is being renamed.
 
 ## Rules that must always hold
 Who may see and do what:
@@ -22,17 +22,27 @@ The story:
 - An update has just the draft's lines. Publishing empties the draft and frees every pin.
 - A prospect has vanished when two published updates have followed its last mention, unless that marked it won or lost.
 - An adviser has at most one pin in a company, and can only put it on a prospect that has vanished.
-- No update is published that leaves out a pinned prospect. Only a line with that prospect's name counts.
+- No update is published that leaves out a pinned prospect. Only a line that has one of that prospect's names, as its own or as its "formerly", counts.
 - A founder can always answer every pin, since a company never has more pins than an update has lines.
 - A pin stays until its adviser moves it or takes it back, or an update answers it, even if they leave or are removed.
+- Prospects are joined or renamed only by a published line that says so, and every published line stays in exactly one prospect's history, as it was written.
+- No update, old or new, has two lines about one prospect.
+- Until it's published, a "formerly" makes no difference to anyone but the founder.
 
 ## Other rules that a user would notice
-- A prospect is known by its name, whatever the capitals, spacing or invisible characters, and keeps the spelling that was first published.
-- Names that only look alike, such as McDonald's with a straight and a curly apostrophe, are separate prospects, and can't be merged.
+- A prospect is known by its name, whatever the capitals, spacing or invisible characters, and keeps the spelling that was first published until a line with a "formerly" gives it another.
+- Names that only look alike, such as McDonald's with a straight and a curly apostrophe, are separate prospects until a line joins them.
+- A line may have one "formerly", which is any name of a published prospect. The line's own name is then kept as typed, and checked as a new name is. If that's new, the prospect is renamed. If it's another prospect's, the two are joined. If it's already this prospect's, the prospect takes that spelling.
+- A "formerly" is refused beside its field if no published prospect has that name, if the prospect is already spelled exactly as the line is, or if a published update has a line about each of the two prospects. The refusal names the earliest such update.
+- A line with a "formerly" is about both prospects. It answers the pins on both, neither is left out, and no other line of the draft may be about either. The draft's good news is counted as it will be once published. The review spells out each "formerly", and warns that it's for good.
+- Once it's published, the line shows its former name for good, and a join quotes the former prospect's last mention. There's then one prospect, called by the line's name, and all that's worked out about it, in old updates too, is as if it had always had one name.
+- Old updates keep each line's name as published, and add today's where that differs. A prospect's row and its history show its other names, each in its latest spelling, and the list's search finds it by them. The history shows where the name changed.
+- Every name that a prospect has had still means it, and every old link still leads to it. A later line with no "formerly" gets today's name.
+- A draft line with a brand-new name offers up to three published prospects that it resembles, latest mentioned first, then earliest to come up. Two names resemble each other if one begins with the other, ignoring capitals and all but letters and digits, and neither is then empty. Any of a prospect's names counts. Choosing one gives the line that prospect's name, which is refused if another line is about it. The offer never blocks anything.
 - A name or a line's news has to have something that can be seen. A new prospect's name is refused if it has a hidden character that could make it pass for another, or one that Unicode hasn't assigned.
 - An update has from 1 to 200 lines, and at most one for each prospect. A line or a question has up to 240 characters.
 - A founder publishes when they like. Silence is counted in updates, never in days.
-- Good news is the lines marked warmer or won. A name is brand-new in the first update that mentions it.
+- Good news is the lines marked warmer or won. A prospect is brand-new in the first update that mentions it, under any of its names.
 - Only the latest mark counts. A prospect that was won or lost and is later marked warmer is open again, and can vanish.
 - Several advisers may pin the same prospect. A pin may carry a question, which is published for good beside the line that answers it.
 - If the draft or the pins change while the founder is reviewing, publishing is refused, and they review again.
@@ -41,6 +51,7 @@ The story:
 - The chart draws every prospect, has twelve updates at a time, and always groups prospects by where they stand today, even beside an older update.
 - Every address that can join can be invited, before or after it joins, and nothing else can.
 - Spellings are one address if they differ only in capitals, in how an accent is encoded, or in a domain's accented, wide or xn-- form. josé@ isn't jose@. A founder is shown the address in lower case, with the xn-- form.
+- Chromium respells a domain when someone joins, turning ß into ss, ς into σ and an emoji domain into its xn-- form, and the account has that spelling. An invitation goes to the domain as it's typed, so they have to be invited at the address that their code was mailed to.
 - A company has room for 50 advisers, counting invitations, and a founder can send 50 invitations in 24 hours. An invitation lasts until it's answered or withdrawn.
 - A founder can't invite anyone while the advisers, the invitations and the pins of former advisers come to 200. Publishing makes room again.
 - Each invitation that a founder sends to an address counts toward their three until it's 30 days old, whichever company it's from and whatever became of it. A fourth is refused beside the address, with the days left to wait, rounded up.
