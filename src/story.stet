@@ -3,9 +3,18 @@
 import unicode
 import ../share/marks { Mark, Standing }
 import ../share/words { Name, News }
+import ./names { Names }
 
-// `prospect` is the name's `prospect_key`, which links the lines about one prospect.
-pub data Line { prospect: Text, name: Name, mark: Mark, news: News }
+// `prospect` is the name's `prospect_key`. Names says which keys mean one prospect.
+pub data Line { prospect: Text, name: Name, mark: Mark, news: News, formerly: Former? = none }
+
+// What the prospect that a line renames or joins was called until then, with that name's key.
+pub data Former { prospect: Text, name: Name }
+
+// The keys of the line's one or two names.
+pub fn Line.keys(self) -> List<Text> {
+  if @formerly is some(former) { [@prospect, former.prospect] } else { [@prospect] }
+}
 
 // Capitals, spacing and invisible characters can't make an old name pass for a new one.
 pub fn prospect_key(name: Str) -> Text {
@@ -28,7 +37,7 @@ pub fn mentions(lines: [Line], prospect: Str) -> Bool {
 // Updates are numbered from 1.
 pub data Mention { update: Size, mark: Mark, news: Text }
 
-// `number` counts the prospects in the order that they first came up, so it never changes.
+// `number` is that of its first name, and `name` is what it's called today.
 pub data Prospect {
   number: Int,
   name: Name,
@@ -40,14 +49,20 @@ pub data Prospect {
 pub fn Prospect.mentions(self) -> List<Mention> { @earlier + [@last] }
 
 // `latest` is the number of the last update, or 0 if there's none. The prospects are by key.
-pub type Story { pub readonly latest: Size, pub readonly prospects: Map<Text, Prospect> }
+pub type Story {
+  pub readonly latest: Size,
+  pub readonly names: Names,
+  pub readonly prospects: Map<Text, Prospect>,
+}
 
-// Takes the lines of each update, oldest first.
+// Takes the lines of each update, oldest first. The names are settled first, so that the story is
+// told as if each prospect had always had just one.
 pub fn Story.of(updates: [List<Line>]) -> Story {
   claim result.latest == updates.size
   claim every key: Text { is_true_to(updates, key, result.prospects.get(key)) }
   claim are_numbered(result.prospects, debuts(updates))
 
+  names = Names.of(updates)
   var prospects = Map<Text, Prospect>()
   for at, lines in updates {
     invariant every key: Text { is_true_to(updates[..at], key, prospects.get(key)) }
@@ -55,14 +70,14 @@ pub fn Story.of(updates: [List<Line>]) -> Story {
 
     spec known = Debuts { lines: debuts(updates[..at]) }
     prove are_numbered(prospects, known.lines)
-    add_update(edit prospects, at + 1, lines)
+    add_update(edit prospects, names, at + 1, lines)
     prove are_numbered(prospects, with_debuts(known.lines, lines))
   }
 
-  Story { latest: updates.size, prospects }
+  Story { latest: updates.size, names, prospects }
 }
 
-fn add_update(edit prospects: Map<Text, Prospect>, update: Size, lines: [Line]) {
+fn add_update(edit prospects: Map<Text, Prospect>, names: Names, update: Size, lines: [Line]) {
   claim every key: Text {
     follows(old prospects.get(key), update, lines, key, prospects.get(key))
   }
@@ -84,25 +99,47 @@ fn add_update(edit prospects: Map<Text, Prospect>, update: Size, lines: [Line]) 
       follows(old prospects.get(key), update, lines[..at], key, prospects.get(key))
     }
 
-    add_line(edit prospects, update, line)
+    add_line(edit prospects, names, update, line)
   }
 }
 
-fn add_line(edit prospects: Map<Text, Prospect>, update: Size, line: Line) {
+fn add_line(edit prospects: Map<Text, Prospect>, names: Names, update: Size, line: Line) {
+  key = names.prospect_of(line.prospect)
   last = Mention { update, mark: line.mark, news: line.news }
-  if edit prospects.get(line.prospect) is some(known) {
+  if edit prospects.get(key) is some(known) {
     known.earlier.push(replace(edit known.last, last))
+    if line.formerly is not none { known.name = line.name }
     return
   }
 
-  number = prospects.size + 1
-  prospects[line.prospect] = Prospect {
-    number,
+  prospects[key] = Prospect {
+    number: names.number_of(line.prospect),
     name: line.name,
     first_update: update,
     last,
     earlier: [],
   }
+}
+
+// The prospect that has, or has had, the name with this key.
+pub fn Story.find(self, key: Str) -> read Prospect? {
+  from self
+
+  @prospects.get(@names.prospect_of(key))
+}
+
+// The former prospect, if publishing this line next would join it to another.
+pub fn Story.joined_by(self, line: Line) -> read Prospect? {
+  from self
+
+  former = try line.formerly
+  is_another = @find(line.prospect) is not none
+    and @names.prospect_of(line.prospect) != @names.prospect_of(former.prospect)
+  if is_another { @find(former.prospect) } else { none }
+}
+
+pub fn Story.other_names(self, key: Str, prospect: Prospect) -> List<Name> {
+  @names.keys_of(key).map(it => copy @names.spellings[it]).filter(name => name != prospect.name)
 }
 
 pub fn Story.standing(self, prospect: Prospect) -> Standing {
@@ -115,8 +152,14 @@ pub fn Story.has_vanished(self, key: Str) -> Bool {
 
 // Whether no update before this one mentions the prospect. The update may be one that's to come.
 pub fn Story.is_new_in(self, update: Int, key: Str) -> Bool {
-  prospect = @prospects.get(key) else return true
+  prospect = @find(key) else return true
   prospect.first_update >= update
+}
+
+// Whether no update before this one mentions a prospect that the line is about.
+pub fn Story.introduces(self, update: Int, line: Line) -> Bool {
+  @is_new_in(update, line.prospect)
+    and (if line.formerly is some(former) { @is_new_in(update, former.prospect) } else { true })
 }
 
 // How many of an update's lines are good news, and how many of those are about brand-new names.
@@ -125,9 +168,7 @@ pub data GoodNews { total: Size, from_new_names: Size }
 pub fn Story.good_news(self, update: Int, lines: [Line]) -> GoodNews {
   GoodNews {
     total: lines.count(line => line.mark.is_good_news),
-    from_new_names: lines.count(
-      line => line.mark.is_good_news and @is_new_in(update, line.prospect)
-    ),
+    from_new_names: lines.count(line => line.mark.is_good_news and @introduces(update, line)),
   }
 }
 

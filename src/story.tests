@@ -57,3 +57,54 @@ test "a prospect's mentions are all of its lines, in order" (given: List<(Mark?,
 
   expect (story.prospects.get("acme")?.mentions() else []) == expected
 }
+
+// ## Names
+
+pub fn line_formerly(name: Name, former: Name, mark: Mark = :warmer) -> Line {
+  Line { ..line(name, mark), formerly: Former { prospect: prospect_key(former), name: former } }
+}
+
+// Each prospect, as its name, its other names and the updates that mention it.
+fn told(story: Story) -> List<Text> {
+  story.prospects.map((key, it) => {
+    numbers = it.mentions().map(mention => "{mention.update}")
+    "{it.name} ({story.other_names(key, it).join(", ")}) {numbers.join(" ")}"
+  })
+}
+
+test "a prospect that's renamed keeps its mentions, and has each name's latest spelling" {
+  updates: List<List<Line>> = [
+    [line("Acem", :warmer)],
+    [line_formerly("Acme", "Acem")],
+    [line_formerly("ACME", "Acme")],
+    [line_formerly("Acem", "ACME")],
+  ]
+  expect told(Story.of(updates[..2])) == ["Acme (Acem) 1 2"]
+  expect told(Story.of(updates[..3])) == ["ACME (Acem) 1 2 3"]
+  expect told(Story.of(updates)) == ["Acem (ACME) 1 2 3 4"]
+}
+
+test "joined prospects are one, which every name and number of either leads to" {
+  story = Story.of([
+    [line("Elm", :warmer), line("Birch", :cooler)],
+    [line("Fir", :warmer)],
+    [line_formerly("Elm Ltd", "Elm"), line("Birch", :cooler)],
+    [line_formerly("Fir Ltd", "Fir")],
+    [each(line_formerly("Fir", "Elm Ltd"), line_formerly("Fir", "Elm"))],
+  ])
+  expect told(story) == ["Fir (Elm, Elm Ltd, Fir Ltd) 1 2 3 4 5", "Birch () 1 3"]
+  expect story.find(each("elm", "elm ltd", "fir", "fir ltd"))?.number == 1
+  expect List.filled_by(7, number => story.find(story.names.numbered(number) else "")?.name else "")
+    == ["", "Fir", "Birch", "Fir", "Fir", "Fir", ""]
+}
+
+test "a join makes a name old in hindsight, and is counted so before it's published" {
+  (second, joining) = ([line("Vantage", :warmer)], [line_formerly("Vantage", "VP", :won)])
+  before = Story.of([[line("VP", :warmer)], second])
+  after = Story.of([[line("VP", :warmer)], second, joining])
+  expect before.good_news(2, second).from_new_names == 1
+  expect after.good_news(2, second).from_new_names == 0
+  expect before.good_news(3, [line_formerly("VP Ltd", "VP")]).from_new_names == 0
+  expect before.joined_by(joining[0])?.name == "VP" and after.joined_by(joining[0]) is none
+  expect before.joined_by(line_formerly("VP Ltd", "VP")) is none
+}
