@@ -2,12 +2,14 @@
 import calls { Edit, Seen }
 import server/backend { User }
 import server/private_rows { Private }
+import ../share/words { Name }
 import ./access { Member }
 import ./invariants { is_valid }
 import ./invisible
+import ./names { Names }
 import ./shown { Ask, Record, ShownLine, Summary, Wording, wording_of }
-import ./state { Draft, Lines, State, max_lines, story_of }
-import ./story { GoodNews, Line, Story, is_key_of, mentions, prospect_key }
+import ./state { Draft, Lines, State, Update, max_lines, story_of }
+import ./story { Former, GoodNews, Line, Story, is_key_of, prospect_key }
 
 // All that publishing would make public, for the founder to send back as what they reviewed.
 pub data Contents { number: Int, wordings: List<Wording>, asks: List<Ask> }
@@ -31,11 +33,12 @@ pub data Desk {
 export query desk(user: User, db: State, company_id: Text) -> Desk {
   founder = access.founder(db, user, company_id)
   (record, lines, number) = (Record(db, founder), founder.draft(db), db.next_number(company_id))
+  mentioned = Set.of(lines.flat_map(line => record.story.names.prospects_of(line)))
   Desk {
     contents: contents(db, founder),
     lines: lines.map(line => record.line(number, line, record.asks)),
     good_news: record.story.good_news(number, lines),
-    left_out: record.summaries().filter(prospect => not mentions(lines, prospect.key)),
+    left_out: record.summaries().filter(prospect => not mentioned.has(prospect.key)),
   }
 }
 
@@ -58,7 +61,8 @@ export mutation add_line(user: User, edit db: State, company_id: Text, wording: 
   }
 
   founder = access.founder(db, user, company_id)
-  save(edit db, founder, founder.draft(db) + [line_for(db, founder, wording)])
+  lines = founder.draft(db)
+  save(edit db, founder, lines + [line_for(db, founder, wording, lines)])
 }
 
 export mutation change_line(
@@ -71,7 +75,8 @@ export mutation change_line(
   founder = access.founder(db, user, company_id)
   var lines: List<Line> = founder.draft(db)
   at = position(lines, prospect)
-  lines[at] = line_for(db, founder, change.over(wording_of(lines[at])))
+  wording = change.over(wording_of(lines.remove(at)))
+  lines.insert(at, line_for(db, founder, wording, lines))
   save(edit db, founder, lines)
   wording_of(lines[at])
 }
@@ -89,19 +94,77 @@ fn position(lines: [Line], prospect: Str) -> Size {
     else fail calls.not_found("That line is no longer in the draft. It was removed or published.")
 }
 
-// A prospect keeps the spelling that was first published.
-fn line_for(db: State, founder: Member, wording: Wording) -> Line {
+// `others` are the draft's other lines.
+fn line_for(db: State, founder: Member, wording: Wording, others: [Line]) -> Line {
   claim succeeds == is_readable(wording, story_of(founder.published(db)))
   claim if succeeds { is_key_of(result.prospect, wording.name) }
   claim if succeeds { result.mark == wording.mark and result.news == wording.news }
   claim if succeeds and is_valid(db) { is_key_of(result.prospect, result.name) }
 
-  prospect = prospect_key(wording.name)
-  story = story_of(founder.published(db))
-  if not story.prospects.has(prospect) { check_new_name(wording.name) }
+  updates = founder.published(db)
+  story = story_of(updates)
+  name = name_for(story, wording)
   if not invisible.shows(wording.news) { fail calls.invalid("Say what happened.", field: "news") }
-  name = story.prospects.get(prospect)?.name else wording.name
-  Line { prospect, name, mark: wording.mark, news: wording.news }
+  if others.size >= max_lines {
+    fail calls.invalid("An update only has room for {max_lines} lines.")
+  }
+
+  var line = Line { prospect: prospect_key(name), name, mark: wording.mark, news: wording.news }
+  if wording.formerly is some(typed) {
+    former = former_for(story, updates, line, typed)
+    check_is_alone(story.names, others, former.prospect, field: "formerly")
+    line.formerly = former
+  }
+
+  check_is_alone(story.names, others, line.prospect, field: "name")
+  line
+}
+
+// A published prospect is called what it is today, unless the line has a "formerly".
+fn name_for(story: Story, wording: Wording) -> Name {
+  if wording.formerly is none and story.find(prospect_key(wording.name)) is some(known) {
+    return known.name
+  }
+
+  check_new_name(wording.name)
+  wording.name
+}
+
+// Whichever of a prospect's names is typed, the line shows the one that advisers know it by.
+fn former_for(story: Story, updates: [Update], line: Line, typed: Str) -> Former {
+  known = story.find(prospect_key(typed))
+    else fail calls.invalid("No published prospect has that name.", field: "formerly")
+  if known.name == line.name {
+    fail calls.invalid(
+      "That would change nothing, since they're already called {known.name}.",
+      field: "formerly",
+    )
+  }
+
+  former = Former { prospect: prospect_key(known.name), name: known.name }
+  if first_shared(story.names, updates, line.prospect, former.prospect) is some(number) {
+    fail calls.invalid(
+      "Update {number} has a line about each of them, so they can't be joined.",
+      field: "formerly",
+    )
+  }
+
+  former
+}
+
+// The earliest update that has a line about each of two different prospects.
+fn first_shared(names: Names, updates: [Update], key: Str, other_key: Str) -> Int? {
+  if names.prospect_of(key) == names.prospect_of(other_key) { return none }
+  at = try updates.find_where(
+    it => names.mentions(it.lines, key) and names.mentions(it.lines, other_key)
+  )
+  at + 1
+}
+
+fn check_is_alone(names: Names, others: [Line], key: Str, field: Str) {
+  if names.mentions(others, key) {
+    fail calls.invalid("The draft already has a line about them. Edit that one.", field: field)
+  }
 }
 
 fn check_new_name(name: Str) {
@@ -122,13 +185,6 @@ spec fn is_readable(wording: Wording, story: Story) -> Bool {
 }
 
 fn save(edit db: State, founder: Member, wanted: List<Line>) {
-  if wanted.size > max_lines {
-    fail calls.invalid("An update only has room for {max_lines} lines.")
-  }
-
-  lines = Lines.of(wanted) else fail calls.invalid(
-    "The draft already has a line about them. Edit that one.",
-    field: "name",
-  )
+  lines = Lines.of(wanted) else panic("each line was checked against the others")
   db.drafts.put(founder.company_id, Private(founder.id, Draft { lines }))
 }

@@ -40,6 +40,10 @@ pub fn Team.write(self, name: Name, mark: Mark, news: News = "Some news.") {
   @founder.send(Server.drafts.add_line(@id, Wording { name, mark, news }))
 }
 
+pub fn Team.write_formerly(self, name: Name, formerly: Name, mark: Mark = :warmer) {
+  @founder.send(Server.drafts.add_line(@id, Wording { name, mark, news: "Some news.", formerly }))
+}
+
 pub fn Team.desk(self) -> Desk { @founder.send(Server.drafts.desk(@id)) }
 
 // The call that publishes the draft as it is now.
@@ -59,6 +63,17 @@ pub fn Team.publish_three(self) {
   @publish([("Acme", :warmer), ("Birch", :cooler), ("Cole", :won)])
   @publish([("Dune", :warmer), ("Elm", :unchanged)])
   @publish([("Elm", :warmer)])
+}
+
+// Publishes three updates that call one customer Vantage Pharma and then Vantage. Returns an adviser
+// who has pinned the first name.
+pub fn Team.split_vantage(self) -> TestClient {
+  @write("Vantage Pharma", :warmer, "They loved the demo.")
+  @publish([("Birch", :unchanged)])
+  for _ in 0..2 { @publish([("Vantage", :warmer), ("Birch", :unchanged)]) }
+  ada = @add_adviser("ada")
+  ada.send(@pin("vantage pharma", "Still alive?"))
+  ada
 }
 
 pub fn Team.pin(

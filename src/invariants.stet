@@ -2,7 +2,6 @@
 // `stet prove` show that every mutation keeps it so.
 import server/private_rows
 import ./state { State }
-import ./story { is_key_of }
 
 pub spec fn is_valid(db: State) -> Bool { has_no_gaps(db) and has_true_names(db) }
 
@@ -74,14 +73,14 @@ pub spec fn has_true_names(db: State) -> Bool {
   in_drafts = every company_id: Text {
     if db.drafts.row(company_id) is some(stored)
         and stored.read(private_rows.read_as(stored.owner)) is some(draft) {
-      every line in draft.lines { is_key_of(line.prospect, line.name) }
+      every line in draft.lines { line.has_true_keys() }
     }
   }
 
   in_updates = every key: (Text, Int) {
     if db.updates.row(key) is some(stored)
         and stored.read(private_rows.read_as(stored.owner)) is some(update) {
-      every line in update.lines { is_key_of(line.prospect, line.name) }
+      every line in update.lines { line.has_true_keys() }
     }
   }
 

@@ -45,6 +45,10 @@ fn Names.join(edit self, kept: Str, gone: Str) {
 pub fn Names.prospect_of(self, key: Str) -> Str { @prospects.get(key) else key }
 
 // A draft's line may be about two prospects, which are one once it's published.
+pub fn Names.prospects_of(self, line: Line) -> List<Text> {
+  line.keys().map(key => Text(@prospect_of(key)))
+}
+
 pub fn Names.is_about(self, line: Line, key: Str) -> Bool {
   prospect = @prospect_of(key)
   @prospect_of(line.prospect) == prospect

@@ -43,7 +43,8 @@ export mutation put(
 
   adviser = access.adviser(db, user, company_id)
   story = Record(db, adviser).story
-  if not story.has_vanished(prospect) { fail calls.invalid(why_not_missing(story, prospect)) }
+  wanted = story.names.prospect_of(prospect)  // A screen that's behind may have an old key.
+  if not story.has_vanished(wanted) { fail calls.invalid(why_not_missing(story, wanted)) }
 
   key = (company_id, adviser.id)
   if db.pins.get(key) is some(current) and replacing != current.prospect {
@@ -56,7 +57,7 @@ export mutation put(
     fail calls.invalid("The next update already has {max_pins} pins to answer. Pin after it's out.")
   }
 
-  db.pins.put(key, Pin { adviser_id: adviser.id, prospect, question })
+  db.pins.put(key, Pin { adviser_id: adviser.id, prospect: wanted, question })
 }
 
 fn why_not_missing(story: Story, key: Str) -> Text {

@@ -4,9 +4,10 @@ import server/backend { Now, Tx, User }
 import server/private_rows { Private }
 import ./access { Member }
 import ./drafts { Contents }
+import ./names { Names }
 import ./notices { Notice }
-import ./state { Lines, Pin, State, Update, story_of }
-import ./story { Line, mentions }
+import ./state { Lines, Pin, State, Update, names_of, story_of }
+import ./story { Line }
 
 export mutation publish(
   user: User,
@@ -33,7 +34,8 @@ export mutation publish(
     fail calls.invalid("Update {reviewed.value.number} has already been published.")
   }
 
-  if obstacle(lines, pins) is some(found) { fail calls.invalid(explain(db, founder, found)) }
+  names = names_of(founder.published(db))
+  if obstacle(names, lines, pins) is some(found) { fail calls.invalid(explain(db, founder, found)) }
   reviewed.check_unchanged(
     drafts.contents(db, founder),
     message: "The draft or its pins have changed since you reviewed it. Please review it again.",
@@ -64,13 +66,13 @@ fn tell_advisers(db: State, edit tx: Tx, founder: Member, number: Int) {
 // What keeps a draft from being published. `unanswered` has the keys of the pinned prospects.
 type Obstacle = empty | unanswered(List<Text>)
 
-fn obstacle(lines: [Line], pins: [Pin]) -> Obstacle? {
+fn obstacle(names: Names, lines: [Line], pins: [Pin]) -> Obstacle? {
   claim (result is none)
     == (lines.size > 0 and every pin in pins {
       any line in lines { line.prospect == pin.prospect }
     })
 
-  unanswered = pins.filter(pin => not mentions(lines, pin.prospect))
+  unanswered = pins.filter(pin => not names.mentions(lines, pin.prospect))
   if not unanswered.is_empty() { return :unanswered(unanswered.map(pin => pin.prospect)) }
   if lines.is_empty() { :empty } else { none }
 }

@@ -1,8 +1,8 @@
 // The rules in NOTES.md about saved data. Each compares the State before and after a change that's
 // made for `user_id`, and `State.rules` applies them all to every change.
 import server/private_rows { Reader }
-import ./state { Sent, State, max_lines, story_of }
-import ./story { Line, is_key_of, mentions, prospect_key }
+import ./state { Sent, State, max_lines, names_of, story_of }
+import ./story { Line, prospect_key }
 
 pub fn people_set_own_details(before: State, after: State, user_id: Str) -> Bool {
   after.people.all_changes(before.people, (id, _, _) => id == user_id)
@@ -82,7 +82,23 @@ pub fn updates_answer_pins(before: State, after: State, reader_for: fn(Str) -> R
     stored = now else return true
     update = stored.read(reader_for(company_id)) else return false
     pins = before.pins_in(company_id)
-    update.pins == pins and pins.all(pin => mentions(update.lines, pin.prospect))
+    names = names_of(before.published(reader_for(company_id)))
+    update.pins == pins and pins.all(pin => names.mentions(update.lines, pin.prospect))
+  })
+}
+
+// A join changes who the old updates are about, so this looks at those too.
+pub fn updates_keep_prospects_apart(
+  before: State,
+  after: State,
+  reader_for: fn(Str) -> Reader,
+) -> Bool {
+  after.updates.all_changes(before.updates, ((company_id, _), _, _) => {
+    updates = after.published(reader_for(company_id))
+    names = names_of(updates)
+    updates.all(
+      it => Set.of(it.lines.map(line => names.prospect_of(line.prospect))).size == it.lines.size
+    )
   })
 }
 
@@ -153,7 +169,10 @@ pub fn lines_have_true_names(before: State, after: State, reader_for: fn(Str) ->
 }
 
 fn are_filed_by_name(lines: [Line]) -> Bool {
-  claim result == every line in lines { is_key_of(line.prospect, line.name) }
+  claim result == every line in lines { line.has_true_keys() }
 
-  lines.all(line => line.prospect == prospect_key(line.name))
+  lines.all(line => {
+    line.prospect == prospect_key(line.name)
+      and line.formerly?.prospect == line.formerly.map(former => prospect_key(former.name))
+  })
 }

@@ -3,8 +3,8 @@
 import server/private_rows { Private }
 import server/saved_state
 import ../share/words { Name }
-import ./state { Company, Draft, Invitation, Person, Pin, Seat, Sent, Tally, Update }
-import ./story { line }
+import ./state { Company, Draft, Invitation, Lines, Person, Pin, Seat, Sent, Tally, Update }
+import ./story { Former, line, line_formerly }
 
 const drafted: List<Name> = ["Acme", "Elm"]
 
@@ -184,6 +184,27 @@ test "no update leaves out a pinned prospect" {
   }) == rule
 }
 
+test "no update has two lines about one prospect" {
+  rule = "no update has two lines about one prospect"
+  (acme, joining) = (line("Acme", :won), line_formerly("Cole", "Acme"))
+  expect publishing_breaks([joining]) is none
+  expect publishing_breaks([joining, each(acme, line_formerly("Fir", "Acme"))]) == rule
+  expect publishing_breaks([line_formerly("Birch", "Acme")]) == rule
+  expect publishing_breaks([line_formerly("Cole", "Acme"), line_formerly("Birch", "Cole")]) == rule
+}
+
+// The rule that's broken by publishing a draft that has these lines.
+fn publishing_breaks(lines: Lines) -> Text? {
+  var before = sample()
+  before.drafts.put("co", Private("fay", Draft { lines }))
+  broken_in(before, Moment.epoch(), "fay", db => {
+    update = Update { published_at: Moment.epoch(), lines, pins: db.pins_in("co") }
+    db.updates.put(("co", 4), Private("co", update))
+    db.drafts.remove("co")
+    _ = db.pins.remove_range(:under("co"))
+  })
+}
+
 test "an update has just the draft's lines, and uses the draft up" {
   rule = "an update has just the draft's lines, and uses the draft up"
   expect broken_by("fay", db => publish(edit db, 4, ["Acme"])) == rule
@@ -222,7 +243,10 @@ test "a pin stays until it's taken back or answered" {
 
 test "a line is filed under the prospect that it names" {
   rule = "a line is filed under the prospect that it names"
-  misfiled = Line { ..line("Fir", :won), prospect: "acme" }
+  misfiled = each(
+    Line { ..line("Fir", :won), prospect: "acme" },
+    Line { ..line("Fir", :won), formerly: Former { prospect: "acme", name: "Birch" } },
+  )
   draft = Private("fay", Draft { lines: [line("Elm", :won), misfiled] })
   expect broken_by("fay", db => db.drafts.put("co", draft)) == rule
 }

@@ -9,10 +9,10 @@ import ./state { Pin, State, Update, story_of }
 import ./story { Line, Mention, Prospect, Story }
 
 // What a founder writes on one line.
-pub data Wording { name: Name, mark: Mark, news: News }
+pub data Wording { name: Name, mark: Mark, news: News, formerly: Name? = none }
 
 pub fn wording_of(line: Line) -> Wording {
-  Wording { name: line.name, mark: line.mark, news: line.news }
+  Wording { name: line.name, mark: line.mark, news: line.news, formerly: line.formerly?.name }
 }
 
 // A pin, as everyone in the company sees it.
@@ -109,14 +109,14 @@ pub fn Record.summaries(self) -> List<Summary> {
 
 // Shows a line of the update with this number, which answers `asks`.
 pub fn Record.line(self, number: Int, line: Line, asks: [Ask]) -> ShownLine {
-  known = @story.prospects.get(line.prospect)
-  mentions = known?.mentions() else []
+  key = @story.names.prospect_of(line.prospect)
+  mentions = line.keys().flat_map(it => @story.find(it)?.mentions() else [])
   ShownLine {
     prospect: line.prospect,
     wording: wording_of(line),
-    is_new: @story.is_new_in(number, line.prospect),
-    previous: mentions.last_where(mention => mention.update < number),
-    asks: asks.filter(ask => ask.prospect == line.prospect),
-    today: known.map(prospect => @summary(line.prospect, prospect)),
+    is_new: @story.introduces(number, line),
+    previous: mentions.filter(it => it.update < number).max_by(it => it.update),
+    asks: asks.filter(ask => @story.names.is_about(line, ask.prospect)),
+    today: @story.prospects.get(key).map(prospect => @summary(key, prospect)),
   }
 }

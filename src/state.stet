@@ -5,6 +5,7 @@ import server/saved_state
 import server/store
 import ../share/words { Name, Question }
 import ./invariants { has_no_gaps, is_valid }
+import ./names { Names }
 import ./rules
 import ./story { Line, Story }
 
@@ -199,6 +200,8 @@ pub spec fn State.drafted(self, company_id: Str, user_id: Str) -> [Line] {
 
 pub fn story_of(updates: [Update]) -> Story { Story.of(updates.map(update => update.lines)) }
 
+pub fn names_of(updates: [Update]) -> Names { Names.of(updates.map(update => update.lines)) }
+
 pub const database = saved_state.Database<State>.new()
 
 // Users sign in with an email address that they've shown is theirs. Their session is in a cookie.
@@ -288,6 +291,9 @@ pub State is saved_state.Stored {
       rules.updates_answer_pins(before, after, id => private_rows.read_as(id)),
     )
     proved require kept_answers
+
+    are_apart = rules.updates_keep_prospects_apart(before, after, id => private_rows.read_as(id))
+    tx.guard_rule("no update has two lines about one prospect", are_apart)
 
     kept_lines = tx.keeps_rule(
       "an update has just the draft's lines, and uses the draft up",

@@ -28,6 +28,11 @@ pub spec fn is_key_of(key: Str, name: Str) -> Bool {
   if prospect_key(name) returns expected { key == expected }
 }
 
+pub spec fn Line.has_true_keys(self) -> Bool {
+  is_key_of(@prospect, @name)
+    and if @formerly is some(former) { is_key_of(former.prospect, former.name) }
+}
+
 pub fn mentions(lines: [Line], prospect: Str) -> Bool {
   claim result == any line in lines { line.prospect == prospect }
 

@@ -24,7 +24,7 @@ export query one(user: User, db: State, company_id: Text, number: Int?) -> Publi
   claim if succeeds and has_no_gaps(db) and result is some(sent) {
     sent.lines.map(line => line.wording)
       == as_saved.lines(db, company_id, sent.number)
-        .map(line => shown.Wording { name: line.name, mark: line.mark, news: line.news })
+        .map(line => shown.Wording { name: line.name, mark: line.mark, news: line.news, formerly: line.formerly?.name })
   }
 
   claim if succeeds and has_no_gaps(db) and result is some(sent) {

@@ -1,0 +1,105 @@
+// Renaming and joining prospects, by the calls that the page would make.
+import calls { Edit, Seen }
+import tasks
+import server/scenarios
+import ../share/words { Name }
+import ./companies
+import ./drafts
+import ./helpers { Team, tidewater }
+import ./main { play }
+import ./shown { Wording }
+
+with scenarios
+
+const already_there = "The draft already has a line about them. Edit that one."
+
+// The field that the line is refused beside, and the reason.
+fn refusal(team: Team, name: Name, formerly: Name) -> Text {
+  team.write_formerly(name, formerly) catch e { return "{e.field else ""}: {e.message}" }
+  "It was taken."
+}
+
+fn shared(number: Int) -> Text {
+  "formerly: Update {number} has a line about each of them, so they can't be joined."
+}
+
+test "a former name has to be published, and can't have shared an update with the line's" {
+  play(() => {
+    team = tidewater()
+    _ = team.split_vantage()
+    expect refusal(team, "Birch", "Vantage") == shared(2)
+    team.write("Nobody", :warmer)
+    expect refusal(team, "Vantage", "Nobody") == "formerly: No published prospect has that name."
+
+    other = Team { ..team, id: team.founder.send(Server.companies.start("Ebb")) }
+    other.publish([("Alder", :warmer), ("Cedar", :warmer)])
+    other.write_formerly("Beech", "Alder")
+    other.publish([])
+    expect refusal(other, "Beech", "Cedar") == shared(1)
+    expect refusal(other, "Cedar", "Beech") == shared(1)
+  })
+}
+
+test "no other line of the draft may be about either prospect" {
+  play(() => {
+    team = tidewater()
+    _ = team.split_vantage()
+    team.write("Vantage Pharma", :warmer)
+    expect refusal(team, "Vantage", "Vantage Pharma") == "formerly: {already_there}"
+    team.founder.send(Server.drafts.remove_line(team.id, Seen.of(team.desk().lines[0].wording)))
+    team.write_formerly("Vantage", "Vantage Pharma")
+    expect team.write("Vantage Pharma", :warmer) fails e and e.message == already_there
+    expect refusal(team, "VP Ltd", "Vantage Pharma") == "formerly: {already_there}"
+    expect refusal(team, "VP Ltd", "Vantage") == "formerly: {already_there}"
+    expect team.desk().left_out.map(it => it.name) == ["Birch"]
+    expect team.desk().lines[0].asks.map(it => it.question) == ["Still alive?"]
+  })
+}
+
+test "a line with a former name keeps its own as typed, which is checked as a new name is" {
+  play(() => {
+    team = tidewater()
+    _ = team.split_vantage()
+    expect refusal(team, "Van\u{202e}tage", "Vantage Pharma")
+      .starts_with("name: That name has a hidden")
+    expect refusal(team, "\u{3164}", "Vantage Pharma") == "name: Enter a name."
+    team.write_formerly("VANTAGE", " vantage  pharma")
+    joining = team.desk().lines[0].wording
+    expect joining.name == "VANTAGE" and joining.formerly == "Vantage Pharma"
+
+    clearing = Edit.of(joining, Wording { ..joining, formerly: none })
+    expect team.founder.send(Server.drafts.change_line(team.id, "vantage", clearing)).name
+      == "Vantage"
+  })
+}
+
+test "a review doesn't cover a former name that's added or changed after it" {
+  play(() => {
+    team = tidewater()
+    team.publish([("Acme", :warmer), ("Birch", :warmer)])
+    was = Wording { name: "Cole", mark: :won, news: "Signed.", formerly: each(none, some("Acme")) }
+    team.founder.send(Server.drafts.add_line(team.id, was))
+    reviewed = team.review()
+    change = Edit.of(was, Wording { ..was, formerly: "Birch" })
+    _ = team.founder.send(Server.drafts.change_line(team.id, "cole", change))
+    expect team.founder.send(reviewed) fails e and e.message.contains("review it again")
+  })
+}
+
+test "when several screens each write about one prospect at once, just one line is taken" {
+  play(() => {
+    team = tidewater()
+    _ = team.split_vantage()
+    plain = Wording { name: "Vantage Pharma", mark: :won, news: "They signed." }
+    sent = [
+      plain,
+      Wording { ..plain, name: "Vantage", formerly: "Vantage Pharma" },
+      Wording { ..plain, name: "VP Ltd", formerly: "Vantage Pharma" },
+    ].map(wording => Server.drafts.add_line(team.id, wording))
+    replies = simulate(only: [], () => tasks.map_index(3, i => team.founder.post_call(sent[i])))
+    expect replies.count(reply => reply.contains(already_there)) == 2
+    expect team.desk().lines.size == 1
+    team.publish([])
+    expect team.pinned().is_empty()
+  })
+}
