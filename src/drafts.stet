@@ -36,7 +36,7 @@ export query desk(user: User, db: State, company_id: Text) -> Desk {
   mentioned = Set.of(lines.flat_map(line => record.story.names.prospects_of(line)))
   Desk {
     contents: contents(db, founder),
-    lines: lines.map(line => record.line(number, line, record.asks)),
+    lines: record.lines(number, lines, record.asks),
     good_news: record.story.good_news(number, lines),
     left_out: record.summaries().filter(prospect => not mentioned.has(prospect.key)),
   }

@@ -7,7 +7,10 @@ import ./companies
 import ./drafts
 import ./helpers { Team, tidewater }
 import ./main { play }
+import ./prospects
 import ./shown { Wording }
+import ./story { GoodNews }
+import ./updates
 
 with scenarios
 
@@ -70,6 +73,72 @@ test "a line with a former name keeps its own as typed, which is checked as a ne
     clearing = Edit.of(joining, Wording { ..joining, formerly: none })
     expect team.founder.send(Server.drafts.change_line(team.id, "vantage", clearing)).name
       == "Vantage"
+  })
+}
+
+test "a prospect is one row under each name and spelling in turn, and each update keeps its own" {
+  play(() => {
+    team = tidewater()
+    team.publish([("Acem", :warmer)])
+    for (name, formerly) in respellings {
+      team.write_formerly(name, formerly)
+      expect team.desk().good_news == GoodNews { total: 1, from_new_names: 0 }
+      team.publish([])
+      expect team.founder.send(Server.prospects.list(team.id)).map(it => it.name) == [name]
+    }
+
+    sent = [1, 2, 3, 4].filter_map(number => team.founder.send(Server.updates.one(team.id, number)))
+    expect sent.map(it => it.lines[0].wording.name) == ["Acem", "Acme", "ACME", "Acem"]
+    expect sent.map(it => it.good_news.from_new_names) == [1, 0, 0, 0]
+    expect refusal(team, "Acem", "Acme")
+      == "formerly: That would change nothing, since they're already called Acem."
+  })
+}
+
+const respellings: List<(Name, Name)> = [("Acme", "Acem"), ("ACME", "Acme"), ("Acem", "ACME")]
+
+test "after a join, each name means the one prospect, in a line and in a pin" {
+  play(() => {
+    team = tidewater()
+    ada = team.split_vantage()
+    team.write_formerly("Vantage", "vantage pharma", :won)
+    team.publish([])
+    team.write("vantage pharma", :warmer)
+    expect team.desk().contents.wordings.map(it => (it.name, it.formerly)) == [("Vantage", none)]
+    expect team.write("Vantage", :warmer) fails e and e.message == already_there
+    for _ in 0..3 { team.publish([("Birch", :unchanged)]) }
+    rows = ada.send(Server.prospects.list(team.id))
+    expect rows.filter(it => it.standing is :vanished_warming).map(it => it.name) == ["Vantage"]
+
+    ada.send(team.pin(each("vantage", "vantage pharma"), "And now?"))
+    expect ada.send(Server.companies.one(team.id)).pinned.map(it => it.name) == ["Vantage"]
+    expect team.publish([]) fails e and e.message.ends_with("leaves out Vantage.")
+    team.publish([("Vantage Pharma", :lost)])
+    answer = ada.send(Server.updates.one(team.id, 8))?.lines else []
+    expect answer.map(it => (it.wording.name, it.asks[0].question)) == [("Vantage", "And now?")]
+    expect team.pinned().is_empty()
+  })
+}
+
+test "one line answers the pins on both of the prospects that it joins" {
+  play(() => {
+    team = tidewater()
+    (ada, bo) = (team.add_adviser("ada"), team.add_adviser("bo"))
+    team.publish([("Elm", :warmer), ("Birch", :unchanged)])
+    team.publish([("Elm Ltd", :cooler), ("Birch", :unchanged)])
+    for _ in 0..2 { team.publish([("Birch", :unchanged)]) }
+    ada.send(team.pin("elm", "Any word?"))
+    bo.send(team.pin("elm ltd", "Who are they?"))
+    team.write_formerly("Elm", "Elm Ltd", :lost)
+    team.publish([])
+
+    lines = ada.send(Server.updates.one(team.id, 5))?.lines else []
+    expect lines.size == 1 and team.pinned().is_empty()
+    expect lines[0].asks.map(it => it.question).sorted() == ["Any word?", "Who are they?"]
+    history = ada.send(Server.prospects.history(team.id, 1))
+    expect history.today.name == "Elm"
+    expect history.entries.map(it => (it.update, it.silence_before, it.asks.size))
+      == [(1, 0, 0), (2, 0, 0), (5, 2, 2)]
   })
 }
 

@@ -128,7 +128,7 @@ fn compare_prospects(db: State, model: Model) {
     expect row.first_update == history[0].0 and history.last() == (row.last_update, row.mark)
     expect row.mentions == history.size
     entries = prospects.history(ada, db, "co", row.number).entries
-    expect entries.map(it => (Int(it.mention.update), it.mention.mark)) == history
+    expect entries.map(it => (it.update, it.wording.mark)) == history
   }
 
   profile = companies.one(ada, db, "co")

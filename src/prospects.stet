@@ -4,13 +4,13 @@ import fields
 import server/backend { User }
 import ../share/marks { Mark, Standing }
 import ./access
-import ./shown { Ask, Record, Summary }
+import ./shown { Ask, Record, Summary, Wording, wording_of }
 import ./state { State }
-import ./story { Mention }
 
 pub data Listed {
   number: Int,
   name: Text,
+  other_names: Text,
   standing: Standing,
   mark: Mark,
   news: Text,
@@ -23,9 +23,10 @@ pub Listed is fields.Fields
 
 export query list(user: User, db: State, company_id: Text) -> List<Listed> {
   story = state.story_of(access.member(db, user, company_id).published(db))
-  story.prospects.map((_, prospect) => Listed {
+  story.prospects.map((key, prospect) => Listed {
     number: prospect.number,
     name: prospect.name,
+    other_names: story.other_names(key, prospect).join(", "),
     standing: story.standing(prospect),
     mark: prospect.last.mark,
     news: prospect.last.news,
@@ -35,33 +36,46 @@ export query list(user: User, db: State, company_id: Text) -> List<Listed> {
   })
 }
 
-// `silence_before` counts the updates since the mention before, and `asks` are the pins that this
-// one answered.
-pub data Entry { mention: Mention, published_at: Moment, silence_before: Int, asks: List<Ask> }
+// One line, as it was published. `silence_before` counts the updates since the mention before, and
+// `asks` are the pins that this one answered.
+pub data Entry {
+  update: Int,
+  wording: Wording,
+  published_at: Moment,
+  silence_before: Int,
+  asks: List<Ask>,
+}
 
 pub data History { today: Summary, entries: List<Entry> }
 
-// A prospect's address has its number, which keeps its name out of access logs.
+// A prospect's address has a number, which keeps its name out of access logs. The number of any of
+// its names will do.
 export query history(user: User, db: State, company_id: Text, number: Int) -> History {
   member = access.member(db, user, company_id)
   record = Record(db, member)
-  for key, prospect in record.story.prospects {
-    if prospect.number != number { continue }
-    var entries = List<Entry>(), previous = prospect.first_update - 1
-    for mention in prospect.mentions() {
-      update = record.updates[mention.update - 1]
+  names = record.story.names
+  key = names.numbered(number)
+    else fail calls.not_found("No published update mentions that prospect.")
+  prospect = record.story.prospects.get(key) else panic("each published name has a prospect")
+  var entries = List<Entry>(), previous = prospect.first_update - 1
+  for at, update in record.updates {
+    for line in update.lines {
+      if names.prospect_of(line.prospect) != key { continue }
       entries.push(Entry {
-        mention,
+        update: at + 1,
+        wording: wording_of(line),
         published_at: update.published_at,
-        silence_before: mention.update - previous - 1,
-        asks: shown.asks_of(db, member, update.pins.filter(pin => pin.prospect == key)),
+        silence_before: at - previous,
+        asks: shown.asks_of(
+          db,
+          member,
+          update.pins.filter(pin => names.is_about(line, pin.prospect)),
+        ),
       })
 
-      previous = mention.update
+      previous = at + 1
     }
-
-    return History { today: record.summary(key, prospect), entries }
   }
 
-  fail calls.not_found("No published update mentions that prospect.")
+  History { today: record.summary(key, prospect), entries }
 }

@@ -34,6 +34,7 @@ pub data Summary {
   key number: Int,
   key: Text,
   name: Name,
+  other_names: List<Name>,
   standing: Standing,
   silence: Int,
   last: Mention,
@@ -41,12 +42,14 @@ pub data Summary {
 }
 
 // `previous` is the mention before this one, and `asks` are the pins that the line answers. `today`
-// is none for a name that's only in the draft.
+// is none for a name that's only in the draft. If the line joins two prospects, `joined` is the
+// former one's last mention.
 pub data ShownLine {
   key prospect: Text,
   wording: Wording,
   is_new: Bool,
   previous: Mention?,
+  joined: Mention?,
   asks: List<Ask>,
   today: Summary?,
 }
@@ -95,6 +98,7 @@ pub fn Record.summary(self, key: Str, prospect: Prospect) -> Summary {
     number: prospect.number,
     key,
     name: prospect.name,
+    other_names: @story.other_names(key, prospect),
     standing: @story.standing(prospect),
     silence: @story.latest - prospect.last.update,
     last: prospect.last,
@@ -107,8 +111,15 @@ pub fn Record.summaries(self) -> List<Summary> {
   @story.prospects.map((key, prospect) => @summary(key, prospect))
 }
 
-// Shows a line of the update with this number, which answers `asks`.
-pub fn Record.line(self, number: Int, line: Line, asks: [Ask]) -> ShownLine {
+// Shows the lines of the update with this number, which answers `asks`. It may be the one to come.
+pub fn Record.lines(self, number: Int, lines: [Line], asks: [Ask]) -> List<ShownLine> {
+  // Only a "formerly" needs the story as it was before the update, which takes time to work out.
+  has_formerly = lines.any(line => line.formerly is not none)
+  before = if has_formerly { some(story_of(@updates[..number - 1])) } else { none }
+  lines.map(line => @line(number, line, asks, before?.joined_by(line)?.last))
+}
+
+fn Record.line(self, number: Int, line: Line, asks: [Ask], joined: Mention?) -> ShownLine {
   key = @story.names.prospect_of(line.prospect)
   mentions = line.keys().flat_map(it => @story.find(it)?.mentions() else [])
   ShownLine {
@@ -116,6 +127,7 @@ pub fn Record.line(self, number: Int, line: Line, asks: [Ask]) -> ShownLine {
     wording: wording_of(line),
     is_new: @story.introduces(number, line),
     previous: mentions.filter(it => it.update < number).max_by(it => it.update),
+    joined,
     asks: asks.filter(ask => @story.names.is_about(line, ask.prospect)),
     today: @story.prospects.get(key).map(prospect => @summary(key, prospect)),
   }

@@ -23,8 +23,12 @@ export query one(user: User, db: State, company_id: Text, number: Int?) -> Publi
 
   claim if succeeds and has_no_gaps(db) and result is some(sent) {
     sent.lines.map(line => line.wording)
-      == as_saved.lines(db, company_id, sent.number)
-        .map(line => shown.Wording { name: line.name, mark: line.mark, news: line.news, formerly: line.formerly?.name })
+      == as_saved.lines(db, company_id, sent.number).map(line => shown.Wording {
+        name: line.name,
+        mark: line.mark,
+        news: line.news,
+        formerly: line.formerly?.name,
+      })
   }
 
   claim if succeeds and has_no_gaps(db) and result is some(sent) {
@@ -45,7 +49,7 @@ export query one(user: User, db: State, company_id: Text, number: Int?) -> Publi
   Published {
     number: wanted,
     published_at: update.published_at,
-    lines: update.lines.map(line => record.line(wanted, line, answered)),
+    lines: record.lines(wanted, update.lines, answered),
     good_news: record.story.good_news(wanted, update.lines),
   }
 }

@@ -24,7 +24,7 @@ view HistoryScreen(
     </div>
     for ask in @today.asks { <AskNote ask={ask}/> }
     <ol class="card">
-      for at, entry in @history.entries key entry.mention.update {
+      for at, entry in @history.entries key entry.update {
         if entry.silence_before > 0 {
           <li class="silence">
             "Left out of {entry.silence_before.with_noun("update", "updates")}"
@@ -40,19 +40,19 @@ view HistoryScreen(
 }
 
 view EntryView(company_id: Str, entry: Entry, is_first: Bool) {
-  live mention = entry.mention
+  live wording = entry.wording
 
   <li class="entry">
-    <MarkDot mark={@mention.mark} is_new={is_first}/>
+    <MarkDot mark={@wording.mark} is_new={is_first}/>
     <div>
       <p class="when">
-        <MarkWord mark={@mention.mark}/>
+        <MarkWord mark={@wording.mark}/>
         " in "
-        <a href="/c/{company_id}/updates/{@mention.update}">"update {@mention.update}"</a>
+        <a href="/c/{company_id}/updates/{entry.update}">"update {entry.update}"</a>
         ", on {locale.moment_date(entry.published_at)}"
       </p>
       for ask in entry.asks { <AskNote ask={ask}/> }
-      <p class="news">{@mention.news}</p>
+      <p class="news">{@wording.news}</p>
     </div>
   </li>
 }
