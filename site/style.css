@@ -29,6 +29,9 @@
 a.prospect { color: inherit; text-decoration: none }
 a.prospect:hover { text-decoration: underline }
 
+/* Another name that a prospect has had. */
+.also { display: block; color: var(--muted-foreground); font-size: 0.85rem; font-weight: 400 }
+
 h1 { font-size: 2.1rem; letter-spacing: -0.015em }
 h2 { font-family: var(--font-heading); font-size: 1.35rem }
 :where(main, dialog) :where(div, li, form, section) > p { margin-block: 0 }

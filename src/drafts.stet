@@ -22,23 +22,26 @@ pub fn contents(db: State, founder: Member) -> Contents {
   }
 }
 
-// `left_out` has every published prospect that the draft doesn't mention.
+// Each published prospect is either `mentioned` by the draft, or `left_out`.
 pub data Desk {
   contents: Contents,
   lines: List<ShownLine>,
   good_news: GoodNews,
+  mentioned: List<Summary>,
   left_out: List<Summary>,
 }
 
 export query desk(user: User, db: State, company_id: Text) -> Desk {
   founder = access.founder(db, user, company_id)
   (record, lines, number) = (Record(db, founder), founder.draft(db), db.next_number(company_id))
-  mentioned = Set.of(lines.flat_map(line => record.story.names.prospects_of(line)))
+  prospects = record.summaries()
+  keys = Set.of(lines.flat_map(line => record.story.names.prospects_of(line)))
   Desk {
     contents: contents(db, founder),
     lines: record.lines(number, lines, record.asks),
     good_news: record.story.good_news(number, lines),
-    left_out: record.summaries().filter(prospect => not mentioned.has(prospect.key)),
+    mentioned: prospects.filter(prospect => keys.has(prospect.key)),
+    left_out: prospects.filter(prospect => not keys.has(prospect.key)),
   }
 }
 

@@ -5,7 +5,7 @@ import locale
 import widgets/toasts
 import ../../share/words { Name }
 import ../../src/drafts { Desk }
-import ../../src/shown { ShownLine, Wording }
+import ../../src/shown { ShownLine, Summary, Wording }
 import ./company_layout { CompanyLayout }
 import ./left_out { LeftOut }
 import ./line_forms { LineEditor, NewLineForm }
@@ -88,12 +88,12 @@ view DraftLines(company_id: Text, desk: Desk, edit editing: Text?) {
           <LineEditor
             company_id={company_id}
             line={line}
-            known={desk.left_out}
+            known={choices_for(desk, line)}
             on.close={@editing = none}
           />
         } else {
           <LineView company_id={company_id} number={desk.contents.number} line={line}>
-            if line.previous is some(previous) {
+            if line.previous is some(previous) and line.joined != previous {
               <small class="muted">
                 "{previous.mark.label} in update {previous.update}: “{previous.news}”"
               </small>
@@ -109,6 +109,12 @@ view DraftLines(company_id: Text, desk: Desk, edit editing: Text?) {
       </li>
     }
   </ul>
+}
+
+// The prospects that no other line is about.
+fn choices_for(desk: Desk, line: ShownLine) -> List<Summary> {
+  own = desk.mentioned.filter(it => line.today?.key == it.key or line.wording.formerly == it.name)
+  desk.left_out + own
 }
 
 view LineButtons(company_id: Text, line: ShownLine, can_edit: Bool, on.edit) {

@@ -1,3 +1,4 @@
+.names { display: grid; grid-template-columns: repeat(auto-fit, minmax(min(14rem, 100%), 1fr)); gap: 1rem }
 .marks { display: flex; flex-flow: row wrap; gap: 0.4rem; --dot-size: 1.15rem }
 
 .marks label {

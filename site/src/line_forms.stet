@@ -6,6 +6,7 @@ import ../../share/marks { Mark }
 import ../../share/words { Name }
 import ../../src/drafts
 import ../../src/shown { ShownLine, Summary, Wording }
+import ./line_views { OtherNames }
 import ./mark_views { MarkDot }
 
 // `known` are the prospects to suggest. Setting `chosen` starts a line about that one. `is_begun`
@@ -17,7 +18,7 @@ pub view NewLineForm(
   edit is_begun: Bool,
 ) {
   var wording = Draft<Wording>.blank()
-  live has_text = not (@wording.name.text().is_blank() and @wording.news.text().is_blank())
+  live has_text = not (@wording.name.text().is_blank() and @wording.formerly.text().is_blank() and @wording.news.text().is_blank())
 
   task report_text {
     restart on @has_text
@@ -72,35 +73,26 @@ pub view LineEditor(company_id: Text, line: ShownLine, known: List<Summary>, on.
 }
 
 view LineFields(id: Literal, edit wording: Draft<Wording>, known: List<Summary>) {
-  live typed = @wording.name.text()
-  live matches = known.filter(prospect => text_search.contains(prospect.name, @typed))
-  live list =
-    combobox.choices(@matches[..min(8, @matches.size)], on.pick: @wording.name.set(value.name))
+  live for_name = suggestions(known, @wording.name.text())
+  live for_formerly = suggestions(known, @wording.formerly.text())
+  live name_list = combobox.choices(@for_name, on.pick: @wording.name.set(value.name))
+  live formerly_list = combobox.choices(@for_formerly, on.pick: @wording.formerly.set(value.name))
 
-  <div>
-    <label>
-      "Prospect"
-      <input
-        id="{id}-name"
-        value={edit @wording.name}
-        required
-        autocomplete="off"
-        role="combobox"
-        aria-autocomplete="list"
-        aria-expanded={@list.is_showing}
-        aria-controls={@list.id}
-        aria-activedescendant={@list.active_id}
-        on.input={@list.start_over()}
-        on.keydown={_ = @list.press(event)}
-        on.blur={@list.close()}
-      />
-    </label>
-    <combobox.Listbox list={@list}>
-      view row(prospect) {
-        <span class="suggestion">{prospect.name}</span>
-        <small class="muted">"{prospect.last.mark.name} in update {prospect.last.update}"</small>
-      }
-    </combobox.Listbox>
+  <div class="names">
+    <div>
+      <label>
+        "Prospect"
+        <SuggestingInput id="{id}-name" value={edit @wording.name} required list={@name_list}/>
+      </label>
+      <Suggestions list={@name_list}/>
+    </div>
+    <div>
+      <label>
+        "Formerly (optional)"
+        <SuggestingInput id="{id}-formerly" value={edit @wording.formerly} list={@formerly_list}/>
+      </label>
+      <Suggestions list={@formerly_list}/>
+    </div>
   </div>
   <fieldset name="mark" class="marks" aria-label="How it's going">
     for mark in Mark.all {
@@ -123,4 +115,37 @@ view LineFields(id: Literal, edit wording: Draft<Wording>, known: List<Summary>)
       <input id="{id}-news" value={edit @wording.news} required autocomplete="off"/>
     </label>
   </div>
+}
+
+// The first few prospects that have had a name with this text in it.
+fn suggestions(known: [Summary], typed: Str) -> List<Summary> {
+  matches = known.filter(prospect => {
+    ([prospect.name] + prospect.other_names).any(name => text_search.contains(name, typed))
+  })
+
+  matches[..min(8, matches.size)]
+}
+
+view SuggestingInput(list: combobox.choices<Summary>, ...input) {
+  <input
+    autocomplete="off"
+    role="combobox"
+    aria-autocomplete="list"
+    aria-expanded={list.is_showing}
+    aria-controls={list.id}
+    aria-activedescendant={list.active_id}
+    on.input={list.start_over()}
+    on.keydown={_ = list.press(event)}
+    on.blur={list.close()}
+    ...
+  />
+}
+
+view Suggestions(list: combobox.choices<Summary>) {
+  <combobox.Listbox list={list}>
+    view row(prospect) {
+      <span class="suggestion">{prospect.name} <OtherNames names={prospect.other_names}/></span>
+      <small class="muted">"{prospect.last.mark.name} in update {prospect.last.update}"</small>
+    }
+  </combobox.Listbox>
 }

@@ -1,5 +1,6 @@
 // The lines of an update, which look the same in a draft as they will once they're published.
 import icons { Icon }
+import ../../share/words { Name }
 import ../../src/shown { Ask, ShownLine }
 import ../../src/story { GoodNews }
 import ./mark_views { MarkDot, MarkWord }
@@ -12,11 +13,18 @@ pub view LineView(company_id: Str, number: Int, line: ShownLine, children: view(
       <div class="heading">
         <h3>
           if line.today is some(today) {
-            <a class="prospect" href="/c/{company_id}/prospects/{today.number}">{today.name}</a>
+            <a class="prospect" href="/c/{company_id}/prospects/{today.number}">{line.wording.name}</a>
           } else {
             {line.wording.name}
           }
         </h3>
+        if line.wording.formerly is some(formerly) {
+          <span class="also">"formerly {formerly}"</span>
+        }
+        // A draft's line comes after the last mention, and its name is the one to come.
+        if line.today is some(today) and today.name != line.wording.name and number <= today.last.update {
+          <span class="also">"now {today.name}"</span>
+        }
         <MarkWord mark={line.wording.mark}/>
         if line.is_new { <span class="badge primary">"New name"</span> }
         if line.previous is some(previous) and number - previous.update > 2 {
@@ -25,9 +33,18 @@ pub view LineView(company_id: Str, number: Int, line: ShownLine, children: view(
       </div>
       for ask in line.asks { <AskNote ask={ask}/> }
       <p class="news">{line.wording.news}</p>
+      if line.joined is some(last) and line.wording.formerly is some(formerly) {
+        <small class="muted joined">
+          "{formerly} was last marked {last.mark.name} in update {last.update}: “{last.news}”"
+        </small>
+      }
       children()
     </div>
   </div>
+}
+
+pub view OtherNames(names: [Name]) {
+  if not names.is_empty() { <small class="also other-names">"Also called {names.join(", ")}"</small> }
 }
 
 pub view AskNote(ask: Ask) {

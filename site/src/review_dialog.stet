@@ -6,12 +6,14 @@ import widgets/dialog
 import widgets/toasts
 import ../../src/drafts { Desk }
 import ../../src/publishing
+import ../../src/shown { ShownLine }
 import ./line_views { GoodNewsNote, LineView }
 
 // `desk` is a copy from when the review began. If the draft or its pins change after that, the
 // server refuses, and doesn't publish what the founder hasn't read.
 pub view ReviewDialog(company_id: Text, desk: Desk, has_begun_line: Bool, on.close) {
   live number = desk.contents.number
+  live name_changes = desk.lines.filter_map(spell_out)
   live vanishing: List<Text> =
     desk.left_out.filter(it => it.standing is :quiet).map(it => Text(it.name))
 
@@ -31,6 +33,14 @@ pub view ReviewDialog(company_id: Text, desk: Desk, has_begun_line: Bool, on.clo
           <li><LineView company_id={company_id} number={@number} line={line}/></li>
         }
       </ul>
+      if not @name_changes.is_empty() {
+        <div class="alert warning name-changes">
+          <div>
+            for at, words in @name_changes key at { <p>{words}</p> }
+            <p><strong>"A “formerly” is for good. Your advisers will always see it, and a join can't be undone."</strong></p>
+          </div>
+        </div>
+      }
       if has_begun_line {
         <p class="alert warning">
           "You've begun a line that you haven't added to the draft, so it isn't in this update."
@@ -48,4 +58,13 @@ pub view ReviewDialog(company_id: Text, desk: Desk, has_begun_line: Bool, on.clo
       </footer>
     </form>
   </dialog.Dialog>
+}
+
+fn spell_out(line: ShownLine) -> Text? {
+  (name, formerly) = (line.wording.name, try line.wording.formerly)
+  if line.joined is not none and line.today is some(other) {
+    return "{formerly} and {other.name} will be joined as one prospect, called {name}."
+  }
+
+  "{formerly} will be renamed {name}."
 }
