@@ -1,6 +1,6 @@
 // Renaming and joining prospects, through the page.
 import test_tabs { BrowserTab, css }
-import server/scenarios { wait }
+import server/scenarios { kill, start, wait }
 import ./helpers { tidewater }
 import ./main { play }
 import ./pins
@@ -120,5 +120,102 @@ test "a former name that's cleared answers no pin, and Undo brings one back with
     second.click("Review and publish")
     second.click("Publish update 4")
     expect second.is_visible("Update 4") and team.pinned().is_empty()
+  })
+}
+
+// ## Once it's published
+
+// What's on each of an adviser's screens.
+fn screens(tab: BrowserTab, company_id: Str) -> List<Text> {
+  var found = List<Text>()
+  for path in ["", "/updates/1", "/updates/2", "/prospects", "/prospects/1", "/prospects/3"] {
+    tab.visit("/c/{company_id}{path}")
+    found.push(tab.screen())
+  }
+
+  found
+}
+
+test "a join shows nowhere until it's published, and then everywhere, for good" {
+  set_time_limit(2m)
+  play(() => {
+    team = tidewater()
+    tab = team.split_vantage().open_tab("/c/{team.id}/updates/2")
+    expect tab.is_visible("100% of the good news comes from brand-new names (1 of 1 line).")
+    links = ["Vantage Pharma", "Vantage", "Birch"].map(name => {
+      tab.attribute(css(".chart a.prospect", text: name), "href") else panic("each row has a link")
+    })
+
+    before = screens(tab, team.id)
+    fay = team.founder.open_tab("/c/{team.id}/draft")
+    add_line(fay, "Vantage", "vantage pharma", "Won")
+    expect screens(tab, team.id) == before
+    fay.click("Review and publish")
+    fay.click("Publish update 4")
+    if each(false, true) {
+      kill()
+      start([])
+    }
+
+    tab.visit("/c/{team.id}")
+    expect tab.texts(css(".update :is(h3, .also, .word, .badge, .ask, .joined)")) == [
+      "Vantage",
+      "formerly Vantage Pharma",
+      "Won",
+      "You asked: Still alive?",
+      "Vantage Pharma was last marked warmer in update 1: “They loved the demo.”",
+    ]
+
+    expect team.pinned().is_empty() and not tab.is_visible("Whatever happened to them?")
+    expect tab.texts(css(".chart :is(h3, a.prospect, .also, .pinned)"))
+      == ["Missed one update · 1", "Birch", "Won · 1", "Vantage", "Also called Vantage Pharma"]
+
+    expect tab.count(css("#trail-1 .dot")) == 4
+    tab.visit("/c/{team.id}/updates/1")
+    expect tab.texts(css(".update h3, .update .also")) == ["Vantage Pharma", "now Vantage", "Birch"]
+    tab.click("Later")
+    expect tab.texts(css(".update :is(h3, .also, .badge)")) == ["Vantage", "Birch"]
+    expect tab.is_visible("0% of the good news comes from brand-new names (0 of 1 line).")
+
+    for link in links[..2] {
+      tab.visit(link)
+      expect tab.texts(css(".history :is(h1, .also, .when a, .renamed, .ask, .silence)")) == [
+        "Vantage",
+        "Also called Vantage Pharma",
+        "update 1",
+        "As Vantage Pharma",
+        "update 2",
+        "update 3",
+        "update 4",
+        "Became Vantage, formerly Vantage Pharma",
+        "You asked: Still alive?",
+      ]
+    }
+
+    tab.visit(links[2])
+    expect tab.texts(css("h1")) == ["Birch"]
+    tab.click("Prospects")
+    expect tab.texts(css(".row-link")) == ["Birch", "Vantage"]
+    tab.type("Search", "pharma")
+    wait(1s)
+    expect tab.texts(css("tbody :is(.row-link, .also)"))
+      == ["Vantage", "Also called Vantage Pharma"]
+  })
+}
+
+test "a line keeps its former name when the prospect is renamed again" {
+  play(() => {
+    team = tidewater()
+    team.publish([("Acem", :warmer)])
+    team.write_formerly("Acme", "Acem")
+    team.publish([])
+    team.write_formerly("Acme Ltd", "Acem")
+    team.publish([])
+    tab = team.founder.open_tab("/c/{team.id}/updates/2")
+    line = css(".update :is(h3, .also, .joined)")
+    expect tab.texts(line) == ["Acme", "formerly Acem", "now Acme Ltd"]
+    tab.click("Later")
+    expect tab.texts(line) == ["Acme Ltd", "formerly Acme"]
+    expect tab.texts(css(".chart .also")) == ["Also called Acem, Acme"]
   })
 }

@@ -24,6 +24,7 @@ h3.vanished_warming { color: var(--warmer) }
 
 li.chart-row:hover { background: var(--muted) }
 .name { display: grid; padding: 0.15rem 0.5rem 0.15rem 0; font-size: 0.9rem; line-height: 1.2 }
+.name :global(.also) { font-size: 0.75rem }
 .pinned { color: var(--primary-text); font-size: 0.75rem }
 
 @container (width < 33rem) {

@@ -4,7 +4,7 @@ import widgets/tooltips
 import ../../share/marks { Mark, Standing }
 import ../../src/chart { Chart, Column, Trail }
 import ../../src/companies { Profile }
-import ./line_views { describe, new_name_percent }
+import ./line_views { OtherNames, describe, new_name_percent }
 import ./mark_views { MarkDot }
 import ./pin_button { PinButton }
 import ./trail_view { TrailView }
@@ -57,6 +57,7 @@ view ProspectRow(company: Profile, trail: Trail, numbers: List<Int>, selected: I
   <li class="chart-row" id="trail-{@prospect.number}">
     <div class="name">
       <a class="prospect" href="/c/{company.id}/prospects/{@prospect.number}">{@prospect.name}</a>
+      <OtherNames names={@prospect.other_names}/>
       if not @prospect.asks.is_empty() {
         <small class="pinned">
           "Pinned by {locale.list(@prospect.asks.map(ask => ask.adviser))}"

@@ -6,6 +6,7 @@ li:last-child { padding-bottom: 0 }
 .entry { isolation: isolate; display: grid; grid-template-columns: auto minmax(0, 1fr); gap: 1rem }
 .entry > div { display: grid; gap: 0.2rem }
 .when { color: var(--muted-foreground); font-size: 0.85rem; line-height: 1.5rem }
+.renamed { font-size: 0.9rem; font-weight: 600 }
 .news { font: 1.2rem/1.4 var(--font-heading) }
 .silence { padding-inline-start: 2.5rem; color: var(--muted-foreground); font-style: italic }
 

@@ -3,7 +3,7 @@ import locale
 import ../../src/companies
 import ../../src/prospects { Entry }
 import ./company_layout { CompanyLayout }
-import ./line_views { AskNote }
+import ./line_views { AskNote, OtherNames }
 import ./mark_views { MarkDot, MarkWord, StandingBadge }
 import ./pin_button { PinButton }
 
@@ -22,6 +22,7 @@ view HistoryScreen(
       <StandingBadge standing={@today.standing}/>
       <div class="end"><PinButton company={@company} prospect={@today}/></div>
     </div>
+    <OtherNames names={@today.other_names}/>
     for ask in @today.asks { <AskNote ask={ask}/> }
     <ol class="card">
       for at, entry in @history.entries key entry.update {
@@ -30,7 +31,7 @@ view HistoryScreen(
             "Left out of {entry.silence_before.with_noun("update", "updates")}"
           </li>
         }
-        <EntryView company_id={company_id} entry={entry} is_first={at == 0}/>
+        <EntryView company_id={company_id} entry={entry} name={@today.name} is_first={at == 0}/>
       }
       if @today.silence > 0 and @today.standing is not :won | :lost {
         <li class="silence">"Left out of {@today.silence.with_noun("update", "updates")} since"</li>
@@ -39,7 +40,8 @@ view HistoryScreen(
   </div>
 }
 
-view EntryView(company_id: Str, entry: Entry, is_first: Bool) {
+// `name` is what the prospect is called today.
+view EntryView(company_id: Str, entry: Entry, name: Str, is_first: Bool) {
   live wording = entry.wording
 
   <li class="entry">
@@ -51,6 +53,11 @@ view EntryView(company_id: Str, entry: Entry, is_first: Bool) {
         <a href="/c/{company_id}/updates/{entry.update}">"update {entry.update}"</a>
         ", on {locale.moment_date(entry.published_at)}"
       </p>
+      if @wording.formerly is some(formerly) {
+        <p class="renamed">"Became {@wording.name}, formerly {formerly}"</p>
+      } else if @wording.name != name {
+        <p class="also">"As {@wording.name}"</p>
+      }
       for ask in entry.asks { <AskNote ask={ask}/> }
       <p class="news">{@wording.news}</p>
     </div>

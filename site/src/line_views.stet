@@ -44,7 +44,7 @@ pub view LineView(company_id: Str, number: Int, line: ShownLine, children: view(
 }
 
 pub view OtherNames(names: [Name]) {
-  if not names.is_empty() { <small class="also other-names">"Also called {names.join(", ")}"</small> }
+  if not names.is_empty() { <small class="also">"Also called {names.join(", ")}"</small> }
 }
 
 pub view AskNote(ask: Ask) {

@@ -9,7 +9,7 @@ view ProspectsScreen(company_id: Text) at "/c/{company_id}/prospects" in Company
   live rows = await Server.prospects.list(company_id)
   live standings = Standing.all.map(it => FilterOption { value: it.name, label: it.label })
   live columns = [
-    data_table.column("name", "Prospect", cell_class: "wrap"),
+    data_table.column("name", "Prospect", cell_class: "wrap", also_shows: ["other_names"]),
     data_table.column("standing", "Standing", options: @standings, cell_class: "card-top"),
     data_table.column("news", "Last word", sortable: false, cell_class: "wrap", also_shows: [
       "mark",
@@ -29,7 +29,10 @@ view ProspectsScreen(company_id: Text) at "/c/{company_id}/prospects" in Company
   <DataTable table={@table} label="Prospects" empty="Nobody has been mentioned yet.">
     view cell(row, field) {
       match field {
-        "name" => <a class="row-link" href="/c/{company_id}/prospects/{row.number}">{row.name}</a>
+        "name" => <div>
+          <a class="row-link" href="/c/{company_id}/prospects/{row.number}">{row.name}</a>
+          if not row.other_names.is_empty() { <small class="also">"Also called {row.other_names}"</small> }
+        </div>
         "standing" => <StandingBadge standing={row.standing}/>
         "news" => <span><MarkWord mark={row.mark}/> " {row.news}"</span>
         else => "{@table.cell_text(row, field)}"
