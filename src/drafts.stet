@@ -6,6 +6,7 @@ import ../share/words { Name }
 import ./access { Member }
 import ./invariants { is_valid }
 import ./invisible
+import ./lookalikes { Lookalikes }
 import ./names { Names }
 import ./shown { Ask, Record, ShownLine, Summary, Wording, wording_of }
 import ./state { Draft, Lines, State, Update, max_lines, story_of }
@@ -22,10 +23,12 @@ pub fn contents(db: State, founder: Member) -> Contents {
   }
 }
 
-// Each published prospect is either `mentioned` by the draft, or `left_out`.
+// Each published prospect is either `mentioned` by the draft, or `left_out`. `offers` has the
+// names that a brand-new one resembles, by its line's `prospect`.
 pub data Desk {
   contents: Contents,
   lines: List<ShownLine>,
+  offers: Map<Text, List<Name>>,
   good_news: GoodNews,
   mentioned: List<Summary>,
   left_out: List<Summary>,
@@ -39,10 +42,17 @@ export query desk(user: User, db: State, company_id: Text) -> Desk {
   Desk {
     contents: contents(db, founder),
     lines: record.lines(number, lines, record.asks),
+    offers: offers(record.story, lines.filter(line => record.story.introduces(number, line))),
     good_news: record.story.good_news(number, lines),
     mentioned: prospects.filter(prospect => keys.has(prospect.key)),
     left_out: prospects.filter(prospect => not keys.has(prospect.key)),
   }
+}
+
+fn offers(story: Story, new_lines: [Line]) -> Map<Text, List<Name>> {
+  if new_lines.is_empty() { return Map() }
+  lookalikes = Lookalikes(story)
+  Map.of(new_lines, line => (line.prospect, lookalikes.of(line.prospect)))
 }
 
 export mutation add_line(user: User, edit db: State, company_id: Text, wording: Wording) {

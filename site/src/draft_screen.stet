@@ -1,5 +1,5 @@
 // Where the founder writes the next update.
-import calls { Seen }
+import calls { Edit, Seen }
 import icons { Icon }
 import locale
 import widgets/toasts
@@ -98,6 +98,9 @@ view DraftLines(company_id: Text, desk: Desk, edit editing: Text?) {
                 "{previous.mark.label} in update {previous.update}: “{previous.news}”"
               </small>
             }
+            if desk.offers.get(line.prospect) is some(names) and not names.is_empty() {
+              <Offers company_id={company_id} line={line} names={names}/>
+            }
           </LineView>
           <LineButtons
             company_id={company_id}
@@ -115,6 +118,25 @@ view DraftLines(company_id: Text, desk: Desk, edit editing: Text?) {
 fn choices_for(desk: Desk, line: ShownLine) -> List<Summary> {
   own = desk.mentioned.filter(it => line.today?.key == it.key or line.wording.formerly == it.name)
   desk.left_out + own
+}
+
+// `names` are the published prospects that the line's new name may be a slip for.
+view Offers(company_id: Text, line: ShownLine, names: List<Name>) {
+  <div class="row offers">
+    <small class="muted">"Did you mean"</small>
+    for name in names {
+      <button
+        class="small"
+        aria-label="Change {line.wording.name} to {name}"
+        on.click={
+          change = Edit.of(line.wording, Wording { ..line.wording, name })
+          _ = await Server.drafts.change_line(company_id, line.prospect, change)
+        }
+      >
+        "{name}?"
+      </button>
+    }
+  </div>
 }
 
 view LineButtons(company_id: Text, line: ShownLine, can_edit: Bool, on.edit) {
