@@ -1,7 +1,7 @@
 #!/usr/bin/env python3
 """Starts the built server with no data, publishes three years of updates and then
-the largest that's allowed, invites the longest address, and reads them back after
-the server is killed."""
+the largest that's allowed, renames and joins whole updates of prospects, invites the
+longest address, and reads them back after the server is killed."""
 import json
 import os
 import re
@@ -58,8 +58,8 @@ def join():
     call("account/join", **account, code=code[1])
 
 
-def write(company, name, news):
-    wording = {"name": name, "mark": "warmer", "news": news}
+def write(company, name, news, formerly=None):
+    wording = {"name": name, "mark": "warmer", "news": news, "formerly": formerly}
     call("drafts/add_line", company_id=company, wording=wording)
 
 
@@ -95,12 +95,42 @@ def review_with_the_most_pins(company):
     widest = "\x01"  # JSON takes six bytes for it.
     ask = {"adviser": widest * 80, "prospect": widest * 80, "question": widest * 240}
     contents["asks"] = [{**ask, "adviser_id": f"{at:064}", "is_mine": False} for at in range(200)]
-    contents["wordings"] = [{"name": widest * 80, "mark": "unchanged", "news": widest * 240}] * 200
+    names = {"name": widest * 80, "formerly": widest * 80}
+    contents["wordings"] = [{**names, "mark": "unchanged", "news": widest * 240}] * 200
     try:
         call("publishing/publish", company_id=company, reviewed=contents)
         raise AssertionError("a review of other pins was accepted")
     except Refused as refusal:
         assert "review it again" in str(refusal), refusal
+
+
+def longest_name(letter, number):
+    return f"{letter}{number:03}" + "𐐨" * 76
+
+
+def rename_and_join_the_most(company):
+    # Each A is renamed B. Each C comes up as a new name, and is then joined to a B.
+    for letter, former in [("A", None), ("B", "A"), ("C", None), ("C", "A")]:
+        for number in range(200):
+            formerly = former and longest_name(former, number)
+            write(company, longest_name(letter, number), "🎉" * 240, formerly)
+        publish(company)
+    for number in range(200):
+        write(company, f"b{number:03}", "This may be a slip.")
+
+
+def read_back_joins(company):
+    rows = call("prospects/list", company_id=company)
+    assert [row["name"] for row in rows] == [longest_name("C", number) for number in range(200)]
+    assert rows[7]["other_names"] == f"{longest_name('A', 7)}, {longest_name('B', 7)}"
+    lines = call("updates/one", company_id=company, number=4)["lines"]
+    assert [line["joined"]["update"] for line in lines] == [2] * 200
+    history = call("prospects/history", company_id=company, number=600)
+    assert [entry["wording"]["name"][:4] for entry in history["entries"]] == [
+        "A199", "B199", "C199", "C199"
+    ]
+    offers = call("drafts/desk", company_id=company)["offers"]
+    assert offers == {f"b{number:03}": [longest_name("C", number)] for number in range(200)}
 
 
 def expect_no_invitation(company, email, reason):
@@ -137,12 +167,15 @@ try:
     tidewater = call("companies/start", name="Tidewater")
     publish_three_years(tidewater)
     publish_the_largest(tidewater)
+    ebb = call("companies/start", name="Ebb")
+    rename_and_join_the_most(ebb)
     invite_the_longest(tidewater)
     server.kill()
     server.wait()
     server = start()
     wait_until_serving()
     read_back(tidewater)
+    read_back_joins(ebb)
     expect_no_invitation(tidewater, LONGEST_ADDRESS, "again in 30 days")
 finally:
     server.kill()
