@@ -21,7 +21,14 @@ const acme = Wording { name: "Acme", mark: :lost, news: "They chose a rival." }
 const birch = Wording { name: "Birch", mark: :won, news: "They signed." }
 const fir = Wording { name: "Fir", mark: :warmer, news: "They asked for a quote." }
 
-type DraftChange = answer_pin | mention_vanished | add_new_name | change_mark | rename | remove
+type DraftChange =
+  | answer_pin
+  | mention_vanished
+  | add_new_name
+  | change_mark
+  | rename
+  | join
+  | remove
 
 // Ada has pinned Acme, and Birch has vanished too, so Ben could pin either.
 test "an adviser can't tell what the draft does about a pinned, a vanished or a new prospect" {
@@ -32,7 +39,10 @@ test "an adviser can't tell what the draft does about a pinned, a vanished or a 
     (ada, ben) = (team.add_adviser("ada"), team.add_adviser("ben"))
     team.publish_three()
     ada.send(team.pin("acme", "Any word?"))
-    if change is :change_mark | :rename | :remove { team.write(acme.name, acme.mark, acme.news) }
+    if change is :change_mark | :rename | :join | :remove {
+      team.write(acme.name, acme.mark, acme.news)
+    }
+
     _ = worlds.secretly(owner: team.founder, outsiders: [ada, ben], () => make(team, change))
     guess_at_draft(team, ada)
     for prospect in ["acme", "birch", "fir"] {
@@ -49,6 +59,7 @@ fn make(team: Team, change: DraftChange) -> Reply {
     :add_new_name => team.founder.post_call(Server.drafts.add_line(team.id, fir))
     :change_mark => change_acme(team, team.founder, Wording { ..acme, mark: :warmer })
     :rename => change_acme(team, team.founder, birch)
+    :join => change_acme(team, team.founder, Wording { ..acme, name: "Dune", formerly: "Acme" })
     :remove => team.founder.post_call(Server.drafts.remove_line(team.id, Seen.of(acme)))
   }
 }
