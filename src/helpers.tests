@@ -65,8 +65,8 @@ pub fn Team.publish_three(self) {
   @publish([("Elm", :warmer)])
 }
 
-// Publishes three updates that call one customer Vantage Pharma and then Vantage. Returns an adviser
-// who has pinned the first name.
+// Publishes three updates that call one customer Vantage Pharma and then Vantage. Returns an
+// adviser who has pinned the first name.
 pub fn Team.split_vantage(self) -> TestClient {
   @write("Vantage Pharma", :warmer, "They loved the demo.")
   @publish([("Birch", :unchanged)])

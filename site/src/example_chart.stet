@@ -41,7 +41,16 @@ fn example_trail(name: Name, first: Size, earlier: [Mark], last_mark: Mark) -> T
   silence = example_updates.size - last.update
   standing = marks.standing(last_mark, silence)
   Trail {
-    prospect: Summary { number: 0, key: "", name, other_names: [], standing, silence, last, asks: [] },
+    prospect: Summary {
+      number: 0,
+      key: "",
+      name,
+      other_names: [],
+      standing,
+      silence,
+      last,
+      asks: [],
+    },
     first_update: first,
     mentions: mentions + [last],
   }

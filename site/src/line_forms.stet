@@ -18,7 +18,9 @@ pub view NewLineForm(
   edit is_begun: Bool,
 ) {
   var wording = Draft<Wording>.blank()
-  live has_text = not (@wording.name.text().is_blank() and @wording.formerly.text().is_blank() and @wording.news.text().is_blank())
+  live has_text = not (@wording.name.text().is_blank()
+    and @wording.formerly.text().is_blank()
+    and @wording.news.text().is_blank())
 
   task report_text {
     restart on @has_text

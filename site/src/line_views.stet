@@ -13,7 +13,9 @@ pub view LineView(company_id: Str, number: Int, line: ShownLine, children: view(
       <div class="heading">
         <h3>
           if line.today is some(today) {
-            <a class="prospect" href="/c/{company_id}/prospects/{today.number}">{line.wording.name}</a>
+            <a class="prospect" href="/c/{company_id}/prospects/{today.number}">
+              {line.wording.name}
+            </a>
           } else {
             {line.wording.name}
           }
@@ -22,7 +24,9 @@ pub view LineView(company_id: Str, number: Int, line: ShownLine, children: view(
           <span class="also">"formerly {formerly}"</span>
         }
         // A draft's line comes after the last mention, and its name is the one to come.
-        if line.today is some(today) and today.name != line.wording.name and number <= today.last.update {
+        if line.today is some(today)
+            and today.name != line.wording.name
+            and number <= today.last.update {
           <span class="also">"now {today.name}"</span>
         }
         <MarkWord mark={line.wording.mark}/>

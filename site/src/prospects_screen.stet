@@ -31,7 +31,9 @@ view ProspectsScreen(company_id: Text) at "/c/{company_id}/prospects" in Company
       match field {
         "name" => <div>
           <a class="row-link" href="/c/{company_id}/prospects/{row.number}">{row.name}</a>
-          if not row.other_names.is_empty() { <small class="also">"Also called {row.other_names}"</small> }
+          if not row.other_names.is_empty() {
+            <small class="also">"Also called {row.other_names}"</small>
+          }
         </div>
         "standing" => <StandingBadge standing={row.standing}/>
         "news" => <span><MarkWord mark={row.mark}/> " {row.news}"</span>

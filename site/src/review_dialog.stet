@@ -37,7 +37,11 @@ pub view ReviewDialog(company_id: Text, desk: Desk, has_begun_line: Bool, on.clo
         <div class="alert warning name-changes">
           <div>
             for at, words in @name_changes key at { <p>{words}</p> }
-            <p><strong>"A “formerly” is for good. Your advisers will always see it, and a join can't be undone."</strong></p>
+            <p>
+              <strong>
+                "A “formerly” is for good. Your advisers will always see it, and a join can't be undone."
+              </strong>
+            </p>
           </div>
         </div>
       }
