@@ -23,7 +23,9 @@ export query around(user: User, db: State, company_id: Text, number: Int?) -> Ch
   claim if succeeds and has_no_gaps(db) {
     every update: Int {
       every line in as_saved.lines(db, company_id, update) {
-        any trail in result.trails { trail.prospect.key == line.prospect }
+        any trail in result.trails {
+          trail.prospect.key == as_saved.prospect(db, company_id, line.prospect)
+        }
       }
     }
   }

@@ -4,12 +4,14 @@ import server/backend { User }
 import server/private_rows { Private }
 import ../share/words { Name }
 import ./access { Member }
-import ./invariants { is_valid }
+import ./apart
+import ./as_saved
+import ./invariants { has_no_gaps, has_true_names, is_valid }
 import ./invisible
 import ./lookalikes { Lookalikes }
 import ./names { Names }
 import ./shown { Ask, Record, ShownLine, Summary, Wording, wording_of }
-import ./state { Draft, Lines, State, Update, max_lines, story_of }
+import ./state { Draft, Lines, State, Update, max_lines }
 import ./story { Former, GoodNews, Line, Story, is_key_of, prospect_key }
 
 // All that publishing would make public, for the founder to send back as what they reviewed.
@@ -58,19 +60,17 @@ fn offers(story: Story, new_lines: [Line]) -> Map<Text, List<Name>> {
 export mutation add_line(user: User, edit db: State, company_id: Text, wording: Wording) {
   spec was = (old db).drafted(company_id, user.id)
   claim if succeeds { (old db).is_founder(company_id, user.id) }
-  claim if access.founder(old db, user, company_id) returns member {
-    succeeds
-      == (is_readable(wording, story_of(member.published(old db)))
-        and was.size < max_lines
-        and every line in was { line.prospect != prospect_key(wording.name) })
+  claim if access.founder(old db, user, company_id) returns member
+      and Record(old db, member) returns record {
+    succeeds == is_taken(wording, record, was)
   }
 
   claim if succeeds {
     db.drafted(company_id, user.id).last() is some(added)
       and db.drafted(company_id, user.id) == was + [added]
-      and is_key_of(added.prospect, wording.name)
       and added.mark == wording.mark
       and added.news == wording.news
+      and if has_no_gaps(old db) { has_names_of(old db, company_id, added, wording) }
   }
 
   founder = access.founder(db, user, company_id)
@@ -85,11 +85,22 @@ export mutation change_line(
   prospect: Text,
   change: Edit<Wording>,
 ) -> Wording {
+  claim if succeeds and is_valid(old db) { is_valid(db) }
+
   founder = access.founder(db, user, company_id)
   var lines: List<Line> = founder.draft(db)
   at = position(lines, prospect)
   wording = change.over(wording_of(lines.remove(at)))
+  prove if is_valid(db) {
+    apart.is_fit(db.updates, company_id, lines) and every line in lines { line.has_true_keys() }
+  }
+
   lines.insert(at, line_for(db, founder, wording, lines))
+  prove if is_valid(db) {
+    every line in lines { line.has_true_keys() }
+  }
+
+  prove if is_valid(db) { apart.is_fit(db.updates, company_id, lines) }
   save(edit db, founder, lines)
   wording_of(lines[at])
 }
@@ -109,43 +120,58 @@ fn position(lines: [Line], prospect: Str) -> Size {
 
 // `others` are the draft's other lines.
 fn line_for(db: State, founder: Member, wording: Wording, others: [Line]) -> Line {
-  claim succeeds == is_readable(wording, story_of(founder.published(db)))
-  claim if succeeds { is_key_of(result.prospect, wording.name) }
+  spec id = founder.company_id
+  claim if Record(db, founder) returns record { succeeds == is_taken(wording, record, others) }
   claim if succeeds { result.mark == wording.mark and result.news == wording.news }
-  claim if succeeds and is_valid(db) { is_key_of(result.prospect, result.name) }
+  claim if succeeds and has_no_gaps(db) { has_names_of(db, id, result, wording) }
+  claim if succeeds and has_no_gaps(db) and has_true_names(db) { result.has_true_keys() }
+  claim if succeeds and has_no_gaps(db) {
+    apart.may_join(db.updates, id, result) and every other in others {
+      not apart.overlap(as_saved.said(db.updates, id), other, result)
+    }
+  }
 
-  updates = founder.published(db)
-  story = story_of(updates)
-  name = name_for(story, wording)
+  record = Record(db, founder)
+  var line = Line {
+    prospect: prospect_key(wording.name),
+    name: wording.name,
+    mark: wording.mark,
+    news: wording.news,
+  }
+
+  if wording.formerly is none and record.story.find(line.prospect) is some(known) {
+    (line.prospect, line.name) = (known.name_key, known.name)
+  } else {
+    check_new_name(wording.name)
+  }
+
   if not invisible.shows(wording.news) { fail calls.invalid("Say what happened.", field: "news") }
   if others.size >= max_lines {
     fail calls.invalid("An update only has room for {max_lines} lines.")
   }
 
-  var line = Line { prospect: prospect_key(name), name, mark: wording.mark, news: wording.news }
   if wording.formerly is some(typed) {
-    former = former_for(story, updates, line, typed)
-    check_is_alone(story.names, others, former.prospect, field: "formerly")
+    former = former_for(record, line, typed)
+    check_is_alone(record.story.names, others, former.prospect, field: "formerly")
     line.formerly = former
+    prove if has_no_gaps(db) {
+      every number: Int {
+        as_saved.lines(db, id, number).is_empty()
+          or (1 <= number <= record.updates.size
+            and identical(as_saved.lines(db, id, number), record.updates[number - 1].lines[..]))
+      }
+    }
+
+    prove if has_no_gaps(db) { apart.may_join(db.updates, id, line) }
   }
 
-  check_is_alone(story.names, others, line.prospect, field: "name")
+  check_is_alone(record.story.names, others, line.prospect, field: "name")
   line
 }
 
-// A published prospect is called what it is today, unless the line has a "formerly".
-fn name_for(story: Story, wording: Wording) -> Name {
-  if wording.formerly is none and story.find(prospect_key(wording.name)) is some(known) {
-    return known.name
-  }
-
-  check_new_name(wording.name)
-  wording.name
-}
-
 // Whichever of a prospect's names is typed, the line shows the one that advisers know it by.
-fn former_for(story: Story, updates: [Update], line: Line, typed: Str) -> Former {
-  known = story.find(prospect_key(typed))
+fn former_for(record: Record, line: Line, typed: Str) -> Former {
+  known = record.story.find(prospect_key(typed))
     else fail calls.invalid("No published prospect has that name.", field: "formerly")
   if known.name == line.name {
     fail calls.invalid(
@@ -154,19 +180,24 @@ fn former_for(story: Story, updates: [Update], line: Line, typed: Str) -> Former
     )
   }
 
-  former = Former { prospect: prospect_key(known.name), name: known.name }
-  if first_shared(story.names, updates, line.prospect, former.prospect) is some(number) {
+  if first_shared(record.story.names, record.updates, line.prospect, known.name_key)
+      is some(number) {
     fail calls.invalid(
       "Update {number} has a line about each of them, so they can't be joined.",
       field: "formerly",
     )
   }
 
-  former
+  Former { prospect: known.name_key, name: known.name }
 }
 
 // The earliest update that has a line about each of two different prospects.
 fn first_shared(names: Names, updates: [Update], key: Str, other_key: Str) -> Int? {
+  claim (result is none)
+    == (names.prospect_of(key) == names.prospect_of(other_key) or every update in updates {
+      not (names.mentions(update.lines, key) and names.mentions(update.lines, other_key))
+    })
+
   if names.prospect_of(key) == names.prospect_of(other_key) { return none }
   at = try updates.find_where(
     it => names.mentions(it.lines, key) and names.mentions(it.lines, other_key)
@@ -190,11 +221,49 @@ fn check_new_name(name: Str) {
   }
 }
 
-// A name that has been published always passes, so that a pin on it can be answered.
+// Just when a line is taken into a draft that has these others.
+spec fn is_taken(wording: Wording, record: Record, others: [Line]) -> Bool {
+  is_readable(wording, record.story)
+    and others.size < max_lines
+    and every other in others {
+      not record.story.names.is_about(other, prospect_key(wording.name))
+    }
+    and if wording.formerly is some(former) {
+      can_become(record, prospect_key(former), wording.name)
+        and every other in others { not record.story.names.is_about(other, prospect_key(former)) }
+    }
+}
+
+// With no "formerly", a name that has been published always passes, so that a pin can be answered.
 spec fn is_readable(wording: Wording, story: Story) -> Bool {
   invisible.shows(wording.news)
-    and (story.prospects.has(prospect_key(wording.name))
+    and ((wording.formerly is none and story.find(prospect_key(wording.name)) is not none)
       or (invisible.shows(wording.name) and invisible.hides_nothing(wording.name)))
+}
+
+spec fn can_become(record: Record, former_key: Str, name: Str) -> Bool {
+  (names, key) = (record.story.names, prospect_key(name))
+  record.story.find(former_key) is some(former)
+    and former.name != name
+    and (names.prospect_of(key) == names.prospect_of(former_key) or every update in record.updates {
+      not (names.mentions(update.lines, key) and names.mentions(update.lines, former_key))
+    })
+}
+
+// The line is about the prospects that were named, and with a "formerly" its name is as typed.
+spec fn has_names_of(db: State, company_id: Str, line: Line, wording: Wording) -> Bool {
+  typed = wording.formerly
+    else return line.formerly is none and means(db, company_id, line.prospect, wording.name)
+  line.name == wording.name
+    and is_key_of(line.prospect, wording.name)
+    and line.formerly is some(former)
+    and means(db, company_id, former.prospect, typed)
+}
+
+spec fn means(db: State, company_id: Str, key: Str, name: Str) -> Bool {
+  if prospect_key(name) returns named {
+    as_saved.prospect(db, company_id, key) == as_saved.prospect(db, company_id, named)
+  }
 }
 
 fn save(edit db: State, founder: Member, wanted: List<Line>) {

@@ -1,9 +1,13 @@
 // What's true of all the saved rows at once. A new server's State is valid, and `State.rules` has
 // `stet prove` show that every mutation keeps it so.
 import server/private_rows
+import ./apart
 import ./state { State }
 
-pub spec fn is_valid(db: State) -> Bool { has_no_gaps(db) and has_true_names(db) }
+// apart.stet has the last of these.
+pub spec fn is_valid(db: State) -> Bool {
+  has_no_gaps(db) and has_true_names(db) and apart.are_apart(db.updates, db.drafts)
+}
 
 pub proof fn new_state_is_valid() { claim is_valid(State {}) }
 
@@ -68,7 +72,7 @@ spec fn are_its_keys(db: State, company_id: Str, keys: [(Text, Int)]) -> Bool {
 
 // ## Names
 
-// Each line is filed under the prospect that it names, so it can't answer another's pin.
+// Each line has the keys of the names that it shows, so it can't answer another's pin.
 pub spec fn has_true_names(db: State) -> Bool {
   in_drafts = every company_id: Text {
     if db.drafts.row(company_id) is some(stored)

@@ -3,7 +3,8 @@
 import ../share/words { Name }
 import ./story { Line }
 
-// Everything here goes by a name's `prospect_key`. A prospect's key is that of one of its names.
+// Everything here goes by a name's `prospect_key`. A prospect's key is that of one of its names. It
+// keeps that when it's renamed, and a join keeps the former prospect's.
 pub type Names {
   // The latest spelling of each published name, in the order that they came up.
   pub readonly spellings: Map<Text, Name> = Map(),
@@ -12,18 +13,56 @@ pub type Names {
   prospects: Map<Text, Text> = Map(),
   aliases: Map<Text, List<Text>> = Map(),
 }
+  claim every key, prospect in @prospects {
+    not @prospects.has(prospect) and @aliases.get(prospect) is some(keys) and keys.has(key)
+  }
+  claim every prospect, keys in @aliases {
+    every key in keys { @prospects.get(key) == prospect }
+  }
 
 // Takes the lines of each update, oldest first.
 pub fn Names.of(updates: [List<Line>]) -> Names {
+  claim result.are_true_to(in_order(updates))
+  claim every lines in updates {
+    every line in lines { result.have_taken(line) }
+  }
+
   var names = Names {}
-  for lines in updates {
-    for line in lines { names.add(line) }
+  for at, lines in updates {
+    invariant names.are_true_to(in_order(updates[..at]))
+    invariant every it in updates[..at] {
+      every line in it { names.have_taken(line) }
+    }
+
+    for done, line in lines {
+      invariant names.are_true_to(in_order(updates[..at]) + lines[..done])
+      invariant every it in updates[..at] {
+        every earlier in it { names.have_taken(earlier) }
+      }
+
+      invariant every earlier in lines[..done] { names.have_taken(earlier) }
+
+      spec said = in_order(updates[..at]) + lines[..done]
+      names.add(line)
+      prove names.are_true_to(said + [line])
+    }
   }
 
   names
 }
 
 fn Names.add(edit self, line: Line) {
+  claim @spellings.keys() == with_key((old @spellings).keys(), line.prospect)
+  claim every key: Text {
+    @prospect_of(key)
+      == if line.formerly is some(former)
+          and (old self).prospect_of(key) == (old self).prospect_of(line.prospect) {
+            (old self).prospect_of(former.prospect)
+          } else {
+            (old self).prospect_of(key)
+          }
+  }
+
   if line.formerly is not none or not @spellings.has(line.prospect) {
     @spellings[line.prospect] = line.name
   }
@@ -35,10 +74,25 @@ fn Names.add(edit self, line: Line) {
 }
 
 fn Names.join(edit self, kept: Str, gone: Str) {
+  proved require kept != gone and not @prospects.has(kept) and not @prospects.has(gone)
+  claim identical(@spellings, old @spellings)
+  claim every key: Text {
+    @prospect_of(key)
+      == if (old self).prospect_of(key) == gone { kept } else { (old self).prospect_of(key) }
+  }
+
   var moved = @aliases.swap_remove(gone) else []
   moved.push(gone)
-  for key in moved { @prospects[key] = kept }
+  assign(edit @prospects, moved, kept)
   @aliases.get_or_insert(kept, []).append(moved)
+}
+
+fn assign(edit prospects: Map<Text, Text>, keys: [Text], prospect: Str) {
+  claim every key: Text {
+    prospects.get(key) == if keys.has(key) { some(prospect) } else { (old prospects).get(key) }
+  }
+
+  for key in keys { prospects[key] = prospect }
 }
 
 // The key of the prospect that a name means.
@@ -56,11 +110,16 @@ pub fn Names.is_about(self, line: Line, key: Str) -> Bool {
 }
 
 pub fn Names.mentions(self, lines: [Line], key: Str) -> Bool {
+  claim result == any line in lines { @is_about(line, key) }
+
   lines.any(line => @is_about(line, key))
 }
 
 // Each name has a number, which counts them in the order that they came up, so it never changes.
 pub fn Names.number_of(self, key: Str) -> Int {
+  proved require @spellings.has(key)
+  claim @numbered(result) == @prospect_of(key)
+
   (@spellings.position(key) else panic("the name has been published")) + 1
 }
 
@@ -72,5 +131,128 @@ pub fn Names.numbered(self, number: Int) -> Str? {
 // The keys of all of a prospect's names, in the order that they came up.
 pub fn Names.keys_of(self, prospect: Str) -> List<Text> {
   aliases = @aliases.get(prospect) else return [prospect]
-  (aliases + [prospect]).sorted_by(key => @number_of(key))
+  (aliases + [prospect]).sorted_by(
+    key => @spellings.position(key) else panic("each has been published")
+  )
+}
+
+// ## What's proved
+// `said` is every published line, oldest first.
+
+pub spec fn Names.are_true_to(self, said: [Line]) -> Bool {
+  @spellings.keys() == debuts(said) and every key: Text { @prospect_of(key) == meant_by(said, key) }
+}
+
+// The line's name is known, and means the same prospect as its former one.
+pub spec fn Names.have_taken(self, line: Line) -> Bool {
+  @spellings.has(line.prospect)
+    and if line.formerly is some(former) {
+      @prospect_of(former.prospect) == @prospect_of(line.prospect)
+    }
+}
+
+pub spec fn in_order(updates: [List<Line>]) -> [Line] {
+  latest = updates.last() else return []
+  in_order(updates[..updates.size - 1]) + latest
+}
+
+// The key of the prospect that a name means. A line with a "formerly" gives the former prospect
+// every name of its own.
+pub spec fn meant_by(said: [Line], key: Str) -> Str {
+  last = said.last() else return key
+  earlier = said[..said.size - 1]
+  if last.formerly is some(former) and meant_by(earlier, key) == meant_by(earlier, last.prospect) {
+    meant_by(earlier, former.prospect)
+  } else {
+    meant_by(earlier, key)
+  }
+}
+
+// The key of each published name, in the order that they came up.
+spec fn debuts(said: [Line]) -> [Text] {
+  last = said.last() else return []
+  with_key(debuts(said[..said.size - 1]), last.prospect)
+}
+
+spec fn with_key(keys: [Text], key: Text) -> [Text] {
+  if keys.has(key) { keys } else { keys + [key] }
+}
+
+// A line's two names mean one prospect from then on.
+pub proof fn lines_join_for_good(said: [Line], at: Int) {
+  require 0 <= at < said.size
+  claim if said[at].formerly is some(former) {
+    meant_by(said, said[at].prospect) == meant_by(said, former.prospect)
+  }
+
+  if at < said.size - 1 { lines_join_for_good(said[..said.size - 1], at) }
+}
+
+// Nothing else joins names. Take any group of them. Unless some line links a name that's in it with
+// one that isn't, no prospect has names of both kinds.
+pub proof fn only_lines_join(said: [Line], group: [Text], key: Str) {
+  require every line in said {
+    if line.formerly is some(former) { group.has(line.prospect) == group.has(former.prospect) }
+  }
+
+  claim group.has(meant_by(said, key)) == group.has(key)
+
+  if said.last() is some(last) {
+    earlier = said[..said.size - 1]
+    only_lines_join(earlier, group, key)
+    only_lines_join(earlier, group, last.prospect)
+    if last.formerly is some(former) { only_lines_join(earlier, group, former.prospect) }
+  }
+}
+
+// Whatever is published later, a number that led to a prospect leads to the one that it has become.
+pub proof fn numbers_still_lead_there(
+  then: Names,
+  today: Names,
+  said: [Line],
+  so_far: Int,
+  number: Int,
+) {
+  require 0 <= so_far <= said.size and then.are_true_to(said[..so_far]) and today.are_true_to(said)
+  claim if then.numbered(number) is some(key) { today.numbered(number) == today.prospect_of(key) }
+
+  debuts_only_grow(said, so_far)
+  if 1 <= number <= then.spellings.size {
+    prove today.spellings.keys()[number - 1] == then.spellings.keys()[number - 1]
+    names_never_part(
+      said,
+      so_far,
+      then.spellings.key_at(number - 1),
+      then.prospect_of(then.spellings.key_at(number - 1)),
+    )
+  }
+}
+
+// Every name that a prospect has had still means it.
+pub proof fn names_never_part(said: [Line], so_far: Int, key: Str, other_key: Str) {
+  require 0 <= so_far <= said.size
+  require meant_by(said[..so_far], key) == meant_by(said[..so_far], other_key)
+  claim meant_by(said, key) == meant_by(said, other_key)
+
+  if so_far < said.size {
+    names_never_part(said[..said.size - 1], so_far, key, other_key)
+  }
+}
+
+proof fn debuts_only_grow(said: [Line], so_far: Int) {
+  require 0 <= so_far <= said.size
+
+  spec early = debuts(said[..so_far])
+  claim debuts(said).size >= early.size and debuts(said)[..early.size] == early
+
+  if so_far < said.size { debuts_only_grow(said[..said.size - 1], so_far) }
+}
+
+pub proof fn updates_only_add(updates: [List<Line>], so_far: Int) {
+  require 0 <= so_far <= updates.size
+
+  spec early = in_order(updates[..so_far])
+  claim in_order(updates).size >= early.size and in_order(updates)[..early.size] == early
+
+  if so_far < updates.size { updates_only_add(updates[..updates.size - 1], so_far) }
 }

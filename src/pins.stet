@@ -20,9 +20,11 @@ export mutation put(
   question: Question,
 ) {
   spec placed = (old db).pins.row((company_id, user.id))
-  claim if access.adviser(old db, user, company_id) returns member {
+  spec meant = as_saved.prospect(old db, company_id, prospect)
+  claim if access.adviser(old db, user, company_id) returns member
+      and Record(old db, member) returns record {
     succeeds
-      == (Record(old db, member).story.has_vanished(prospect)
+      == (record.story.has_vanished(record.story.names.prospect_of(prospect))
         and if placed is some(pin) {
           replacing == pin.prospect
         } else {
@@ -31,12 +33,15 @@ export mutation put(
   }
 
   claim if succeeds {
-    db.pins.row((company_id, user.id)) == Pin { adviser_id: user.id, prospect, question }
+    db.pins.row((company_id, user.id)) is some(pin)
+      and pin.adviser_id == user.id
+      and pin.question == question
+      and if has_no_gaps(old db) { pin.prospect == meant }
   }
 
   claim if succeeds and has_no_gaps(old db) {
     any last: Mention {
-      as_saved.is_last_mention(old db, company_id, prospect, last)
+      as_saved.is_last_mention(old db, company_id, meant, last)
         and as_saved.has_vanished_since(old db, company_id, last)
     }
   }

@@ -3,7 +3,10 @@ import calls { Seen }
 import server/backend { Now, Tx, User }
 import server/private_rows { Private }
 import ./access { Member }
+import ./apart
+import ./as_saved
 import ./drafts { Contents }
+import ./invariants { has_no_gaps }
 import ./names { Names }
 import ./notices { Notice }
 import ./state { Lines, Pin, State, Update, names_of, story_of }
@@ -19,13 +22,19 @@ export mutation publish(
 ) {
   // The rules would all hold if every draft were refused, so this says exactly when one isn't.
   spec drafted = (old db).drafted(company_id, user.id)
-  claim if access.founder(old db, user, company_id) returns member {
+  claim if access.founder(old db, user, company_id) returns member and has_no_gaps(old db) {
     succeeds
       == (drafted.size > 0
         and reviewed.value == drafts.contents(old db, member)
         and every pin in (old db).pins_in(company_id) {
-          any line in drafted { line.prospect == pin.prospect }
+          any line in drafted {
+            apart.is_about(as_saved.said((old db).updates, company_id), line, pin.prospect)
+          }
         })
+  }
+
+  claim if succeeds and has_no_gaps(old db) and apart.are_apart((old db).updates, (old db).drafts) {
+    apart.are_apart(db.updates, db.drafts)
   }
 
   founder = access.founder(db, user, company_id)
@@ -34,7 +43,12 @@ export mutation publish(
     fail calls.invalid("Update {reviewed.value.number} has already been published.")
   }
 
-  names = names_of(founder.published(db))
+  updates = founder.published(db)
+  names = names_of(updates)
+  proof if has_no_gaps(db) {
+    as_saved.said_is_in_order(db.updates, company_id, updates.map(update => update.lines))
+  }
+
   if obstacle(names, lines, pins) is some(found) { fail calls.invalid(explain(db, founder, found)) }
   reviewed.check_unchanged(
     drafts.contents(db, founder),
@@ -49,6 +63,18 @@ export mutation publish(
 
   db.drafts.remove(company_id)
   _ = db.pins.remove_range(:under(company_id))
+  proof if has_no_gaps(old db) and apart.are_apart((old db).updates, (old db).drafts) {
+    apart.publishing_keeps_them_apart((old db).updates, db.updates, company_id, drafted)
+    prove every id: Text {
+      id == company_id
+        or identical(as_saved.said(db.updates, id), as_saved.said((old db).updates, id))
+    } by {
+      if id != company_id {
+        apart.said_stays((old db).updates, db.updates, id, db.updates.count_in(:under(id)))
+      }
+    }
+  }
+
   tell_advisers(db, edit tx, founder, number)
 }
 
@@ -69,7 +95,7 @@ type Obstacle = empty | unanswered(List<Text>)
 fn obstacle(names: Names, lines: [Line], pins: [Pin]) -> Obstacle? {
   claim (result is none)
     == (lines.size > 0 and every pin in pins {
-      any line in lines { line.prospect == pin.prospect }
+      any line in lines { names.is_about(line, pin.prospect) }
     })
 
   unanswered = pins.filter(pin => not names.mentions(lines, pin.prospect))

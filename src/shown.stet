@@ -4,9 +4,9 @@ import ../share/words { Name, News }
 import ./access { Member }
 import ./account
 import ./as_saved
-import ./invariants { has_no_gaps }
+import ./invariants { has_no_gaps, has_true_names }
 import ./state { Pin, State, Update, story_of }
-import ./story { Line, Mention, Prospect, Story }
+import ./story { Line, Mention, Prospect, Story, is_key_of }
 
 // What a founder writes on one line.
 pub data Wording { name: Name, mark: Mark, news: News, formerly: Name? = none }
@@ -67,9 +67,22 @@ pub fn Record.new(db: State, member: Member) -> Record {
     }
   }
 
+  claim every key, prospect in result.story.prospects {
+    result.story.names.prospect_of(prospect.name_key) == key
+      and if has_no_gaps(db) and has_true_names(db) { is_key_of(prospect.name_key, prospect.name) }
+  }
+
+  claim if has_no_gaps(db) {
+    every key: Text {
+      result.story.names.prospect_of(key) == as_saved.prospect(db, id, key)
+    }
+  }
+
   claim if has_no_gaps(db) {
     every number: Int {
-      every line in as_saved.lines(db, id, number) { result.story.prospects.has(line.prospect) }
+      every line in as_saved.lines(db, id, number) {
+        result.story.prospects.has(as_saved.prospect(db, id, line.prospect))
+      }
     }
   }
 
@@ -82,7 +95,7 @@ pub fn Record.new(db: State, member: Member) -> Record {
   claim if has_no_gaps(db) {
     every at, update in result.updates {
       every line in update.lines {
-        result.story.is_new_in(at + 1, line.prospect)
+        result.story.introduces(at + 1, line)
           == as_saved.is_brand_new(db, id, at + 1, line.prospect)
       }
     }
@@ -90,6 +103,14 @@ pub fn Record.new(db: State, member: Member) -> Record {
 
   updates = member.published(db)
   story = story_of(updates)
+  proof if has_no_gaps(db) {
+    as_saved.said_is_in_order(db.updates, id, updates.map(update => update.lines))
+  }
+
+  prove every update in updates {
+    every line in update.lines { story.names.have_taken(line) }
+  }
+
   Record { updates, story, asks: asks_of(db, member, member.pins(db)) }
 }
 

@@ -292,6 +292,7 @@ pub State is saved_state.Stored {
     )
     proved require kept_answers
 
+    // `is_valid`, below, has the proof of this one.
     are_apart = rules.updates_keep_prospects_apart(before, after, id => private_rows.read_as(id))
     tx.guard_rule("no update has two lines about one prospect", are_apart)
 

@@ -3,7 +3,7 @@
 import unicode
 import ../share/marks { Mark, Standing }
 import ../share/words { Name, News }
-import ./names { Names }
+import ./names { Names, in_order, meant_by }
 
 // `prospect` is the name's `prospect_key`. Names says which keys mean one prospect.
 pub data Line { prospect: Text, name: Name, mark: Mark, news: News, formerly: Former? = none }
@@ -33,19 +33,15 @@ pub spec fn Line.has_true_keys(self) -> Bool {
     and if @formerly is some(former) { is_key_of(former.prospect, former.name) }
 }
 
-pub fn mentions(lines: [Line], prospect: Str) -> Bool {
-  claim result == any line in lines { line.prospect == prospect }
-
-  lines.any(line => line.prospect == prospect)
-}
-
 // Updates are numbered from 1.
 pub data Mention { update: Size, mark: Mark, news: Text }
 
-// `number` is that of its first name, and `name` is what it's called today.
+// `number` is that of its first name, and `name` is what it's called today, whose key is
+// `name_key`.
 pub data Prospect {
   number: Int,
   name: Name,
+  name_key: Text,
   first_update: Size,
   last: Mention,
   earlier: List<Mention>,
@@ -64,44 +60,35 @@ pub type Story {
 // told as if each prospect had always had just one.
 pub fn Story.of(updates: [List<Line>]) -> Story {
   claim result.latest == updates.size
-  claim every key: Text { is_true_to(updates, key, result.prospects.get(key)) }
-  claim are_numbered(result.prospects, debuts(updates))
+  claim result.names.are_true_to(in_order(updates))
+  claim every lines in updates {
+    every line in lines { result.names.have_taken(line) }
+  }
+
+  claim every key: Text {
+    is_true_to(updates, result.names, key, result.prospects.get(key))
+  }
 
   names = Names.of(updates)
   var prospects = Map<Text, Prospect>()
   for at, lines in updates {
-    invariant every key: Text { is_true_to(updates[..at], key, prospects.get(key)) }
-    invariant are_numbered(prospects, debuts(updates[..at]))
+    invariant every key: Text { is_true_to(updates[..at], names, key, prospects.get(key)) }
 
-    spec known = Debuts { lines: debuts(updates[..at]) }
-    prove are_numbered(prospects, known.lines)
     add_update(edit prospects, names, at + 1, lines)
-    prove are_numbered(prospects, with_debuts(known.lines, lines))
   }
 
   Story { latest: updates.size, names, prospects }
 }
 
 fn add_update(edit prospects: Map<Text, Prospect>, names: Names, update: Size, lines: [Line]) {
+  proved require every line in lines { names.spellings.has(line.prospect) }
   claim every key: Text {
-    follows(old prospects.get(key), update, lines, key, prospects.get(key))
-  }
-
-  claim every known: Debuts {
-    if are_numbered(old prospects, known.lines) {
-      are_numbered(prospects, with_debuts(known.lines, lines))
-    }
+    follows(old prospects.get(key), names, update, lines, key, prospects.get(key))
   }
 
   for at, line in lines {
-    invariant every known: Debuts {
-      if are_numbered(old prospects, known.lines) {
-        are_numbered(prospects, with_debuts(known.lines, lines[..at]))
-      }
-    }
-
     invariant every key: Text {
-      follows(old prospects.get(key), update, lines[..at], key, prospects.get(key))
+      follows(old prospects.get(key), names, update, lines[..at], key, prospects.get(key))
     }
 
     add_line(edit prospects, names, update, line)
@@ -109,17 +96,20 @@ fn add_update(edit prospects: Map<Text, Prospect>, names: Names, update: Size, l
 }
 
 fn add_line(edit prospects: Map<Text, Prospect>, names: Names, update: Size, line: Line) {
+  proved require names.spellings.has(line.prospect)
+
   key = names.prospect_of(line.prospect)
   last = Mention { update, mark: line.mark, news: line.news }
   if edit prospects.get(key) is some(known) {
     known.earlier.push(replace(edit known.last, last))
-    if line.formerly is not none { known.name = line.name }
+    if line.formerly is not none { (known.name, known.name_key) = (line.name, line.prospect) }
     return
   }
 
   prospects[key] = Prospect {
     number: names.number_of(line.prospect),
     name: line.name,
+    name_key: line.prospect,
     first_update: update,
     last,
     earlier: [],
@@ -144,7 +134,7 @@ pub fn Story.joined_by(self, line: Line) -> read Prospect? {
 }
 
 pub fn Story.other_names(self, key: Str, prospect: Prospect) -> List<Name> {
-  @names.keys_of(key).map(it => copy @names.spellings[it]).filter(name => name != prospect.name)
+  @names.keys_of(key).filter(it => it != prospect.name_key).map(it => copy @names.spellings[it])
 }
 
 pub fn Story.standing(self, prospect: Prospect) -> Standing {
@@ -178,17 +168,26 @@ pub fn Story.good_news(self, update: Int, lines: [Line]) -> GoodNews {
 }
 
 // ## What's proved
-// These speak only of the updates' lines, and hold for every run of updates.
+// These speak only of the updates' lines, and hold for every run of updates. Whose a line is goes
+// by `meant_by`, in names.stet, which has the claims about that.
+
+spec fn is_filed_under(updates: [List<Line>], line: Line, key: Str) -> Bool {
+  meant_by(in_order(updates), line.prospect) == key
+}
+
+spec fn is_mentioned(updates: [List<Line>], at: Int, key: Str) -> Bool {
+  0 <= at < updates.size and any line in updates[at] { is_filed_under(updates, line, key) }
+}
 
 // A prospect has vanished just when two updates have followed its last mention, unless that marked
 // it won or lost.
 pub proof fn vanishes_after_two_updates(updates: [List<Line>], key: Str, at: Size, mark: Mark) {
-  require at < updates.size and mentions(updates[at], key)
+  require at < updates.size and is_mentioned(updates, at, key)
   require every line in updates[at] {
-    if line.prospect == key { line.mark == mark }
+    if is_filed_under(updates, line, key) { line.mark == mark }
   }
 
-  require every later in at + 1..updates.size { not mentions(updates[later], key) }
+  require every later in at + 1..updates.size { not is_mentioned(updates, later, key) }
   claim Story.of(updates).has_vanished(key)
     == (at + 2 < updates.size and mark != :won and mark != :lost)
   claim Story.of(updates).prospects.get(key) is some(prospect)
@@ -196,57 +195,84 @@ pub proof fn vanishes_after_two_updates(updates: [List<Line>], key: Str, at: Siz
       == (at + 2 < updates.size and mark == :warmer)
 }
 
-// A founder is never said to have dropped a prospect that either of the last two updates mentions.
+// A founder is never said to have dropped a prospect that either of the last two updates mentions,
+// under any of its names.
 pub proof fn recent_names_never_vanish(updates: [List<Line>], key: Str, at: Size) {
-  require updates.size - 2 <= at < updates.size and mentions(updates[at], key)
+  require updates.size - 2 <= at < updates.size and is_mentioned(updates, at, key)
   claim not Story.of(updates).has_vanished(key)
 }
 
 // The story has every prospect that was ever mentioned, and no other.
 pub proof fn nobody_is_forgotten(updates: [List<Line>], key: Str) {
-  claim Story.of(updates).prospects.has(key) == any lines in updates { mentions(lines, key) }
+  claim Story.of(updates).prospects.has(key)
+    == any at in 0..updates.size { is_mentioned(updates, at, key) }
 }
 
-// A name is brand-new in an update just when no earlier one mentions it.
+// A name is brand-new in an update just when no earlier one mentions its prospect.
 pub proof fn names_are_new_once(updates: [List<Line>], key: Str, at: Size) {
   require at <= updates.size
-  claim Story.of(updates).is_new_in(at + 1, key)
-    == every earlier in 0..at { not mentions(updates[earlier], key) }
+  claim Story.of(updates).is_new_in(at + 1, key) == is_unheard_of(updates, at, key)
 }
 
 // Good news is the lines marked warmer or won, and a line's is from a new name just when no earlier
-// update mentions its prospect. The lines may be a draft's, for the update that's to come.
+// update mentions a prospect that it's about. The lines may be a draft's, for the update to come.
 pub proof fn good_news_is_counted(updates: [List<Line>], at: Size, lines: [Line]) {
   require at <= updates.size
   claim if Story.of(updates) returns story {
-    is_good_news_of(story.good_news(at + 1, lines), lines, updates[..at])
+    is_good_news_of(story.good_news(at + 1, lines), lines, updates, at)
+  }
+
+  if Story.of(updates) returns story {
+    prove every key: Text {
+      story.is_new_in(at + 1, key) == is_unheard_of(updates, at, key)
+    }
+
+    prove every line in lines {
+      story.introduces(at + 1, line) == is_about_nobody_known(updates, at, line)
+    }
   }
 }
 
-spec fn is_good_news_of(counts: GoodNews, lines: [Line], earlier: [List<Line>]) -> Bool {
+spec fn is_good_news_of(counts: GoodNews, lines: [Line], updates: [List<Line>], at: Int) -> Bool {
   counts.total == lines.count(is_good)
     and counts.from_new_names
-      == lines.count(line => is_good(line) and is_unheard_of(earlier, line.prospect))
+      == lines.count(line => is_good(line) and is_about_nobody_known(updates, at, line))
 }
 
 spec fn is_good(line: Line) -> Bool { line.mark == :warmer or line.mark == :won }
 
-spec fn is_unheard_of(updates: [List<Line>], key: Str) -> Bool {
-  every lines in updates {
-    every line in lines { line.prospect != key }
+spec fn is_about_nobody_known(updates: [List<Line>], at: Int, line: Line) -> Bool {
+  is_unheard_of(updates, at, line.prospect)
+    and if line.formerly is some(former) { is_unheard_of(updates, at, former.prospect) }
+}
+
+spec fn is_unheard_of(updates: [List<Line>], at: Int, key: Str) -> Bool {
+  every earlier in 0..at {
+    not is_mentioned(updates, earlier, meant_by(in_order(updates), key))
   }
 }
 
-// Whatever is published later, a prospect keeps its number and its spelling.
-pub proof fn prospects_stay_themselves(updates: [List<Line>], so_far: Size, key: Str) {
+// Whatever is published later, a prospect's number leads to it, or to the one that it has become.
+pub proof fn links_last(updates: [List<Line>], so_far: Size, key: Str) {
   require so_far <= updates.size
   claim if Story.of(updates[..so_far]) returns then
       and Story.of(updates) returns today
       and then.prospects.get(key) is some(was) {
-    today.prospects.get(key) is some(now) and now.number == was.number and now.name == was.name
+    today.names.numbered(was.number) == meant_by(in_order(updates), key)
   }
 
-  debuts_only_grow(updates, so_far)
+  names.updates_only_add(updates, so_far)
+  if Story.of(updates[..so_far]) returns then
+      and Story.of(updates) returns today
+      and then.prospects.get(key) is some(was) {
+    names.numbers_still_lead_there(
+      then.names,
+      today.names,
+      in_order(updates),
+      in_order(updates[..so_far]).size,
+      was.number,
+    )
+  }
 }
 
 // A prospect's address has its number, so no other may have the same one.
@@ -257,75 +283,101 @@ pub proof fn numbers_are_not_shared(updates: [List<Line>], key: Str, other_key: 
   }
 }
 
-spec data Debuts { lines: [Line] }
-
-// The first line about each prospect, in the order that they were published.
-spec fn debuts(updates: [List<Line>]) -> [Line] {
-  latest = updates.last() else return []
-  with_debuts(debuts(updates[..updates.size - 1]), latest)
-}
-
-spec fn with_debuts(known: [Line], lines: [Line]) -> [Line] {
-  claim result.size >= known.size and result[..known.size] == known
-
-  last = lines.last() else return known
-  earlier = with_debuts(known, lines[..lines.size - 1])
-  if any line in earlier { line.prospect == last.prospect } { earlier } else { earlier + [last] }
-}
-
-proof fn debuts_only_grow(updates: [List<Line>], so_far: Int) {
-  require 0 <= so_far <= updates.size
-
-  spec early = debuts(updates[..so_far])
-  claim debuts(updates).size >= early.size and debuts(updates)[..early.size] == early
-
-  if so_far < updates.size { debuts_only_grow(updates[..updates.size - 1], so_far) }
-}
-
-// Each prospect has the position and the spelling of its first line.
-spec fn are_numbered(prospects: Map<Text, Prospect>, first_lines: [Line]) -> Bool {
-  prospects.size == first_lines.size
-    and every at, line in first_lines {
-      prospects.get(line.prospect) is some(it) and it.number == at + 1
-    }
-    and every key, prospect in prospects {
-      1 <= prospect.number <= first_lines.size
-        and first_lines[prospect.number - 1].prospect == key
-        and first_lines[prospect.number - 1].name == prospect.name
-    }
-}
-
-spec fn is_true_to(updates: [List<Line>], key: Str, found: Prospect?) -> Bool {
-  prospect = found else return every at in 0..updates.size { not mentions(updates[at], key) }
+spec fn is_true_to(updates: [List<Line>], names: Names, key: Str, found: Prospect?) -> Bool {
+  prospect = found else return every at in 0..updates.size { not has(updates[at], names, key) }
   (first, last) = (prospect.first_update, prospect.last.update)
   1 <= first <= last <= updates.size
-    and spells(updates[first - 1], key, prospect.name)
-    and says(updates[last - 1], key, prospect.last)
+    and names.numbered(prospect.number) == key
+    and has(updates[first - 1], names, key)
+    and is_rightly_named(updates, names, key, prospect)
+    and says(updates[last - 1], names, key, prospect.last)
     and every at in 0..updates.size {
-      if mentions(updates[at], key) { first <= at + 1 <= last }
+      if has(updates[at], names, key) { first <= at + 1 <= last }
     }
+}
+
+// A prospect has the spelling of its latest line with a "formerly", or else of its first line.
+spec fn is_rightly_named(
+  updates: [List<Line>],
+  names: Names,
+  key: Str,
+  prospect: Prospect,
+) -> Bool {
+  at = last_renaming(updates, names, key)
+    else return spells(updates[prospect.first_update - 1], names, key, prospect)
+  respells(updates[at], names, key, prospect)
+}
+
+spec fn last_renaming(updates: [List<Line>], names: Names, key: Str) -> Int? {
+  claim if result is some(at) { 0 <= at < updates.size and renames(updates[at], names, key) }
+
+  latest = updates.last() else return none
+  if renames(latest, names, key) { return updates.size - 1 }
+  last_renaming(updates[..updates.size - 1], names, key)
 }
 
 // How one update's lines take a prospect from `was` to `now`.
-spec fn follows(was: Prospect?, update: Int, lines: [Line], key: Str, now: Prospect?) -> Bool {
-  if not mentions(lines, key) { return identical(now, was) }
-  now is some(prospect)
+spec fn follows(
+  was: Prospect?,
+  names: Names,
+  update: Int,
+  lines: [Line],
+  key: Str,
+  now: Prospect?,
+) -> Bool {
+  if not has(lines, names, key) { return identical(now, was) }
+  prospect = now else return false
+  is_named = if renames(lines, names, key) {
+    respells(lines, names, key, prospect)
+  } else if was is some(known) {
+    prospect.name == known.name and prospect.name_key == known.name_key
+  } else {
+    spells(lines, names, key, prospect)
+  }
+
+  is_named
     and prospect.first_update == (was?.first_update else update)
     and (if was is some(known) {
-      prospect.name == known.name and prospect.number == known.number
+      prospect.number == known.number
     } else {
-      spells(lines, key, prospect.name)
+      names.numbered(prospect.number) == key
     })
     and prospect.last.update == update
-    and says(lines, key, prospect.last)
+    and says(lines, names, key, prospect.last)
 }
 
-spec fn says(lines: [Line], key: Str, mention: Mention) -> Bool {
+spec fn has(lines: [Line], names: Names, key: Str) -> Bool {
+  any line in lines { names.prospect_of(line.prospect) == key }
+}
+
+spec fn renames(lines: [Line], names: Names, key: Str) -> Bool {
   any line in lines {
-    line.prospect == key and line.mark == mention.mark and line.news == mention.news
+    names.prospect_of(line.prospect) == key and line.formerly is not none
   }
 }
 
-spec fn spells(lines: [Line], key: Str, name: Str) -> Bool {
-  any line in lines { line.prospect == key and line.name == name }
+spec fn says(lines: [Line], names: Names, key: Str, mention: Mention) -> Bool {
+  any line in lines {
+    names.prospect_of(line.prospect) == key
+      and line.mark == mention.mark
+      and line.news == mention.news
+  }
+}
+
+spec fn spells(lines: [Line], names: Names, key: Str, prospect: Prospect) -> Bool {
+  any line in lines {
+    names.prospect_of(line.prospect) == key and has_name_of(line, prospect)
+  }
+}
+
+spec fn respells(lines: [Line], names: Names, key: Str, prospect: Prospect) -> Bool {
+  any line in lines {
+    names.prospect_of(line.prospect) == key
+      and line.formerly is not none
+      and has_name_of(line, prospect)
+  }
+}
+
+spec fn has_name_of(line: Line, prospect: Prospect) -> Bool {
+  line.name == prospect.name and line.prospect == prospect.name_key
 }
