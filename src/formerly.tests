@@ -142,6 +142,23 @@ test "one line answers the pins on both of the prospects that it joins" {
   })
 }
 
+test "only the founder gives a former name, and it means nothing to another company" {
+  play(() => {
+    team = tidewater()
+    ada = team.split_vantage()
+    expect Team { ..team, founder: ada }.write_formerly("Vantage", "Vantage Pharma") fails e
+      and e.kind is :forbidden
+    other = Team { id: ada.send(Server.companies.start("Ebb")), founder: ada }
+    expect refusal(other, "Fir", "Birch") == "formerly: No published prospect has that name."
+
+    other.publish([("Vantage Pharma", :warmer)])
+    other.write_formerly("Vantage", "Vantage Pharma")
+    other.publish([])
+    expect ada.send(Server.prospects.list(team.id)).map(it => (it.name, it.other_names))
+      == [("Vantage Pharma", ""), ("Birch", ""), ("Vantage", "")]
+  })
+}
+
 test "a review doesn't cover a former name that's added or changed after it" {
   play(() => {
     team = tidewater()
