@@ -1,7 +1,7 @@
 # Notes
 
 ## Open questions
-- **Which name does a line show as its former one, if the founder types a name that the prospect has already dropped?** We assume the name that it had just before that line, which is the one that advisers know. Otherwise a forgotten name could hide who is being renamed.
+- **Does sending an invitation again count toward the limits on invitations?** The ticket doesn't say. We assume that it counts toward both, as a new one does, since otherwise the button could flood an address with mail. So a founder can nudge someone twice in the 30 days after inviting them, and a third press is refused with the days left to wait.
 
 ## Rules that must always hold
 Who may see and do what:
@@ -11,10 +11,11 @@ Who may see and do what:
 - Nobody becomes an adviser without an invitation to their address, which they accept themselves. A founder can't advise their own company.
 - An invitation is seen and accepted only by someone who has confirmed the address that it was sent to.
 - Inviting a stranger never tells a founder whether they have an account.
-- No founder invites one address more than three times in 30 days, whatever they do in between.
+- No founder invites one address more than three times in 30 days, whatever they do in between. Sending an invitation again is one of those times.
+- Sending again never makes an invitation, or brings back one that was answered or withdrawn.
 - A person keeps the address that they confirmed when they joined.
 - Everyone else sees nothing of a company, not even that it exists. Someone who is invited sees its name and its founder's.
-- Only the founder sees the advisers' addresses and who has been invited.
+- Only the founder sees the advisers' addresses, who has been invited and when, and only they can send an invitation again.
 
 The story:
 - A draft is its founder's alone. Nobody else can read it, change it, or tell that there is one.
@@ -35,6 +36,7 @@ The story:
 - A line may have one "formerly", which is any name of a published prospect. The line's own name is then kept as typed, and checked as a new name is. If that's new, the prospect is renamed. If it's another prospect's, the two are joined. If it's already this prospect's, the prospect takes that spelling.
 - A "formerly" is refused beside its field if no published prospect has that name, if the prospect is already spelled exactly as the line is, or if a published update has a line about each of the two prospects. The refusal names the earliest such update.
 - A line with a "formerly" is about both prospects. It answers the pins on both, neither is left out, and no other line of the draft may be about either. The draft's good news is counted as it will be once published. The review spells out each "formerly", and warns that it's for good.
+- A line's former name is the one that the prospect had just before that line, whichever of its names was typed, so that a forgotten name can't hide who is meant.
 - Once it's published, the line shows its former name for good, and a join quotes the former prospect's last mention. There's then one prospect, called by the line's name, and all that's worked out about it, in old updates too, is as if it had always had one name.
 - Old updates keep each line's name as published, and add today's where that differs. A prospect's row and its history show its other names, each in its latest spelling, and the list's search finds it by them. The history shows where the name changed.
 - Every name that a prospect has had still means it, and every old link still leads to it. A later line with no "formerly" gets today's name.
@@ -52,9 +54,12 @@ The story:
 - Every address that can join can be invited, before or after it joins, and nothing else can.
 - Spellings are one address if they differ only in capitals, in how an accent is encoded, or in a domain's accented, wide or xn-- form. josé@ isn't jose@. A founder is shown the address in lower case, with the xn-- form.
 - Chromium respells a domain when someone joins, turning ß into ss, ς into σ and an emoji domain into its xn-- form, and the account has that spelling. An invitation goes to the domain as it's typed, so they have to be invited at the address that their code was mailed to.
-- A company has room for 50 advisers, counting invitations, and a founder can send 50 invitations in 24 hours. An invitation lasts until it's answered or withdrawn.
-- A founder can't invite anyone while the advisers, the invitations and the pins of former advisers come to 200. Publishing makes room again.
-- Each invitation that a founder sends to an address counts toward their three until it's 30 days old, whichever company it's from and whatever became of it. A fourth is refused beside the address, with the days left to wait, rounded up.
+- A company has room for 50 advisers, counting invitations, and a founder can send 50 invitations in 24 hours, counting those sent again. An invitation lasts until it's answered or withdrawn.
+- A founder can't invite anyone new while the advisers, the invitations and the pins of former advisers come to 200. Publishing makes room again.
+- Each time that a founder sends an invitation to an address, new or again, counts toward their three until it's 30 days old, whichever company it's from and whatever became of it. A fourth is refused with the days left to wait, rounded up, and beside the address if that was typed.
+- A waiting invitation shows the founder the date that it was last sent, written as an adviser's "Since" date is.
+- "Send again" asks for no confirmation, mails the invitation with the company's name as it is today, and says "Sent again to" and the address. A double click sends one mail. It's still one invitation, in the same row, and takes no more room, so it can be sent again when the company is full.
+- Nothing is sent again if the invitation has been answered or withdrawn since the screen was drawn, even if the address has since been invited afresh, or if another screen has sent it again meanwhile. Whenever nothing is sent, the founder is told why, and the date stays.
 - A refused invitation sends no mail and counts toward no limit.
 - Nothing but invitations has a quota. One account can start any number of companies, and publish any number of updates.
 - Advisers are mailed a link to every update, until they leave. The mail names no prospect.
