@@ -3,7 +3,7 @@
 import calls
 import server/backend { User }
 import server/private_rows
-import ./state { Company, Lines, Pin, Seat, State, Update }
+import ./state { Company, Invitation, Lines, Pin, Seat, State, Update }
 
 pub type Role = founder | adviser
 
@@ -109,11 +109,18 @@ pub fn Member.email_of(self, db: State, adviser_id: Str) -> Text? {
   if @role == :founder { db.email_of(adviser_id) } else { none }
 }
 
-pub fn Member.invited_emails(self, db: State) -> List<Text> {
+// The invitations that are waiting, each with its address, and in the order of those.
+pub fn Member.invitations(self, db: State) -> List<(Text, Invitation)> {
   claim @role == :founder or result.is_empty()
 
   if @role != :founder { return [] }
-  db.invitations.all().under(@company_id).map(row => row.key().1)
+  db.invitations.all().under(@company_id).to_list().map(((key, invitation)) => (key.1, invitation))
+}
+
+pub fn Member.invited_emails(self, db: State) -> List<Text> {
+  claim @role == :founder or result.is_empty()
+
+  @invitations(db).map(((address, _)) => address)
 }
 
 pub fn Member.published(self, db: State) -> List<Update> {

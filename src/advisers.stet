@@ -6,9 +6,10 @@ import ./account
 import ./state { State }
 
 pub data Adviser { key id: Text, name: Text, email: Text?, since: Moment, is_me: Bool }
+pub data Invited { key address: Text, sent_at: Moment }
 
 // Only the founder is sent addresses, so `invited` is empty for an adviser.
-pub data Roster { advisers: List<Adviser>, invited: List<Text> }
+pub data Roster { advisers: List<Adviser>, invited: List<Invited> }
 
 export query roster(user: User, db: State, company_id: Text) -> Roster {
   claim if succeeds and not db.is_founder(company_id, user.id) {
@@ -24,7 +25,8 @@ export query roster(user: User, db: State, company_id: Text) -> Roster {
     is_me: id == member.id,
   })
 
-  Roster { advisers: advisers.sorted_by(it => it.since), invited: member.invited_emails(db) }
+  invited = member.invitations(db).map(((address, it)) => Invited { address, sent_at: it.sent_at })
+  Roster { advisers: advisers.sorted_by(it => it.since), invited }
 }
 
 export mutation remove(user: User, edit db: State, company_id: Text, adviser_id: Text) {

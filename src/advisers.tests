@@ -1,5 +1,5 @@
-import test_tabs { css }
-import server/scenarios { becomes_true }
+import test_tabs { css, open_blank_tab }
+import server/scenarios { becomes_true, day, wait }
 import ./account { joined }
 import ./helpers { tidewater }
 import ./main { play }
@@ -24,6 +24,27 @@ test "a founder invites three people, of whom one accepts, one declines and one 
     expect ada.is_visible("You advise fay") and ben.count(css(".company, .invitation")) == 0
     expect becomes_true(15s, () => fay.count(css(".invited")) == 0)
     expect fay.texts(css(".adviser small")) == ["ada@example.com · Since Mar 1, 2027"]
+  })
+}
+
+test "each waiting invitation shows the founder its date, in their time zone, as a Since does" {
+  play(() => {
+    team = tidewater()
+    team.invite("ivy")
+    wait(day * 2)
+    ada = team.add_adviser("ada").open_tab("/c/{team.id}/advisers")
+    team.invite("ben")
+    (zone, first, second) = each(("UTC", "Mar 1", "Mar 3"), ("Pacific/Honolulu", "Feb 28", "Mar 2"))
+    open_blank_tab(browser: "laptop").set_time_zone(zone)
+    fay = team.founder.open_tab("/c/{team.id}/advisers", browser: "laptop")
+    expect fay.texts(css(".list small")) == [
+      "ada@example.com · Since {second}, 2027",
+      "Hasn't answered yet · Last sent {second}, 2027",
+      "Hasn't answered yet · Last sent {first}, 2027",
+    ]
+
+    ada.reload()
+    expect ada.texts(css(".list small")) == ["Since Mar 3, 2027"]
   })
 }
 

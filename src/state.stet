@@ -28,6 +28,7 @@ pub SeatIndexes is store.Indexes<(Text, Text), Seat> {
   fn add_keys(edit self, key: (Text, Text), _seat: Seat) { @adviser.add(key.1) }
 }
 
+// `sent_at` is when it was last sent.
 pub data Invitation { sent_at: Moment }
 pub data InvitationIndexes { email: store.Index<Text> }
 

@@ -5,7 +5,7 @@ import locale
 import router
 import widgets/dialog
 import widgets/toasts
-import ../../src/advisers { Adviser }
+import ../../src/advisers { Adviser, Invited }
 import ../../src/companies { Profile }
 import ../../src/invitations
 import ./company_layout { CompanyLayout }
@@ -30,7 +30,7 @@ view AdvisersScreen(company_id: Text) at "/c/{company_id}/advisers" in CompanyLa
     } else {
       <ul class="list">
         for adviser in @roster.advisers { <AdviserRow company={@company} adviser={adviser}/> }
-        for address in @roster.invited { <InvitedRow company_id={company_id} address={address}/> }
+        for invited in @roster.invited { <InvitedRow company_id={company_id} invited={invited}/> }
       </ul>
     }
     if @company.role is :founder {
@@ -91,10 +91,14 @@ view AdviserRow(company: Profile, adviser: Adviser) {
   </li>
 }
 
-view InvitedRow(company_id: Text, address: Text) {
+view InvitedRow(company_id: Text, invited: Invited) {
+  address = invited.address
   <li class="invited">
     <Avatar name={address}/>
-    <div><strong>{address}</strong><small>"Invited, and hasn't answered yet"</small></div>
+    <div>
+      <strong>{address}</strong>
+      <small>"Hasn't answered yet · Last sent {locale.moment_date(invited.sent_at)}"</small>
+    </div>
     <button
       class="ghost small"
       aria-label="Withdraw {address}"
