@@ -1,10 +1,10 @@
 // What scenes use to set up a company, by the calls that the page would make.
 import calls { ExportCall, Seen }
-import server/scenarios { TestClient }
+import server/scenarios { Checkpoint, TestClient, wait }
 import ../share/marks { Mark }
 import ../share/words { Name, News, Question }
 import ./account { joined }
-import ./advisers
+import ./advisers { Invited }
 import ./companies
 import ./drafts { Desk }
 import ./invitations
@@ -23,6 +23,23 @@ pub fn tidewater() -> Team {
 pub fn Team.invite(self, name: Str) { @invite_at("{name}@example.com") }
 
 pub fn Team.invite_at(self, email: Str) { @founder.send(Server.invitations.send(@id, email)) }
+
+pub fn Team.invited(self) -> List<Invited> { @founder.send(Server.advisers.roster(@id)).invited }
+
+// The call that "Send again" makes, from the row as it is now.
+pub fn Team.sending_again(self, name: Str) -> ExportCall<()> {
+  row = @invited().first_where(it => it.address == "{name}@example.com")
+    else panic("they have no invitation")
+  Server.invitations.send_again(@id, Seen.of(row))
+}
+
+pub fn Team.send_again(self, name: Str) { @founder.send(@sending_again(name)) }
+
+// How many mails they've had, once the queue has had time to empty.
+pub fn mails_to(name: Str, since: Checkpoint) -> Int {
+  wait(1m)
+  since.outgoing_calls("MAIL {name}@example.com").size
+}
 
 pub fn Team.add_adviser(self, name: Str) -> TestClient {
   adviser = joined(name)

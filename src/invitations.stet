@@ -1,15 +1,17 @@
 // A founder invites an address, and whoever has confirmed that address may accept. Nothing here
 // tells the founder whether it has an account.
-import calls
+import calls { Seen }
 import server/backend { Now, Tx, User }
 import ./access
 import ./account
 import ./addresses
+import ./advisers { Invited }
 import ./notices { Notice }
 import ./state { Invitation, Seat, Sent, State, Tally, days_counted, max_per_address, max_pins }
 
 const max_advisers = 50
 const max_per_day = 50
+const already_gone = "That invitation has already been answered or withdrawn."
 
 export mutation send(
   user: User,
@@ -23,21 +25,59 @@ export mutation send(
   address = addresses.read(email)
     else fail calls.invalid("That isn't a valid email address.", field: "email")
   if refusal(db, founder, address) is some(reason) { fail calls.invalid(reason, field: "email") }
-  count_for_address(edit db, founder, address, now)
-  count_for_day(edit db, user.id, now)
-  db.invitations.put((company_id, address), Invitation { sent_at: now })
-  notices.queue(edit tx, Notice { company_id, address, topic: :invitation })
+  count_and_mail(edit db, edit tx, founder, address, now, field: "email")
+}
+
+// `seen` is the row that the founder pressed. Its date tells it from a later invitation to the same
+// address, and keeps two presses on it from sending two mails.
+export mutation send_again(
+  user: User,
+  now: Now,
+  edit db: State,
+  edit tx: Tx,
+  company_id: Text,
+  seen: Seen<Invited>,
+) {
+  founder = access.founder(db, user, company_id)
+  address = seen.value.address
+  waiting = db.invitations.get((company_id, address)) else fail calls.invalid(already_gone)
+  seen.check_unchanged(
+    Invited { address, sent_at: waiting.sent_at },
+    message: "You've sent them an invitation since this screen was drawn, so no other was sent.",
+  )
+  count_and_mail(edit db, edit tx, founder, address, now, field: none)
+}
+
+// Every invitation's mail counts toward both limits. `field` is where the address was typed.
+fn count_and_mail(
+  edit db: State,
+  edit tx: Tx,
+  founder: access.Member,
+  address: Str,
+  now: Moment,
+  field: Str?,
+) {
+  count_for_address(edit db, founder, address, now, field)
+  count_for_day(edit db, founder.id, now)
+  db.invitations.put((founder.company_id, address), Invitation { sent_at: now })
+  notices.queue(edit tx, Notice { company_id: founder.company_id, address, topic: :invitation })
 }
 
 // Otherwise saying no wouldn't stop the mail.
-fn count_for_address(edit db: State, founder: access.Member, address: Str, now: Moment) {
+fn count_for_address(
+  edit db: State,
+  founder: access.Member,
+  address: Str,
+  now: Moment,
+  field: Str?,
+) {
   var sent = db.counted(founder.id, address, now)
   if sent.size >= max_per_address {
     oldest = sent.map(it => it.at).min() else panic("there are several")
     days_left = (oldest + 24h * days_counted - now).round_up(24h) / 24h
     fail calls.invalid(
       "You've invited them {max_per_address} times in the last {days_counted} days. You can invite them again in {days_left.with_noun("day", "days")}.",
-      field: "email",
+      field,
     )
   }
 
@@ -85,7 +125,7 @@ fn is_advised_by(db: State, founder: access.Member, address: Str) -> Bool {
 
 export mutation withdraw(user: User, edit db: State, company_id: Text, address: Text) {
   if not access.founder(db, user, company_id).invited_emails(db).has(address) {
-    fail calls.invalid("That invitation has already been answered or withdrawn.")
+    fail calls.invalid(already_gone)
   }
 
   db.invitations.remove((company_id, address))

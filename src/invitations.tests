@@ -1,9 +1,9 @@
 import tasks
-import server/scenarios { Checkpoint, checkpoint, day, kill, start, wait }
+import server/scenarios { checkpoint, day, kill, start, wait }
 import ./account { joined, joined_at, signed_in }
 import ./advisers
 import ./companies
-import ./helpers { Team, tidewater }
+import ./helpers { Team, mails_to, tidewater }
 import ./main { play }
 import ./rules
 import ./updates
@@ -128,11 +128,6 @@ fn expect_told_to_wait(team: Team, name: Str, time: Str) {
 fn invite_and_withdraw(team: Team, name: Str) {
   team.invite(name)
   team.founder.send(Server.invitations.withdraw(team.id, "{name}@example.com"))
-}
-
-fn mails_to(name: Str, since: Checkpoint) -> Int {
-  wait(1m)
-  since.outgoing_calls("MAIL {name}@example.com").size
 }
 
 test "someone who declines three times gets no fourth invitation, even after a restart" {
