@@ -1,9 +1,9 @@
 // Takes generated steps through the exports, and compares each invitation's fate with a plain list
 // of all that were ever sent.
-import calls
+import calls { Seen }
 import server/backend { fake_user }
 import server/saved_state
-import ./advisers
+import ./advisers { Invited }
 import ./invitations
 import ./state { Company, Person, State }
 
@@ -28,7 +28,21 @@ table Pause       | length: Duration {
 }
 
 type Ending = waits | withdrawn | declined | accepted_and_left | accepted_and_removed
-data Attempt { pause: Pause, firm: Firm, guest: Guest, is_respelled: Bool, ending: Ending }
+
+// After typing the address, the founder presses "Send again" once for each of `presses`.
+data Attempt {
+  pause: Pause,
+  firm: Firm,
+  guest: Guest,
+  is_respelled: Bool,
+  presses: Presses,
+  ending: Ending,
+}
+
+// A screen that's behind was drawn before the attempt began.
+data Press { pause: Pause, is_behind: Bool }
+type Presses = List<Press> where it.size <= 3
+
 data Mailed { founder: Text, guest: Guest, at: Moment }
 
 // This tries each day in turn.
@@ -59,6 +73,36 @@ fn invite(edit db: State, attempt: Attempt, now: Moment) -> Text {
   ""
 }
 
+// Returns the same, for a press on a row that has this date.
+fn press_on(edit db: State, attempt: Attempt, sent_at: Moment, now: Moment) -> Text {
+  Attempt { firm, guest, .. } = attempt
+  (founder, seen) = (fake_user(firm.founder), Seen.of(Invited { address: guest.saved, sent_at }))
+  var after = copy db, tx = saved_state.fake_tx(firm.founder, now)
+  invitations.send_again(
+    founder,
+    now,
+    edit after,
+    edit tx,
+    firm.name,
+    seen,
+  ) catch calls.CallError(e) {
+    return e.message
+  }
+
+  db = after
+  ""
+}
+
+fn expect_rows(db: State, waiting: Map<(Firm, Guest), Moment>) {
+  for firm in Firm.all {
+    rows = Guest.all.filter_map(guest => {
+      waiting.get((firm, guest)).map(sent_at => Invited { address: guest.saved, sent_at })
+    })
+
+    expect advisers.roster(fake_user(firm.founder), db, firm.name).invited == rows
+  }
+}
+
 fn end(edit db: State, attempt: Attempt, now: Moment) {
   Attempt { firm, guest, ending, .. } = attempt
   (founder, invitee) = (fake_user(firm.founder), fake_user(guest.name))
@@ -76,7 +120,7 @@ fn end(edit db: State, attempt: Attempt, now: Moment) {
   }
 }
 
-test "a founder can invite an address three times in any 30 days, and no more" (
+test "a founder can invite an address three times in any 30 days, new or again, and no more" (
   attempts: List<Attempt>,
 ) {
   var db = State {}, now = Moment.epoch()
@@ -86,9 +130,10 @@ test "a founder can invite an address three times in any 30 days, and no more" (
   }
 
   db.people.put("jose", Person { name: "José", email: Guest.jose.saved })
-  var mailed = List<Mailed>(), waiting = Set<(Firm, Guest)>()
+  var mailed = List<Mailed>(), waiting = Map<(Firm, Guest), Moment>()
   for attempt in attempts {
     Attempt { firm, guest, .. } = attempt
+    drawn_before = copy (waiting.get((firm, guest)) else Moment.epoch() - 1ms)
     now += attempt.pause.length
     days = days_until_allowed(mailed, firm.founder, guest, now)
     refusal = invite(edit db, attempt, now)
@@ -99,12 +144,33 @@ test "a founder can invite an address three times in any 30 days, and no more" (
     } else {
       expect refusal == ""
       mailed.push(Mailed { founder: firm.founder, guest, at: now })
-      waiting.add((firm, guest))
+      waiting[(firm, guest)] = now
+    }
+
+    for press in attempt.presses {
+      last_sent = copy waiting.get((firm, guest))
+      shown = if press.is_behind { drawn_before } else { last_sent else drawn_before }
+      now += press.pause.length
+      days_left = days_until_allowed(mailed, firm.founder, guest, now)
+      reply = press_on(edit db, attempt, shown, now)
+      if last_sent is none {
+        expect reply == "That invitation has already been answered or withdrawn."
+      } else if last_sent != shown {
+        expect reply.contains("since this screen was drawn")
+      } else if days_left > 0 {
+        expect reply.ends_with("again in {days_left.with_noun("day", "days")}.")
+      } else {
+        expect reply == ""
+        mailed.push(Mailed { founder: firm.founder, guest, at: now })
+        waiting[(firm, guest)] = now
+      }
     }
 
     if attempt.ending is not :waits and waiting.has((firm, guest)) {
       end(edit db, attempt, now)
-      waiting.swap_remove((firm, guest))
+      _ = waiting.swap_remove((firm, guest))
     }
+
+    expect_rows(db, waiting)
   }
 }
