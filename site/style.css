@@ -35,7 +35,7 @@ a.prospect:hover { text-decoration: underline }
 h1 { font-size: 2.1rem; letter-spacing: -0.015em }
 h2 { font-family: var(--font-heading); font-size: 1.35rem }
 :where(main, dialog) :where(div, li, form, section) > p { margin-block: 0 }
-main { overflow-wrap: anywhere }
+main, .toasts { overflow-wrap: anywhere }
 button, th, .badge { overflow-wrap: normal }
 
 .brand { min-width: 0; font-family: var(--font-heading); font-size: clamp(0.95rem, 4vw, 1.15rem) }

@@ -1,5 +1,6 @@
 // A company's advisers. The founder invites and removes them here, and an adviser can leave.
 import avatar { Avatar }
+import calls { Seen }
 import editing { Draft }
 import locale
 import router
@@ -93,19 +94,36 @@ view AdviserRow(company: Profile, adviser: Adviser) {
 
 view InvitedRow(company_id: Text, invited: Invited) {
   address = invited.address
+
   <li class="invited">
     <Avatar name={address}/>
     <div>
       <strong>{address}</strong>
-      <small>"Hasn't answered yet · Last sent {locale.moment_date(invited.sent_at)}"</small>
+      <small>
+        "Hasn't answered yet · "
+        <span class="date">"Last sent {locale.moment_date(invited.sent_at)}"</span>
+      </small>
     </div>
-    <button
-      class="ghost small"
-      aria-label="Withdraw {address}"
-      on.click={await Server.invitations.withdraw(company_id, address)}
-    >
-      "Withdraw"
-    </button>
+    <span class="buttons">
+      <button
+        class="ghost small"
+        aria-label="Send again to {address}"
+        on.click={
+          // allow(unchecked-edit): once the row shows a newer date, a press needs no confirming.
+          await Server.invitations.send_again(company_id, Seen.of(invited))
+          toasts.show("Sent again to {address}.", kind: :success)
+        }
+      >
+        "Send again"
+      </button>
+      <button
+        class="ghost small"
+        aria-label="Withdraw {address}"
+        on.click={await Server.invitations.withdraw(company_id, address)}
+      >
+        "Withdraw"
+      </button>
+    </span>
   </li>
 }
 

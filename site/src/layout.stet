@@ -18,7 +18,7 @@ pub view Layout(children: view()) {
   <div class.signed-out={Server.session_ended}>
     children()
     <dialog.ConfirmDialog/>
-    <toasts.ToastList/>
+    <toasts.ToastList class="toasts"/>
   </div>
 
   // The last title wins, and the screen's may be private.
