@@ -112,15 +112,26 @@ pub fn Member.email_of(self, db: State, adviser_id: Str) -> Text? {
 // The invitations that are waiting, each with its address, and in the order of those.
 pub fn Member.invitations(self, db: State) -> List<(Text, Invitation)> {
   claim @role == :founder or result.is_empty()
+  claim every (address, invitation) in result {
+    db.invitations.row((@company_id, address)) == invitation
+  }
+
+  claim @role != :founder or every address: Text {
+    if db.invitations.row((@company_id, address)) is some(it) { result.has((address, it)) }
+  }
 
   if @role != :founder { return [] }
-  db.invitations.all().under(@company_id).to_list().map(((key, invitation)) => (key.1, invitation))
+  rows = db.invitations.all().under(@company_id).to_list()
+  prove every (key, _) in rows { key.0 == @company_id }
+  prove every (key, invitation) in rows { db.invitations.row((@company_id, key.1)) == invitation }
+  rows.map(((key, invitation)) => (key.1, invitation))
 }
 
 pub fn Member.invited_emails(self, db: State) -> List<Text> {
   claim @role == :founder or result.is_empty()
 
-  @invitations(db).map(((address, _)) => address)
+  if @role != :founder { return [] }
+  db.invitations.all().under(@company_id).map(row => row.key().1)
 }
 
 pub fn Member.published(self, db: State) -> List<Update> {

@@ -16,6 +16,13 @@ export query roster(user: User, db: State, company_id: Text) -> Roster {
     result.invited.is_empty() and every adviser in result.advisers { adviser.email is none }
   }
 
+  claim if succeeds and db.is_founder(company_id, user.id) {
+    every row: Invited {
+      result.invited.has(row)
+        == (db.invitations.row((company_id, row.address))?.sent_at == row.sent_at)
+    }
+  }
+
   member = access.member(db, user, company_id)
   advisers = member.seats(db).map(((id, seat)) => Adviser {
     id,

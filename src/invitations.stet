@@ -38,6 +38,33 @@ export mutation send_again(
   company_id: Text,
   seen: Seen<Invited>,
 ) {
+  spec pressed = (company_id, seen.value.address)
+  spec sent_today = (old db).people.row(user.id)?.invited_at else []
+  claim succeeds
+    == ((old db).is_founder(company_id, user.id)
+      and (old db).invitations.row(pressed)?.sent_at == seen.value.sent_at
+      and (old db).counted(user.id, pressed.1, now).size < 3
+      and sent_today.count(moment => now - moment < 24h) < 50)
+
+  // No invitation comes or goes, and nor does an adviser.
+  claim identical(db.seats, (old db).seats) and every key: (Text, Text) {
+    (db.invitations.row(key) is none) == ((old db).invitations.row(key) is none)
+  }
+
+  claim every key: (Text, Text) {
+    db.invitations.row(key)?.sent_at
+      == if succeeds and key == pressed {
+        some(now)
+      } else {
+        (old db).invitations.row(key)?.sent_at
+      }
+  }
+
+  claim notices.queue.calls.size == if succeeds { 1 } else { 0 }
+  claim before notices.queue(_, notice) {
+    notice == Notice { company_id, address: seen.value.address, topic: :invitation }
+  }
+
   founder = access.founder(db, user, company_id)
   address = seen.value.address
   waiting = db.invitations.get((company_id, address)) else fail calls.invalid(already_gone)

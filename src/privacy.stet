@@ -6,7 +6,7 @@ import server/backend { Now, Tx, User }
 import server/private_rows { Private }
 import ../share/words { Name, Question }
 import ./account
-import ./advisers
+import ./advisers { Invited }
 import ./chart
 import ./companies
 import ./drafts { Contents }
@@ -62,6 +62,7 @@ pub type Mutation =
   | start(Name)
   | rename(Edit<Name>)
   | invite(email: Text)
+  | send_again(Seen<Invited>)
   | withdraw(address: Text)
   | accept
   | decline
@@ -98,6 +99,10 @@ pub fn no_mutation_reveals_a_draft(
     :invite(email) => ignores(secret, db, it => {
       var own = copy tx
       invitations.send(user, now, edit it, edit own, id, email)
+    })
+    :send_again(seen) => ignores(secret, db, it => {
+      var own = copy tx
+      invitations.send_again(user, now, edit it, edit own, id, seen)
     })
     :withdraw(address) =>
       ignores(secret, db, it => invitations.withdraw(user, edit it, id, address))
@@ -185,6 +190,40 @@ pub fn no_invitation_reveals_an_account(
     outcome(edit second, it => {
       var own = copy tx
       invitations.send(user, now, edit it, edit own, id, email)
+    }),
+  )
+
+  proof_only(identical(outcomes.0, outcomes.1))
+}
+
+// Nor does sending one again.
+pub fn no_second_mail_reveals_an_account(
+  db: State,
+  tx: Tx,
+  user: User,
+  now: Now,
+  id: Text,
+  seen: Seen<Invited>,
+  stranger_id: Text,
+  stranger: Person,
+) -> ProofOnly<Bool> fails nothing {
+  claim result
+
+  if stranger_id == user.id { return proof_only(true) }
+  var first = copy db, second = copy db
+
+  // allow(lost-edit): the two runs are only compared.
+  second.people.put(stranger_id, stranger)
+
+  // allow(lost-edit): each run has a Tx of its own too.
+  outcomes = (
+    outcome(edit first, it => {
+      var own = copy tx
+      invitations.send_again(user, now, edit it, edit own, id, seen)
+    }),
+    outcome(edit second, it => {
+      var own = copy tx
+      invitations.send_again(user, now, edit it, edit own, id, seen)
     }),
   )
 
