@@ -54,7 +54,7 @@ test "no request breaks a rule" {
 
 const only_for_founders = """
   /_calls/advisers/remove /_calls/invitations/send /_calls/invitations/withdraw
-  /_calls/companies/rename /_calls/drafts/* /_calls/publishing/*
+  /_calls/invitations/send_again /_calls/companies/rename /_calls/drafts/* /_calls/publishing/*
   """
 
 // This is called for each of two companies, on one server.
@@ -68,6 +68,7 @@ fn set_up_company(name: Str) -> Customer {
   owner.send(Server.invitations.withdraw(team.id, "gone-{name}@example.com"))
   invitee = joined("new-{name}")
   team.invite("new-{name}")
+  team.send_again("new-{name}")
   helper = team.add_adviser("aid-{name}")
   team.write("Fir {name}", :warmer)
   team.publish_three()

@@ -5,7 +5,7 @@ import json
 import server/scenarios { Reply, TestClient }
 import server/two_worlds
 import ./account { joined, mailed_code }
-import ./advisers
+import ./advisers { Invited }
 import ./companies
 import ./drafts { Contents }
 import ./helpers { Team, tidewater }
@@ -45,6 +45,7 @@ test "an adviser can't tell what the draft does about a pinned, a vanished or a 
 
     _ = worlds.secretly(owner: team.founder, outsiders: [ada, ben], () => make(team, change))
     guess_at_draft(team, ada)
+    guess_at_invitation(team, ada)
     for prospect in ["acme", "birch", "fir"] {
       _ = ben.post_call(team.pin(prospect))
       _ = ben.post_call(Server.pins.take_back(team.id, prospect))
@@ -77,6 +78,11 @@ fn guess_at_draft(team: Team, outsider: TestClient) {
     guess = Contents { number: 4, wordings: [wording], asks: [] }
     _ = outsider.post_call(Server.publishing.publish(team.id, Seen.of(guess)))
   }
+}
+
+fn guess_at_invitation(team: Team, outsider: TestClient) {
+  guess = Invited { address: "ivy@example.com", sent_at: Moment.epoch() }
+  _ = outsider.post_call(Server.invitations.send_again(team.id, Seen.of(guess)))
 }
 
 test "nobody outside a company can tell that it has a new update or pin" {
@@ -120,8 +126,25 @@ test "an adviser can't tell who has been invited" {
       () => team.founder.post_call(inviting),
     )
     _ = ada.post_call(inviting)
+    guess_at_invitation(team, ada)
     _ = ada.post_call(team.review())
     _ = ada.post_call(Server.invitations.withdraw(team.id, "ivy@example.com"))
+  })
+}
+
+test "nobody but the founder can tell that an invitation was sent again, even by guessing its date" {
+  set_time_limit(5m)
+  two_worlds.run(play, worlds => {
+    team = tidewater()
+    outsiders = [team.add_adviser("ada"), joined("ivy"), joined("sam")]
+    team.invite("ivy")
+    press = team.sending_again("ivy")
+    _ = worlds.secretly(
+      owner: team.founder,
+      outsiders: outsiders,
+      () => team.founder.post_call(press),
+    )
+    for outsider in outsiders { _ = outsider.post_call(press) }
   })
 }
 
@@ -137,6 +160,7 @@ test "a stranger can't tell that a company exists" {
     team = Team { id: json.decode<Text>(started.body), founder: fay }
     for outsider in outsiders {
       guess_at_draft(team, outsider)
+      guess_at_invitation(team, outsider)
       _ = outsider.post_call(Server.invitations.withdraw(team.id, "ivy@example.com"))
     }
   })
