@@ -1,7 +1,8 @@
 #!/usr/bin/env python3
 """Starts the built server with no data, publishes three years of updates and then
 the largest that's allowed, renames and joins whole updates of prospects, invites the
-longest address, and reads them back after the server is killed."""
+longest addresses and sends their invitations again, and reads them back after the
+server is killed."""
 import json
 import os
 import re
@@ -150,6 +151,42 @@ def invite_the_longest(company):
         expect_no_invitation(company, "a@" + "\ufdfa" * count, "isn't a valid email address")
 
 
+def invited(company):
+    return call("advisers/roster", company_id=company)["invited"]
+
+
+def send_the_most_again(company):
+    # With the three above, these come to 49 of the day's 50.
+    for number in range(23):
+        call("invitations/send", company_id=company, email=f"{number:02}" + LONGEST_ADDRESS[1:])
+    first = invited(company)
+    time.sleep(0.01)
+    for row in first:
+        call("invitations/send_again", company_id=company, seen=row)
+    again = invited(company)
+    assert len(again) == 23 and [row["address"] for row in again] == [row["address"] for row in first]
+    assert all(new["sent_at"] != old["sent_at"] for old, new in zip(first, again))
+    eventually(lambda: open("server.log").read().count("has invited you to advise Ebb") == 46)
+    expect_no_second_mail(company, first[0], "since this screen was drawn")
+    expect_no_second_mail(company, {**again[0], "address": "a" * 900_000}, "answered or withdrawn")
+    call("invitations/send_again", company_id=company, seen=again[0])
+    return invited(company)
+
+
+def expect_no_second_mail(company, row, reason):
+    try:
+        call("invitations/send_again", company_id=company, seen=row)
+        raise AssertionError("the invitation was sent again")
+    except Refused as refusal:
+        assert reason in str(refusal), refusal
+
+
+def read_back_invitations(company, rows):
+    assert invited(company) == rows
+    expect_no_second_mail(company, rows[0], "again in 30 days")
+    expect_no_second_mail(company, rows[1], "try again tomorrow")
+
+
 def read_back(company):
     began = time.monotonic()
     chart = call("chart/around", company_id=company, number=None)
@@ -170,12 +207,14 @@ try:
     ebb = call("companies/start", name="Ebb")
     rename_and_join_the_most(ebb)
     invite_the_longest(tidewater)
+    sent_again = send_the_most_again(ebb)
     server.kill()
     server.wait()
     server = start()
     wait_until_serving()
     read_back(tidewater)
     read_back_joins(ebb)
+    read_back_invitations(ebb, sent_again)
     expect_no_invitation(tidewater, LONGEST_ADDRESS, "again in 30 days")
 finally:
     server.kill()
