@@ -184,7 +184,7 @@ test "sending again counts once, even if the server crashes or its disk fails" {
   play(() => {
     team = tidewater()
     team.invite("ada")
-    wait(day)
+    wait(day + 6h)  // A fault can set the clock back, and the days left are rounded up.
     same_call = team.founder.with_header("idempotency-key", "first")
     press = team.sending_again("ada")
     _ = simulate(() => same_call.post_call(press))
