@@ -2,9 +2,12 @@
 import test_tabs { BrowserTab, css }
 import server/scenarios { kill, start, wait }
 import ../share/words { Name }
-import ./helpers { tidewater }
+import ./helpers { Team, tidewater }
 import ./main { play }
+import ./drafts
 import ./pins
+import ./prospects
+import ./shown { Wording }
 
 with scenarios, test_tabs
 
@@ -253,5 +256,76 @@ test "a line keeps its former name when the prospect is renamed again" {
     tab.click("Later")
     expect tab.texts(line) == ["Acme Ltd", "formerly Acme"]
     expect tab.texts(css(".chart .also")) == ["Also called Acem, Acme"]
+  })
+}
+
+// ## A join under an earlier name
+
+// After these four updates HF has become Halden Freight, which has vanished while warming.
+fn lose_halden(team: Team) {
+  team.publish([("HF", :warmer)])
+  renaming = Wording {
+    name: "Halden Freight",
+    mark: :warmer,
+    news: "They loved it.",
+    formerly: "HF",
+  }
+
+  team.founder.send(Server.drafts.add_line(team.id, renaming))
+  team.publish([])
+  team.publish([("Birch", :warmer)])
+  team.write("Birch", :warmer, "Second call booked.")
+  team.publish([])
+}
+
+const birch_quote = "Birch was last marked warmer in update 4: “Second call booked.”"
+
+test "a join under an earlier name names and quotes both prospects, for good" {
+  play(() => {
+    team = tidewater()
+    ada = team.add_adviser("ada")
+    lose_halden(team)
+    ada.send(team.pin("hf"))
+    quotes: List<Text> = [
+      birch_quote,
+      "Halden Freight was last marked warmer in update 2: “They loved it.”",
+    ]
+    fay = team.founder.open_tab("/c/{team.id}/draft")
+    add_line(fay, "HF", "Birch")
+    expect fay.texts(css(".draft :is(.also, small)")) == ["formerly Birch"] + quotes
+    fay.click("Review and publish")
+    expect fay.texts(css("dialog :is(.also, .joined)")) == ["formerly Birch"] + quotes
+    fay.click("Publish update 5")
+
+    tab = ada.open_tab("/c/{team.id}/updates/5")
+    line = css(".update :is(.also, .ask, .joined)")
+    expect tab.texts(line) == ["formerly Birch", "You pinned this"] + quotes
+    expect team.pinned().is_empty()
+    expect ada.send(Server.prospects.list(team.id)).map(it => (it.name, it.mentions)) == [("HF", 5)]
+
+    team.write_formerly("Harbor", "HF")
+    team.publish([])
+    kill()
+    start([])
+    tab.reload()
+    expect tab.texts(line) == ["formerly Birch", "now Harbor", "You pinned this"] + quotes
+  })
+}
+
+test "a join under today's name quotes just the former prospect, and a rename quotes nothing" {
+  play(() => {
+    team = tidewater()
+    ada = team.add_adviser("ada")
+    lose_halden(team)
+    is_join = each(true, false)
+    if is_join {
+      team.write_formerly("HALDEN FREIGHT", "Birch")
+    } else {
+      team.write_formerly("HF", "Halden Freight")
+    }
+
+    team.publish([])
+    expect ada.open_tab("/c/{team.id}/updates/5").texts(css(".update small"))
+      == if is_join { [birch_quote] } else { [] }
   })
 }
