@@ -243,10 +243,13 @@ fn compare_lines(model: Model, at: Int, lines: [ShownLine], good_news: GoodNews)
     expect line.is_new == (previous is none)
     expect line.asks.size == model.answered[at].count(it => model.kin(lead).has(it))
 
+    // A join quotes each of its prospects, unless that was called what the line is.
     former = saying.formerly?.lead else lead
     is_join = before.name(lead) is not none and not before.kin(lead).has(former)
-    quoted = if is_join { before.history(former).last() } else { none }
-    expect line.joined.map(it => (Int(it.update), it.mark)) == quoted.map(it => (it.0, it.1.mark))
+    quoted = [former, lead].filter(it => is_join and before.name(it)?.lead != lead)
+    expect line.joined.map(it => it.name) == before.names(quoted)
+    expect line.joined.map(it => (Int(it.last.update), it.last.mark))
+      == quoted.filter_map(it => before.history(it).last()).map(it => (it.0, it.1.mark))
   }
 
   good = said.filter(it => it.mark is :warmer | :won)

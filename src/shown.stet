@@ -6,7 +6,7 @@ import ./account
 import ./as_saved
 import ./invariants { has_no_gaps, has_true_names }
 import ./state { Pin, State, Update, story_of }
-import ./story { Line, Mention, Prospect, Story, is_key_of }
+import ./story { Line, Mention, Prospect, Quote, Story, is_key_of }
 
 // What a founder writes on one line.
 pub data Wording { name: Name, mark: Mark, news: News, formerly: Name? = none }
@@ -42,14 +42,14 @@ pub data Summary {
 }
 
 // `previous` is the mention before this one, and `asks` are the pins that the line answers. `today`
-// is none for a name that's only in the draft. If the line joins two prospects, `joined` is the
-// former one's last mention.
+// is none for a name that's only in the draft. If the line joins two prospects, `joined` quotes
+// them as they were just before.
 pub data ShownLine {
   key prospect: Text,
   wording: Wording,
   is_new: Bool,
   previous: Mention?,
-  joined: Mention?,
+  joined: List<Quote>,
   asks: List<Ask>,
   today: Summary?,
 }
@@ -134,13 +134,18 @@ pub fn Record.summaries(self) -> List<Summary> {
 
 // Shows the lines of the update with this number, which answers `asks`. It may be the one to come.
 pub fn Record.lines(self, number: Int, lines: [Line], asks: [Ask]) -> List<ShownLine> {
+  claim if 1 <= number <= @updates.size + 1 and story_of(@updates[..number - 1]) returns then {
+    result.size == lines.size
+      and every at, line in lines { then.hides_nobody(line, result[at].joined) }
+  }
+
   // Only a "formerly" needs the story as it was before the update, which takes time to work out.
   has_formerly = lines.any(line => line.formerly is not none)
   before = if has_formerly { some(story_of(@updates[..number - 1])) } else { none }
-  lines.map(line => @line(number, line, asks, before?.joined_by(line)?.last))
+  lines.map(line => @line(number, line, asks, before?.quotes_for(line) else []))
 }
 
-fn Record.line(self, number: Int, line: Line, asks: [Ask], joined: Mention?) -> ShownLine {
+fn Record.line(self, number: Int, line: Line, asks: [Ask], joined: List<Quote>) -> ShownLine {
   key = @story.names.prospect_of(line.prospect)
   mentions = line.keys().flat_map(it => @story.find(it)?.mentions() else [])
   ShownLine {

@@ -123,14 +123,16 @@ pub fn Story.find(self, key: Str) -> read Prospect? {
   @prospects.get(@names.prospect_of(key))
 }
 
-// The former prospect, if publishing this line next would join it to another.
-pub fn Story.joined_by(self, line: Line) -> read Prospect? {
-  from self
+// What a prospect was called just before it was joined to another, and its last mention until then.
+pub data Quote { name: Name, last: Mention }
 
-  former = try line.formerly
-  is_another = @find(line.prospect) is not none
+// What this line has to quote if it's published next. That's nothing unless it joins two prospects.
+pub fn Story.quotes_for(self, line: Line) -> List<Quote> {
+  former = line.formerly else return []
+  is_join = @find(line.prospect) is not none
     and @names.prospect_of(line.prospect) != @names.prospect_of(former.prospect)
-  if is_another { @find(former.prospect) } else { none }
+  if not is_join { return [] }
+  [former.prospect].filter_map(key => @find(key).map(it => Quote { name: it.name, last: it.last }))
 }
 
 pub fn Story.other_names(self, key: Str, prospect: Prospect) -> List<Name> {
@@ -249,6 +251,18 @@ spec fn is_about_nobody_known(updates: [List<Line>], at: Int, line: Line) -> Boo
 spec fn is_unheard_of(updates: [List<Line>], at: Int, key: Str) -> Bool {
   every earlier in 0..at {
     not is_mentioned(updates, earlier, meant_by(in_order(updates), key))
+  }
+}
+
+// If the line makes two of this story's prospects one, a reader can tell who each was: it's either
+// quoted, or is called what the line is.
+pub spec fn Story.hides_nobody(self, line: Line, quotes: [Quote]) -> Bool {
+  every key, one in @prospects {
+    every other_key, _ in @prospects {
+      if key != other_key and @names.is_about(line, key) and @names.is_about(line, other_key) {
+        one.name_key == line.prospect or quotes.has(Quote { name: one.name, last: one.last })
+      }
+    }
   }
 }
 

@@ -105,6 +105,7 @@ test "a join makes a name old in hindsight, and is counted so before it's publis
   expect before.good_news(2, second).from_new_names == 1
   expect after.good_news(2, second).from_new_names == 0
   expect before.good_news(3, [line_formerly("VP Ltd", "VP")]).from_new_names == 0
-  expect before.joined_by(joining[0])?.name == "VP" and after.joined_by(joining[0]) is none
-  expect before.joined_by(line_formerly("VP Ltd", "VP")) is none
+  expect before.quotes_for(joining[0]).map(it => it.name) == ["VP"]
+  expect after.quotes_for(joining[0]).is_empty()
+  expect before.quotes_for(line_formerly("VP Ltd", "VP")).is_empty()
 }

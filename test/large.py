@@ -125,7 +125,7 @@ def read_back_joins(company):
     assert [row["name"] for row in rows] == [longest_name("C", number) for number in range(200)]
     assert rows[7]["other_names"] == f"{longest_name('A', 7)}, {longest_name('B', 7)}"
     lines = call("updates/one", company_id=company, number=4)["lines"]
-    assert [line["joined"]["update"] for line in lines] == [2] * 200
+    assert [[quote["last"]["update"] for quote in line["joined"]] for line in lines] == [[2]] * 200
     history = call("prospects/history", company_id=company, number=600)
     assert [entry["wording"]["name"][:4] for entry in history["entries"]] == [
         "A199", "B199", "C199", "C199"

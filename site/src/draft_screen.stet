@@ -93,7 +93,7 @@ view DraftLines(company_id: Text, desk: Desk, edit editing: Text?) {
           />
         } else {
           <LineView company_id={company_id} number={desk.contents.number} line={line}>
-            if line.previous is some(previous) and line.joined != previous {
+            if line.previous is some(previous) and line.joined.all(it => it.last != previous) {
               <small class="muted">
                 "{previous.mark.label} in update {previous.update}: “{previous.news}”"
               </small>

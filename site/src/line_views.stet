@@ -37,9 +37,10 @@ pub view LineView(company_id: Str, number: Int, line: ShownLine, children: view(
       </div>
       for ask in line.asks { <AskNote ask={ask}/> }
       <p class="news">{line.wording.news}</p>
-      if line.joined is some(last) and line.wording.formerly is some(formerly) {
+      for quote in line.joined key quote.name {
+        last = quote.last
         <small class="muted joined">
-          "{formerly} was last marked {last.mark.name} in update {last.update}: “{last.news}”"
+          "{quote.name} was last marked {last.mark.name} in update {last.update}: “{last.news}”"
         </small>
       }
       children()

@@ -66,7 +66,7 @@ pub view ReviewDialog(company_id: Text, desk: Desk, has_begun_line: Bool, on.clo
 
 fn spell_out(line: ShownLine) -> Text? {
   (name, formerly) = (line.wording.name, try line.wording.formerly)
-  if line.joined is not none and line.today is some(other) {
+  if not line.joined.is_empty() and line.today is some(other) {
     return "{formerly} and {other.name} will be joined as one prospect, called {name}."
   }
 
