@@ -27,6 +27,7 @@ The story:
 - A founder can always answer every pin, since a company never has more pins than an update has lines.
 - A pin stays until its adviser moves it or takes it back, or an update answers it, even if they leave or are removed.
 - Prospects are joined or renamed only by a published line that says so, and every published line stays in exactly one prospect's history, as it was written.
+- A line that joins two prospects shows advisers the name that each had just before.
 - No update, old or new, has two lines about one prospect.
 - Until it's published, a "formerly" makes no difference to anyone but the founder.
 
@@ -37,7 +38,7 @@ The story:
 - A "formerly" is refused beside its field if no published prospect has that name, if the prospect is already spelled exactly as the line is, or if a published update has a line about each of the two prospects. The refusal names the earliest such update.
 - A line with a "formerly" is about both prospects. It answers the pins on both, neither is left out, and no other line of the draft may be about either. The draft's good news is counted as it will be once published. The review spells out each "formerly", and warns that it's for good.
 - A line's former name is the one that the prospect had just before that line, whichever of its names was typed, so that a forgotten name can't hide who is meant.
-- Once it's published, the line shows its former name for good, and a join quotes the former prospect's last mention. There's then one prospect, called by the line's name, and all that's worked out about it, in old updates too, is as if it had always had one name.
+- Once it's published, the line shows its former name for good, and a join quotes the former prospect's last mention. If a join's own name is an earlier name of its prospect, it also gives the name that this one had just before, and quotes its last mention, in the draft and the review too. There's then one prospect, called by the line's name, and all that's worked out about it, in old updates too, is as if it had always had one name.
 - Old updates keep each line's name as published, and add today's where that differs. A prospect's row and its history show its other names, each in its latest spelling, and the list's search finds it by them. The history shows where the name changed.
 - Every name that a prospect has had still means it, and every old link still leads to it. A later line with no "formerly" gets today's name.
 - A draft line with a brand-new name offers up to three published prospects that it resembles, latest mentioned first, then earliest to come up. Two names resemble each other if one begins with the other, ignoring capitals and all but letters and digits, and neither is then empty. Any of a prospect's names counts. Choosing one gives the line that prospect's name, which is refused if another line is about it. The offer never blocks anything.

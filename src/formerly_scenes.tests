@@ -91,6 +91,7 @@ test "the review spells out each former name, and warns that it's for good" {
       "Vantage",
       "formerly Vantage Pharma",
       "Vantage Pharma was last marked warmer in update 1: “They loved the demo.”",
+      "Vantage Inc was last marked warmer in update 4: “Some news.”",
       "Birch Ltd",
       "formerly Birch",
       "COLE",

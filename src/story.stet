@@ -126,13 +126,16 @@ pub fn Story.find(self, key: Str) -> read Prospect? {
 // What a prospect was called just before it was joined to another, and its last mention until then.
 pub data Quote { name: Name, last: Mention }
 
-// What this line has to quote if it's published next. That's nothing unless it joins two prospects.
+fn Prospect.quote(self) -> Quote { Quote { name: @name, last: @last } }
+
+// What this line has to quote if it's published next. A join quotes the former prospect, and the
+// other one too if the line calls that by an earlier name.
 pub fn Story.quotes_for(self, line: Line) -> List<Quote> {
-  former = line.formerly else return []
-  is_join = @find(line.prospect) is not none
-    and @names.prospect_of(line.prospect) != @names.prospect_of(former.prospect)
-  if not is_join { return [] }
-  [former.prospect].filter_map(key => @find(key).map(it => Quote { name: it.name, last: it.last }))
+  formerly = line.formerly else return []
+  if @names.prospect_of(line.prospect) == @names.prospect_of(formerly.prospect) { return [] }
+  former = @find(formerly.prospect) else return []
+  own = @find(line.prospect) else return []
+  if own.name_key == line.prospect { [former.quote()] } else { [former.quote(), own.quote()] }
 }
 
 pub fn Story.other_names(self, key: Str, prospect: Prospect) -> List<Name> {
