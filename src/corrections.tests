@@ -1,8 +1,12 @@
 // A correction that hasn't been saved is never dropped without a word.
+import calls { Edit, Seen }
 import test_tabs { BrowserTab, css }
-import server/scenarios
+import server/scenarios { becomes_true, wait }
+import ./account { sign_in_by_form }
+import ./drafts
 import ./helpers { Team, tidewater }
 import ./main { play }
+import ./shown { Wording }
 
 with scenarios, test_tabs
 
@@ -43,5 +47,132 @@ test "there's no warning if nothing was changed, or if the change was canceled o
     tab.back()
     expect tab.is_enabled("Review and publish") and not tab.screen().contains("saved")
     expect tab.browser_messages().is_empty()
+  })
+}
+
+// ## Every kind of correction, and every way to lose one
+
+type Correction = mark | news | name | cleared_formerly
+
+// The draft has "Birch Ltd, formerly Birch", and this corrects it.
+fn correcting(team: Team, correction: Correction) -> BrowserTab {
+  team.publish([("Birch", :warmer), ("Cole", :warmer)])
+  team.write_formerly("Birch Ltd", "Birch")
+  team.write("Cole", :warmer)
+  tab = team.founder.open_tab("/c/{team.id}")
+  tab.click("Draft")
+  tab.click("Edit Birch Ltd")
+  match correction {
+    :mark => tab.click(css(lost))
+    :news => tab.type(css("#edited-line-news"), "They said no.")
+    :name => tab.type(css("#edited-line-name"), "Birch Inc")
+    :cleared_formerly => tab.type(css("#edited-line-formerly"), "")
+  }
+
+  tab
+}
+
+fn corrected(was: Wording, correction: Correction) -> Wording {
+  match correction {
+    :mark => Wording { ..was, mark: :lost }
+    :news => Wording { ..was, news: "They said no." }
+    :name => Wording { ..was, name: "Birch Inc" }
+    :cleared_formerly => Wording { ..was, formerly: none }
+  }
+}
+
+type Outing = link | top_bar | menu | back | reload | closed_tab
+
+// Leaves the draft, and returns the tab that has come back to it.
+fn come_back(team: Team, tab: BrowserTab, outing: Outing) -> BrowserTab {
+  match outing {
+    :link => {
+      tab.click("Cole")
+      tab.back()
+    }
+    :top_bar => {
+      tab.click("Advisers")
+      tab.click("Draft")
+    }
+    :menu => {
+      tab.click("Your menu")
+      tab.click("Your account")
+      tab.back()
+    }
+    :back => {
+      tab.back()
+      tab.forward()
+    }
+    :reload => tab.reload()
+    :closed_tab => {
+      tab.close()
+      return team.founder.open_tab("/c/{team.id}/draft")
+    }
+  }
+
+  tab
+}
+
+test "any correction outlasts any way of leaving, and holds up publishing until it's saved" {
+  set_time_limit(2m)
+  (correction, outing) = (each(Correction.all), each(Outing.all))
+  play(() => {
+    team = tidewater()
+    tab = come_back(team, correcting(team, correction), outing)
+    expect tab.is_disabled("Review and publish")
+    was = team.desk().contents.wordings[0]
+    tab.click("Save")
+    expect team.desk().contents.wordings[0] == corrected(was, correction)
+    expect tab.is_enabled("Review and publish")
+  })
+}
+
+type Ending = published | removed | renamed
+
+test "the founder is told of any correction whose line another screen takes away" {
+  set_time_limit(2m)
+  (correction, ending, is_away) = (each(Correction.all), each(Ending.all), each(false, true))
+  play(() => {
+    team = tidewater()
+    tab = correcting(team, correction)
+    if is_away { tab.click("Cole") }
+    was = team.desk().contents.wordings[0]
+    renaming = Edit.of(was, Wording { ..was, name: "Beech" })
+    match ending {
+      :published => team.publish([])
+      :removed => team.founder.send(Server.drafts.remove_line(team.id, Seen.of(was)))
+      :renamed => _ = team.founder.send(Server.drafts.change_line(team.id, "birch ltd", renaming))
+    }
+
+    wait(5s)
+    if is_away { tab.back() }
+    expect tab.screen().contains("hasn't been saved")
+  })
+}
+
+test "signing out says that a correction wasn't kept, and leaves none on the device" {
+  correction = each(Correction.all)
+  play(() => {
+    team = tidewater()
+    tab = correcting(team, correction)
+    tab.click("Your menu")
+    tab.click("Sign out")
+    expect becomes_true(5s, () => tab.screen().contains("may not have been saved"))
+    sign_in_by_form(tab, "fay", "a-password")
+    tab.visit("/c/{team.id}/draft")
+    expect tab.is_enabled("Review and publish") and tab.stored_keys(:unsent).is_empty()
+  })
+}
+
+test "a mark that's pressed too late to be saved with the rest is named in a notice" {
+  play(() => {
+    team = tidewater()
+    tab = correcting(team, :news)
+    tab.set_network(:late_reply(2s))
+    tab.click("Save")
+    tab.click(css(lost))
+    wait(1m)
+    expect tab.is_visible("Birch Ltd wasn't marked lost, since the line was being saved.")
+    expect team.desk().contents.wordings[0].mark == :warmer
   })
 }
