@@ -19,6 +19,7 @@ Who may see and do what:
 
 The story:
 - A draft is its founder's alone. Nobody else can read it, change it, or tell that there is one.
+- No correction to a line is dropped unless the founder cancels it or the page tells them.
 - A published update is never edited or removed. Only the founder publishes, and updates are numbered from 1 with no gaps.
 - An update has just the draft's lines. Publishing empties the draft and frees every pin.
 - A prospect has vanished when two published updates have followed its last mention, unless that marked it won or lost.
@@ -50,6 +51,7 @@ The story:
 - Several advisers may pin the same prospect. A pin may carry a question, which is published for good beside the line that answers it.
 - If the draft or the pins change while the founder is reviewing, publishing is refused, and they review again.
 - While a founder is editing a line, they can't edit another or publish from that screen. The review warns of a new line that they've typed but not added.
+- A correction that hasn't been saved is kept in that browser, and its editor opens again when the founder comes back to the draft. If its line has gone, the draft's screen lists it as unsaved. Signing out erases it, with a notice. A mark that's pressed while the line is being saved isn't taken, and a notice says so.
 - Undo puts a removed line back at the end of the draft.
 - The chart draws every prospect, has twelve updates at a time, and always groups prospects by where they stand today, even beside an older update.
 - Every address that can join can be invited, before or after it joins, and nothing else can.

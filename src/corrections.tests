@@ -155,6 +155,7 @@ test "signing out says that a correction wasn't kept, and leaves none on the dev
   play(() => {
     team = tidewater()
     tab = correcting(team, correction)
+    expect becomes_true(5s, () => not tab.stored_keys(:unsent).is_empty())
     tab.click("Your menu")
     tab.click("Sign out")
     expect becomes_true(5s, () => tab.screen().contains("may not have been saved"))

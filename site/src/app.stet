@@ -13,8 +13,8 @@ import ./reset_screens
 import ./update_screen
 import ./welcome { Welcome }
 
-// The page's settings, which an ordinary app leaves as they are.
-const config = site.Config {}
+// A draft is its founder's alone, so signing out takes any correction to it off the device.
+const config = site.Config { erase_unsent_at_sign_out: true }
 
 // This takes a screen's place if there's no such address, or if a query that the screen awaits is
 // refused.

@@ -1,5 +1,6 @@
 // Where the founder writes the next update.
 import calls { Edit, Seen }
+import drafts as kept { UnsavedDrafts }
 import icons { Icon }
 import locale
 import widgets/toasts
@@ -8,7 +9,7 @@ import ../../src/drafts { Desk }
 import ../../src/shown { ShownLine, Summary, Wording }
 import ./company_layout { CompanyLayout }
 import ./left_out { LeftOut }
-import ./line_forms { LineEditor, NewLineForm }
+import ./line_forms { LineEditor, NewLineForm, has_unsaved_correction }
 import ./line_views { LineView }
 import ./review_dialog { ReviewDialog }
 
@@ -21,7 +22,9 @@ view DraftScreen(company_id: Text) at "/c/{company_id}/draft" in CompanyLayout {
   var has_begun_line = false
 
   // While a line is being edited, nothing else may close its editor or publish the old wording.
-  var editing: Text? = none
+  // Coming back to the screen opens an editor that was left with a correction in it.
+  var editing: Text? =
+    @desk.lines.first_where(line => has_unsaved_correction(@desk.contents.number, line))?.prospect
   live edited = @desk.lines.first_where(line => @editing == line.prospect)
 
   // Another screen may have removed or published the line.
@@ -65,6 +68,7 @@ view DraftScreen(company_id: Text) at "/c/{company_id}/draft" in CompanyLayout {
           "You can't publish until you say what happened to {locale.list(@unanswered)}."
         </p>
       }
+      <UnsavedDrafts/>
       <NewLineForm
         company_id={company_id}
         known={@desk.left_out}
@@ -87,6 +91,7 @@ view DraftLines(company_id: Text, desk: Desk, edit editing: Text?) {
         if @editing == line.prospect {
           <LineEditor
             company_id={company_id}
+            number={desk.contents.number}
             line={line}
             known={choices_for(desk, line)}
             on.close={@editing = none}

@@ -1,7 +1,9 @@
 // The forms that add a line to the draft, and edit one.
+import drafts as kept
 import editing { Draft }
 import text_search
 import widgets/combobox
+import widgets/toasts
 import ../../share/marks { Mark }
 import ../../share/words { Name }
 import ../../src/drafts
@@ -52,10 +54,29 @@ pub view NewLineForm(
   </form>
 }
 
-pub view LineEditor(company_id: Text, line: ShownLine, known: List<Summary>, on.close) {
+// A correction is kept on the device until it's saved or canceled. `number` is the draft's.
+pub view LineEditor(
+  company_id: Text,
+  number: Int,
+  line: ShownLine,
+  known: List<Summary>,
+  on.close,
+) {
   var wording = Draft.of(line.wording)
 
   task take_focus { Window.focus("edited-line-news") }
+
+  // A form that's being saved takes no entry. It quotes what's typed, but says nothing of a mark.
+  fn warn_if_too_late(mark: Mark) {
+    is_saving = Server.drafts.change_line.pending.any(it => it.args.prospect == line.prospect)
+    if is_saving and @wording.mark.value() != mark {
+      toasts.show(
+        "{line.wording.name} wasn't marked {mark.name}, since the line was being saved.",
+        kind: :warning,
+        duration: 0s,
+      )
+    }
+  }
 
   <form
     aria-label="Edit the line"
@@ -66,15 +87,42 @@ pub view LineEditor(company_id: Text, line: ShownLine, known: List<Summary>, on.
       await on.close()
     }
   >
-    <LineFields id="edited-line" wording={edit @wording} known={known}/>
+    <LineFields
+      id="edited-line"
+      wording={edit @wording}
+      known={known}
+      on.press_mark={warn_if_too_late(value)}
+    />
+    <kept.Autosave name={correction_name(number, line)}/>
     <footer>
-      <button type="button" class="ghost" on.click={on.close()}>"Cancel"</button>
+      <button
+        type="button"
+        class="ghost"
+        on.click={
+          form.reset()
+          on.close()
+        }
+      >
+        "Cancel"
+      </button>
       <button>"Save"</button>
     </footer>
   </form>
 }
 
-view LineFields(id: Literal, edit wording: Draft<Wording>, known: List<Summary>) {
+// The number keeps a correction to one update's line out of the next one's.
+fn correction_name(number: Int, line: ShownLine) -> Text { "update {number}: {line.prospect}" }
+
+pub fn has_unsaved_correction(number: Int, line: ShownLine) -> Bool {
+  kept.exists(correction_name(number, line))
+}
+
+view LineFields(
+  id: Literal,
+  edit wording: Draft<Wording>,
+  known: List<Summary>,
+  on.press_mark: Mark,
+) {
   live for_name = suggestions(known, @wording.name.text())
   live for_formerly = suggestions(known, @wording.formerly.text())
   live name_list = combobox.choices(@for_name, on.pick: @wording.name.set(value.name))
@@ -98,7 +146,7 @@ view LineFields(id: Literal, edit wording: Draft<Wording>, known: List<Summary>)
   </div>
   <fieldset name="mark" class="marks" aria-label="How it's going">
     for mark in Mark.all {
-      <label class="mark-{mark.name}">
+      <label class="mark-{mark.name}" on.pointerdown={on.press_mark(mark)}>
         <input
           type="radio"
           name="mark"
