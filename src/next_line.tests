@@ -61,3 +61,61 @@ test "a line that's begun by hand has its news in the right field, and its name 
     expect entries(tab) == ["", "", "They rang"] and notices(tab).contains("“Moss”")
   })
 }
+
+// ## Whatever is done during a save
+
+// Where the founder goes before typing. After Enter they're in Prospect, ready for the next line.
+type Move = stay | write | name | formerly | news
+
+// Returns the field that they've chosen.
+fn make(tab: BrowserTab, move: Move, current: Str) -> Text {
+  field: Text = match move {
+    :stay => return current
+    :write => {
+      tab.click("Write about Birch")
+      return "What happened"
+    }
+    :name => "Prospect"
+    :formerly => "Formerly (optional)"
+    :news => "What happened"
+  }
+
+  tab.click(field)
+  field
+}
+
+test "each word is in the field that was chosen or in a notice, and a refused line is untouched" {
+  set_time_limit(2m)
+  (first, second, is_refused) = (each(Move.all), each(Move.all), each(false, true))
+  play(() => {
+    team = tidewater()
+    tab = about_to_add_ivy(team, 1500ms)
+    if is_refused { team.write("Ivy", :lost) }
+    tab.press_in("What happened", "enter")
+    first_field = make(tab, first, "Prospect")
+    key_in(tab, "moss")
+    second_field = make(tab, second, first_field)
+
+    // The answer comes in the middle of these.
+    for word in ["fern", "reed", "kelp"] {
+      key_in(tab, word)
+      wait(1s)
+    }
+
+    wait(1s)
+    var typed: List<(Text, Text)> = [("moss", first_field)]
+    for word in ["fern", "reed", "kelp"] { typed.push((word, second_field)) }
+    if [first, second].has(:write) { typed.push(("Birch", "Prospect")) }
+    for (word, chosen) in typed {
+      holders = fields.filter(field => tab.value(field).contains(word))
+      expect holders == [chosen] or (holders.is_empty() and notices(tab).contains(word))
+    }
+
+    if is_refused {
+      expect entries(tab) == [ivy.name, "", ivy.news] and tab.is_checked("Won")
+      expect tab.is_visible("The draft already has a line about them. Edit that one.")
+    } else {
+      expect team.desk().contents.wordings == [ivy]
+    }
+  })
+}
