@@ -52,6 +52,7 @@ The story:
 - If the draft or the pins change while the founder is reviewing, publishing is refused, and they review again.
 - While a founder is editing a line, they can't edit another or publish from that screen. The review warns of a new line that they've typed but not added.
 - A correction that hasn't been saved is kept in that browser, and its editor opens again when the founder comes back to the draft. If its line has gone, the draft's screen lists it as unsaved. Signing out erases it, with a notice. A mark that's pressed while the line is being saved isn't taken, and a notice says so.
+- Adding a line moves the cursor to Prospect at once. "Write" that's pressed during the save takes effect once the line is added. What's typed meanwhile goes in the last field that was chosen, and anything for another field is quoted in a notice. A refused line stays as it was written, and notices then give all that was typed or chosen after it. The refusal waits for the founder to pause for a second and a half, if they're typing.
 - Undo puts a removed line back at the end of the draft.
 - The chart draws every prospect, has twelve updates at a time, and always groups prospects by where they stand today, even beside an older update.
 - Every address that can join can be invited, before or after it joins, and nothing else can.

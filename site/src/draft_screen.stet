@@ -9,7 +9,7 @@ import ../../src/drafts { Desk }
 import ../../src/shown { ShownLine, Summary, Wording }
 import ./company_layout { CompanyLayout }
 import ./left_out { LeftOut }
-import ./line_forms { LineEditor, NewLineForm, has_unsaved_correction }
+import ./line_forms { LineEditor, NewLineForm, focus_on_news, has_unsaved_correction }
 import ./line_views { LineView }
 import ./review_dialog { ReviewDialog }
 
@@ -77,7 +77,13 @@ view DraftScreen(company_id: Text) at "/c/{company_id}/draft" in CompanyLayout {
       />
       <DraftLines company_id={company_id} desk={@desk} editing={edit @editing}/>
     </div>
-    <LeftOut prospects={@desk.left_out} on.choose={@chosen = value}/>
+    <LeftOut
+      prospects={@desk.left_out}
+      on.choose={
+        @chosen = value
+        focus_on_news()
+      }
+    />
   </div>
 }
 

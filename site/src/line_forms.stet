@@ -13,6 +13,9 @@ import ./mark_views { MarkDot }
 
 // `known` are the prospects to suggest. Setting `chosen` starts a line about that one. `is_begun`
 // follows whether the form has text that hasn't been added.
+//
+// The form holds the keys that are typed while it's being sent, and then enters them wherever the
+// focus is. So the focus has to move at each press, and never when the answer comes.
 pub view NewLineForm(
   company_id: Text,
   known: List<Summary>,
@@ -20,6 +23,7 @@ pub view NewLineForm(
   edit is_begun: Bool,
 ) {
   var wording = Draft<Wording>.blank()
+  var is_adding = false
   live has_text = not (@wording.name.text().is_blank()
     and @wording.formerly.text().is_blank()
     and @wording.news.text().is_blank())
@@ -31,11 +35,46 @@ pub view NewLineForm(
   }
 
   task take_up_choice {
+    run while not @is_adding
     restart on @chosen
 
     @wording.name.set(@chosen else return)
-    Window.focus("new-line-news")
     @chosen = none
+  }
+
+  task notice_input {
+    run while @is_adding
+
+    loop {
+      _ = await Window.wait_for_input(false)
+      typing_ahead()
+    }
+  }
+
+  // This runs until the founder pauses in what they've begun during a save.
+  action typing_ahead() {
+    restart if running
+
+    await sleep(1500ms)
+  }
+
+  fn add(line: Wording) {
+    @is_adding = true
+    on_exit(() => @is_adding = false)
+    Window.focus("new-line-name")
+    await Server.drafts.add_line(company_id, line) catch error {
+      // Otherwise the rest of a sentence that's meant for the next line would go into this one.
+      await until not typing_ahead.running
+      if @chosen.take() is some(name) {
+        toasts.show(
+          "The line about {name} wasn't begun, since the one about {line.name} wasn't added.",
+          kind: :warning,
+          duration: 0s,
+        )
+      }
+
+      fail error
+    }
   }
 
   <form
@@ -44,15 +83,16 @@ pub view NewLineForm(
     edits={edit @wording}
     key={company_id}
     on.submit={
-      await Server.drafts.add_line(company_id, form)
+      await add(form)
       form.reset()
-      Window.focus("new-line-name")
     }
   >
     <LineFields id="new-line" wording={edit @wording} known={known}/>
     <footer><button>"Add to the draft"</button></footer>
   </form>
 }
+
+pub fn focus_on_news() { Window.focus("new-line-news") }
 
 // A correction is kept on the device until it's saved or canceled. `number` is the draft's.
 pub view LineEditor(
