@@ -1,6 +1,7 @@
 // Renaming and joining prospects, through the page.
 import test_tabs { BrowserTab, css }
 import server/scenarios { kill, start, wait }
+import ../share/marks { Mark }
 import ../share/words { Name }
 import ./helpers { Team, tidewater }
 import ./main { play }
@@ -160,6 +161,27 @@ test "only a brand-new name has an offer, and taking it can't make a second line
     tab.click("Change Elms to Elm")
     expect tab.screen().contains("The draft already has a line about them.")
     expect tab.texts(css(".draft h3")) == ["Elm", "Elm Two", "Elms"]
+  })
+}
+
+test "a name in capitals or without its accents is offered its prospect, and is only offered" {
+  play(() => {
+    team = tidewater()
+    known: List<Name> = ["Yıldız Holding", "İş Bankası", "Nestlé", "Παπάς", "Ørsted"]
+    team.publish(known.map(name => (name, Mark.warmer)))
+    typed: List<Name> = ["YILDIZ HOLDING", "İŞ BANKASI", "Nestle", "ΠΑΠΑΣ", "Orsted"]
+    for name in typed { team.write(name, :warmer) }
+    tab = team.founder.open_tab("/c/{team.id}/draft")
+    expect tab.texts(css(".draft h3, .offers button")) == [
+      "YILDIZ HOLDING", "Yıldız Holding?", "İŞ BANKASI", "İş Bankası?", "Nestle", "Nestlé?",
+      "ΠΑΠΑΣ", "Παπάς?", "Orsted",
+    ]
+
+    tab.click("Change YILDIZ HOLDING to Yıldız Holding")
+    team.publish([])
+    rows = team.founder.send(Server.prospects.list(team.id))
+    expect rows.map(it => it.name) == (known + typed[1..]).map(name => Text(name))
+    expect rows.map(it => it.mentions) == [2, 1, 1, 1, 1, 1, 1, 1, 1]
   })
 }
 
