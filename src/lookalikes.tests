@@ -36,3 +36,36 @@ test "any of a prospect's names counts, and it's offered once, by today's" {
   ]
   expect offered(published, each("Elm", "Elm Lt", "Oaks")) == ["Oak"]
 }
+
+fn is_offered(published: Str, typed: Str) -> Bool {
+  offered([lines([Name(published)])], typed) == [Name(published)]
+}
+
+// Here İ is the capital of i, and I of ı.
+fn in_turkish_capitals(name: Str) -> Text { unicode.upper(name.replace("i", "İ")) }
+
+fn every_letter() -> List<Char> {
+  List.filled_by(0x20000, code => Char.of(code)).filter_map(c => c).filter(unicode.is_letter)
+}
+
+test "whatever its letters, a name in capitals or in lower case resembles itself" {
+  for letter in every_letter() {
+    if not unicode.is_upper(letter) and not unicode.is_lower(letter) { continue }
+    name: Text = "x{letter}z"
+    for typed in [unicode.upper(name), unicode.lower(name), in_turkish_capitals(name)] {
+      expect is_offered(name, typed) and is_offered(typed, name)
+    }
+  }
+}
+
+test "any of the usual accents can be left off any letter, or put on it" {
+  (letter, accent) = (each("aAeiIıİnsSαΑωи".chars.list()), each(0x300..0x345))
+  (plain, accented) = (Text("x{letter}z"), Text("x{letter}{Char(accent)}z"))
+  expect is_offered(plain, accented) and is_offered(accented, plain)
+}
+
+test "a letter of its own isn't an accented one, and half of a syllable doesn't begin it" {
+  (published, typed) = each(("Ørsted", "Orsted"), ("Łódź", "Lodz"), ("한국", "하"))
+  expect not is_offered(published, typed)
+  expect prospect_key("Weiß") == prospect_key("Weiss")
+}
