@@ -34,7 +34,7 @@ The story:
 
 ## Other rules that a user would notice
 - A prospect is known by its name, whatever the capitals, spacing or invisible characters, and keeps the spelling that was first published until a line with a "formerly" gives it another.
-- Names that only look alike, such as McDonald's with a straight and a curly apostrophe, are separate prospects until a line joins them.
+- Accents count, and the capital of i is I, so Nestle isn't Nestlé and YILDIZ isn't Yıldız. Those, and names that only look alike, such as McDonald's with a straight and a curly apostrophe, are separate prospects until a line joins them.
 - A line may have one "formerly", which is any name of a published prospect. The line's own name is then kept as typed, and checked as a new name is. If that's new, the prospect is renamed. If it's another prospect's, the two are joined. If it's already this prospect's, the prospect takes that spelling.
 - A "formerly" is refused beside its field if no published prospect has that name, if the prospect is already spelled exactly as the line is, or if a published update has a line about each of the two prospects. The refusal names the earliest such update.
 - A line with a "formerly" is about both prospects. It answers the pins on both, neither is left out, and no other line of the draft may be about either. The draft's good news is counted as it will be once published. The review spells out each "formerly", and warns that it's for good.
@@ -42,7 +42,7 @@ The story:
 - Once it's published, the line shows its former name for good, and a join quotes the former prospect's last mention. If a join's own name is an earlier name of its prospect, it also gives the name that this one had just before, and quotes its last mention, in the draft and the review too. There's then one prospect, called by the line's name, and all that's worked out about it, in old updates too, is as if it had always had one name.
 - Old updates keep each line's name as published, and add today's where that differs. A prospect's row and its history show its other names, each in its latest spelling, and the list's search finds it by them. The history shows where the name changed.
 - Every name that a prospect has had still means it, and every old link still leads to it. A later line with no "formerly" gets today's name.
-- A draft line with a brand-new name offers up to three published prospects that it resembles, latest mentioned first, then earliest to come up. Two names resemble each other if one begins with the other, ignoring capitals and all but letters and digits, and neither is then empty. Any of a prospect's names counts. Choosing one gives the line that prospect's name, which is refused if another line is about it. The offer never blocks anything.
+- A draft line with a brand-new name offers up to three published prospects that it resembles, latest mentioned first, then earliest to come up. Two names resemble each other if one begins with the other, ignoring capitals, accents and all but letters and digits, and neither is then empty. Here I, İ, ı and i are one letter. Any of a prospect's names counts. Choosing one gives the line that prospect's name, which is refused if another line is about it. The offer never blocks anything.
 - A name or a line's news has to have something that can be seen. A new prospect's name is refused if it has a hidden character that could make it pass for another, or one that Unicode hasn't assigned.
 - An update has from 1 to 200 lines, and at most one for each prospect. A line or a question has up to 240 characters.
 - A founder publishes when they like. Silence is counted in updates, never in days.

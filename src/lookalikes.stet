@@ -33,9 +33,12 @@ pub fn Lookalikes.of(self, key: Str) -> List<Name> {
   found
 }
 
-// A key's letters and digits. It has no capitals already.
+// A key's letters and digits, without their accents. It has no capitals already, but an I may have
+// stood for an i or an ı.
 fn stem(key: Str) -> Text {
-  unicode.split_where(key, c => not unicode.is_letter(c) and not unicode.is_digit(c)).join("")
+  pieces = unicode.nfd(key).replace("ı", "i")
+  kept = unicode.split_where(pieces, c => not unicode.is_letter(c) and not unicode.is_digit(c))
+  unicode.nfc(kept.join(""))  // Korean syllables were taken apart too.
 }
 
 fn resemble(one: Str, other: Str) -> Bool {

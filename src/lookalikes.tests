@@ -11,9 +11,9 @@ test "names resemble each other if one begins with the other, by their letters a
   expect offered(published, each("vantage", "V.", "VantagePharma plc")) == ["Vantage Pharma"]
   expect offered(published, each("McDonald’s Corp", "mc donalds")) == ["McDonald's"]
   expect offered(published, "3-M Health") == ["3M"]
-  expect offered(published, "CAFE\u{301}") == ["Café Noir"]
+  expect offered(published, each("CAFE\u{301}", "Cafe")) == ["Café Noir"]
   expect offered(published, "οδοσα") == ["ΟΔΟΣ"]
-  expect offered(published, each("Advantage", "Pharma", "Vantage Foods", "4M", "Cafe", "???", "&&"))
+  expect offered(published, each("Advantage", "Pharma", "Vantage Foods", "4M", "???", "&&"))
     .is_empty()
   expect offered([], "Vantage").is_empty()
 }
