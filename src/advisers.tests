@@ -86,3 +86,21 @@ test "an adviser leaves" {
     expect ada.address() == "/" and ada.count(css(".company")) == 0
   })
 }
+
+test "on a phone, no row's address or date is cut off, however long the address is" {
+  name = each(Text("ada"), "m".repeat(48), "w".repeat(64))
+  play(() => {
+    team = tidewater()
+    _ = team.add_adviser(name)
+    team.invite("ivy")
+    fay = team.founder.open_tab("/c/{team.id}/advisers")
+    expect fay.texts(css(".adviser small")) == ["{name}@example.com · Since Mar 1, 2027"]
+    for width in [390, 320] {
+      fay.resize(width, 800)
+      expect not fay.overflows_horizontally(css(".list small"))
+      expect not fay.overflows_horizontally(css("html"))
+      expect fay.bounding_boxes(css(".list :is(small, button)"))
+        .all(box => box.x >= 0.0 and box.x + box.width <= F64(width))
+    }
+  })
+}
