@@ -79,7 +79,7 @@ view AdviserRow(company: Profile, adviser: Adviser) {
       <strong>{adviser.name}</strong>
       <small>
         if adviser.email is some(email) { "{email} · " }
-        "Since {locale.moment_date(adviser.since)}"
+        <span class="date">"Since {locale.moment_date(adviser.since)}"</span>
       </small>
     </div>
     if company.role is :founder {
