@@ -2,9 +2,11 @@
 import test_tabs { css, open_tab }
 import server/scenarios { Checkpoint, TestClient, anonymous, as_user, checkpoint, wait }
 import ./account { joined_at }
+import ./companies
 import ./helpers { Team, tidewater }
 import ./invitations
 import ./main { play }
+import ./reset
 
 with scenarios
 
@@ -187,5 +189,75 @@ test "the page invites the domain that was typed, though a browser would respell
     fay.type("Their email", "di@faß.example")
     fay.click("Invite")
     expect di.send(Server.invitations.received()).size == 1
+  })
+}
+
+// ## One account for an address
+
+// The name of whoever these details sign in.
+pub fn signed_in_as(email: Str, password: Str = "a-password") -> Text? {
+  reply = anonymous().post_call(Server.account.sign_in(email, password))
+  if reply.status() != 200 { return none }
+  as_user("di").with_login(reply).send(Server.account.my_name())
+}
+
+// Asks for a link with this spelling, and uses it.
+pub fn reset_password(email: Str, password: Str) {
+  since = checkpoint()
+  anonymous().send(Server.reset.send_link(email))
+  wait(20s)
+  mails = since.outgoing_calls("MAIL")
+  expect mails.size == 1
+  code = mails[0].body.lines()[0].cut('#').1 else panic("the mail begins with a link")
+  anonymous().send(Server.reset.set_password(code, password))
+}
+
+pub fn expect_taken(email: Str) {
+  since = checkpoint()
+  anonymous().send(Server.account.join("Di", email, "a-password", none))
+  joining = Server.account.join("Di", email, "a-password", code_mailed(since))
+  expect anonymous().send(joining) fails e and e.message.contains("already has an account")
+}
+
+test "a domain's accented and xn-- forms are one account, whichever joined" with test_tabs {
+  spellings: List<Text> = ["zoë@bücher.example", "zoë@xn--bcher-kva.example"]
+  first = each(0, 1)
+  (joined_as, other) = (spellings[first], spellings[1 - first])
+  play(() => {
+    team = tidewater()
+    zoe = join_if_allowed(joined_as) else panic("that can join")
+    team.invite_at(joined_as)
+    zoe.send(Server.invitations.accept(team.id))
+    tab = open_tab("/", browser: "phone")
+    tab.type("Email", other)
+    tab.type("Password", "a-password")
+    tab.click("Sign in")
+    expect tab.is_visible("Tidewater")
+
+    reset_password(other, "another-password")
+    expect signed_in_as(joined_as, "another-password") == "Di"
+    expect_taken(other)
+    stranger = join_if_allowed("zoe@bücher.example") else panic("that's another address")
+    expect stranger.send(Server.companies.mine()).is_empty()
+    expect stranger.send(Server.invitations.received()).is_empty()
+  })
+}
+
+test "a Greek address in capitals has the one invitation to it in lower case" {
+  play(() => {
+    team = tidewater()
+    nikos = join_if_allowed("ΝΊΚΟΣ.ΠΑΠΆΣ@example.com") else panic("that can join")
+    team.invite_at("νίκος.παπάς@example.com")
+    expect nikos.send(Server.invitations.received()).size == 1
+    expect team.invited().map(it => it.address) == ["νίκος.παπάς@example.com"]
+
+    wait(1m)
+    since = checkpoint()
+    expect team.invite_at("ΝΊΚΟΣ.ΠΑΠΆΣ@example.com") fails e
+      and e.message == "You've already invited them."
+    wait(1m)
+    expect since.outgoing_calls("MAIL").is_empty()
+    nikos.send(Server.invitations.accept(team.id))
+    expect nikos.send(Server.companies.one(team.id)).role is :adviser
   })
 }
