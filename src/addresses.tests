@@ -1,4 +1,5 @@
 // Joining decides what an address is, so these tests compare inviting with that.
+import tasks
 import test_tabs { css, open_tab }
 import server/scenarios { Checkpoint, TestClient, anonymous, as_user, checkpoint, wait }
 import ./account { joined_at }
@@ -260,4 +261,108 @@ test "a Greek address in capitals has the one invitation to it in lower case" {
     nikos.send(Server.invitations.accept(team.id))
     expect nikos.send(Server.companies.one(team.id)).role is :adviser
   })
+}
+
+// ## Every spelling, for everything
+
+// Each list has the spellings of one address.
+const families: List<List<Text>> = [
+  ["zoë@bücher.example", "ZOË@XN--BCHER-KVA.example", "zoe\u{308}@bu\u{308}cher.example"],
+  ["ada@example.com", "ADA@ｅxample.com", "ada@exampᴸe.com"],
+  ["νίκος.παπάς@example.com", "ΝΊΚΟΣ.ΠΑΠΆΣ@example.com", "νίκοσ.παπάσ@example.com"],
+
+  // This domain has no xn-- form that the mail library knows.
+  ["di@☃ü.example", "di@☃Ü.EXAMPLE", "di@☃u\u{308}.example"],
+
+  // In lower case, this would be too long before the @.
+  [
+    "{"İ".repeat(30)}σς@bücher.example",
+    "{"İ".repeat(30)}σς@xn--bcher-kva.example",
+    "{"İ".repeat(30)}ςσ@Bücher.example",
+  ],
+]
+
+test "any spelling signs in, resets the password, is refused a second account and is invited" {
+  set_time_limit(2m)
+  family = each(families)
+  joined_as = each(family)
+  play(() => {
+    team = tidewater()
+    guest = join_if_allowed(joined_as) else panic("that can join")
+    for email in family {
+      team.invite_at(email)
+      expect guest.send(Server.invitations.received()).size == 1
+      guest.send(Server.invitations.decline(team.id))
+    }
+
+    wait(1m)
+    for at, email in family {
+      expect team.invite_at(email) fails e and e.message.contains("invited them 3 times")
+      expect_taken(email)
+      reset_password(email, "password-number-{at}")
+      expect family.all(it => signed_in_as(it, "password-number-{at}") == "Di")
+      wait(10m)
+    }
+  })
+}
+
+test "an address's spellings share its limits on codes and on password links" {
+  family = each(families)
+  play(() => {
+    _ = join_if_allowed(family[0])
+    since = checkpoint()
+    for email in family + family {
+      anonymous().send(Server.account.join("Di", email, "a-password", none))
+      anonymous().send(Server.reset.send_link(email))
+      wait(20s)
+    }
+
+    // Joining took the first of the hour's five codes.
+    subjects = since.outgoing_calls("MAIL").map(it => it.header("subject"))
+    expect subjects.count(it => it == "Your code to join") == 4
+    expect subjects.count(it => it == "Reset your password") == 1
+  })
+}
+
+test "when several spellings join at once, there's one account" {
+  family = each(families)
+  play(() => {
+    joinings = family.map(email => {
+      since = checkpoint()
+      anonymous().send(Server.account.join("Di", email, "a-password", none))
+      Server.account.join("Di", email, "a-password", code_mailed(since))
+    })
+
+    replies = simulate(only: [], () => tasks.map_index(3, i => anonymous().post_call(joinings[i])))
+    expect replies.count(reply => reply.status() == 200) == 1
+    expect replies.count(reply => reply.contains("already has an account")) == 2
+  })
+}
+
+table Piece | spellings: List<Text> {
+  sigma     | ["σ", "ς", "Σ"]
+  alpha     | ["ά", "Ά", "α\u{301}"]
+  latin     | ["e", "E", "e"]
+  accented  | ["ë", "E\u{308}", "Ë"]
+  dot       | [".", ".", "."]
+  digit     | ["1", "1", "1"]
+  mark      | ["'", "'", "'"]
+}
+
+type Choice = Int where 0 <= it < 3
+type Spelled = List<(Piece, Choice)> where it.size <= 12
+
+fn spell(pieces: Spelled, is_plain: Bool) -> Text {
+  "{pieces.map(((piece, at)) => piece.spellings[if is_plain { 0 } else { at }]).join("")}@example.com"
+}
+
+test "two spellings are one address just when they have the same letters" (
+  one: Spelled,
+  other: Spelled,
+) {
+  address = read(spell(one, false))
+  expect address == read(spell(one, true))
+  if address is not none and one.map(it => it.0) != other.map(it => it.0) {
+    expect address != read(spell(other, false))
+  }
 }

@@ -13,6 +13,15 @@ pub fn addresses_never_change(before: State, after: State) -> Bool {
   after.people.all_changes(before.people, (_, was, now) => was is none or now?.email == was?.email)
 }
 
+// This isn't a unique index, since an earlier release let some addresses join twice.
+pub fn addresses_join_once(before: State, after: State) -> Bool {
+  after.people.all_new_values(
+    before.people,
+    person => person.email,
+    email => after.people.count_by(it => it.email, email) == 1,
+  )
+}
+
 pub fn founders_keep_companies(before: State, after: State, user_id: Str) -> Bool {
   after.companies.all_changes(before.companies, (_, was, now) => {
     (was is none or was?.founder_id == user_id) and now?.founder_id == user_id

@@ -95,6 +95,16 @@ test "a person keeps the address that they joined with" {
   expect broken_by("sam", db => db.people.remove("sam")) == rule
 }
 
+test "nobody makes a second account for an address" {
+  rule = "nobody makes a second account for an address"
+  expect broken_by("new", db => db.people.put("new", person("ivy"))) == rule
+
+  var twice = sample()
+  twice.people.put("old", person("ivy"))
+  renamed = Person { ..person("ivy"), name: "Ivy" }
+  expect broken_in(twice, Moment.epoch(), "old", db => db.people.put("old", renamed)) is none
+}
+
 test "a company is its founder's for good" {
   rule = "a company is its founder's for good"
   fays = Company { name: "Ebb", founder_id: "fay" }

@@ -12,6 +12,11 @@ import ./story { Line, Story }
 // The address has been confirmed by a mailed code, and is spelled as `addresses.read` gives it.
 // `invited_at` has the times of the last invitations that this person sent.
 pub data Person { name: Name, email: Text, invited_at: List<Moment> = [] }
+pub data PersonIndexes { email: store.Index<Text> }
+
+pub PersonIndexes is store.Indexes<Text, Person> {
+  fn add_keys(edit self, _id: Text, person: Person) { @email.add(person.email) }
+}
 
 pub data Company { name: Name, founder_id: Text }
 pub data CompanyIndexes { founder: store.Index<Text> }
@@ -67,7 +72,9 @@ pub data Pin { adviser_id: Text, prospect: Text, question: Question }
 pub data Update { published_at: Moment, lines: Lines, pins: List<Pin> } where not lines.is_empty()
 
 pub type State {
-  pub people: store.Table<Text, Person> = store.Table(),  // by user id
+  // By user id.
+  pub people: store.Table<Text, Person, store.InMemory, PersonIndexes> = store.Table(),
+
   pub companies: store.Table<Text, Company, store.InMemory, CompanyIndexes> = store.Table(),
 
   // By company and user id.
@@ -240,6 +247,10 @@ pub State is saved_state.Stored {
       rules.addresses_never_change(before, after),
     )
     proved require kept_addresses
+
+    // This rests on the sign-in library, which refuses a name that's taken.
+    is_only_account = rules.addresses_join_once(before, after)
+    tx.guard_rule("nobody makes a second account for an address", is_only_account)
 
     kept_companies = tx.keeps_rule(
       "a company is its founder's for good",
