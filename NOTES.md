@@ -13,6 +13,7 @@ Who may see and do what:
 - Inviting a stranger never tells a founder whether they have an account.
 - No founder invites one address more than three times in 30 days, whatever they do in between. Sending an invitation again is one of those times.
 - Sending again never makes an invitation, or brings back one that was answered or withdrawn.
+- Nobody can make a second account for one address, however it's spelled.
 - A person keeps the address that they confirmed when they joined.
 - Everyone else sees nothing of a company, not even that it exists. Someone who is invited sees its name and its founder's.
 - Only the founder sees the advisers' addresses, who has been invited and when, and only they can send an invitation again.
@@ -57,6 +58,8 @@ The story:
 - The chart draws every prospect, has twelve updates at a time, and always groups prospects by where they stand today, even beside an older update.
 - Every address that can join can be invited, before or after it joins, and nothing else can.
 - Spellings are one address if they differ only in capitals, in how an accent is encoded, or in a domain's accented, wide or xn-- form. josé@ isn't jose@. A founder is shown the address in lower case, with the xn-- form.
+- Any spelling of an address will do for joining, signing in, a password link or an invitation, and they share the limits on each. A new account's code and links are mailed to the spelling that a founder would be shown. An account from an earlier release gets them at the spelling that it joined with.
+- If an earlier release let an address join twice, each account signs in with the spelling that it joined with, and any other spelling means the older one. Both see the address's invitations.
 - Chromium respells a domain when someone joins, turning ß into ss, ς into σ and an emoji domain into its xn-- form, and the account has that spelling. An invitation goes to the domain as it's typed, so they have to be invited at the address that their code was mailed to.
 - A company has room for 50 advisers, counting invitations, and a founder can send 50 invitations in 24 hours, counting those sent again. An invitation lasts until it's answered or withdrawn.
 - A founder can't invite anyone new while the advisers, the invitations and the pins of former advisers come to 200. Publishing makes room again.

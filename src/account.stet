@@ -1,4 +1,5 @@
 // Joining, signing in, and a user's own account.
+import unicode
 import server/backend { Password, Session, User }
 import ./account_mail
 import ./addresses
@@ -7,6 +8,20 @@ import ../share/words { Name }
 import ./state { database, Person, State }
 
 pub fn name_of(db: State, user_id: Str) -> Text { db.people.get(user_id)?.name else "" }
+
+// What the sign-in library is given for a typed address, since it takes some spellings of one for
+// two names. That's the saved spelling, unless the account is from an earlier release, which kept
+// the one that it joined with. Those could join twice, and then each has its own spelling.
+pub fn login_name(typed: Str) -> Text {
+  address = addresses.read(typed) else return typed
+  (ids, members) =
+    (database.state().people.all_with_key(it => it.email, address).keys(), database.members())
+  if members.by_name(unicode.trim(typed)) is some(member) and ids.has(member.id) {
+    return member.name
+  }
+
+  members.get(ids.min() else return address)?.name else panic("each person is a member")
+}
 
 export query my_name(user: User, db: State) -> Text { name_of(db, user.id) }
 
@@ -25,16 +40,23 @@ export mutation join(
 
   invisible.check_name(name)
   account_mail.check_can_send()
-  backend.sign_up_with_code(edit session, email, password, code, database, (draft, user) => {
-    address = addresses.read(user.name) else panic("it was mailed a code")
-    draft.state.people.insert(user.id, Person { name, email: address })
-  })
+  backend.sign_up_with_code(
+    edit session,
+    login_name(email),
+    password,
+    code,
+    database,
+    (draft, user) => {
+      address = addresses.read(user.name) else panic("it was mailed a code")
+      draft.state.people.insert(user.id, Person { name, email: address })
+    },
+  )
 }
 
 export mutation sign_in(edit session: Session, email: Text, password: Password) by anyone {
   safe to repeat
 
-  backend.sign_in(edit session, email, password, database)
+  backend.sign_in(edit session, login_name(email), password, database)
 }
 
 export mutation change_password(

@@ -3,13 +3,22 @@ import server/scenarios
 import ./account { joined }    // so that stet eval has it
 import ./season { ten_weeks }  // and this
 
-// Starts the server and runs a scene. Put any settings that the server needs here, as in "LIMIT=5".
+// Starts the server and runs a scene.
 pub fn play(scene: fn()) {
+  play_after(() => {}, scene)
+}
+
+// The same, on the data that `prepare` saves. Put any settings that the server needs here, as in
+// "LIMIT=5".
+pub fn play_after(prepare: concurrent fn(), scene: fn()) {
   settings: [Str] = [
     "SMTP={scenarios.mail_relay_address("smtp")}",
     "MAIL_FROM=app@example.com",
     "SITE_URL=https://app.example",
   ]
 
-  scenarios.run(main, settings: settings, scene)
+  scenarios.run(() => {
+    prepare()
+    main()
+  }, settings: settings, scene)
 }
