@@ -60,6 +60,7 @@ The story:
 - Spellings are one address if they differ only in capitals, in how an accent is encoded, or in a domain's accented, wide or xn-- form. josé@ isn't jose@. A founder is shown the address in lower case, with the xn-- form.
 - Any spelling of an address will do for joining, signing in, a password link or an invitation, and they share the limits on each. A new account's code and links are mailed to the spelling that a founder would be shown. An account from an earlier release gets them at the spelling that it joined with.
 - If an earlier release let an address join twice, each account signs in with the spelling that it joined with, and any other spelling means the older one. Both see the address's invitations.
+- When an upgrade makes two spellings one address, a company's invitations to them become the one that was sent last, or none if that person is already in the company. All of them count toward the three in 30 days.
 - Chromium respells a domain when someone joins, turning ß into ss, ς into σ and an emoji domain into its xn-- form, and the account has that spelling. An invitation goes to the domain as it's typed, so they have to be invited at the address that their code was mailed to.
 - A company has room for 50 advisers, counting invitations, and a founder can send 50 invitations in 24 hours, counting those sent again. An invitation lasts until it's answered or withdrawn.
 - A founder can't invite anyone new while the advisers, the invitations and the pins of former advisers come to 200. Publishing makes room again.

@@ -8,12 +8,15 @@ pub fn read(typed: Str) -> Text? {
   trimmed = unicode.trim(typed)
   if trimmed.char_count() > 254 { return none }  // too long to be one, and slow to respell
   (local_part, some(domain)) = trimmed.cut('@') else return none
-  respelled = "{respell_local_part(local_part)}@{respell_domain(domain)}"
-  if can_join(respelled) { return respelled }
+  address = "{respell_local_part(local_part)}@{respell_domain(domain)}"
+  if can_join(address) { return address }
 
   // Respelling can spoil an odd address, as by making it too long.
   if can_join(trimmed) { trimmed.lower_ascii() } else { none }
 }
+
+// An address that was saved, perhaps by an earlier release, as it's spelled today.
+pub fn respelled(saved: Str) -> Text { read(saved) else saved }
 
 // These are the tests that `backend.sign_up_with_code` makes.
 fn can_join(address: Str) -> Bool {

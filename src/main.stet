@@ -14,6 +14,7 @@ import server/private_rows
 import server/saved_state
 import ./access
 import ./privacy  // so that its claims are proved
+import ./respelling
 import ./routes
 import ./state { database }
 
@@ -31,6 +32,8 @@ fn main() {
   routes.config().validate(host)  // so that a bad setting stops it before it upgrades the data
   var page = built_page.load()
   with saved_state.Store = database.open(state.store_options) {
+    respelling.run_if_due()
+
     // After a deploy, a returning visitor then downloads only what has changed in the scripts.
     earlier_pages.remember(edit page, database.upload_folder().path)
 

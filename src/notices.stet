@@ -8,6 +8,7 @@ import server/backend { Tx }
 import server/jobs
 import server/mail
 import ./account
+import ./addresses
 import ./mail_settings { Mailer }
 import ./state { State, database }
 
@@ -43,10 +44,11 @@ fn letter_for(db: State, notice: Notice, site_url: Href) -> Letter? {
   company = try db.companies.get(notice.company_id)
   founder = account.name_of(db, company.founder_id)
   match notice.topic {
-    :invitation if db.invitations.has((notice.company_id, notice.address)) => Letter {
-      subject: "{founder} has invited you to advise {company.name}",
-      text: "To accept, and read their weekly updates, sign in or create an account with this address.\n\n{site_url}\n",
-    }
+    :invitation
+      if db.invitations.has((notice.company_id, addresses.respelled(notice.address))) => Letter {
+        subject: "{founder} has invited you to advise {company.name}",
+        text: "To accept, and read their weekly updates, sign in or create an account with this address.\n\n{site_url}\n",
+      }
     :update(number, adviser_id) if db.is_adviser(notice.company_id, adviser_id) => {
       link: Href = "{site_url}/c/{notice.company_id}/updates/{number}"
       Letter {

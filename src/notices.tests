@@ -2,7 +2,7 @@ import server/scenarios { Checkpoint, checkpoint, last_as_reply, wait }
 import ./advisers
 import ./helpers { tidewater }
 import ./main { play }
-import ./state { Company }
+import ./state { Company, Invitation }
 
 fn only_mail(since: Checkpoint, name: Str) -> Text {
   sent = since.outgoing_calls("MAIL {name}@example.com")
@@ -44,4 +44,12 @@ test "mail that's still waiting isn't sent once its invitation or its adviser ha
   db.companies.put("co", Company { name: "Tidewater", founder_id: "fay" })
   topic = each(Topic.invitation, Topic.update(1, "ada"))
   expect letter_for(db, Notice { company_id: "co", address: "ada@example.com", topic }, "/") is none
+}
+
+test "an invitation's mail that was queued under an earlier spelling is still sent" {
+  var db = State {}
+  db.companies.put("co", Company { name: "Tidewater", founder_id: "fay" })
+  db.invitations.put(("co", "ada@example.com"), Invitation { sent_at: Moment.epoch() })
+  notice = Notice { company_id: "co", address: "Ada@example.com", topic: :invitation }
+  expect letter_for(db, notice, "/") is not none
 }

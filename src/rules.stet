@@ -1,8 +1,21 @@
 // The rules in NOTES.md about saved data. Each compares the State before and after a change that's
 // made for `user_id`, and `State.rules` applies them all to every change.
 import server/private_rows { Reader }
+import ./respelling
 import ./state { Sent, State, max_lines, names_of, story_of }
 import ./story { Line, prospect_key }
+
+// This takes the place of the rules about people, invitations and tallies, for that one change.
+pub fn starts_only_respell(before: State, after: State, user_id: Str) -> Bool {
+  var expected = copy before
+
+  // allow(lost-edit): this run is only compared.
+  respelling.run(edit expected)
+  user_id == ""
+    and after.people.all().to_list() == expected.people.all().to_list()
+    and after.invitations.all().to_list() == expected.invitations.all().to_list()
+    and after.tallies.all().to_list() == expected.tallies.all().to_list()
+}
 
 pub fn people_set_own_details(before: State, after: State, user_id: Str) -> Bool {
   after.people.all_changes(before.people, (id, _, _) => id == user_id)

@@ -105,6 +105,22 @@ test "nobody makes a second account for an address" {
   expect broken_in(twice, Moment.epoch(), "old", db => db.people.put("old", renamed)) is none
 }
 
+test "only a start converts addresses, and it does no more" {
+  rule = "only a start converts addresses, and it does no more"
+  var before = sample()
+  before.people.put("sam", person("SAM"))
+  expect broken_in(before, Moment.epoch(), "", db => respelling.run(edit db)) is none
+  expect broken_in(before, Moment.epoch(), "sam", db => respelling.run(edit db)) == rule
+  expect broken_in(before, Moment.epoch(), "", db => {
+    respelling.run(edit db)
+    match each(0, 1, 2) {
+      0 => db.people.put("sam", person("ivy"))
+      1 => invite_uncounted(edit db, "co", "sam")
+      else => _ = db.tallies.remove(("fay", "ivy@example.com"))
+    }
+  }) == rule
+}
+
 test "a company is its founder's for good" {
   rule = "a company is its founder's for good"
   fays = Company { name: "Ebb", founder_id: "fay" }

@@ -95,6 +95,9 @@ pub type State {
 
   // By company and adviser, so that nobody can have two.
   pub pins: store.Table<(Text, Text), Pin> = store.Table(),
+
+  // How many starts have converted the saved addresses. A rule keeps any call from changing it.
+  pub respellings: Int = 0,
 }
 
 pub State is store.Tables
@@ -234,45 +237,51 @@ pub State is saved_state.Stored {
       drafts: _,
       updates: _,
       pins: _,
+      respellings: _,
     } = after
 
-    kept_people = tx.keeps_rule(
-      "a person's details are their own",
-      rules.people_set_own_details(before, after, tx.user_id),
-    )
-    proved require kept_people
+    if after.respellings != before.respellings {
+      is_respelling = rules.starts_only_respell(before, after, tx.user_id)
+      tx.guard_rule("only a start converts addresses, and it does no more", is_respelling)
+    } else {
+      kept_people = tx.keeps_rule(
+        "a person's details are their own",
+        rules.people_set_own_details(before, after, tx.user_id),
+      )
+      proved require kept_people
 
-    kept_addresses = tx.keeps_rule(
-      "a person keeps the address that they joined with",
-      rules.addresses_never_change(before, after),
-    )
-    proved require kept_addresses
+      kept_addresses = tx.keeps_rule(
+        "a person keeps the address that they joined with",
+        rules.addresses_never_change(before, after),
+      )
+      proved require kept_addresses
 
-    // This rests on the sign-in library, which refuses a name that's taken.
-    is_only_account = rules.addresses_join_once(before, after)
-    tx.guard_rule("nobody makes a second account for an address", is_only_account)
+      // This rests on the sign-in library, which refuses a name that's taken.
+      is_only_account = rules.addresses_join_once(before, after)
+      tx.guard_rule("nobody makes a second account for an address", is_only_account)
+
+      kept_invitations =
+        tx.keeps_rule("only the founder invites", rules.founders_invite(before, after, tx.user_id))
+      proved require kept_invitations
+
+      kept_limit = tx.keeps_rule(
+        "every invitation is counted, and none is the fourth in 30 days",
+        rules.invitations_are_counted(before, after, tx.user_id, tx.now),
+      )
+      proved require kept_limit
+
+      kept_tallies = tx.keeps_rule(
+        "an invitation counts until it's 30 days old",
+        rules.tallies_only_grow(before, after, tx.now),
+      )
+      proved require kept_tallies
+    }
 
     kept_companies = tx.keeps_rule(
       "a company is its founder's for good",
       rules.founders_keep_companies(before, after, tx.user_id),
     )
     proved require kept_companies
-
-    kept_invitations =
-      tx.keeps_rule("only the founder invites", rules.founders_invite(before, after, tx.user_id))
-    proved require kept_invitations
-
-    kept_limit = tx.keeps_rule(
-      "every invitation is counted, and none is the fourth in 30 days",
-      rules.invitations_are_counted(before, after, tx.user_id, tx.now),
-    )
-    proved require kept_limit
-
-    kept_tallies = tx.keeps_rule(
-      "an invitation counts until it's 30 days old",
-      rules.tallies_only_grow(before, after, tx.now),
-    )
-    proved require kept_tallies
 
     kept_seats = tx.keeps_rule(
       "an adviser accepts their own invitation, and stays until they leave or are removed",

@@ -1,0 +1,58 @@
+// Converts the addresses that an earlier release saved to the spelling that this one reads, so that
+// everything else can compare them as they're saved.
+import server/rules
+import ./addresses
+import ./state { Person, State, Tally, database, max_per_address }
+
+// This saves nothing unless an address needs it, so that the earlier release can still start.
+pub fn run_if_due() {
+  if is_due(database.state()) { database.change(rules.no_caller(), (db, _) => run(edit db)) }
+}
+
+fn is_due(db: State) -> Bool {
+  db.people.all().values().any(person => is_outdated(person.email))
+    or (db.invitations.all().keys() + db.tallies.all().keys()).any(key => is_outdated(key.1))
+}
+
+fn is_outdated(saved: Str) -> Bool { addresses.respelled(saved) != saved }
+
+pub fn run(edit db: State) {
+  db.respellings += 1
+  for (id, person) in db.people.all().to_list() {
+    if is_outdated(person.email) {
+      db.people.put(id, Person { ..person, email: addresses.respelled(person.email) })
+    }
+  }
+
+  merge_invitations(edit db)
+  merge_tallies(edit db)
+}
+
+// Two to one address become the one that was sent last. One to someone who is already in the
+// company goes, since it could bring them back after they were removed.
+fn merge_invitations(edit db: State) {
+  for ((company_id, saved), invitation) in db.invitations.all().to_list() {
+    address = addresses.respelled(saved)
+    is_in = db.people
+      .all_with_key(it => it.email, address)
+      .keys()
+      .any(id => db.is_founder(company_id, id) or db.is_adviser(company_id, id))
+    if address == saved and not is_in { continue }
+
+    db.invitations.remove((company_id, saved))
+    is_outdone = db.invitations.get((company_id, address)) is some(other)
+      and other.sent_at > invitation.sent_at
+    if not is_in and not is_outdone { db.invitations.put((company_id, address), invitation) }
+  }
+}
+
+// Together they may be over the limit, and then it's the latest few that say how long to wait.
+fn merge_tallies(edit db: State) {
+  for ((founder_id, saved), tally) in db.tallies.all().to_list() {
+    if not is_outdated(saved) { continue }
+    key = (founder_id, addresses.respelled(saved))
+    sent = (tally.sent + (db.tallies.get(key)?.sent else [])).sorted_by(it => it.at)
+    db.tallies.remove((founder_id, saved))
+    db.tallies.put(key, Tally { sent: sent[max(0, sent.size - max_per_address)..] })
+  }
+}
