@@ -57,7 +57,7 @@ The story:
 - Undo puts a removed line back at the end of the draft.
 - The chart draws every prospect, has twelve updates at a time, and always groups prospects by where they stand today, even beside an older update.
 - Every address that can join can be invited, before or after it joins, and nothing else can.
-- Spellings are one address if they differ only in capitals, in how an accent is encoded, or in a domain's accented, wide or xn-- form. josé@ isn't jose@. A founder is shown the address in lower case, with the xn-- form.
+- Spellings are one address if they differ only in capitals, in how an accent is encoded, in σ or ς before the @, or in a domain's accented, wide or xn-- form. josé@ isn't jose@. A founder is shown the address in lower case, with ς at the end of a word and the xn-- form. A half of an address that this would make too long or invalid is respelled less.
 - Any spelling of an address will do for joining, signing in, a password link or an invitation, and they share the limits on each. A new account's code and links are mailed to the spelling that a founder would be shown. An account from an earlier release gets them at the spelling that it joined with.
 - If an earlier release let an address join twice, each account signs in with the spelling that it joined with, and any other spelling means the older one. Both see the address's invitations.
 - When an upgrade makes two spellings one address, a company's invitations to them become the one that was sent last, or none if that person is already in the company. All of them count toward the three in 30 days.

@@ -14,13 +14,14 @@ pub fn name_of(db: State, user_id: Str) -> Text { db.people.get(user_id)?.name e
 // the one that it joined with. Those could join twice, and then each has its own spelling.
 pub fn login_name(typed: Str) -> Text {
   address = addresses.read(typed) else return typed
-  (ids, members) =
-    (database.state().people.all_with_key(it => it.email, address).keys(), database.members())
-  if members.by_name(unicode.trim(typed)) is some(member) and ids.has(member.id) {
-    return member.name
+  ids = database.state().people.all_with_key(it => it.email, address).keys()
+  members = database.members()
+  if members.by_name(unicode.trim(typed)) is some(own) and addresses.read(own.name) == address {
+    return own.name
   }
 
-  members.get(ids.min() else return address)?.name else panic("each person is a member")
+  oldest = ids.min() else return address
+  members.get(oldest)?.name else panic("each person is a member")
 }
 
 export query my_name(user: User, db: State) -> Text { name_of(db, user.id) }

@@ -8,11 +8,18 @@ pub fn read(typed: Str) -> Text? {
   trimmed = unicode.trim(typed)
   if trimmed.char_count() > 254 { return none }  // too long to be one, and slow to respell
   (local_part, some(domain)) = trimmed.cut('@') else return none
-  address = "{respell_local_part(local_part)}@{respell_domain(domain)}"
-  if can_join(address) { return address }
+  plain = plain_domain(domain)
 
-  // Respelling can spoil an odd address, as by making it too long.
-  if can_join(trimmed) { trimmed.lower_ascii() } else { none }
+  // Respelling can spoil an odd half of an address, as by making it too long. It's then respelled
+  // less, and the other half as usual.
+  for mailbox in [lower_local_part(local_part), local_part.lower_ascii()] {
+    for host in [ascii_domain(plain), lowered(plain), domain.lower_ascii()] {
+      address: Text = "{settle_sigmas(mailbox)}@{host}"
+      if can_join(address) { return address }
+    }
+  }
+
+  none
 }
 
 // An address that was saved, perhaps by an earlier release, as it's spelled today.
@@ -24,21 +31,42 @@ fn can_join(address: Str) -> Bool {
 }
 
 // Capitals make no difference, and nor does whether an accent is a character of its own.
-fn respell_local_part(local_part: Str) -> Text {
-  lowered = unicode.nfc(unicode.lower(local_part))
+fn lowered(text: Str) -> Text { unicode.nfc(unicode.lower(text)) }
+
+fn lower_local_part(local_part: Str) -> Text {
+  lower = lowered(local_part)
 
   // The sign for kelvins would become a k, and so give its owner someone else's mailbox.
-  if lowered.bytes.all(byte => byte < 128) { local_part.lower_ascii() } else { lowered }
+  if lower.bytes.all(byte => byte < 128) { local_part.lower_ascii() } else { lower }
+}
+
+// σ and ς are one letter, which is written ς at the end of a word.
+fn settle_sigmas(local_part: Str) -> Text {
+  chars = local_part.chars.list()
+  var settled = ""
+  for at, c in chars {
+    ends_word = at > 0
+      and unicode.is_letter(chars[at - 1])
+      and not (chars.get(at + 1) is some(next) and unicode.is_letter(next))
+    settled.push_char(if c is not 'σ' | 'ς' { c } else if ends_word { 'ς' } else { 'σ' })
+  }
+
+  settled
 }
 
 // As browsers and mail servers do, this takes wide letters for plain ones and skips hidden ones.
-fn respell_domain(domain: Str) -> Text {
+fn plain_domain(domain: Str) -> Text {
   var plain = ""
   for c in unicode.nfkc(domain).replace("。", ".").chars {
     if not unicode.is_default_ignorable(c) { plain.push_char(c) }
   }
 
-  // smtp only gives a domain its xn-- spelling after a local part that's ASCII.
-  stand_in = smtp.Address.parse_international("x@{plain}") else return plain
-  stand_in.with_ascii_domain().as_str()["x@".size..].lower_ascii()
+  plain
+}
+
+// The domain's xn-- spelling, or just its lower case if it has none.
+fn ascii_domain(plain: Str) -> Text {
+  // smtp only gives a domain that spelling after a local part that's ASCII.
+  stand_in = smtp.Address.parse_international("x@{plain}") else return lowered(plain)
+  lowered(stand_in.with_ascii_domain().as_str()["x@".size..])
 }

@@ -2,9 +2,11 @@
 import server/backend { fake_user }
 import server/members
 import server/saved_state
-import server/scenarios
+import server/scenarios { anonymous, as_user }
 import ./addresses { expect_taken, reset_password, signed_in_as }
 import ./advisers
+import ./account
+import ./helpers { tidewater }
 import ./invitations
 import ./main { play_after }
 import ./state { Company, Invitation, Seat, Sent }
@@ -66,9 +68,9 @@ test "an address that joined twice keeps both accounts, each under its own spell
 
 // ## Invitations and their limit
 
-// The first is today's spelling.
+// An earlier release could save any of these. The first is today's spelling.
 const spellings_of_nikos: List<Text> = [
-  "nikos@example.com", "Nikos@example.com", "NIKOS@example.com",
+  "νίκος.παπάς@example.com", "νίκοσ.παπάς@example.com", "νίκοσ.παπάσ@example.com",
 ]
 
 fn on_day(day: Int) -> Moment { Moment.epoch() + 24h * day }
@@ -116,4 +118,19 @@ test "an invitation that an adviser never saw can't bring them back" {
   db.seats.put(("co", "nikos"), Seat { since: on_day(1) })
   run(edit db)
   expect invited(db) == [("ivy@example.com", on_day(0))] and db.is_adviser("co", "nikos")
+}
+
+test "someone who joined in Greek capitals before signs in as they did, and sees an invitation" {
+  joined_as = "ΝΊΚΟΣ.ΠΑΠΆΣ@example.com"
+  nikos = Account { joined_as, person: Person { name: "Nikos", email: spellings_of_nikos[1] } }
+  play_after(
+    () => save([nikos]),
+    () => {
+      team = tidewater()
+      team.invite_at(each(spellings_of_nikos))
+      reply = anonymous().post_call(Server.account.sign_in(joined_as, "a-password"))
+      as_user("nikos").with_login(reply).send(Server.invitations.accept(team.id))
+      expect_taken(spellings_of_nikos[2])
+    },
+  )
 }
