@@ -1,8 +1,8 @@
 #!/usr/bin/env python3
 """Starts the built server with no data, publishes three years of updates and then
 the largest that's allowed, renames and joins whole updates of prospects, invites the
-longest addresses and sends their invitations again, and reads them back after the
-server is killed."""
+longest addresses and sends their invitations again, and after the server is killed,
+signs in by another spelling and reads them back."""
 import json
 import os
 import re
@@ -134,6 +134,42 @@ def read_back_joins(company):
     assert offers == {f"b{number:03}": [longest_name("C", number)] for number in range(200)}
 
 
+def join_the_most_under_earlier_names(company):
+    # Each A is renamed B. Each C comes up as a new name, and is then joined to a B that's called A.
+    for letter, former in [("A", None), ("B", "A"), ("C", None), ("A", "C")]:
+        for number in range(200):
+            formerly = former and longest_name(former, number)
+            write(company, longest_name(letter, number), "🎉" * 240, formerly)
+        publish(company)
+    for number in range(200):
+        write(company, f"Ä{number:03}" + "𐐀" * 75, "This may be a slip.")
+
+
+def read_back_earlier_names(company):
+    lines = call("updates/one", company_id=company, number=4)["lines"]
+    assert [[(it["name"], it["last"]["update"]) for it in line["joined"]] for line in lines] == [
+        [(longest_name("C", number), 3), (longest_name("B", number), 2)] for number in range(200)
+    ]
+    offers = call("drafts/desk", company_id=company)["offers"]
+    assert list(offers.values()) == [[longest_name("A", number)] for number in range(200)]
+
+
+def sign_in_by_other_spellings():
+    password = "a-long-password"
+    call("account/sign_in", email="FAY@ｅxample.com", password=password)
+    for email in ["Σ" * 32 + LONGEST_ADDRESS[32:], "a@" + "\ufdfa" * 250, "a@" + "\ufdfa" * 300_000]:
+        for export, rest in [
+            ("account/sign_in", {"password": password}),
+            ("account/join", {"name": "Di", "password": password, "code": "k7qm-2x9d-ht4b"}),
+        ]:
+            try:
+                call(export, email=email, **rest)
+                raise AssertionError("a stranger was let in")
+            except Refused as refusal:
+                assert re.search("don't match|code is wrong|valid email", str(refusal)), refusal
+        call("reset/send_link", email=email)
+
+
 def expect_no_invitation(company, email, reason):
     try:
         call("invitations/send", company_id=company, email=email)
@@ -206,14 +242,18 @@ try:
     publish_the_largest(tidewater)
     ebb = call("companies/start", name="Ebb")
     rename_and_join_the_most(ebb)
+    flow = call("companies/start", name="Flow")
+    join_the_most_under_earlier_names(flow)
     invite_the_longest(tidewater)
     sent_again = send_the_most_again(ebb)
     server.kill()
     server.wait()
     server = start()
     wait_until_serving()
+    sign_in_by_other_spellings()
     read_back(tidewater)
     read_back_joins(ebb)
+    read_back_earlier_names(flow)
     read_back_invitations(ebb, sent_again)
     expect_no_invitation(tidewater, LONGEST_ADDRESS, "again in 30 days")
 finally:
