@@ -66,6 +66,16 @@ button, th, .badge { overflow-wrap: normal }
 .lines { margin: 0; padding: 0; list-style: none }
 .lines > li { margin: 0; padding-block: 0.9rem; border-top: 1px solid var(--border) }
 
+/* What Stet says of a correction that was kept and hasn't been saved. */
+:not(ul).draft:has(button) {
+  display: grid;
+  gap: 0.5rem;
+  justify-items: start;
+  padding: 0.75rem 1rem;
+  border-radius: var(--radius);
+  background: var(--warm-paper);
+}
+
 .short-form { max-width: 30rem }
 
 /* One labeled field, with its button beside it. */
