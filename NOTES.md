@@ -1,7 +1,7 @@
 # Notes
 
 ## Open questions
-- **Does sending an invitation again count toward the limits on invitations?** The ticket doesn't say. We assume that it counts toward both, as a new one does, since otherwise the button could flood an address with mail. So a founder can nudge someone twice in the 30 days after inviting them, and a third press is refused with the days left to wait.
+There are none.
 
 ## Rules that must always hold
 Who may see and do what:
@@ -12,6 +12,7 @@ Who may see and do what:
 - An invitation is seen and accepted only by someone who has confirmed the address that it was sent to.
 - Inviting a stranger never tells a founder whether they have an account.
 - No founder invites one address more than three times in 30 days, whatever they do in between. Sending an invitation again is one of those times.
+- Sending an invitation again counts toward both limits on invitations, as a new one does.
 - Sending again never makes an invitation, or brings back one that was answered or withdrawn.
 - Nobody can make a second account for one address, however it's spelled.
 - A person keeps the address that they confirmed when they joined.
@@ -53,7 +54,7 @@ The story:
 - If the draft or the pins change while the founder is reviewing, publishing is refused, and they review again.
 - While a founder is editing a line, they can't edit another or publish from that screen. The review warns of a new line that they've typed but not added.
 - A correction that hasn't been saved is kept in that browser, and its editor opens again when the founder comes back to the draft. If its line has gone, the draft's screen lists it as unsaved. Signing out erases it, with a notice. A mark that's pressed while the line is being saved isn't taken, and a notice says so.
-- Adding a line moves the cursor to Prospect at once. "Write" that's pressed during the save takes effect once the line is added. What's typed meanwhile goes in the last field that was chosen, and anything for another field is quoted in a notice. A refused line stays as it was written, and notices then give all that was typed or chosen after it. The refusal waits for the founder to pause for a second and a half, if they're typing.
+- Adding a line moves the cursor to Prospect at once. "Write" that's pressed during the save takes effect once the line is added. What's typed meanwhile goes in the last field that was chosen, and anything for another field is quoted in a notice. A refused line stays as it was written, and notices then quote what was typed after it and name the prospect of any "Write". If the founder has gone on typing or pressing, the refusal waits until they pause for a second and a half.
 - Undo puts a removed line back at the end of the draft.
 - The chart draws every prospect, has twelve updates at a time, and always groups prospects by where they stand today, even beside an older update.
 - Every address that can join can be invited, before or after it joins, and nothing else can.

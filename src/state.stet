@@ -96,7 +96,7 @@ pub type State {
   // By company and adviser, so that nobody can have two.
   pub pins: store.Table<(Text, Text), Pin> = store.Table(),
 
-  // How many starts have converted the saved addresses. A rule keeps any call from changing it.
+  // How many starts have converted the saved addresses. A rule keeps users from changing it.
   pub respellings: Int = 0,
 }
 
