@@ -1,8 +1,10 @@
 // Joining decides what an address is, so these tests compare inviting with that.
 import tasks
 import test_tabs { css, open_tab }
-import server/scenarios { Checkpoint, TestClient, anonymous, as_user, checkpoint, wait }
-import ./account { joined_at }
+import server/scenarios { TestClient, anonymous, checkpoint, wait }
+import ./account {
+  expect_taken, join_by_form, joined_at, joining, reset_password, sign_in_by_form, signed_in_as,
+}
 import ./companies
 import ./helpers { Team, tidewater }
 import ./invitations
@@ -30,32 +32,21 @@ const domains: List<Text> = [
   "☃.example", "℀.example", "1.2.3.4", "[1.2.3.4]", "localhost", "example.com.", "",
 ]
 
-// Returns none if the server won't let that address join.
-fn join_if_allowed(email: Str) -> TestClient? {
-  since = checkpoint()
-  anonymous().send(Server.account.join("Di", email, "a-password", none)) catch _ { return none }
-  joining = Server.account.join("Di", email, "a-password", code_mailed(since))
-  as_user("di").with_login(anonymous().post_call(joining))
-}
-
-fn code_mailed(since: Checkpoint) -> Text {
-  wait(5s)
-  mails = since.outgoing_calls("MAIL").filter(it => it.header("subject") == "Your code to join")
-  expect mails.size == 1
-  copy mails[0].body.lines()[0]
-}
-
 fn expect_invitable_if_it_can_join(team: Team, email: Str, joins_first: Bool) {
-  var guest = if joins_first { join_if_allowed(email) } else { none }
+  var guest = if joins_first { try_joining(email) } else { none }
   (since, is_invited) = (checkpoint(), is_sent(team, email))
   wait(5s)
   expect since.outgoing_calls("MAIL").size == if is_invited { 1 } else { 0 }
-  if not joins_first { guest = join_if_allowed(email) }
+  if not joins_first { guest = try_joining(email) }
   expect is_invited == (guest is not none)
 
   adviser = guest else return
   expect adviser.send(Server.invitations.received()).map(it => it.company) == ["Tidewater"]
   adviser.send(Server.invitations.accept(team.id))
+}
+
+fn try_joining(email: Str) -> TestClient? {
+  some(joined_at(email)) catch _ { none }
 }
 
 fn is_sent(team: Team, email: Str) -> Bool {
@@ -92,7 +83,7 @@ test "a saved address is read as itself" (text: Text) {
 // Whether someone who joined with one spelling sees an invitation to the other.
 fn is_seen(joined_as: Str, invited_as: Str) -> Bool {
   team = tidewater()
-  guest = join_if_allowed(joined_as) else panic("that can join")
+  guest = joined_at(joined_as)
   team.invite_at(invited_as)
   is_listed = not guest.send(Server.invitations.received()).is_empty()
   expect (guest.post_call(Server.invitations.accept(team.id)).status() == 200) == is_listed
@@ -146,20 +137,12 @@ test "what the page takes for inviting, it takes for joining and signing in" wit
     fay.click("Invite")
     expect fay.count(css(".invited")) == 1
 
-    (guest, since) = (open_tab("/", browser: "laptop"), checkpoint())
-    guest.click("Create an account")
-    guest.type("Email", email)
-    guest.type("Name", "Di")
-    guest.type("Password", "a-password")
-    guest.click("Join")
-    guest.type("Code", code_mailed(since))
-    guest.click("Join")
+    guest = open_tab("/", browser: "laptop")
+    join_by_form(guest, "Di", email)
     expect guest.is_visible("Accept Tidewater")
 
     phone = open_tab("/", browser: "phone")
-    phone.type("Email", email)
-    phone.type("Password", "a-password")
-    phone.click("Sign in")
+    sign_in_by_form(phone, email)
     phone.click("Accept Tidewater")
     expect phone.is_visible("You advise fay")
   })
@@ -195,50 +178,23 @@ test "the page invites the domain that was typed, though a browser would respell
 
 // ## One account for an address
 
-// The name of whoever these details sign in.
-pub fn signed_in_as(email: Str, password: Str = "a-password") -> Text? {
-  reply = anonymous().post_call(Server.account.sign_in(email, password))
-  if reply.status() != 200 { return none }
-  as_user("di").with_login(reply).send(Server.account.my_name())
-}
-
-// Asks for a link with this spelling, and uses it.
-pub fn reset_password(email: Str, password: Str) {
-  since = checkpoint()
-  anonymous().send(Server.reset.send_link(email))
-  wait(20s)
-  mails = since.outgoing_calls("MAIL")
-  expect mails.size == 1
-  code = mails[0].body.lines()[0].cut('#').1 else panic("the mail begins with a link")
-  anonymous().send(Server.reset.set_password(code, password))
-}
-
-pub fn expect_taken(email: Str) {
-  since = checkpoint()
-  anonymous().send(Server.account.join("Di", email, "a-password", none))
-  joining = Server.account.join("Di", email, "a-password", code_mailed(since))
-  expect anonymous().send(joining) fails e and e.message.contains("already has an account")
-}
-
 test "a domain's accented and xn-- forms are one account, whichever joined" with test_tabs {
   spellings: List<Text> = ["zoë@bücher.example", "zoë@xn--bcher-kva.example"]
   first = each(0, 1)
   (joined_as, other) = (spellings[first], spellings[1 - first])
   play(() => {
     team = tidewater()
-    zoe = join_if_allowed(joined_as) else panic("that can join")
+    zoe = joined_at(joined_as)
     team.invite_at(joined_as)
     zoe.send(Server.invitations.accept(team.id))
     tab = open_tab("/", browser: "phone")
-    tab.type("Email", other)
-    tab.type("Password", "a-password")
-    tab.click("Sign in")
+    sign_in_by_form(tab, other)
     expect tab.is_visible("Tidewater")
 
     reset_password(other, "another-password")
     expect signed_in_as(joined_as, "another-password") == "Di"
     expect_taken(other)
-    stranger = join_if_allowed("zoe@bücher.example") else panic("that's another address")
+    stranger = joined_at("zoe@bücher.example")
     expect stranger.send(Server.companies.mine()).is_empty()
     expect stranger.send(Server.invitations.received()).is_empty()
   })
@@ -247,7 +203,7 @@ test "a domain's accented and xn-- forms are one account, whichever joined" with
 test "a Greek address in capitals has the one invitation to it in lower case" {
   play(() => {
     team = tidewater()
-    nikos = join_if_allowed("ΝΊΚΟΣ.ΠΑΠΆΣ@example.com") else panic("that can join")
+    nikos = joined_at("ΝΊΚΟΣ.ΠΑΠΆΣ@example.com")
     team.invite_at("νίκος.παπάς@example.com")
     expect nikos.send(Server.invitations.received()).size == 1
     expect team.invited().map(it => it.address) == ["νίκος.παπάς@example.com"]
@@ -288,7 +244,7 @@ test "any spelling signs in, resets the password, is refused a second account an
   joined_as = each(family)
   play(() => {
     team = tidewater()
-    guest = join_if_allowed(joined_as) else panic("that can join")
+    guest = joined_at(joined_as)
     for email in family {
       team.invite_at(email)
       expect guest.send(Server.invitations.received()).size == 1
@@ -309,7 +265,7 @@ test "any spelling signs in, resets the password, is refused a second account an
 test "an address's spellings share its limits on codes and on password links" {
   family = each(families)
   play(() => {
-    _ = join_if_allowed(family[0])
+    _ = joined_at(family[0])
     since = checkpoint()
     for email in family + family {
       anonymous().send(Server.account.join("Di", email, "a-password", none))
@@ -327,12 +283,7 @@ test "an address's spellings share its limits on codes and on password links" {
 test "when several spellings join at once, there's one account" {
   family = each(families)
   play(() => {
-    joinings = family.map(email => {
-      since = checkpoint()
-      anonymous().send(Server.account.join("Di", email, "a-password", none))
-      Server.account.join("Di", email, "a-password", code_mailed(since))
-    })
-
+    joinings = family.map(email => joining("Di", email))
     replies = simulate(only: [], () => tasks.map_index(3, i => anonymous().post_call(joinings[i])))
     expect replies.count(reply => reply.status() == 200) == 1
     expect replies.count(reply => reply.contains("already has an account")) == 2

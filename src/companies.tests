@@ -9,7 +9,7 @@ with scenarios
 test "someone joins and starts a company, which only they see" with test_tabs {
   play(() => {
     tab = open_tab("/")
-    join_by_form(tab, "fay")
+    join_by_form(tab, "fay", "fay@example.com", mailbox: "fay@example.com")
     tab.type("Company name", " ")
     tab.click("Start a company")
     expect tab.is_visible("Enter a name of up to 80 characters.")

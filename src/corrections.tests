@@ -159,7 +159,7 @@ test "signing out says that a correction wasn't kept, and leaves none on the dev
     tab.click("Your menu")
     tab.click("Sign out")
     expect becomes_true(5s, () => tab.screen().contains("may not have been saved"))
-    sign_in_by_form(tab, "fay", "a-password")
+    sign_in_by_form(tab, "fay@example.com")
     tab.visit("/c/{team.id}/draft")
     expect tab.is_enabled("Review and publish") and tab.stored_keys(:unsent).is_empty()
   })

@@ -4,7 +4,7 @@ import calls { Edit, Seen }
 import json
 import server/scenarios { Reply, TestClient }
 import server/two_worlds
-import ./account { joined, mailed_code }
+import ./account { joined, joining }
 import ./advisers { Invited }
 import ./companies
 import ./drafts { Contents }
@@ -171,11 +171,9 @@ test "a founder can't tell whether someone they invite has an account" {
   two_worlds.run(
     play,
     worlds => {
-      (team, sam, since) = (tidewater(), scenarios.anonymous(), scenarios.checkpoint())
-      sam.send(Server.account.join("Sam", "sam@example.com", "a-password", none))
-      joining =
-        Server.account.join("Sam", "sam@example.com", "a-password", mailed_code("sam", since))
-      _ = worlds.secretly(owner: sam, outsiders: [team.founder], () => sam.post_call(joining))
+      (team, sam) = (tidewater(), scenarios.anonymous())
+      with_code = joining("Sam", "sam@example.com", mailbox: "sam@example.com")
+      _ = worlds.secretly(owner: sam, outsiders: [team.founder], () => sam.post_call(with_code))
       _ = sam.post_call(Server.account.sign_in("sam@example.com", "a-password"))
       for _ in 0..4 {
         for _ in 0..2 {

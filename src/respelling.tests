@@ -2,10 +2,9 @@
 import server/backend { fake_user }
 import server/members
 import server/saved_state
-import server/scenarios { anonymous, as_user }
-import ./addresses { expect_taken, reset_password, signed_in_as }
+import server/scenarios
+import ./account { expect_taken, reset_password, signed_in_as, signed_in_at }
 import ./advisers
-import ./account
 import ./helpers { tidewater }
 import ./invitations
 import ./main { play_after }
@@ -128,8 +127,7 @@ test "someone who joined in Greek capitals before signs in as they did, and sees
     () => {
       team = tidewater()
       team.invite_at(each(spellings_of_nikos))
-      reply = anonymous().post_call(Server.account.sign_in(joined_as, "a-password"))
-      as_user("nikos").with_login(reply).send(Server.invitations.accept(team.id))
+      signed_in_at(joined_as).send(Server.invitations.accept(team.id))
       expect_taken(spellings_of_nikos[2])
     },
   )

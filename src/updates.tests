@@ -91,7 +91,7 @@ test "a mailed link shows a visitor only the welcome, and the update once they s
     team.publish_three()
     tab = open_tab("/c/{team.id}/updates/2")
     expect tab.is_visible("Whatever Happened to Them") and not tab.screen().contains("Tidewater")
-    sign_in_by_form(tab, "ada", "a-password")
+    sign_in_by_form(tab, "ada@example.com")
     expect tab.is_visible("Update 2")
     tab.click("Your menu")
     tab.click("Sign out")
