@@ -6,7 +6,7 @@ import server/two_worlds
 import ./account { joined }
 import ./advisers
 import ./companies
-import ./helpers { Team, tidewater }
+import ./helpers { Team, founded, tidewater }
 import ./pins
 import ./publishing
 import ./shown { Wording }
@@ -61,11 +61,11 @@ const only_for_founders = """
 fn set_up_company(name: Str) -> Customer {
   (owner, signed_out) = (joined(name), joined("old-{name}"))
   expect signed_out.post("/_calls/sign_out", "").status() == 204
-  team = Team { id: owner.send(Server.companies.start("{name} Ltd")), founder: owner }
+  team = founded("{name} Ltd", owner)
   leaver = team.add_adviser("left-{name}")
   removal = Server.advisers.remove(team.id, team.id_of("left-{name}"))
   team.invite("gone-{name}")
-  owner.send(Server.invitations.withdraw(team.id, "gone-{name}@example.com"))
+  team.withdraw("gone-{name}")
   invitee = joined("new-{name}")
   team.invite("new-{name}")
   team.send_again("new-{name}")

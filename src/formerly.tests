@@ -5,7 +5,7 @@ import server/scenarios
 import ../share/words { Name }
 import ./companies
 import ./drafts
-import ./helpers { Team, tidewater }
+import ./helpers { Team, founded, tidewater }
 import ./main { play }
 import ./prospects
 import ./shown { Wording }
@@ -34,7 +34,7 @@ test "a former name has to be published, and can't have shared an update with th
     team.write("Nobody", :warmer)
     expect refusal(team, "Vantage", "Nobody") == "formerly: No published prospect has that name."
 
-    other = Team { ..team, id: team.founder.send(Server.companies.start("Ebb")) }
+    other = founded("Ebb", team.founder)
     other.publish([("Alder", :warmer), ("Cedar", :warmer)])
     other.write_formerly("Beech", "Alder")
     other.publish([])
@@ -148,7 +148,7 @@ test "only the founder gives a former name, and it means nothing to another comp
     ada = team.split_vantage()
     expect Team { ..team, founder: ada }.write_formerly("Vantage", "Vantage Pharma") fails e
       and e.kind is :forbidden
-    other = Team { id: ada.send(Server.companies.start("Ebb")), founder: ada }
+    other = founded("Ebb", ada)
     expect refusal(other, "Fir", "Birch") == "formerly: No published prospect has that name."
 
     other.publish([("Vantage Pharma", :warmer)])

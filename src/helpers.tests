@@ -14,17 +14,24 @@ import ./shown { Wording }
 
 pub data Team { id: Text, founder: TestClient }
 
-// Fay's company, which has no advisers and no updates.
-pub fn tidewater() -> Team {
-  founder = joined("fay")
-  Team { id: founder.send(Server.companies.start("Tidewater")), founder }
+// A company that has no advisers and no updates.
+pub fn founded(name: Str, founder: TestClient) -> Team {
+  Team { id: founder.send(Server.companies.start(Name(name))), founder }
 }
+
+pub fn tidewater() -> Team { founded("Tidewater", joined("fay")) }
 
 pub fn Team.invite(self, name: Str) { @invite_at("{name}@example.com") }
 
 pub fn Team.invite_at(self, email: Str) { @founder.send(Server.invitations.send(@id, email)) }
 
 pub fn Team.invited(self) -> List<Invited> { @founder.send(Server.advisers.roster(@id)).invited }
+
+pub fn Team.withdrawing(self, name: Str) -> ExportCall<()> {
+  Server.invitations.withdraw(@id, "{name}@example.com")
+}
+
+pub fn Team.withdraw(self, name: Str) { @founder.send(@withdrawing(name)) }
 
 // The call that "Send again" makes, from the row as it is now.
 pub fn Team.sending_again(self, name: Str) -> ExportCall<()> {

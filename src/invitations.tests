@@ -3,7 +3,7 @@ import server/scenarios { checkpoint, day, kill, start, wait }
 import ./account { joined, joined_at, signed_in }
 import ./advisers
 import ./companies
-import ./helpers { Team, mails_to, tidewater }
+import ./helpers { Team, founded, mails_to, tidewater }
 import ./main { play }
 import ./rules
 import ./updates
@@ -86,12 +86,11 @@ test "whoever comes second to an invitation is told that it has gone" {
   play(() => {
     (team, ivy) = (tidewater(), joined("ivy"))
     team.invite("ivy")
-    team.founder.send(Server.invitations.withdraw(team.id, "ivy@example.com"))
+    team.withdraw("ivy")
     expect ivy.send(Server.invitations.accept(team.id)) fails e and e.message.contains("withdrawn")
 
     _ = team.add_adviser("ada")
-    expect team.founder.send(Server.invitations.withdraw(team.id, "ada@example.com")) fails e
-      and e.message.contains("already been answered")
+    expect team.withdraw("ada") fails e and e.message.contains("already been answered")
   })
 }
 
@@ -127,7 +126,7 @@ fn expect_told_to_wait(team: Team, name: Str, time: Str) {
 
 fn invite_and_withdraw(team: Team, name: Str) {
   team.invite(name)
-  team.founder.send(Server.invitations.withdraw(team.id, "{name}@example.com"))
+  team.withdraw(name)
 }
 
 test "someone who declines three times gets no fourth invitation, even after a restart" {
@@ -151,12 +150,12 @@ test "someone who declines three times gets no fourth invitation, even after a r
 test "withdrawn invitations count in all of their founder's companies, and for nobody else" {
   play(() => {
     (team, gus) = (tidewater(), joined("gus"))
-    second = Team { ..team, id: team.founder.send(Server.companies.start("Ebb")) }
+    second = founded("Ebb", team.founder)
     for _ in 0..3 { invite_and_withdraw(team, "sam") }
     expect_told_to_wait(team, "sam", "30 days")
     expect_told_to_wait(second, "sam", "30 days")
     team.invite("ben")
-    Team { id: gus.send(Server.companies.start("Gusts")), founder: gus }.invite("sam")
+    founded("Gusts", gus).invite("sam")
   })
 }
 
@@ -200,7 +199,7 @@ test "trying again while an invitation waits doesn't count" {
         expect team.invite("ada") fails e and e.message == "You've already invited them."
       }
 
-      team.founder.send(Server.invitations.withdraw(team.id, "ada@example.com"))
+      team.withdraw("ada")
     }
 
     expect_told_to_wait(team, "ada", "30 days")
@@ -245,7 +244,7 @@ test "an invitation counts once, even if the server crashes or its disk fails" {
     inviting = Server.invitations.send(team.id, "sam@example.com")
     _ = simulate(() => same_call.post_call(inviting))
     same_call.send(inviting)
-    team.founder.send(Server.invitations.withdraw(team.id, "sam@example.com"))
+    team.withdraw("sam")
     for _ in 0..2 { invite_and_withdraw(team, "sam") }
     expect_told_to_wait(team, "sam", "30 days")
   })
@@ -261,7 +260,7 @@ test "an adviser sees no addresses, and can't invite or remove anyone" {
     expect roster.advisers.all(it => it.email is none) and roster.invited.is_empty()
     for call in [
       Server.invitations.send(team.id, "sam@example.com"),
-      Server.invitations.withdraw(team.id, "ivy@example.com"),
+      team.withdrawing("ivy"),
       Server.advisers.remove(team.id, team.id_of("ben")),
     ] {
       expect ada.send(call) fails e and e.message == "That's only for the company's founder."

@@ -1,7 +1,8 @@
 // Takes generated steps through the exports, and compares each invitation's fate with a plain list
 // of all that were ever sent.
 import calls { Seen }
-import server/backend { fake_user }
+import error
+import server/backend { Tx, User, fake_user }
 import server/saved_state
 import ./advisers { Invited }
 import ./invitations
@@ -53,42 +54,15 @@ fn days_until_allowed(mailed: [Mailed], founder: Str, guest: Guest, now: Moment)
   days
 }
 
-// Returns the refusal's message, or "" if it was sent.
-fn invite(edit db: State, attempt: Attempt, now: Moment) -> Text {
-  Attempt { firm, guest, .. } = attempt
-  email = if attempt.is_respelled { guest.respelled } else { guest.saved }
+// Makes the call as the firm's founder. Returns the refusal's message, or "" if it was accepted.
+fn reply_to(
+  edit db: State,
+  firm: Firm,
+  now: Moment,
+  call: fn(User, edit State, edit Tx) fails calls.CallError | error.Error,
+) -> Text {
   var after = copy db, tx = saved_state.fake_tx(firm.founder, now)
-  invitations.send(
-    fake_user(firm.founder),
-    now,
-    edit after,
-    edit tx,
-    firm.name,
-    email,
-  ) catch calls.CallError(e) {
-    return e.message
-  }
-
-  db = after
-  ""
-}
-
-// Returns the same, for a press on a row that has this date.
-fn press_on(edit db: State, attempt: Attempt, sent_at: Moment, now: Moment) -> Text {
-  Attempt { firm, guest, .. } = attempt
-  (founder, seen) = (fake_user(firm.founder), Seen.of(Invited { address: guest.saved, sent_at }))
-  var after = copy db, tx = saved_state.fake_tx(firm.founder, now)
-  invitations.send_again(
-    founder,
-    now,
-    edit after,
-    edit tx,
-    firm.name,
-    seen,
-  ) catch calls.CallError(e) {
-    return e.message
-  }
-
+  call(fake_user(firm.founder), edit after, edit tx) catch calls.CallError(e) { return e.message }
   db = after
   ""
 }
@@ -136,7 +110,11 @@ test "a founder can invite an address three times in any 30 days, new or again, 
     drawn_before = copy (waiting.get((firm, guest)) else Moment.epoch() - 1ms)
     now += attempt.pause.length
     days = days_until_allowed(mailed, firm.founder, guest, now)
-    refusal = invite(edit db, attempt, now)
+    email = if attempt.is_respelled { guest.respelled } else { guest.saved }
+    refusal = reply_to(edit db, firm, now, (founder, after, tx) => {
+      invitations.send(founder, now, edit after, edit tx, firm.name, email)
+    })
+
     if waiting.has((firm, guest)) {
       expect refusal == "You've already invited them."
     } else if days > 0 {
@@ -152,7 +130,11 @@ test "a founder can invite an address three times in any 30 days, new or again, 
       shown = if press.is_behind { drawn_before } else { last_sent else drawn_before }
       now += press.pause.length
       days_left = days_until_allowed(mailed, firm.founder, guest, now)
-      reply = press_on(edit db, attempt, shown, now)
+      seen = Seen.of(Invited { address: guest.saved, sent_at: shown })
+      reply = reply_to(edit db, firm, now, (founder, after, tx) => {
+        invitations.send_again(founder, now, edit after, edit tx, firm.name, seen)
+      })
+
       if last_sent is none {
         expect reply == "That invitation has already been answered or withdrawn."
       } else if last_sent != shown {

@@ -106,7 +106,7 @@ test "nobody outside a company can tell that it has a new update or pin" {
 
       for outsider in outsiders {
         _ = outsider.post_call(review)
-        _ = outsider.post_call(Server.invitations.withdraw(team.id, "ivy@example.com"))
+        _ = outsider.post_call(team.withdrawing("ivy"))
         _ = outsider.post_call(Server.pins.take_back(team.id, "acme"))
       }
     },
@@ -128,7 +128,7 @@ test "an adviser can't tell who has been invited" {
     _ = ada.post_call(inviting)
     guess_at_invitation(team, ada)
     _ = ada.post_call(team.review())
-    _ = ada.post_call(Server.invitations.withdraw(team.id, "ivy@example.com"))
+    _ = ada.post_call(team.withdrawing("ivy"))
   })
 }
 
@@ -161,7 +161,7 @@ test "a stranger can't tell that a company exists" {
     for outsider in outsiders {
       guess_at_draft(team, outsider)
       guess_at_invitation(team, outsider)
-      _ = outsider.post_call(Server.invitations.withdraw(team.id, "ivy@example.com"))
+      _ = outsider.post_call(team.withdrawing("ivy"))
     }
   })
 }
@@ -181,7 +181,7 @@ test "a founder can't tell whether someone they invite has an account" {
         }
 
         _ = team.founder.post_call(Server.advisers.roster(team.id))
-        _ = team.founder.post_call(Server.invitations.withdraw(team.id, "sam@example.com"))
+        _ = team.founder.post_call(team.withdrawing("sam"))
       }
     },
     // There Fay would be handed Sam's own code and password.

@@ -1,7 +1,7 @@
 import tasks
 import server/scenarios { kill, start }
 import ./companies
-import ./helpers { Team, tidewater }
+import ./helpers { Team, founded, tidewater }
 import ./main { play }
 import ./shown { Wording }
 import ./updates
@@ -41,7 +41,7 @@ test "publishing is refused until every pinned prospect is mentioned, and then f
 test "one company's pins neither hold up another's update nor go with it" {
   play(() => {
     team = tidewater()
-    other = Team { ..team, id: team.founder.send(Server.companies.start("Ebb")) }
+    other = founded("Ebb", team.founder)
     team.publish_three()
     team.add_adviser("ada").send(team.pin("acme"))
     other.publish([("Fir", :warmer)])

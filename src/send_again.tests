@@ -21,10 +21,6 @@ fn dates(team: Team) -> List<Text> {
   team.invited().map(it => "{it.address} {time.date(it.sent_at)}")
 }
 
-fn withdraw(team: Team, name: Str) {
-  team.founder.send(Server.invitations.withdraw(team.id, "{name}@example.com"))
-}
-
 test "the mail has the company's name as it is today, and typing the address is still refused" {
   play(() => {
     (team, since) = (tidewater(), checkpoint())
@@ -47,7 +43,7 @@ test "an invitation that was answered or withdrawn isn't sent again, or brought 
     presses = names.map(name => team.sending_again(name))
     ada.send(Server.invitations.accept(team.id))
     bo.send(Server.invitations.decline(team.id))
-    withdraw(team, "cy")
+    team.withdraw("cy")
     wait(1m)
 
     since = checkpoint()
@@ -69,7 +65,7 @@ test "a row that's behind sends nothing, if it was sent again or its address was
     if each(true, false) {
       team.send_again("ada")
     } else {
-      withdraw(team, "ada")
+      team.withdraw("ada")
       team.invite("ada")
     }
 
@@ -125,7 +121,7 @@ test "sending again is one of the three invitations to an address in 30 days" {
       "You've invited them 3 times in the last 30 days. You can invite them again in 27 days."
     expect team.send_again("ada") fails e and e.message == refusal and e.field is none
     expect dates(team) == ["ada@example.com 2027-03-03"]
-    withdraw(team, "ada")
+    team.withdraw("ada")
     expect team.invite("ada") fails e and e.message == refusal
     expect mails_to("ada", since) == 3
   })
@@ -171,7 +167,7 @@ test "a press that races an answer or a withdrawal leaves no invitation" {
     ending = each(
       (ada, Server.invitations.accept(team.id)),
       (ada, Server.invitations.decline(team.id)),
-      (team.founder, Server.invitations.withdraw(team.id, "ada@example.com")),
+      (team.founder, team.withdrawing("ada")),
     )
     racers = [(team.founder, team.sending_again("ada")), ending]
     replies = simulate(only: [], () => tasks.map_index(2, i => racers[i].0.post_call(racers[i].1)))

@@ -53,7 +53,7 @@ test "a screen that hasn't heard of an answer or a withdrawal is told of it, and
     fay.set_network(:offline)
     ada.send(Server.invitations.accept(team.id))
     bo.send(Server.invitations.decline(team.id))
-    team.founder.send(Server.invitations.withdraw(team.id, "cy@example.com"))
+    team.withdraw("cy")
 
     name = each("ada", "bo", "cy")
     expect fay.count(css(".invited")) == 3
