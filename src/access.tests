@@ -5,13 +5,11 @@ import server/scenarios
 import server/two_worlds
 import ./account { joined }
 import ./advisers
-import ./companies
 import ./helpers { Team, founded, tidewater }
 import ./pins
 import ./publishing
 import ./shown { Wording }
 import ./main { play }
-import ./invitations
 import ./drafts { Contents }
 
 with scenarios

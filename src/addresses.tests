@@ -132,7 +132,7 @@ test "what the page takes for inviting, it takes for joining and signing in" wit
   )
   play(() => {
     team = tidewater()
-    fay = team.founder.open_tab("/c/{team.id}/advisers")
+    fay = team.open_advisers()
     fay.type("Their email", email)
     fay.click("Invite")
     expect fay.count(css(".invited")) == 1
@@ -169,7 +169,7 @@ test "the page invites the domain that was typed, though a browser would respell
   play(() => {
     team = tidewater()
     di = joined_at("di@faß.example", "di@xn--fa-hia.example")
-    fay = team.founder.open_tab("/c/{team.id}/advisers")
+    fay = team.open_advisers()
     fay.type("Their email", "di@faß.example")
     fay.click("Invite")
     expect di.send(Server.invitations.received()).size == 1

@@ -10,7 +10,7 @@ test "a founder invites three people, of whom one accepts, one declines and one 
   play(() => {
     team = tidewater()
     (ada, ben) = (joined("ada").open_tab("/"), joined("ben").open_tab("/"))
-    fay = team.founder.open_tab("/c/{team.id}/advisers")
+    fay = team.open_advisers()
     for name in ["ada", "ben", "ivy"] {
       fay.type("Their email", "{name}@example.com")
       fay.click("Invite")
@@ -51,7 +51,7 @@ test "each waiting invitation shows the founder its date, in their time zone, as
 test "a fourth invitation is refused beside the address, which stays" {
   play(() => {
     team = tidewater()
-    fay = team.founder.open_tab("/c/{team.id}/advisers")
+    fay = team.open_advisers()
     for count in 1..=4 {
       fay.type("Their email", "ivy@example.com")
       fay.click("Invite")
@@ -69,7 +69,7 @@ test "an adviser who is removed loses the screen that they have open" {
   play(() => {
     team = tidewater()
     ada = team.add_adviser("ada").open_tab("/c/{team.id}/advisers")
-    fay = team.founder.open_tab("/c/{team.id}/advisers")
+    fay = team.open_advisers()
     expect fay.is_visible("Invite") and not ada.is_visible("Invite")
     fay.click("Remove ada")
     fay.click(css("dialog button", text: "Remove"))
@@ -93,7 +93,7 @@ test "on a phone, no row's address or date is cut off, however long the address 
     team = tidewater()
     _ = team.add_adviser(name)
     team.invite("ivy")
-    fay = team.founder.open_tab("/c/{team.id}/advisers")
+    fay = team.open_advisers()
     expect fay.texts(css(".adviser small")) == ["{name}@example.com · Since Mar 1, 2027"]
     for width in [390, 320] {
       fay.resize(width, 800)

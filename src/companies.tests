@@ -24,7 +24,7 @@ test "someone joins and starts a company, which only they see" with test_tabs {
 test "only the founder can rename the company" with test_tabs {
   play(() => {
     team = tidewater()
-    (ada, tab) = (team.add_adviser("ada"), team.founder.open_tab("/c/{team.id}/advisers"))
+    (ada, tab) = (team.add_adviser("ada"), team.open_advisers())
     tab.type("Company name", "Ebb")
     tab.click("Rename")
     expect ada.send(Server.companies.one(team.id)).name == "Ebb"

@@ -12,13 +12,15 @@ with scenarios, test_tabs
 
 const lost = ".draft input[value=lost]"
 
-// Birch and Cole are in update 1, and in the draft as warmer. This opens Birch's editor.
-fn editing_birch(team: Team) -> BrowserTab {
+// Birch and Cole are in update 1, and in the draft as warmer. This opens Birch's editor. If it's
+// renamed, that line is "Birch Ltd, formerly Birch".
+fn editing_birch(team: Team, is_renamed: Bool = false) -> BrowserTab {
   team.publish([("Birch", :warmer), ("Cole", :warmer)])
-  team.write("Birch", :warmer)
+  if is_renamed { team.write_formerly("Birch Ltd", "Birch") } else { team.write("Birch", :warmer) }
   team.write("Cole", :warmer)
-  tab = team.founder.open_tab("/c/{team.id}/draft")
-  tab.click("Edit Birch")
+  tab = team.founder.open_tab("/c/{team.id}")
+  tab.click("Draft")
+  tab.click(if is_renamed { "Edit Birch Ltd" } else { "Edit Birch" })
   tab
 }
 
@@ -54,22 +56,13 @@ test "there's no warning if nothing was changed, or if the change was canceled o
 
 type Correction = mark | news | name | cleared_formerly
 
-// The draft has "Birch Ltd, formerly Birch", and this corrects it.
-fn correcting(team: Team, correction: Correction) -> BrowserTab {
-  team.publish([("Birch", :warmer), ("Cole", :warmer)])
-  team.write_formerly("Birch Ltd", "Birch")
-  team.write("Cole", :warmer)
-  tab = team.founder.open_tab("/c/{team.id}")
-  tab.click("Draft")
-  tab.click("Edit Birch Ltd")
+fn make(tab: BrowserTab, correction: Correction) {
   match correction {
     :mark => tab.click(css(lost))
     :news => tab.type(css("#edited-line-news"), "They said no.")
     :name => tab.type(css("#edited-line-name"), "Birch Inc")
     :cleared_formerly => tab.type(css("#edited-line-formerly"), "")
   }
-
-  tab
 }
 
 fn corrected(was: Wording, correction: Correction) -> Wording {
@@ -106,7 +99,7 @@ fn come_back(team: Team, tab: BrowserTab, outing: Outing) -> BrowserTab {
     :reload => tab.reload()
     :closed_tab => {
       tab.close()
-      return team.founder.open_tab("/c/{team.id}/draft")
+      return team.open_draft()
     }
   }
 
@@ -118,7 +111,9 @@ test "any correction outlasts any way of leaving, and holds up publishing until 
   (correction, outing) = (each(Correction.all), each(Outing.all))
   play(() => {
     team = tidewater()
-    tab = come_back(team, correcting(team, correction), outing)
+    left = editing_birch(team, is_renamed: true)
+    make(left, correction)
+    tab = come_back(team, left, outing)
     expect tab.is_disabled("Review and publish")
     was = team.desk().contents.wordings[0]
     tab.click("Save")
@@ -134,7 +129,8 @@ test "the founder is told of any correction whose line another screen takes away
   (correction, ending, is_away) = (each(Correction.all), each(Ending.all), each(false, true))
   play(() => {
     team = tidewater()
-    tab = correcting(team, correction)
+    tab = editing_birch(team, is_renamed: true)
+    make(tab, correction)
     if is_away { tab.click("Cole") }
     was = team.desk().contents.wordings[0]
     renaming = Edit.of(was, Wording { ..was, name: "Beech" })
@@ -154,7 +150,8 @@ test "signing out says that a correction wasn't kept, and leaves none on the dev
   correction = each(Correction.all)
   play(() => {
     team = tidewater()
-    tab = correcting(team, correction)
+    tab = editing_birch(team, is_renamed: true)
+    make(tab, correction)
     expect becomes_true(5s, () => not tab.stored_keys(:unsent).is_empty())
     tab.click("Your menu")
     tab.click("Sign out")
@@ -168,7 +165,8 @@ test "signing out says that a correction wasn't kept, and leaves none on the dev
 test "a mark that's pressed too late to be saved with the rest is named in a notice" {
   play(() => {
     team = tidewater()
-    tab = correcting(team, :news)
+    tab = editing_birch(team, is_renamed: true)
+    make(tab, :news)
     tab.set_network(:late_reply(2s))
     tab.click("Save")
     tab.click(css(lost))

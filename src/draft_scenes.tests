@@ -1,16 +1,10 @@
 // The founder's screen, through the page.
 import test_tabs { BrowserTab, css, role }
 import server/scenarios { becomes_true, wait }
-import ./helpers { tidewater }
+import ./helpers { add_line, tidewater }
 import ./main { play }
 
 with scenarios, test_tabs
-
-fn finish_line(tab: BrowserTab, mark: Str, news: Str) {
-  tab.click(mark)
-  tab.type("What happened", news)
-  tab.click("Add to the draft")
-}
 
 fn draft_lines(tab: BrowserTab) -> List<Text> {
   tab.texts(css(".draft h3, .draft .word, .draft .news"))
@@ -21,8 +15,7 @@ test "a founder adds, corrects and removes a line, and undoes that" {
     team = tidewater()
     tab = team.founder.open_tab("/c/{team.id}")
     tab.click("Draft")
-    tab.type("Prospect", "Acne")
-    finish_line(tab, "Cooler", "No reply.")
+    add_line(tab, "Acne", "Cooler", "No reply.")
     expect draft_lines(tab) == ["Acne", "Cooler", "No reply."] and tab.value("Prospect") == ""
 
     tab.click("Edit Acne")
@@ -41,16 +34,15 @@ test "a mistake is explained, and what was typed stays" {
   play(() => {
     team = tidewater()
     team.write("Acme", :warmer)
-    tab = team.founder.open_tab("/c/{team.id}/draft")
+    tab = team.open_draft()
     tab.type("Prospect", "Birch")
     tab.type("What happened", "No mark is chosen.")
     tab.click("Add to the draft")
     expect tab.count(css(".marks .field-error")) == 1
-    finish_line(tab, "Won", "x".repeat(241))
+    add_line(tab, mark: "Won", news: "x".repeat(241))
     expect tab.is_visible("Say what happened, in up to 240 characters.")
 
-    tab.type("Prospect", "acme")
-    finish_line(tab, "Won", "Signed.")
+    add_line(tab, "acme", "Won", "Signed.")
     expect tab.is_visible("The draft already has a line about them. Edit that one.")
     expect tab.value("What happened") == "Signed." and team.desk().lines.size == 1
   })
@@ -61,7 +53,7 @@ test "the founder is reminded of each open prospect until the draft mentions it"
     team = tidewater()
     team.publish_three()
     team.add_adviser("ada").send(team.pin("birch", "Any word?"))
-    tab = team.founder.open_tab("/c/{team.id}/draft")
+    tab = team.open_draft()
     expect tab.texts(css("aside h2, aside strong, aside .ask")) == [
       "Pinned", "Birch", "ada asked: Any word?", "About to vanish", "Dune",
       "In your last update", "Elm", "Already vanished", "Acme",
@@ -69,17 +61,17 @@ test "the founder is reminded of each open prospect until the draft mentions it"
 
     expect tab.texts(css("nav .badge")) == ["1 pinned"]
     tab.click("Write about Birch")
-    finish_line(tab, "Lost", "They built their own.")
+    add_line(tab, mark: "Lost", news: "They built their own.")
     tab.type("Prospect", "du")
     tab.click(css(".suggestion", text: "Dune"))
-    finish_line(tab, "Won", "Signed.")
+    add_line(tab, mark: "Won", news: "Signed.")
     expect tab.texts(css(".draft h3")) == ["Birch", "Dune"]
     expect tab.is_visible("Warmer in update 2: “Some news.”")
     expect tab.texts(css("aside strong")) == ["Elm", "Acme"]
 
     // Elm has been mentioned twice, and it's the later mention that's quoted.
     tab.click("Write about Elm")
-    finish_line(tab, "Won", "Signed.")
+    add_line(tab, mark: "Won", news: "Signed.")
     expect tab.is_visible("Warmer in update 3: “Some news.”")
   })
 }
@@ -87,10 +79,10 @@ test "the founder is reminded of each open prospect until the draft mentions it"
 test "a line is added once, whatever the network does" {
   play(() => {
     team = tidewater()
-    tab = team.founder.open_tab("/c/{team.id}/draft")
+    tab = team.open_draft()
     tab.type("Prospect", "Acme")
     tab.set_network(each(:lost_request(1), :lost_reply(1), :repeat(5s)))
-    finish_line(tab, "Warmer", "A good call.")
+    add_line(tab, mark: "Warmer", news: "A good call.")
     wait(45s)
     expect draft_lines(tab) == ["Acme", "Warmer", "A good call."] and tab.value("Prospect") == ""
   })
@@ -101,7 +93,7 @@ test "a correction isn't lost to the pencil of another line" {
     team = tidewater()
     team.write("Acme", :warmer)
     team.write("Birch", :warmer)
-    tab = team.founder.open_tab("/c/{team.id}/draft")
+    tab = team.open_draft()
     tab.click("Edit Acme")
     tab.type(css("#edited-line-news"), "They said no.")
     expect tab.is_disabled("Edit Birch")
@@ -128,7 +120,7 @@ test "no button but Cancel drops a correction, or publishes without it" (presses
     team.publish([("Cole", :warmer)])
     team.write("Acme", :warmer)
     team.write("Birch", :warmer)
-    tab = team.founder.open_tab("/c/{team.id}/draft")
+    tab = team.open_draft()
     tab.click("Edit Acme")
     tab.type(css("#edited-line-news"), "They said no.")
     for press in presses {
@@ -146,12 +138,12 @@ test "next week's line doesn't open in an editor that was left open last week" {
   play(() => {
     team = tidewater()
     team.write("Acme", :warmer)
-    tab = team.founder.open_tab("/c/{team.id}/draft")
+    tab = team.open_draft()
     tab.click("Edit Acme")
     team.publish([])
     wait(5s)
     tab.click("Write about Acme")
-    finish_line(tab, "Won", "Signed.")
+    add_line(tab, mark: "Won", news: "Signed.")
     expect draft_lines(tab) == ["Acme", "Won", "Signed."]
   })
 }
@@ -174,7 +166,7 @@ test "the review says who is about to vanish, and a lost reply doesn't publish t
     team.publish_three()
     team.write("Acme", :won)
     team.write("Fir", :warmer)
-    tab = team.founder.open_tab("/c/{team.id}/draft")
+    tab = team.open_draft()
     tab.click("Review and publish")
     expect tab.texts(css("dialog h3")) == ["Acme", "Fir"]
     expect tab.is_visible("50% of the good news comes from brand-new names (1 of 2 lines).")
@@ -192,7 +184,7 @@ test "a line that's being corrected isn't published as it was" {
   play(() => {
     team = tidewater()
     team.write("Acme", :warmer)
-    tab = team.founder.open_tab("/c/{team.id}/draft")
+    tab = team.open_draft()
     tab.click("Edit Acme")
     tab.click(css(".draft input[value=lost]"))
     expect tab.is_disabled("Review and publish")
@@ -208,15 +200,14 @@ test "the review says when a line has been typed but not added" {
   play(() => {
     team = tidewater()
     team.write("Acme", :warmer)
-    tab = team.founder.open_tab("/c/{team.id}/draft")
+    tab = team.open_draft()
     warning = "You've begun a line that you haven't added to the draft, so it isn't in this update."
     tab.type(each("Prospect", "What happened"), "Birch")
     tab.click("Review and publish")
     expect tab.is_visible(warning)
 
     tab.click("Back to the draft")
-    tab.type("Prospect", "Birch")
-    finish_line(tab, "Won", "Signed.")
+    add_line(tab, "Birch", "Won", "Signed.")
     tab.click("Review and publish")
     expect tab.texts(css("dialog h3")) == ["Acme", "Birch"] and not tab.is_visible(warning)
   })
@@ -228,7 +219,7 @@ test "a pin that arrives during the review holds the update up until it's answer
     ada = team.add_adviser("ada")
     team.publish_three()
     team.write("Elm", :won)
-    tab = team.founder.open_tab("/c/{team.id}/draft")
+    tab = team.open_draft()
     tab.click("Review and publish")
     ada.send(team.pin("acme"))
     tab.click("Publish update 4")
@@ -238,7 +229,7 @@ test "a pin that arrives during the review holds the update up until it's answer
     expect tab.is_visible("You can't publish until you say what happened to Acme.")
     expect tab.is_disabled("Review and publish")
     tab.click("Write about Acme")
-    finish_line(tab, "Lost", "Their champion left.")
+    add_line(tab, mark: "Lost", news: "Their champion left.")
     tab.click("Review and publish")
     tab.click("Publish update 4")
     expect tab.texts(css(".update h3")) == ["Elm", "Acme"]

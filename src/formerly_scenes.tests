@@ -3,7 +3,7 @@ import test_tabs { BrowserTab, css }
 import server/scenarios { kill, start, wait }
 import ../share/marks { Mark }
 import ../share/words { Name }
-import ./helpers { Team, tidewater }
+import ./helpers { Team, add_line, tidewater }
 import ./main { play }
 import ./drafts
 import ./pins
@@ -13,14 +13,6 @@ import ./shown { Wording }
 with scenarios, test_tabs
 
 const formerly = "Formerly (optional)"
-
-fn add_line(tab: BrowserTab, name: Str, former_name: Str, mark: Str = "Warmer") {
-  tab.type("Prospect", name)
-  tab.type(formerly, former_name)
-  tab.click(mark)
-  tab.type("What happened", "They signed.")
-  tab.click("Add to the draft")
-}
 
 fn draft_names(tab: BrowserTab) -> List<Text> { tab.texts(css(".draft h3, .draft .also")) }
 
@@ -34,8 +26,8 @@ test "a former name is suggested as names are, and refused beside its field" {
   play(() => {
     team = tidewater()
     _ = team.split_vantage()
-    tab = team.founder.open_tab("/c/{team.id}/draft")
-    add_line(tab, "Birch", "Vantage")
+    tab = team.open_draft()
+    add_line(tab, "Birch", formerly: "Vantage")
     expect tab.texts(css(".names > :last-child .field-error"))
       == ["Update 2 has a line about each of them, so they can't be joined."]
 
@@ -60,8 +52,8 @@ test "a former name is suggested as names are, and refused beside its field" {
 test "a former name that's left blank is none, and one alone is a line that's been begun" {
   play(() => {
     team = tidewater()
-    tab = team.founder.open_tab("/c/{team.id}/draft")
-    add_line(tab, "Acme", each("", "  "))
+    tab = team.open_draft()
+    add_line(tab, "Acme", formerly: each("", "  "))
     expect draft_names(tab) == ["Acme"]
     tab.type(formerly, "Birch")
     tab.click("Review and publish")
@@ -79,7 +71,7 @@ test "the review spells out each former name, and warns that it's for good" {
     team.write_formerly("Vantage", "Vantage Pharma")
     team.write_formerly("Birch Ltd", "Birch")
     team.write_formerly("COLE", "Cole")
-    tab = team.founder.open_tab("/c/{team.id}/draft")
+    tab = team.open_draft()
     tab.click("Review and publish")
     expect tab.texts(css(".name-changes p")) == [
       "Vantage Pharma and Vantage Inc will be joined as one prospect, called Vantage.",
@@ -107,9 +99,8 @@ test "a former name that's cleared answers no pin, and Undo brings one back with
   play(() => {
     team = tidewater()
     _ = team.split_vantage()
-    (first, second) =
-      (team.founder.open_tab("/c/{team.id}/draft"), team.founder.open_tab("/c/{team.id}/draft"))
-    add_line(first, "Vantage", "Vantage Pharma")
+    (first, second) = (team.open_draft(), team.open_draft())
+    add_line(first, "Vantage", formerly: "Vantage Pharma")
     first.click("Review and publish")
     wait(5s)
     edit_formerly(second, "Vantage", "")
@@ -135,7 +126,7 @@ test "a brand-new name offers the prospects that it resembles, and the offer can
     team.publish([("Vantage Pharma", :warmer), ("McDonald's", :warmer)])
     typed: List<Name> = ["vantage", "McDonald’s Corp", "Advantage", "???"]
     for name in typed { team.write(name, :warmer) }
-    tab = team.founder.open_tab("/c/{team.id}/draft")
+    tab = team.open_draft()
     expect tab.texts(css(".draft h3, .offers button"))
       == ["vantage", "Vantage Pharma?", "McDonald’s Corp", "McDonald's?", "Advantage", "???"]
 
@@ -156,7 +147,7 @@ test "only a brand-new name has an offer, and taking it can't make a second line
     team.write("Elm", :warmer)
     team.write_formerly("Elm Two", "Fir")
     team.write("Elms", :warmer)
-    tab = team.founder.open_tab("/c/{team.id}/draft")
+    tab = team.open_draft()
     expect tab.texts(css(".draft h3, .offers button")) == ["Elm", "Elm Two", "Elms", "Elm?"]
     tab.click("Change Elms to Elm")
     expect tab.screen().contains("The draft already has a line about them.")
@@ -171,7 +162,7 @@ test "a name in capitals or without its accents is offered its prospect, and is 
     team.publish(known.map(name => (name, Mark.warmer)))
     typed: List<Name> = ["YILDIZ HOLDING", "İŞ BANKASI", "Nestle", "ΠΑΠΑΣ", "Orsted"]
     for name in typed { team.write(name, :warmer) }
-    tab = team.founder.open_tab("/c/{team.id}/draft")
+    tab = team.open_draft()
     expect tab.texts(css(".draft h3, .offers button")) == [
       "YILDIZ HOLDING", "Yıldız Holding?", "İŞ BANKASI", "İş Bankası?", "Nestle", "Nestlé?",
       "ΠΑΠΑΣ", "Παπάς?", "Orsted",
@@ -209,8 +200,8 @@ test "a join shows nowhere until it's published, and then everywhere, for good" 
     })
 
     before = screens(tab, team.id)
-    fay = team.founder.open_tab("/c/{team.id}/draft")
-    add_line(fay, "Vantage", "vantage pharma", "Won")
+    fay = team.open_draft()
+    add_line(fay, "Vantage", "Won", formerly: "vantage pharma")
     expect screens(tab, team.id) == before
     fay.click("Review and publish")
     fay.click("Publish update 4")
@@ -313,8 +304,8 @@ test "a join under an earlier name names and quotes both prospects, for good" {
       birch_quote,
       "Halden Freight was last marked warmer in update 2: “They loved it.”",
     ]
-    fay = team.founder.open_tab("/c/{team.id}/draft")
-    add_line(fay, "HF", "Birch")
+    fay = team.open_draft()
+    add_line(fay, "HF", formerly: "Birch")
     expect fay.texts(css(".draft :is(.also, small)")) == ["formerly Birch"] + quotes
     fay.click("Review and publish")
     expect fay.texts(css("dialog :is(.also, .joined)")) == ["formerly Birch"] + quotes

@@ -1,5 +1,7 @@
-// What scenes use to set up a company, by the calls that the page would make.
+// What scenes use to set up a company, by the calls that the page would make, and to work its
+// forms.
 import calls { ExportCall, Seen }
+import test_tabs { BrowserTab }
 import server/scenarios { Checkpoint, TestClient, wait }
 import ../share/marks { Mark }
 import ../share/words { Name, News, Question }
@@ -112,4 +114,29 @@ pub fn Team.pin(
 // Each pin, as "adviser: prospect".
 pub fn Team.pinned(self) -> List<Text> {
   @desk().contents.asks.map(ask => "{ask.adviser}: {ask.prospect}")
+}
+
+// ## On the page
+
+pub fn Team.open_draft(self) -> BrowserTab { @founder.open_tab("/c/{@id}/draft") }
+
+pub fn Team.open_advisers(self) -> BrowserTab { @founder.open_tab("/c/{@id}/advisers") }
+
+// Fills in the form for a new line. A name that isn't given is left as the form has it.
+pub fn fill_in_line(tab: BrowserTab, name: Str?, mark: Str, news: Str, formerly: Str? = none) {
+  if name is some(typed) { tab.type("Prospect", typed) }
+  if formerly is some(typed) { tab.type("Formerly (optional)", typed) }
+  tab.click(mark)
+  tab.type("What happened", news)
+}
+
+pub fn add_line(
+  tab: BrowserTab,
+  name: Str? = none,
+  mark: Str = "Warmer",
+  news: Str = "They signed.",
+  formerly: Str? = none,
+) {
+  fill_in_line(tab, name, mark, news, formerly)
+  tab.click("Add to the draft")
 }

@@ -1,7 +1,7 @@
 // Beginning the next line while the last one is still being saved.
 import test_tabs { BrowserTab, css }
 import server/scenarios { wait }
-import ./helpers { Team, tidewater }
+import ./helpers { Team, fill_in_line, tidewater }
 import ./main { play }
 import ./shown { Wording }
 
@@ -12,10 +12,8 @@ const ivy = Wording { name: "Ivy", mark: :won, news: "They signed." }
 // Birch is in update 1. Fay has filled in a line about Ivy, on a slow connection.
 fn about_to_add_ivy(team: Team, round_trip: Duration) -> BrowserTab {
   team.publish([("Birch", :warmer)])
-  tab = team.founder.open_tab("/c/{team.id}/draft")
-  tab.type("Prospect", ivy.name)
-  tab.click("Won")
-  tab.type("What happened", ivy.news)
+  tab = team.open_draft()
+  fill_in_line(tab, ivy.name, "Won", ivy.news)
   tab.set_network(:late_reply(round_trip))
   tab
 }

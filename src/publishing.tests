@@ -1,6 +1,5 @@
 import tasks
 import server/scenarios { kill, start }
-import ./companies
 import ./helpers { Team, founded, tidewater }
 import ./main { play }
 import ./shown { Wording }

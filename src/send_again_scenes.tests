@@ -9,8 +9,6 @@ import ./main { play }
 
 with scenarios, test_tabs
 
-fn advisers_tab(team: Team) -> BrowserTab { team.founder.open_tab("/c/{team.id}/advisers") }
-
 fn rows(tab: BrowserTab) -> List<Text> { tab.texts(css(".invited strong, .invited .date")) }
 
 test "an invitation that's sent again has today's date, and is still the one invitation" {
@@ -18,7 +16,7 @@ test "an invitation that's sent again has today's date, and is still the one inv
     (team, since) = (tidewater(), checkpoint())
     for name in ["ada", "bo"] { team.invite(name) }
     wait(day * 7)
-    fay = advisers_tab(team)
+    fay = team.open_advisers()
     expect rows(fay)
       == ["ada@example.com", "Last sent Mar 1, 2027", "bo@example.com", "Last sent Mar 1, 2027"]
     fay.click("Send again to ada@example.com")
@@ -49,7 +47,7 @@ test "a screen that hasn't heard of an answer or a withdrawal is told of it, and
     (team, ada, bo) = (tidewater(), joined("ada"), joined("bo"))
     for name in ["ada", "bo", "cy"] { team.invite(name) }
     wait(1m)
-    (fay, since) = (advisers_tab(team), checkpoint())
+    (fay, since) = (team.open_advisers(), checkpoint())
     fay.set_network(:offline)
     ada.send(Server.invitations.accept(team.id))
     bo.send(Server.invitations.decline(team.id))
@@ -71,7 +69,7 @@ test "a screen that hasn't heard of a newer mail is told of it, and can then sen
     team = tidewater()
     team.invite("ada")
     wait(day)
-    (fay, since) = (advisers_tab(team), checkpoint())
+    (fay, since) = (team.open_advisers(), checkpoint())
     fay.set_network(:offline)
     team.send_again("ada")
     fay.click("Send again to ada@example.com")
@@ -89,7 +87,7 @@ test "a double click sends one mail, whatever the network does" {
     (team, since) = (tidewater(), checkpoint())
     team.invite("ada")
     wait(day)
-    fay = advisers_tab(team)
+    fay = team.open_advisers()
     fay.set_network(each(:ok, :lost_request(1), :lost_reply(1), :late_reply(2s), :repeat(5s)))
     fay.double_click("Send again to ada@example.com")
     expect becomes_true(45s, () => fay.is_visible("Sent again to ada@example.com."))
@@ -103,7 +101,7 @@ test "a press that would be a fourth invitation says how long to wait, and the d
     team.invite("ada")
     for _ in 0..2 { team.send_again("ada") }
     wait(day)
-    fay = advisers_tab(team)
+    fay = team.open_advisers()
     fay.click("Send again to ada@example.com")
     expect fay.is_visible(
       "You've invited them 3 times in the last 30 days. You can invite them again in 29 days."
@@ -118,7 +116,7 @@ test "the longest address fits a phone, with its date, both buttons and the news
     team = tidewater()
     address = "m".repeat(64) + "@" + ("w".repeat(60) + ".").repeat(3) + "museum"
     team.invite_at(address)
-    fay = advisers_tab(team)
+    fay = team.open_advisers()
     width = each(320, 390)
     fay.resize(width, 800)
     fay.click("Send again to {address}")
