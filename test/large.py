@@ -3,59 +3,19 @@
 the largest that's allowed, renames and joins whole updates of prospects, invites the
 longest addresses and sends their invitations again, and after the server is killed,
 signs in by another spelling and reads them back."""
-import json
-import os
 import re
-import subprocess
 import time
-import urllib.error
-import urllib.request
 
-URL = os.environ["URL"]
+from built_server import call, eventually, expect_refusal, log, serving
+
 WEEKS = 156
 LONGEST_ADDRESS = "é" * 32 + "@" + ("d" * 60 + ".") * 3 + "museum"  # 254 bytes
-browser = urllib.request.build_opener(urllib.request.HTTPCookieProcessor())
-
-
-class Refused(Exception):
-    pass
-
-
-def call(export, **arguments):
-    headers = {"content-type": "application/json", "origin": URL}
-    body = json.dumps(arguments, ensure_ascii=False).encode()
-    try:
-        with browser.open(urllib.request.Request(f"{URL}/_calls/{export}", body, headers)) as reply:
-            return json.loads(reply.read() or "null")
-    except urllib.error.HTTPError as refusal:
-        raise Refused(refusal.read().decode()) from None
-
-
-def eventually(attempt):
-    for _ in range(600):
-        try:
-            if result := attempt():
-                return result
-        except OSError:
-            pass
-        time.sleep(0.1)
-    raise TimeoutError(open("server.log").read())
-
-
-def start():
-    log = open("server.log", "a")
-    settings = {**os.environ, "SMTP": "log"}
-    return subprocess.Popen([os.environ["PROGRAM"]], stdout=log, stderr=log, env=settings)
-
-
-def wait_until_serving():
-    eventually(lambda: browser.open(f"{URL}/healthz"))
 
 
 def join():
     account = {"name": "Fay", "email": "fay@example.com", "password": "a-long-password"}
     call("account/join", **account, code=None)
-    code = eventually(lambda: re.search(r"mail: +(\w+-\w+-\w+)", open("server.log").read()))
+    code = eventually(lambda: re.search(r"mail: +(\w+-\w+-\w+)", log()))
     call("account/join", **account, code=code[1])
 
 
@@ -80,11 +40,8 @@ def publish_three_years(company):
 def publish_the_largest(company):
     for number in range(200):
         write(company, f"{number:03}" + "🚚" * 77, "🎉" * 240)
-    try:
-        write(company, "One more", "There's no room for this.")
-        raise AssertionError("a line over the limit was accepted")
-    except Refused as refusal:
-        assert "only has room for 200 lines" in str(refusal), refusal
+    extra = {"name": "One more", "mark": "warmer", "news": "There's no room.", "formerly": None}
+    expect_refusal("only has room for 200 lines", "drafts/add_line", company_id=company, wording=extra)
     review_with_the_most_pins(company)
     publish(company)
 
@@ -98,24 +55,24 @@ def review_with_the_most_pins(company):
     contents["asks"] = [{**ask, "adviser_id": f"{at:064}", "is_mine": False} for at in range(200)]
     names = {"name": widest * 80, "formerly": widest * 80}
     contents["wordings"] = [{**names, "mark": "unchanged", "news": widest * 240}] * 200
-    try:
-        call("publishing/publish", company_id=company, reviewed=contents)
-        raise AssertionError("a review of other pins was accepted")
-    except Refused as refusal:
-        assert "review it again" in str(refusal), refusal
+    expect_refusal("review it again", "publishing/publish", company_id=company, reviewed=contents)
 
 
 def longest_name(letter, number):
     return f"{letter}{number:03}" + "𐐨" * 76
 
 
-def rename_and_join_the_most(company):
-    # Each A is renamed B. Each C comes up as a new name, and is then joined to a B.
-    for letter, former in [("A", None), ("B", "A"), ("C", None), ("C", "A")]:
+def publish_full_updates(company, letters):
+    for letter, former in letters:
         for number in range(200):
             formerly = former and longest_name(former, number)
             write(company, longest_name(letter, number), "🎉" * 240, formerly)
         publish(company)
+
+
+def rename_and_join_the_most(company):
+    # Each A is renamed B. Each C comes up as a new name, and is then joined to a B.
+    publish_full_updates(company, [("A", None), ("B", "A"), ("C", None), ("C", "A")])
     for number in range(200):
         write(company, f"b{number:03}", "This may be a slip.")
 
@@ -136,11 +93,7 @@ def read_back_joins(company):
 
 def join_the_most_under_earlier_names(company):
     # Each A is renamed B. Each C comes up as a new name, and is then joined to a B that's called A.
-    for letter, former in [("A", None), ("B", "A"), ("C", None), ("A", "C")]:
-        for number in range(200):
-            formerly = former and longest_name(former, number)
-            write(company, longest_name(letter, number), "🎉" * 240, formerly)
-        publish(company)
+    publish_full_updates(company, [("A", None), ("B", "A"), ("C", None), ("A", "C")])
     for number in range(200):
         write(company, f"Ä{number:03}" + "𐐀" * 75, "This may be a slip.")
 
@@ -162,20 +115,16 @@ def sign_in_by_other_spellings():
             ("account/sign_in", {"password": password}),
             ("account/join", {"name": "Di", "password": password, "code": "k7qm-2x9d-ht4b"}),
         ]:
-            try:
-                call(export, email=email, **rest)
-                raise AssertionError("a stranger was let in")
-            except Refused as refusal:
-                assert re.search("don't match|code is wrong|valid email", str(refusal)), refusal
+            expect_refusal("don't match|code is wrong|valid email", export, email=email, **rest)
         call("reset/send_link", email=email)
 
 
 def expect_no_invitation(company, email, reason):
-    try:
-        call("invitations/send", company_id=company, email=email)
-        raise AssertionError("the invitation was sent")
-    except Refused as refusal:
-        assert reason in str(refusal), refusal
+    expect_refusal(reason, "invitations/send", company_id=company, email=email)
+
+
+def expect_no_second_mail(company, row, reason):
+    expect_refusal(reason, "invitations/send_again", company_id=company, seen=row)
 
 
 def invite_the_longest(company):
@@ -202,19 +151,11 @@ def send_the_most_again(company):
     again = invited(company)
     assert len(again) == 23 and [row["address"] for row in again] == [row["address"] for row in first]
     assert all(new["sent_at"] != old["sent_at"] for old, new in zip(first, again))
-    eventually(lambda: open("server.log").read().count("has invited you to advise Ebb") == 46)
+    eventually(lambda: log().count("has invited you to advise Ebb") == 46)
     expect_no_second_mail(company, first[0], "since this screen was drawn")
     expect_no_second_mail(company, {**again[0], "address": "a" * 900_000}, "answered or withdrawn")
     call("invitations/send_again", company_id=company, seen=again[0])
     return invited(company)
-
-
-def expect_no_second_mail(company, row, reason):
-    try:
-        call("invitations/send_again", company_id=company, seen=row)
-        raise AssertionError("the invitation was sent again")
-    except Refused as refusal:
-        assert reason in str(refusal), refusal
 
 
 def read_back_invitations(company, rows):
@@ -233,9 +174,7 @@ def read_back(company):
     assert len(call("updates/one", company_id=company, number=WEEKS + 1)["lines"]) == 200
 
 
-server = start()
-try:
-    wait_until_serving()
+with serving(SMTP="log"):
     join()
     tidewater = call("companies/start", name="Tidewater")
     publish_three_years(tidewater)
@@ -246,15 +185,11 @@ try:
     join_the_most_under_earlier_names(flow)
     invite_the_longest(tidewater)
     sent_again = send_the_most_again(ebb)
-    server.kill()
-    server.wait()
-    server = start()
-    wait_until_serving()
+
+with serving(SMTP="log"):
     sign_in_by_other_spellings()
     read_back(tidewater)
     read_back_joins(ebb)
     read_back_earlier_names(flow)
     read_back_invitations(ebb, sent_again)
     expect_no_invitation(tidewater, LONGEST_ADDRESS, "again in 30 days")
-finally:
-    server.kill()
