@@ -1,16 +1,14 @@
-import calls { Edit, Seen }
+import calls { Edit }
 import server/access_test { Customer }
 import server/request_search
 import server/scenarios
-import server/two_worlds
 import ./account { joined }
 import ./advisers
 import ./helpers { Team, founded, tidewater }
 import ./pins
-import ./publishing
 import ./shown { Wording }
 import ./main { play }
-import ./drafts { Contents }
+import ./drafts
 
 with scenarios
 
@@ -21,26 +19,6 @@ test "each route keeps companies apart" {
     :shared("/_calls/account/join"),
     :shared("/_calls/reset/*"),
   ])
-}
-
-// This plays the scene with the line and without it, and fails if any export then sends an outsider
-// something different.
-test "nobody but the founder can tell that there's a draft" {
-  set_time_limit(5m)
-  two_worlds.run(play, worlds => {
-    team = tidewater()
-    outsiders = [team.add_adviser("ada"), joined("sam"), scenarios.anonymous()]
-    wording = Wording { name: "Elm", mark: :warmer, news: "They asked for a quote." }
-    _ = worlds.secretly(owner: team.founder, outsiders: outsiders, () => {
-      team.founder.post_call(Server.drafts.add_line(team.id, wording))
-    })
-
-    // Even an exact guess at the draft isn't confirmed.
-    guess = Seen.of(Contents { number: 1, wordings: [wording], asks: [] })
-    for outsider in outsiders {
-      _ = outsider.post_call(Server.publishing.publish(team.id, guess))
-    }
-  })
 }
 
 // This sends generated requests, and fails if one panics or gets a 500 in place of a refusal.

@@ -1,15 +1,19 @@
-// Joining decides what an address is, so these tests compare inviting with that.
+// Which spellings are one address. Joining decides what an address is, so these tests compare
+// inviting with that. respelling.tests has the addresses that an earlier release saved.
 import tasks
 import test_tabs { css, open_tab }
 import server/scenarios { TestClient, anonymous, checkpoint, wait }
 import ./account {
-  expect_taken, join_by_form, joined_at, joining, reset_password, sign_in_by_form, signed_in_as,
+  expect_taken, join_by_form, joined, joined_at, joining, reset_password, sign_in_by_form,
+  signed_in_as,
 }
+import ./advisers
 import ./companies
 import ./helpers { Team, tidewater }
 import ./invitations
 import ./main { play }
 import ./reset
+import ./updates
 
 with scenarios
 
@@ -118,6 +122,59 @@ test "an invitation isn't found under an address that only resembles its own" {
   )
   first = each(0, 1)
   play(() => { expect not is_seen(pair[first], pair[1 - first]) })
+}
+
+test "someone whose domain has an accent finds the invitation that was mailed to them" {
+  play(() => {
+    team = tidewater()
+    (typed, mailbox) = each(
+      ("di@bücher.example", "di@xn--bcher-kva.example"),
+      ("Di@BÜCHER.example", "di@xn--bcher-kva.example"),
+      ("di@faß.example", "di@xn--fa-hia.example"),
+      ("di@οδος.example", "di@xn--pxavbm.example"),
+    )
+    di = joined_at(typed, mailbox)
+    team.invite_at(mailbox)
+    expect di.send(Server.invitations.received()).map(it => it.company) == ["Tidewater"]
+  })
+}
+
+test "an accented domain is invited as it's spelled, and is one address with its xn-- spelling" {
+  play(() => {
+    team = tidewater()
+    team.publish_three()
+    di = joined_at("di@bücher.example", "di@xn--bcher-kva.example")
+    team.invite_at("Di@bücher.example")
+    expect di.send(Server.invitations.received()).map(it => it.company) == ["Tidewater"]
+    expect team.invite_at("di@xn--bcher-kva.example") fails e
+      and e.message == "You've already invited them."
+    di.send(Server.invitations.accept(team.id))
+    expect di.send(Server.updates.one(team.id, none))?.number == 3
+  })
+}
+
+test "an address with an accent, a slash or a question mark is invited, and then joins" {
+  play(() => {
+    team = tidewater()
+    emails: List<Text> = ["josé@example.com", "a/b@example.com", "a?b@example.com"]
+    for email in emails { team.invite_at(email) }
+    wait(1m)
+    jose = joined("jose")
+    expect jose.send(Server.invitations.received()).is_empty()
+    expect jose.send(Server.invitations.accept(team.id)) fails e and e.kind is :not_found
+
+    for email in emails {
+      guest = joined_at(email, email)
+      expect guest.send(Server.invitations.received()).map(it => it.company) == ["Tidewater"]
+      guest.send(Server.invitations.accept(team.id))
+    }
+
+    roster = team.founder.send(Server.advisers.roster(team.id))
+    expect roster.advisers.filter_map(it => it.email).sorted() == emails.sorted()
+    for email in ["ada", "ada@"] {
+      expect team.invite_at(email) fails e and e.message.contains("email address")
+    }
+  })
 }
 
 // A browser's email field has rules of its own, and tidies what's typed in it.

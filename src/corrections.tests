@@ -1,10 +1,10 @@
 // A correction that hasn't been saved is never dropped without a word.
 import calls { Edit, Seen }
-import test_tabs { BrowserTab, css }
+import test_tabs { BrowserTab, css, role }
 import server/scenarios { becomes_true, wait }
 import ./account { sign_in_by_form }
 import ./drafts
-import ./helpers { Team, tidewater }
+import ./helpers { Team, add_line, draft_lines, tidewater }
 import ./main { play }
 import ./shown { Wording }
 
@@ -49,6 +49,82 @@ test "there's no warning if nothing was changed, or if the change was canceled o
     tab.back()
     expect tab.is_enabled("Review and publish") and not tab.screen().contains("saved")
     expect tab.browser_messages().is_empty()
+  })
+}
+
+test "a correction isn't lost to the pencil of another line" {
+  play(() => {
+    team = tidewater()
+    team.write("Acme", :warmer)
+    team.write("Birch", :warmer)
+    tab = team.open_draft()
+    tab.click("Edit Acme")
+    tab.type(css("#edited-line-news"), "They said no.")
+    expect tab.is_disabled("Edit Birch")
+    tab.click("Save")
+    tab.click("Edit Birch")
+    expect team.desk().contents.wordings.map(it => it.news) == ["They said no.", "Some news."]
+  })
+}
+
+test "a line that's being corrected isn't published as it was" {
+  play(() => {
+    team = tidewater()
+    team.write("Acme", :warmer)
+    tab = team.open_draft()
+    tab.click("Edit Acme")
+    tab.click(css(".draft input[value=lost]"))
+    expect tab.is_disabled("Review and publish")
+    expect tab.is_visible("Save or cancel your change to Acme before you publish.")
+    tab.click("Save")
+    tab.click("Review and publish")
+    tab.click("Publish update 1")
+    expect tab.texts(css(".update h3, .update .word")) == ["Acme", "Lost"]
+  })
+}
+
+// The label of each button that can be pressed now, read off the screen so that it has new ones
+// too.
+fn pressable(tab: BrowserTab) -> List<Text> {
+  screen = tab.screen()
+  labels = screen.split('[').list().map(part => Text(part.cut(']').0))
+  labels.filter(label => tab.count(role(:button, label)) == 1)
+}
+
+type Presses = List<u8> where it.size <= 4
+
+test "no button but Cancel drops a correction, or publishes without it" (presses: Presses) {
+  set_time_limit(2m)
+  play(() => {
+    team = tidewater()
+    team.publish([("Cole", :warmer)])
+    team.write("Acme", :warmer)
+    team.write("Birch", :warmer)
+    tab = team.open_draft()
+    tab.click("Edit Acme")
+    tab.type(css("#edited-line-news"), "They said no.")
+    for press in presses {
+      labels = pressable(tab).filter(label => label != "Cancel")
+      label = labels[Int(press) % labels.size]
+      tab.click(role(:button, label))
+      wait(1s)
+      expect tab.screen().contains("They said no.") and team.desk().contents.number == 2
+      if label == "Save" { break }
+    }
+  })
+}
+
+test "next week's line doesn't open in an editor that was left open last week" {
+  play(() => {
+    team = tidewater()
+    team.write("Acme", :warmer)
+    tab = team.open_draft()
+    tab.click("Edit Acme")
+    team.publish([])
+    wait(5s)
+    tab.click("Write about Acme")
+    add_line(tab, mark: "Won", news: "Signed.")
+    expect draft_lines(tab) == ["Acme", "Won", "Signed."]
   })
 }
 

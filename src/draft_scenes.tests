@@ -1,14 +1,10 @@
 // The founder's screen, through the page.
-import test_tabs { BrowserTab, css, role }
+import test_tabs { css }
 import server/scenarios { becomes_true, wait }
-import ./helpers { add_line, tidewater }
+import ./helpers { add_line, draft_lines, tidewater }
 import ./main { play }
 
 with scenarios, test_tabs
-
-fn draft_lines(tab: BrowserTab) -> List<Text> {
-  tab.texts(css(".draft h3, .draft .word, .draft .news"))
-}
 
 test "a founder adds, corrects and removes a line, and undoes that" {
   play(() => {
@@ -88,76 +84,6 @@ test "a line is added once, whatever the network does" {
   })
 }
 
-test "a correction isn't lost to the pencil of another line" {
-  play(() => {
-    team = tidewater()
-    team.write("Acme", :warmer)
-    team.write("Birch", :warmer)
-    tab = team.open_draft()
-    tab.click("Edit Acme")
-    tab.type(css("#edited-line-news"), "They said no.")
-    expect tab.is_disabled("Edit Birch")
-    tab.click("Save")
-    tab.click("Edit Birch")
-    expect team.desk().contents.wordings.map(it => it.news) == ["They said no.", "Some news."]
-  })
-}
-
-// The label of each button that can be pressed now, read off the screen so that it has new ones
-// too.
-fn pressable(tab: BrowserTab) -> List<Text> {
-  screen = tab.screen()
-  labels = screen.split('[').list().map(part => Text(part.cut(']').0))
-  labels.filter(label => tab.count(role(:button, label)) == 1)
-}
-
-type Presses = List<u8> where it.size <= 4
-
-test "no button but Cancel drops a correction, or publishes without it" (presses: Presses) {
-  set_time_limit(2m)
-  play(() => {
-    team = tidewater()
-    team.publish([("Cole", :warmer)])
-    team.write("Acme", :warmer)
-    team.write("Birch", :warmer)
-    tab = team.open_draft()
-    tab.click("Edit Acme")
-    tab.type(css("#edited-line-news"), "They said no.")
-    for press in presses {
-      labels = pressable(tab).filter(label => label != "Cancel")
-      label = labels[Int(press) % labels.size]
-      tab.click(role(:button, label))
-      wait(1s)
-      expect tab.screen().contains("They said no.") and team.desk().contents.number == 2
-      if label == "Save" { break }
-    }
-  })
-}
-
-test "next week's line doesn't open in an editor that was left open last week" {
-  play(() => {
-    team = tidewater()
-    team.write("Acme", :warmer)
-    tab = team.open_draft()
-    tab.click("Edit Acme")
-    team.publish([])
-    wait(5s)
-    tab.click("Write about Acme")
-    add_line(tab, mark: "Won", news: "Signed.")
-    expect draft_lines(tab) == ["Acme", "Won", "Signed."]
-  })
-}
-
-test "an adviser isn't offered the draft, and is refused at its address" {
-  play(() => {
-    team = tidewater()
-    tab = team.add_adviser("ada").open_tab("/c/{team.id}")
-    expect tab.is_visible("Advisers") and not tab.is_visible("Draft")
-    tab.visit("/c/{team.id}/draft")
-    expect tab.is_visible("That's only for the company's founder.")
-  })
-}
-
 // ## Publishing
 
 test "the review says who is about to vanish, and a lost reply doesn't publish twice" {
@@ -177,22 +103,6 @@ test "the review says who is about to vanish, and a lost reply doesn't publish t
     expect becomes_true(45s, () => tab.is_visible("Update 4"))
     tab.click("Draft")
     expect tab.is_visible("Draft of update 5") and tab.is_disabled("Review and publish")
-  })
-}
-
-test "a line that's being corrected isn't published as it was" {
-  play(() => {
-    team = tidewater()
-    team.write("Acme", :warmer)
-    tab = team.open_draft()
-    tab.click("Edit Acme")
-    tab.click(css(".draft input[value=lost]"))
-    expect tab.is_disabled("Review and publish")
-    expect tab.is_visible("Save or cancel your change to Acme before you publish.")
-    tab.click("Save")
-    tab.click("Review and publish")
-    tab.click("Publish update 1")
-    expect tab.texts(css(".update h3, .update .word")) == ["Acme", "Lost"]
   })
 }
 

@@ -1,5 +1,4 @@
 import server/scenarios
-import ./account { joined }
 import ./helpers { tidewater }
 import ./main { play }
 
@@ -32,25 +31,5 @@ test "a screen that's behind can't overwrite or remove a line that has changed" 
     expect team.founder.send(Server.drafts.remove_line(team.id, Seen.of(acme))) fails e
       and e.code == "changed_elsewhere"
     expect team.desk().contents.wordings == [won]
-  })
-}
-
-test "an adviser, a stranger and a visitor can't read or change the draft" {
-  play(() => {
-    team = tidewater()
-    team.write("Acme", :warmer)
-    outsiders = [
-      (team.add_adviser("ada"), calls.CallErrorKind.forbidden),
-      (joined("sam"), calls.CallErrorKind.not_found),
-      (scenarios.anonymous(), calls.CallErrorKind.signed_out),
-    ]
-    for (outsider, kind) in outsiders {
-      expect outsider.send(Server.drafts.desk(team.id)) fails e and e.kind == kind
-      expect outsider.send(Server.drafts.add_line(team.id, acme)) fails e and e.kind == kind
-      expect outsider.send(Server.drafts.remove_line(team.id, Seen.of(acme))) fails e
-        and e.kind == kind
-      expect outsider.send(Server.drafts.change_line(team.id, "acme", Edit.of(acme, acme))) fails e
-        and e.kind == kind
-    }
   })
 }

@@ -1,8 +1,6 @@
 // Renaming and joining prospects, through the page.
 import test_tabs { BrowserTab, css }
 import server/scenarios { kill, start, wait }
-import ../share/marks { Mark }
-import ../share/words { Name }
 import ./helpers { Team, add_line, tidewater }
 import ./main { play }
 import ./drafts
@@ -117,62 +115,6 @@ test "a former name that's cleared answers no pin, and Undo brings one back with
     second.click("Review and publish")
     second.click("Publish update 4")
     expect second.is_visible("Update 4") and team.pinned().is_empty()
-  })
-}
-
-test "a brand-new name offers the prospects that it resembles, and the offer can be ignored" {
-  play(() => {
-    team = tidewater()
-    team.publish([("Vantage Pharma", :warmer), ("McDonald's", :warmer)])
-    typed: List<Name> = ["vantage", "McDonald’s Corp", "Advantage", "???"]
-    for name in typed { team.write(name, :warmer) }
-    tab = team.open_draft()
-    expect tab.texts(css(".draft h3, .offers button"))
-      == ["vantage", "Vantage Pharma?", "McDonald’s Corp", "McDonald's?", "Advantage", "???"]
-
-    tab.click("Change vantage to Vantage Pharma")
-    expect tab.texts(css(".offers button")) == ["McDonald's?"]
-    tab.click("Review and publish")
-    tab.click("Publish update 2")
-    expect tab.texts(css(".update :is(h3, .also, .badge)")) == [
-      "Vantage Pharma", "McDonald’s Corp", "New name", "Advantage", "New name", "???", "New name",
-    ]
-  })
-}
-
-test "only a brand-new name has an offer, and taking it can't make a second line" {
-  play(() => {
-    team = tidewater()
-    team.publish([("Elm", :warmer), ("Elm Ltd", :warmer), ("Fir", :warmer)])
-    team.write("Elm", :warmer)
-    team.write_formerly("Elm Two", "Fir")
-    team.write("Elms", :warmer)
-    tab = team.open_draft()
-    expect tab.texts(css(".draft h3, .offers button")) == ["Elm", "Elm Two", "Elms", "Elm?"]
-    tab.click("Change Elms to Elm")
-    expect tab.screen().contains("The draft already has a line about them.")
-    expect tab.texts(css(".draft h3")) == ["Elm", "Elm Two", "Elms"]
-  })
-}
-
-test "a name in capitals or without its accents is offered its prospect, and is only offered" {
-  play(() => {
-    team = tidewater()
-    known: List<Name> = ["Yıldız Holding", "İş Bankası", "Nestlé", "Παπάς", "Ørsted"]
-    team.publish(known.map(name => (name, Mark.warmer)))
-    typed: List<Name> = ["YILDIZ HOLDING", "İŞ BANKASI", "Nestle", "ΠΑΠΑΣ", "Orsted"]
-    for name in typed { team.write(name, :warmer) }
-    tab = team.open_draft()
-    expect tab.texts(css(".draft h3, .offers button")) == [
-      "YILDIZ HOLDING", "Yıldız Holding?", "İŞ BANKASI", "İş Bankası?", "Nestle", "Nestlé?",
-      "ΠΑΠΑΣ", "Παπάς?", "Orsted",
-    ]
-
-    tab.click("Change YILDIZ HOLDING to Yıldız Holding")
-    team.publish([])
-    rows = team.founder.send(Server.prospects.list(team.id))
-    expect rows.map(it => it.name) == (known + typed[1..]).map(name => Text(name))
-    expect rows.map(it => it.mentions) == [2, 1, 1, 1, 1, 1, 1, 1, 1]
   })
 }
 

@@ -1,7 +1,7 @@
 // What scenes use to set up a company, by the calls that the page would make, and to work its
 // forms.
 import calls { ExportCall, Seen }
-import test_tabs { BrowserTab }
+import test_tabs { BrowserTab, css }
 import server/scenarios { Checkpoint, TestClient, wait }
 import ../share/marks { Mark }
 import ../share/words { Name, News, Question }
@@ -139,4 +139,8 @@ pub fn add_line(
 ) {
   fill_in_line(tab, name, mark, news, formerly)
   tab.click("Add to the draft")
+}
+
+pub fn draft_lines(tab: BrowserTab) -> List<Text> {
+  tab.texts(css(".draft h3, .draft .word, .draft .news"))
 }

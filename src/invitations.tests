@@ -1,12 +1,11 @@
 import tasks
 import server/scenarios { checkpoint, day, kill, start, wait }
-import ./account { joined, joined_at, signed_in }
+import ./account { joined, signed_in }
 import ./advisers
 import ./companies
 import ./helpers { Team, founded, mails_to, tidewater }
 import ./main { play }
 import ./rules
-import ./updates
 
 with scenarios
 
@@ -26,59 +25,6 @@ test "an invitation waits for its address to join, whatever its capitals, and wo
     team.founder.send(Server.advisers.remove(team.id, team.id_of("Ada")))
     expect ada.send(Server.invitations.accept(team.id)) fails e and e.kind is :not_found
     expect ada.send(Server.companies.mine()).is_empty()
-  })
-}
-
-test "someone whose domain has an accent finds the invitation that was mailed to them" {
-  play(() => {
-    team = tidewater()
-    (typed, mailbox) = each(
-      ("di@bücher.example", "di@xn--bcher-kva.example"),
-      ("Di@BÜCHER.example", "di@xn--bcher-kva.example"),
-      ("di@faß.example", "di@xn--fa-hia.example"),
-      ("di@οδος.example", "di@xn--pxavbm.example"),
-    )
-    di = joined_at(typed, mailbox)
-    team.invite_at(mailbox)
-    expect di.send(Server.invitations.received()).map(it => it.company) == ["Tidewater"]
-  })
-}
-
-test "an accented domain is invited as it's spelled, and is one address with its xn-- spelling" {
-  play(() => {
-    team = tidewater()
-    team.publish_three()
-    di = joined_at("di@bücher.example", "di@xn--bcher-kva.example")
-    team.invite_at("Di@bücher.example")
-    expect di.send(Server.invitations.received()).map(it => it.company) == ["Tidewater"]
-    expect team.invite_at("di@xn--bcher-kva.example") fails e
-      and e.message == "You've already invited them."
-    di.send(Server.invitations.accept(team.id))
-    expect di.send(Server.updates.one(team.id, none))?.number == 3
-  })
-}
-
-test "an address with an accent, a slash or a question mark is invited, and then joins" {
-  play(() => {
-    team = tidewater()
-    emails: List<Text> = ["josé@example.com", "a/b@example.com", "a?b@example.com"]
-    for email in emails { team.invite_at(email) }
-    wait(1m)
-    jose = joined("jose")
-    expect jose.send(Server.invitations.received()).is_empty()
-    expect jose.send(Server.invitations.accept(team.id)) fails e and e.kind is :not_found
-
-    for email in emails {
-      guest = joined_at(email, email)
-      expect guest.send(Server.invitations.received()).map(it => it.company) == ["Tidewater"]
-      guest.send(Server.invitations.accept(team.id))
-    }
-
-    roster = team.founder.send(Server.advisers.roster(team.id))
-    expect roster.advisers.filter_map(it => it.email).sorted() == emails.sorted()
-    for email in ["ada", "ada@"] {
-      expect team.invite_at(email) fails e and e.message.contains("email address")
-    }
   })
 }
 

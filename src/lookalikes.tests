@@ -1,3 +1,10 @@
+// "Did you mean": which published prospects a brand-new name is offered.
+import test_tabs { css }
+import server/scenarios
+import ../share/marks { Mark }
+import ./helpers { tidewater }
+import ./main { play }
+import ./prospects
 import ./story { Line, line, line_formerly, prospect_key }
 
 fn offered(updates: [List<Line>], name: Str) -> List<Name> {
@@ -68,4 +75,65 @@ test "a letter of its own isn't an accented one, and half of a syllable doesn't 
   (published, typed) = each(("Ørsted", "Orsted"), ("Łódź", "Lodz"), ("한국", "하"))
   expect not is_offered(published, typed)
   expect prospect_key("Weiß") == prospect_key("Weiss")
+}
+
+// ## On the page
+
+test "a brand-new name offers the prospects that it resembles, and the offer can be ignored"
+    with scenarios, test_tabs {
+  play(() => {
+    team = tidewater()
+    team.publish([("Vantage Pharma", :warmer), ("McDonald's", :warmer)])
+    typed: List<Name> = ["vantage", "McDonald’s Corp", "Advantage", "???"]
+    for name in typed { team.write(name, :warmer) }
+    tab = team.open_draft()
+    expect tab.texts(css(".draft h3, .offers button"))
+      == ["vantage", "Vantage Pharma?", "McDonald’s Corp", "McDonald's?", "Advantage", "???"]
+
+    tab.click("Change vantage to Vantage Pharma")
+    expect tab.texts(css(".offers button")) == ["McDonald's?"]
+    tab.click("Review and publish")
+    tab.click("Publish update 2")
+    expect tab.texts(css(".update :is(h3, .also, .badge)")) == [
+      "Vantage Pharma", "McDonald’s Corp", "New name", "Advantage", "New name", "???", "New name",
+    ]
+  })
+}
+
+test "only a brand-new name has an offer, and taking it can't make a second line"
+    with scenarios, test_tabs {
+  play(() => {
+    team = tidewater()
+    team.publish([("Elm", :warmer), ("Elm Ltd", :warmer), ("Fir", :warmer)])
+    team.write("Elm", :warmer)
+    team.write_formerly("Elm Two", "Fir")
+    team.write("Elms", :warmer)
+    tab = team.open_draft()
+    expect tab.texts(css(".draft h3, .offers button")) == ["Elm", "Elm Two", "Elms", "Elm?"]
+    tab.click("Change Elms to Elm")
+    expect tab.screen().contains("The draft already has a line about them.")
+    expect tab.texts(css(".draft h3")) == ["Elm", "Elm Two", "Elms"]
+  })
+}
+
+test "a name in capitals or without its accents is offered its prospect, and is only offered"
+    with scenarios, test_tabs {
+  play(() => {
+    team = tidewater()
+    known: List<Name> = ["Yıldız Holding", "İş Bankası", "Nestlé", "Παπάς", "Ørsted"]
+    team.publish(known.map(name => (name, Mark.warmer)))
+    typed: List<Name> = ["YILDIZ HOLDING", "İŞ BANKASI", "Nestle", "ΠΑΠΑΣ", "Orsted"]
+    for name in typed { team.write(name, :warmer) }
+    tab = team.open_draft()
+    expect tab.texts(css(".draft h3, .offers button")) == [
+      "YILDIZ HOLDING", "Yıldız Holding?", "İŞ BANKASI", "İş Bankası?", "Nestle", "Nestlé?",
+      "ΠΑΠΑΣ", "Παπάς?", "Orsted",
+    ]
+
+    tab.click("Change YILDIZ HOLDING to Yıldız Holding")
+    team.publish([])
+    rows = team.founder.send(Server.prospects.list(team.id))
+    expect rows.map(it => it.name) == (known + typed[1..]).map(name => Text(name))
+    expect rows.map(it => it.mentions) == [2, 1, 1, 1, 1, 1, 1, 1, 1]
+  })
 }

@@ -1,7 +1,9 @@
-// Each test plays a scene with a secret and without it, and fails if any export then sends an
-// outsider something different. They find the exports by themselves, so they cover a new one too.
+// What outsiders can't learn. `two_worlds` plays a scene with a secret and without it, and fails if
+// any export then sends an outsider something different. It finds the exports by itself, so it
+// covers a new one too.
 import calls { Edit, Seen }
 import json
+import test_tabs
 import server/scenarios { Reply, TestClient }
 import server/two_worlds
 import ./account { joined, joining }
@@ -20,6 +22,56 @@ with scenarios
 const acme = Wording { name: "Acme", mark: :lost, news: "They chose a rival." }
 const birch = Wording { name: "Birch", mark: :won, news: "They signed." }
 const fir = Wording { name: "Fir", mark: :warmer, news: "They asked for a quote." }
+
+// ## The draft
+
+test "an adviser, a stranger and a visitor can't read or change the draft" {
+  play(() => {
+    team = tidewater()
+    team.write(acme.name, acme.mark, acme.news)
+    outsiders = [
+      (team.add_adviser("ada"), calls.CallErrorKind.forbidden),
+      (joined("sam"), calls.CallErrorKind.not_found),
+      (scenarios.anonymous(), calls.CallErrorKind.signed_out),
+    ]
+    for (outsider, kind) in outsiders {
+      expect outsider.send(Server.drafts.desk(team.id)) fails e and e.kind == kind
+      expect outsider.send(Server.drafts.add_line(team.id, acme)) fails e and e.kind == kind
+      expect outsider.send(Server.drafts.remove_line(team.id, Seen.of(acme))) fails e
+        and e.kind == kind
+      expect outsider.send(Server.drafts.change_line(team.id, "acme", Edit.of(acme, acme))) fails e
+        and e.kind == kind
+    }
+  })
+}
+
+test "an adviser isn't offered the draft, and is refused at its address" with test_tabs {
+  play(() => {
+    team = tidewater()
+    tab = team.add_adviser("ada").open_tab("/c/{team.id}")
+    expect tab.is_visible("Advisers") and not tab.is_visible("Draft")
+    tab.visit("/c/{team.id}/draft")
+    expect tab.is_visible("That's only for the company's founder.")
+  })
+}
+
+test "nobody but the founder can tell that there's a draft" {
+  set_time_limit(5m)
+  two_worlds.run(play, worlds => {
+    team = tidewater()
+    outsiders = [team.add_adviser("ada"), joined("sam"), scenarios.anonymous()]
+    wording = Wording { name: "Elm", mark: :warmer, news: "They asked for a quote." }
+    _ = worlds.secretly(owner: team.founder, outsiders: outsiders, () => {
+      team.founder.post_call(Server.drafts.add_line(team.id, wording))
+    })
+
+    // Even an exact guess at the draft isn't confirmed.
+    guess = Seen.of(Contents { number: 1, wordings: [wording], asks: [] })
+    for outsider in outsiders {
+      _ = outsider.post_call(Server.publishing.publish(team.id, guess))
+    }
+  })
+}
 
 type DraftChange =
   | answer_pin
@@ -84,6 +136,8 @@ fn guess_at_invitation(team: Team, outsider: TestClient) {
   guess = Invited { address: "ivy@example.com", sent_at: Moment.epoch() }
   _ = outsider.post_call(Server.invitations.send_again(team.id, Seen.of(guess)))
 }
+
+// ## The company and its invitations
 
 test "nobody outside a company can tell that it has a new update or pin" {
   set_time_limit(10m)
