@@ -1,4 +1,5 @@
-import server/scenarios { wait }
+import test_tabs { BrowserTab, css }
+import server/scenarios { becomes_true, wait }
 import ../share/marks { Mark }
 import ../share/words { Name }
 import ./account { joined }
@@ -96,4 +97,84 @@ test "a full company takes no new pin, but one can still be moved" {
     and e.message.contains("already has 200 pins")
   put(backend.fake_user("ada"), edit db, "co", "birch", "acme", "")
   expect db.pins.get(("co", "ada"))?.prospect == "birch"
+}
+
+// ## On the page
+
+fn press_on_chart(tab: BrowserTab, label: Str) { tab.click(css(".chart [aria-label='{label}']")) }
+
+test "an adviser pins a prospect, moves the pin and takes it back, while the founder watches"
+    with test_tabs {
+  play(() => {
+    team = tidewater()
+    team.publish_three()
+    (ada, fay) =
+      (team.add_adviser("ada").open_tab("/c/{team.id}"), team.founder.open_tab("/c/{team.id}"))
+    expect ada.count(css(".chart button")) == 2 and fay.count(css(".chart button")) == 0
+
+    ada.click(css(".missing button"))
+    ada.type("Your question (optional)", "Any word?")
+    ada.click("Pin for the next update")
+    expect ada.is_visible("You asked: Any word?") and ada.count(css("dialog")) == 0
+    expect becomes_true(15s, () => fay.is_visible("ada asked: Any word?"))
+
+    press_on_chart(ada, "Pin Birch")
+    expect ada.is_visible("You have one pin, so this takes it off Acme.")
+    ada.click("Pin for the next update")
+    expect ada.texts(css("#trail-2 .pinned")) == ["Pinned by ada"]
+      and team.pinned() == ["ada: birch"]
+
+    press_on_chart(ada, "Unpin Birch")
+    ada.click("Take it off")
+    expect ada.count(css(".pinned")) == 0 and team.pinned().is_empty()
+  })
+}
+
+test "an adviser whose pin is overtaken by the answer is told so" with test_tabs {
+  play(() => {
+    team = tidewater()
+    team.publish_three()
+    ada = team.add_adviser("ada").open_tab("/c/{team.id}")
+    press_on_chart(ada, "Pin Acme")
+    ada.set_network(:late_request(1s))
+    ada.click("Pin for the next update")
+    team.publish([("Acme", :lost)])
+    expect becomes_true(15s, () => ada.is_visible("Acme isn't missing. It was lost in update 4."))
+    expect team.pinned().is_empty()
+  })
+}
+
+test "a dialog that was left open doesn't wipe out the question asked from another screen"
+    with test_tabs {
+  play(() => {
+    team = tidewater()
+    team.publish_three()
+    ada = team.add_adviser("ada")
+    tab = ada.open_tab("/c/{team.id}")
+    press_on_chart(tab, "Pin Acme")
+    ada.send(team.pin("acme", "Did they ever reply?"))
+    wait(5s)
+    tab.click("Pin for the next update")
+    expect team.desk().contents.asks.map(ask => ask.question) == ["Did they ever reply?"]
+  })
+}
+
+test "a dialog only takes off the pin that the adviser had when they opened it" with test_tabs {
+  play(() => {
+    team = tidewater()
+    team.publish_three()
+    team.publish([("Elm", :warmer)])  // Now Dune has vanished too.
+    ada = team.add_adviser("ada")
+    at_first = each(none, some(Text("birch")))
+    if at_first is some(prospect) { ada.send(team.pin(prospect)) }
+    tab = ada.open_tab("/c/{team.id}")
+    press_on_chart(tab, "Pin Acme")
+
+    ada.send(team.pin(each("acme", "dune"), "Any word?", replacing: at_first))
+    placed = team.desk().contents.asks
+    wait(each(0s, 5s))
+    tab.click("Pin for the next update")
+    expect team.desk().contents.asks == placed
+    expect tab.has_text(css("dialog"), "You've placed your pin from another screen")
+  })
 }

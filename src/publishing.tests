@@ -1,6 +1,8 @@
+// Reviewing the draft and publishing it.
 import tasks
-import server/scenarios { kill, start }
-import ./helpers { Team, founded, tidewater }
+import test_tabs { css }
+import server/scenarios { becomes_true, kill, start }
+import ./helpers { add_line, founded, tidewater }
 import ./main { play }
 import ./shown { Wording }
 import ./updates
@@ -132,5 +134,68 @@ test "when two screens publish while a third adds a line, no line is lost or goe
     expect published is none or published?.lines.map(line => line.prospect) == some(["acme"])
     left = team.desk().lines.map(line => line.prospect).join(" ")
     expect left == if published is none { "acme fir" } else { "fir" }
+  })
+}
+
+// ## On the page
+
+test "the review says who is about to vanish, and a lost reply doesn't publish twice"
+    with test_tabs {
+  play(() => {
+    team = tidewater()
+    team.publish_three()
+    team.write("Acme", :won)
+    team.write("Fir", :warmer)
+    tab = team.open_draft()
+    tab.click("Review and publish")
+    expect tab.texts(css("dialog h3")) == ["Acme", "Fir"]
+    expect tab.is_visible("50% of the good news comes from brand-new names (1 of 2 lines).")
+    expect tab.is_visible("With this update, Dune will have vanished.")
+
+    tab.set_network(each(:ok, :lost_reply(1)))
+    tab.click("Publish update 4")
+    expect becomes_true(45s, () => tab.is_visible("Update 4"))
+    tab.click("Draft")
+    expect tab.is_visible("Draft of update 5") and tab.is_disabled("Review and publish")
+  })
+}
+
+test "the review says when a line has been typed but not added" with test_tabs {
+  play(() => {
+    team = tidewater()
+    team.write("Acme", :warmer)
+    tab = team.open_draft()
+    warning = "You've begun a line that you haven't added to the draft, so it isn't in this update."
+    tab.type(each("Prospect", "What happened"), "Birch")
+    tab.click("Review and publish")
+    expect tab.is_visible(warning)
+
+    tab.click("Back to the draft")
+    add_line(tab, "Birch", "Won", "Signed.")
+    tab.click("Review and publish")
+    expect tab.texts(css("dialog h3")) == ["Acme", "Birch"] and not tab.is_visible(warning)
+  })
+}
+
+test "a pin that arrives during the review holds the update up until it's answered" with test_tabs {
+  play(() => {
+    team = tidewater()
+    ada = team.add_adviser("ada")
+    team.publish_three()
+    team.write("Elm", :won)
+    tab = team.open_draft()
+    tab.click("Review and publish")
+    ada.send(team.pin("acme"))
+    tab.click("Publish update 4")
+    expect tab.has_text(css("dialog"), "It leaves out Acme.")
+
+    tab.click("Back to the draft")
+    expect tab.is_visible("You can't publish until you say what happened to Acme.")
+    expect tab.is_disabled("Review and publish")
+    tab.click("Write about Acme")
+    add_line(tab, mark: "Lost", news: "Their champion left.")
+    tab.click("Review and publish")
+    tab.click("Publish update 4")
+    expect tab.texts(css(".update h3")) == ["Elm", "Acme"]
   })
 }

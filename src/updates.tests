@@ -3,6 +3,7 @@ import server/scenarios { becomes_true }
 import ./account { joined, sign_in_by_form }
 import ./helpers { tidewater }
 import ./main { play }
+import ./season { ten_weeks }
 
 with scenarios
 
@@ -96,5 +97,44 @@ test "a mailed link shows a visitor only the welcome, and the update once they s
     tab.click("Your menu")
     tab.click("Sign out")
     expect tab.is_visible("Sign in")
+  })
+}
+
+// ## Those who vanished while warming
+
+test "those who vanished while warming are pointed out with their last words, newest first"
+    with test_tabs {
+  play(() => {
+    (_, priya) = ten_weeks()
+    tab = priya.open_tab("/")
+    expect tab.texts(css(".company p, .company .badge"))
+      == ["You advise Maya", "Update 10, on May 10, 2027", "3 vanished while warming", "1 pinned"]
+
+    tab.click("Tidewater")
+    expect tab.is_visible("3 prospects were getting warmer, and then dropped out of the story.")
+    expect tab.texts(css(".missing h3, .missing small, .missing .ask")) == [
+      "Vantage Pharma", "Update 6, then nothing for 4 updates",
+      "Brightwater Foods", "Update 4, then nothing for 6 updates",
+      "Halden Freight", "Update 2, then nothing for 8 updates",
+      "Tomas asked: Did the pilot ever start?",
+    ]
+    expect tab.texts(css(".missing q"))[1]
+      == "The contract is with their legal team. Should sign next week."
+  })
+}
+
+test "a long list of them is folded, and an empty one isn't drawn" with test_tabs {
+  play(() => {
+    team = tidewater()
+    team.publish([("Acme", :warmer), ("Birch", :warmer), ("Cole", :warmer), ("Dune", :warmer)])
+    team.publish([("Elm", :warmer)])
+    tab = team.founder.open_tab("/c/{team.id}")
+    expect tab.count(css(".missing")) == 0
+    team.publish([("Elm", :warmer)])
+    expect becomes_true(15s, () => tab.count(css(".missing h3")) == 3)
+    tab.click("Show all 4")
+    expect tab.texts(css(".missing h3")) == ["Acme", "Birch", "Cole", "Dune"]
+    tab.visit("/")
+    expect tab.texts(css(".company .badge")) == ["4 vanished while warming"]
   })
 }
