@@ -2,6 +2,7 @@
 // forms.
 import calls { ExportCall, Seen }
 import test_tabs { BrowserTab, css }
+import time
 import server/scenarios { Checkpoint, TestClient, wait }
 import ../share/marks { Mark }
 import ../share/words { Name, News, Question }
@@ -34,6 +35,11 @@ pub fn Team.withdrawing(self, name: Str) -> ExportCall<()> {
 }
 
 pub fn Team.withdraw(self, name: Str) { @founder.send(@withdrawing(name)) }
+
+// Each waiting invitation, as "address date".
+pub fn Team.dates(self) -> List<Text> {
+  @invited().map(it => "{it.address} {time.date(it.sent_at)}")
+}
 
 // The call that "Send again" makes, from the row as it is now.
 pub fn Team.sending_again(self, name: Str) -> ExportCall<()> {
@@ -143,4 +149,8 @@ pub fn add_line(
 
 pub fn draft_lines(tab: BrowserTab) -> List<Text> {
   tab.texts(css(".draft h3, .draft .word, .draft .news"))
+}
+
+pub fn invited_rows(tab: BrowserTab) -> List<Text> {
+  tab.texts(css(".invited strong, .invited .date"))
 }

@@ -1,12 +1,12 @@
-// Sending an invitation again, by the calls that the page would make.
+// Sending an invitation again. invitation_limits.tests has how that's counted.
 import calls { Edit }
 import tasks
-import time
-import server/scenarios { checkpoint, day, kill, last_as_reply, start, wait }
+import test_tabs { css }
+import server/scenarios { becomes_true, checkpoint, day, kill, last_as_reply, start, wait }
 import ./account { joined }
 import ./advisers
 import ./companies
-import ./helpers { Team, mails_to, tidewater }
+import ./helpers { invited_rows, mails_to, tidewater }
 import ./invitations
 import ./main { play }
 
@@ -16,10 +16,6 @@ const gone = "That invitation has already been answered or withdrawn."
 
 const overtaken =
   "You've sent them an invitation since this screen was drawn, so no other was sent."
-
-fn dates(team: Team) -> List<Text> {
-  team.invited().map(it => "{it.address} {time.date(it.sent_at)}")
-}
 
 test "the mail has the company's name as it is today, and typing the address is still refused" {
   play(() => {
@@ -72,19 +68,7 @@ test "a row that's behind sends nothing, if it was sent again or its address was
     wait(day)
     since = checkpoint()
     expect team.founder.send(press) fails e and e.message == overtaken
-    expect mails_to("ada", since) == 0 and dates(team) == ["ada@example.com 2027-03-02"]
-  })
-}
-
-test "an invitation can be sent again when the company is full, and takes no more room" {
-  play(() => {
-    team = tidewater()
-    for number in 1..=50 { team.invite("guest{number}") }
-    wait(day * 7)
-    since = checkpoint()
-    team.send_again("guest1")
-    expect mails_to("guest1", since) == 1 and team.invited().size == 50
-    expect team.invite("guest51") fails e and e.message.contains("only room for 50")
+    expect mails_to("ada", since) == 0 and team.dates() == ["ada@example.com 2027-03-02"]
   })
 }
 
@@ -103,46 +87,7 @@ test "nobody but the founder can send an invitation again, or see its date" {
       expect outsider.send(Server.advisers.roster(team.id)) fails e and e.kind is :not_found
     }
 
-    expect mails_to("bo", since) == 0 and dates(team) == ["bo@example.com 2027-03-01"]
-  })
-}
-
-test "sending again is one of the three invitations to an address in 30 days" {
-  play(() => {
-    (team, since) = (tidewater(), checkpoint())
-    team.invite("ada")
-    for _ in 0..2 {
-      wait(day)
-      team.send_again("ada")
-    }
-
-    wait(day)
-    refusal =
-      "You've invited them 3 times in the last 30 days. You can invite them again in 27 days."
-    expect team.send_again("ada") fails e and e.message == refusal and e.field is none
-    expect dates(team) == ["ada@example.com 2027-03-03"]
-    team.withdraw("ada")
-    expect team.invite("ada") fails e and e.message == refusal
-    expect mails_to("ada", since) == 3
-  })
-}
-
-test "sending again is one of the day's 50 invitations, and a refusal counts for nothing" {
-  play(() => {
-    (team, since) = (tidewater(), checkpoint())
-    for number in 1..=49 { team.invite("guest{number}") }
-    team.send_again("guest1")
-    wait(23h)
-    rows = team.invited()
-    expect team.invite("ivy") fails e and e.message.contains("try again tomorrow")
-    for _ in 0..3 {
-      expect team.send_again("guest2") fails e and e.message.contains("try again tomorrow")
-    }
-
-    expect mails_to("guest2", since) == 1 and team.invited() == rows
-    wait(1h)
-    for _ in 0..2 { team.send_again("guest2") }
-    expect mails_to("guest2", since) == 3
+    expect mails_to("bo", since) == 0 and team.dates() == ["bo@example.com 2027-03-01"]
   })
 }
 
@@ -176,17 +121,111 @@ test "a press that races an answer or a withdrawal leaves no invitation" {
   })
 }
 
-test "sending again counts once, even if the server crashes or its disk fails" {
+// ## On the page
+
+test "an invitation that's sent again has today's date, and is still the one invitation"
+    with test_tabs {
+  play(() => {
+    (team, since) = (tidewater(), checkpoint())
+    for name in ["ada", "bo"] { team.invite(name) }
+    wait(day * 7)
+    fay = team.open_advisers()
+    expect invited_rows(fay)
+      == ["ada@example.com", "Last sent Mar 1, 2027", "bo@example.com", "Last sent Mar 1, 2027"]
+    fay.click("Send again to ada@example.com")
+    expect fay.is_visible("Sent again to ada@example.com.")
+    after = invited_rows(fay)
+    expect after
+      == ["ada@example.com", "Last sent Mar 8, 2027", "bo@example.com", "Last sent Mar 1, 2027"]
+    expect mails_to("ada", since) == 2 and mails_to("bo", since) == 1
+
+    kill()
+    start([])
+    fay.reload()
+    expect invited_rows(fay) == after and mails_to("ada", since) == 2 and mails_to("bo", since) == 1
+
+    ada = joined("ada").open_tab("/")
+    expect ada.count(css(".invitation")) == 1
+    ada.click("Accept Tidewater")
+    expect becomes_true(15s, () => fay.texts(css(".list strong")) == ["ada", "bo@example.com"])
+    expect fay.texts(css(".list button")) == ["Remove", "Send again", "Withdraw"]
+    expect not fay.is_visible("Send again to ada@example.com")
+    ada.visit("/c/{team.id}/advisers")
+    expect ada.texts(css(".list strong")) == ["ada"] and not ada.received_text().contains("bo@")
+  })
+}
+
+test "a screen that hasn't heard of an answer or a withdrawal is told of it, and sends nothing"
+    with test_tabs {
+  play(() => {
+    (team, ada, bo) = (tidewater(), joined("ada"), joined("bo"))
+    for name in ["ada", "bo", "cy"] { team.invite(name) }
+    wait(1m)
+    (fay, since) = (team.open_advisers(), checkpoint())
+    fay.set_network(:offline)
+    ada.send(Server.invitations.accept(team.id))
+    bo.send(Server.invitations.decline(team.id))
+    team.withdraw("cy")
+
+    name = each("ada", "bo", "cy")
+    expect fay.count(css(".invited")) == 3
+    fay.click("Send again to {name}@example.com")
+    fay.set_network(:ok)
+    expect becomes_true(15s, () => fay.is_visible(gone))
+    expect not fay.screen().contains("Sent again") and invited_rows(fay).is_empty()
+    expect mails_to(name, since) == 0 and ada.send(Server.companies.mine()).size == 1
+  })
+}
+
+test "a screen that hasn't heard of a newer mail is told of it, and can then send another"
+    with test_tabs {
   play(() => {
     team = tidewater()
     team.invite("ada")
-    wait(day + 6h)  // A fault can set the clock back, and the days left are rounded up.
-    same_call = team.founder.with_header("idempotency-key", "first")
-    press = team.sending_again("ada")
-    _ = simulate(() => same_call.post_call(press))
-    same_call.send(press)
-    expect dates(team) == ["ada@example.com 2027-03-02"]
+    wait(day)
+    (fay, since) = (team.open_advisers(), checkpoint())
+    fay.set_network(:offline)
     team.send_again("ada")
-    expect team.send_again("ada") fails e and e.message.contains("again in 29 days")
+    fay.click("Send again to ada@example.com")
+    fay.set_network(:ok)
+    expect becomes_true(15s, () => fay.is_visible(overtaken))
+    expect invited_rows(fay) == ["ada@example.com", "Last sent Mar 2, 2027"]
+      and mails_to("ada", since) == 1
+    fay.click("Send again to ada@example.com")
+    expect fay.is_visible("Sent again to ada@example.com.") and mails_to("ada", since) == 2
+  })
+}
+
+test "a double click sends one mail, whatever the network does" with test_tabs {
+  play(() => {
+    (team, since) = (tidewater(), checkpoint())
+    team.invite("ada")
+    wait(day)
+    fay = team.open_advisers()
+    fay.set_network(each(:ok, :lost_request(1), :lost_reply(1), :late_reply(2s), :repeat(5s)))
+    fay.double_click("Send again to ada@example.com")
+    expect becomes_true(45s, () => fay.is_visible("Sent again to ada@example.com."))
+    expect mails_to("ada", since) == 2 and not fay.screen().contains("no other was sent")
+  })
+}
+
+test "the longest address fits a phone, with its date, both buttons and the news that it was sent"
+    with test_tabs {
+  play(() => {
+    team = tidewater()
+    address = "m".repeat(64) + "@" + ("w".repeat(60) + ".").repeat(3) + "museum"
+    team.invite_at(address)
+    fay = team.open_advisers()
+    width = each(320, 390)
+    fay.resize(width, 800)
+    fay.click("Send again to {address}")
+    for part in ["html", ".invited", ".invited small", ".toasts", ".toasts *"] {
+      expect not fay.overflows_horizontally(css(part))
+    }
+
+    boxes = fay.bounding_boxes(css(".invited strong, .invited .date, .invited button"))
+    expect boxes.size == 4 and boxes.all(box => box.x >= 0.0 and box.x + box.width <= F64(width))
+    expect boxes[2].y == boxes[3].y and not boxes[2].overlaps(boxes[3])
+    expect fay.is_visible("Sent again to {address}.")
   })
 }
