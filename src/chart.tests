@@ -1,6 +1,7 @@
 import test_tabs { BrowserTab, css }
 import server/scenarios
 import ../share/marks { Mark }
+import ../share/words { Name }
 import ./helpers { tidewater }
 import ./main { play }
 
@@ -96,5 +97,31 @@ test "each bar and mark explains itself, and the update that's being read is sha
     expect tab.attribute(css(".cell.selected .dot"), "data-tip") == "Won in update 2: Signed."
     expect tab.attribute(css(".column.selected"), "data-tip")
       == "Update 2, Mar 3. 0% of the good news comes from brand-new names (0 of 1 line)."
+  })
+}
+
+test "the chart moves twelve updates at a time, counting back from the latest" {
+  play(() => {
+    team = tidewater()
+    for _ in 1..=25 { team.publish([("Birch", :unchanged)]) }
+    tab = team.founder.open_tab("/c/{team.id}")
+    for (number, first) in [(25, 14), (14, 14), (13, 2), (2, 2), (1, 1)] {
+      tab.visit("/c/{team.id}/updates/{number}")
+      expect tab.texts(css(".update-number")) == List.filled_by(12, at => Text("{first + at}"))
+    }
+  })
+}
+
+test "half a percent is rounded up, in the update's words and on its bar" {
+  play(() => {
+    team = tidewater()
+    seven = List.filled_by(7, at => (Name("Elm {at}"), Mark.warmer))
+    team.publish(seven)
+    team.write("Zed", :won)
+    team.write("Yew", :cooler)
+    team.publish(seven)
+    tab = team.founder.open_tab("/c/{team.id}")
+    expect tab.is_visible("13% of the good news comes from brand-new names (1 of 8 lines).")
+    expect tab.texts(css(".percent")) == ["100%", "13%"]
   })
 }

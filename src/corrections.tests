@@ -4,13 +4,13 @@ import test_tabs { BrowserTab, css, role }
 import server/scenarios { becomes_true, wait }
 import ./account { sign_in_by_form }
 import ./drafts
-import ./helpers { Team, add_line, draft_lines, tidewater }
+import ./helpers { Team, add_line, draft_lines, founded, mark_button, tidewater }
 import ./main { play }
 import ./shown { Wording }
 
 with scenarios, test_tabs
 
-const lost = ".draft input[value=lost]"
+fn is_editing(tab: BrowserTab) -> Bool { tab.count(css("#edited-line-news")) > 0 }
 
 // Birch and Cole are in update 1, and in the draft as warmer. This opens Birch's editor. If it's
 // renamed, that line is "Birch Ltd, formerly Birch".
@@ -28,10 +28,10 @@ test "a mark that was chosen is still there after a link and Back, and can be sa
   play(() => {
     team = tidewater()
     tab = editing_birch(team)
-    tab.click(css(lost))
+    tab.click(mark_button("lost"))
     tab.click(each("Cole", "Prospects"))
     tab.back()
-    expect tab.is_disabled("Review and publish") and tab.is_checked(css(lost))
+    expect tab.is_disabled("Review and publish") and tab.is_checked(mark_button("lost"))
     tab.click("Save")
     expect team.desk().contents.wordings.map(it => it.mark) == [:lost, :warmer]
   })
@@ -41,7 +41,7 @@ test "there's no warning if nothing was changed, or if the change was canceled o
   play(() => {
     tab = editing_birch(tidewater())
     if each(none, some("Cancel"), some("Save")) is some(button) {
-      tab.click(css(lost))
+      tab.click(mark_button("lost"))
       tab.click(button)
     }
 
@@ -73,7 +73,7 @@ test "a line that's being corrected isn't published as it was" {
     team.write("Acme", :warmer)
     tab = team.open_draft()
     tab.click("Edit Acme")
-    tab.click(css(".draft input[value=lost]"))
+    tab.click(mark_button("lost"))
     expect tab.is_disabled("Review and publish")
     expect tab.is_visible("Save or cancel your change to Acme before you publish.")
     tab.click("Save")
@@ -128,13 +128,42 @@ test "next week's line doesn't open in an editor that was left open last week" {
   })
 }
 
+test "a correction stays in its own company, and Discard puts the saved line back in its editor" {
+  play(() => {
+    team = tidewater()
+    ebb = founded("Ebb", team.founder)
+    ebb.publish([("Birch", :warmer), ("Cole", :warmer)])
+    ebb.write("Birch", :cooler)
+    tab = editing_birch(team)
+    tab.click(mark_button("lost"))
+
+    tab.click("Tidewater: go to your companies")
+    tab.click("Ebb")
+    tab.click("Draft")
+    expect draft_lines(tab) == ["Birch", "Cooler", "Some news."] and not is_editing(tab)
+    expect tab.is_enabled("Review and publish") and not tab.screen().contains("saved")
+    tab.click("Edit Birch")
+    expect tab.is_checked(mark_button("cooler"))
+    tab.click("Cancel")
+
+    tab.click("Ebb: go to your companies")
+    tab.click("Tidewater")
+    tab.click("Draft")
+    expect tab.value(css("#edited-line-name")) == "Birch" and tab.is_checked(mark_button("lost"))
+    tab.click("Discard")
+    expect is_editing(tab) and tab.is_checked(mark_button("warmer"))
+    tab.reload()
+    expect tab.is_visible("Edit Birch") and not is_editing(tab)
+  })
+}
+
 // ## Every kind of correction, and every way to lose one
 
 type Correction = mark | news | name | cleared_formerly
 
 fn make(tab: BrowserTab, correction: Correction) {
   match correction {
-    :mark => tab.click(css(lost))
+    :mark => tab.click(mark_button("lost"))
     :news => tab.type(css("#edited-line-news"), "They said no.")
     :name => tab.type(css("#edited-line-name"), "Birch Inc")
     :cleared_formerly => tab.type(css("#edited-line-formerly"), "")
@@ -245,7 +274,7 @@ test "a mark that's pressed too late to be saved with the rest is named in a not
     make(tab, :news)
     tab.set_network(:late_reply(2s))
     tab.click("Save")
-    tab.click(css(lost))
+    tab.click(mark_button("lost"))
     wait(1m)
     expect tab.is_visible("Birch Ltd wasn't marked lost, since the line was being saved.")
     expect team.desk().contents.wordings[0].mark == :warmer

@@ -1,8 +1,10 @@
 // Writing the draft. See also corrections.tests, next_line.tests and, for its secrecy,
 // privacy.tests.
 import test_tabs { css }
-import server/scenarios { wait }
-import ./helpers { add_line, draft_lines, tidewater }
+import server/scenarios { becomes_true, wait }
+import ../share/marks { Mark }
+import ./account { reset_password, sign_in_by_form }
+import ./helpers { add_line, draft_lines, fill_in_line, mark_button, tidewater }
 import ./main { play }
 
 with scenarios
@@ -49,7 +51,7 @@ test "a founder adds, corrects and removes a line, and undoes that" with test_ta
 
     tab.click("Edit Acne")
     tab.type(css("#edited-line-name"), "Acme")
-    tab.click(css(".draft input[value=lost]"))
+    tab.click(mark_button("lost"))
     tab.click("Save")
     expect draft_lines(tab) == ["Acme", "Lost", "No reply."]
     tab.click("Remove Acme")
@@ -114,5 +116,43 @@ test "a line is added once, whatever the network does" with test_tabs {
     add_line(tab, mark: "Warmer", news: "A good call.")
     wait(45s)
     expect draft_lines(tab) == ["Acme", "Warmer", "A good call."] and tab.value("Prospect") == ""
+  })
+}
+
+test "the first eight prospects that match are suggested, apart from those in the draft"
+    with test_tabs {
+  play(() => {
+    team = tidewater()
+    team.publish(List.filled_by(10, at => match at + 1 {
+      3 => (Name("Elm 3"), Mark.won)
+      4 => (Name("Elm 4"), Mark.lost)
+      else => (Name("Elm {at + 1}"), Mark.warmer)
+    }))
+
+    team.write("Elm 2", :warmer)
+    tab = team.open_draft()
+    tab.type("Prospect", "elm")
+    expect tab.texts(css(".suggestion"))
+      == ["Elm 1", "Elm 3", "Elm 4", "Elm 5", "Elm 6", "Elm 7", "Elm 8", "Elm 9"]
+  })
+}
+
+test "a line that's being written is hidden when the session ends, and is back after signing in"
+    with test_tabs {
+  play(() => {
+    team = tidewater()
+    team.write("Acme", :warmer)
+    tab = team.open_draft()
+    fill_in_line(tab, "Ivy", "Won", "They signed.")
+    reset_password("fay@example.com", "another-password")
+    expect becomes_true(1m, () => tab.is_visible("Your session has ended."))
+    expect tab.is_visible("Sign in") and tab.title() == "Sign in again"
+    expect ["Draft", "Acme", "Ivy", "They signed."].all(it => not tab.screen().contains(it))
+
+    sign_in_by_form(tab, "fay@example.com", "another-password")
+    expect tab.value("Prospect") == "Ivy" and tab.is_checked("Won")
+    expect tab.value("What happened") == "They signed."
+    tab.click("Add to the draft")
+    expect draft_lines(tab) == ["Acme", "Warmer", "Some news.", "Ivy", "Won", "They signed."]
   })
 }

@@ -154,3 +154,6 @@ pub fn draft_lines(tab: BrowserTab) -> List<Text> {
 pub fn invited_rows(tab: BrowserTab) -> List<Text> {
   tab.texts(css(".invited strong, .invited .date"))
 }
+
+// One of the marks in the line that's being edited.
+pub fn mark_button(mark: Str) -> Text { css(".draft input[value={mark}]") }

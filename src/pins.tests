@@ -178,3 +178,21 @@ test "a dialog only takes off the pin that the adviser had when they opened it" 
     expect tab.has_text(css("dialog"), "You've placed your pin from another screen")
   })
 }
+
+test "a question of over 240 characters is refused beside its field" with test_tabs {
+  play(() => {
+    team = tidewater()
+    team.publish_three()
+    ada = team.add_adviser("ada").open_tab("/c/{team.id}")
+    press_on_chart(ada, "Pin Acme")
+    question = "Your question (optional)"
+    ada.type(question, "x".repeat(241))
+    ada.click("Pin for the next update")
+    expect ada.texts(css(".field-error")) == ["Keep the question to 240 characters."]
+    expect ada.attribute(question, "aria-invalid") == "true" and team.pinned().is_empty()
+
+    ada.type(question, "x".repeat(240))
+    ada.click("Pin for the next update")
+    expect team.pinned() == ["ada: acme"]
+  })
+}

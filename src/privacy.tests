@@ -3,14 +3,14 @@
 // covers a new one too.
 import calls { Edit, Seen }
 import json
-import test_tabs
-import server/scenarios { Reply, TestClient }
+import test_tabs { css }
+import server/scenarios { Reply, TestClient, becomes_true }
 import server/two_worlds
-import ./account { joined, joining }
+import ./account { joined, joining, reset_password, sign_in_by_form }
 import ./advisers { Invited }
 import ./companies
 import ./drafts { Contents }
-import ./helpers { Team, tidewater }
+import ./helpers { Team, founded, tidewater }
 import ./invitations
 import ./main { play }
 import ./pins
@@ -70,6 +70,28 @@ test "nobody but the founder can tell that there's a draft" {
     for outsider in outsiders {
       _ = outsider.post_call(Server.publishing.publish(team.id, guess))
     }
+  })
+}
+
+test "the next person to sign in on the founder's browser isn't shown a correction" with test_tabs {
+  play(() => {
+    team = tidewater()
+    own = founded("Ada Ltd", team.add_adviser("ada"))
+    for it in [team, own] { it.write("Birch", :warmer) }
+    tab = team.open_draft()
+    tab.click("Edit Birch")
+    tab.type(css("#edited-line-news"), "Secret words")
+    tab.click("Prospects")
+    reset_password("fay@example.com", "another-password")
+    expect becomes_true(1m, () => tab.is_visible("Your session has ended."))
+    expect not tab.stored_keys(:unsent).is_empty()
+
+    sign_in_by_form(tab, "ada@example.com")
+    tab.visit("/c/{own.id}/draft")
+    expect tab.is_visible("Edit Birch") and not tab.screen().contains("Secret words")
+    tab.visit("/c/{team.id}/draft")
+    expect tab.is_visible("That's only for the company's founder.")
+    expect not tab.screen().contains("Secret words")
   })
 }
 

@@ -53,7 +53,7 @@ def eventually(attempt):
 
 
 @contextlib.contextmanager
-def serving(**mail_settings):
+def serving(**settings):
     """Runs the server on this folder's data, and then kills it."""
     inherited = {
         name: value
@@ -62,7 +62,7 @@ def serving(**mail_settings):
     }
     with open("server.log", "a") as output:
         server = subprocess.Popen(
-            [os.environ["PROGRAM"]], stdout=output, stderr=output, env=inherited | mail_settings
+            [os.environ["PROGRAM"]], stdout=output, stderr=output, env=inherited | settings
         )
     try:
         eventually(lambda: browser.open(f"{URL}/healthz"))
