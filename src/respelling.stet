@@ -6,7 +6,9 @@ import ./state { Person, State, Tally, database, max_per_address }
 
 // This saves nothing unless an address needs it, so that the earlier release can still start.
 pub fn run_if_due() {
-  if is_due(database.state()) { database.change(rules.no_caller(), (db, _) => run(edit db)) }
+  if is_due(database.state()) {
+    database.change(rules.no_caller(), (db, _) => db = converted(db))
+  }
 }
 
 fn is_due(db: State) -> Bool {
@@ -16,7 +18,19 @@ fn is_due(db: State) -> Bool {
 
 fn is_outdated(saved: Str) -> Bool { addresses.respelled(saved) != saved }
 
-pub fn run(edit db: State) {
+// The change and the rule that checks it both call this, which is how the rule is proved.
+pub fn converted(before: State) -> State {
+  claim identical(result, State {
+    ..before,
+    people: result.people,
+    invitations: result.invitations,
+    tallies: result.tallies,
+    respellings: result.respellings,
+  })
+
+  claim result.respellings > before.respellings
+
+  var db = copy before
   db.respellings += 1
   for (id, person) in db.people.all().to_list() {
     if is_outdated(person.email) {
@@ -26,6 +40,7 @@ pub fn run(edit db: State) {
 
   merge_invitations(edit db)
   merge_tallies(edit db)
+  db
 }
 
 // Two to one address become the one that was sent last. One to someone who is already in the

@@ -100,7 +100,7 @@ test "invitations to one address become the last of them, and all count toward i
   var db = inviting_nikos(own, invited_as)
   address = spellings_of_nikos[0]
   expect is_due(db) == (invited_as + [own]).any(it => it != address)
-  if is_due(db) { run(edit db) }
+  if is_due(db) { db = converted(db) }
   expect not is_due(db)
   expect invited(db) == [("ivy@example.com", on_day(0)), (address, on_day(count - 1))]
   expect invitations.received(fake_user("nikos"), db).size == 1
@@ -115,7 +115,7 @@ test "an invitation that an adviser never saw can't bring them back" {
   var db =
     inviting_nikos(spellings_of_nikos[1], [each(spellings_of_nikos[0], spellings_of_nikos[2])])
   db.seats.put(("co", "nikos"), Seat { since: on_day(1) })
-  run(edit db)
+  db = converted(db)
   expect invited(db) == [("ivy@example.com", on_day(0))] and db.is_adviser("co", "nikos")
 }
 

@@ -109,10 +109,10 @@ test "only a start converts addresses, and it does no more" {
   rule = "only a start converts addresses, and it does no more"
   var before = sample()
   before.people.put("sam", person("SAM"))
-  expect broken_in(before, Moment.epoch(), "", db => respelling.run(edit db)) is none
-  expect broken_in(before, Moment.epoch(), "sam", db => respelling.run(edit db)) == rule
+  expect broken_in(before, Moment.epoch(), "", db => db = respelling.converted(db)) is none
+  expect broken_in(before, Moment.epoch(), "sam", db => db = respelling.converted(db)) == rule
   expect broken_in(before, Moment.epoch(), "", db => {
-    respelling.run(edit db)
+    db = respelling.converted(db)
     match each(0, 1, 2) {
       0 => db.people.put("sam", person("ivy"))
       1 => invite_uncounted(edit db, "co", "sam")

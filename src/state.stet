@@ -96,7 +96,7 @@ pub type State {
   // By company and adviser, so that nobody can have two.
   pub pins: store.Table<(Text, Text), Pin> = store.Table(),
 
-  // How many starts have converted the saved addresses. A rule keeps users from changing it.
+  // How many starts have converted the saved addresses. The rules know that change by it.
   pub respellings: Int = 0,
 }
 
@@ -224,8 +224,7 @@ pub State is saved_state.Stored {
   keeps_members = true
   keeps_jobs = true
 
-  // This runs after every change, and nothing is saved if a rule is broken. Each `proved require`
-  // has `stet prove` show that no mutation can break that rule.
+  // This runs after every change, and nothing is saved if a rule is broken.
   fn rules(before: State, after: State, edit tx: saved_state.Tx) {
     // A new table won't compile until it's listed here, as a reminder to give it a rule.
     State {
@@ -240,114 +239,11 @@ pub State is saved_state.Stored {
       respellings: _,
     } = after
 
-    if after.respellings != before.respellings {
-      is_respelling = rules.starts_only_respell(before, after, tx.user_id)
-      tx.guard_rule("only a start converts addresses, and it does no more", is_respelling)
-    } else {
-      kept_people = tx.keeps_rule(
-        "a person's details are their own",
-        rules.people_set_own_details(before, after, tx.user_id),
-      )
-      proved require kept_people
-
-      kept_addresses = tx.keeps_rule(
-        "a person keeps the address that they joined with",
-        rules.addresses_never_change(before, after),
-      )
-      proved require kept_addresses
-
-      // This rests on the sign-in library, which refuses a name that's taken.
-      is_only_account = rules.addresses_join_once(before, after)
-      tx.guard_rule("nobody makes a second account for an address", is_only_account)
-
-      kept_invitations =
-        tx.keeps_rule("only the founder invites", rules.founders_invite(before, after, tx.user_id))
-      proved require kept_invitations
-
-      kept_limit = tx.keeps_rule(
-        "every invitation is counted, and none is the fourth in 30 days",
-        rules.invitations_are_counted(before, after, tx.user_id, tx.now),
-      )
-      proved require kept_limit
-
-      kept_tallies = tx.keeps_rule(
-        "an invitation counts until it's 30 days old",
-        rules.tallies_only_grow(before, after, tx.now),
-      )
-      proved require kept_tallies
-    }
-
-    kept_companies = tx.keeps_rule(
-      "a company is its founder's for good",
-      rules.founders_keep_companies(before, after, tx.user_id),
-    )
-    proved require kept_companies
-
-    kept_seats = tx.keeps_rule(
-      "an adviser accepts their own invitation, and stays until they leave or are removed",
-      rules.advisers_accept_invitations(before, after, tx.user_id),
-    )
-    proved require kept_seats
-
-    kept_drafts = tx.keeps_rule(
-      "a draft is its founder's alone",
-      rules.founders_write_drafts(before, after, tx.user_id),
-    )
-    proved require kept_drafts
-
-    kept_updates = tx.keeps_rule(
-      "a published update is never edited or removed",
-      rules.updates_never_change(before, after),
-    )
-    proved require kept_updates
-
-    kept_order = tx.keeps_rule(
-      "only the founder publishes, and in order",
-      rules.founders_publish_in_order(before, after, tx.user_id),
-    )
-    proved require kept_order
-
-    kept_answers = tx.keeps_rule(
-      "no update leaves out a pinned prospect",
-      rules.updates_answer_pins(before, after, id => private_rows.read_as(id)),
-    )
-    proved require kept_answers
-
-    // `is_valid`, below, has the proof of this one.
-    are_apart = rules.updates_keep_prospects_apart(before, after, id => private_rows.read_as(id))
-    tx.guard_rule("no update has two lines about one prospect", are_apart)
-
-    kept_lines = tx.keeps_rule(
-      "an update has just the draft's lines, and uses the draft up",
-      rules.updates_are_the_draft(before, after, tx.user_id, id => private_rows.read_as(id)),
-    )
-    proved require kept_lines
-
-    kept_freeing =
-      tx.keeps_rule("publishing frees every pin", rules.updates_free_pins(before, after))
-    proved require kept_freeing
-
-    kept_pinning = tx.keeps_rule(
-      "an adviser pins for themselves, and only a vanished prospect",
-      rules.advisers_pin_the_vanished(before, after, tx.user_id, id => private_rows.read_as(id)),
-    )
-    proved require kept_pinning
-
-    kept_pins = tx.keeps_rule(
-      "a pin stays until it's taken back or answered",
-      rules.pins_stay(before, after, tx.user_id),
-    )
-    proved require kept_pins
-
-    kept_room = tx.keeps_rule(
-      "a company has no more pins than an update can answer",
-      rules.pins_fit_in_an_update(before, after),
-    )
-    proved require kept_room
-
-    // This one holds because the rows were valid before the change.
-    is_named = rules.lines_have_true_names(before, after, id => private_rows.read_as(id))
-    tx.guard_rule("a line is filed under the prospect that it names", is_named)
+    rules.about_addresses(before, after, edit tx)
+    rules.about_companies(before, after, edit tx)
+    rules.about_publishing(before, after, edit tx, id => private_rows.read_as(id))
+    rules.about_pins(before, after, edit tx, id => private_rows.read_as(id))
+    rules.about_names(before, after, edit tx, id => private_rows.read_as(id))
     if not tx.skips_proof {
       proved require if is_valid(before) { is_valid(after) }
     }
