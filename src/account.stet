@@ -1,27 +1,19 @@
 // Joining, signing in, and a user's own account.
-import unicode
 import server/backend { Password, Session, User }
+import ../share/words { Name }
 import ./account_mail
 import ./addresses
 import ./invisible
-import ../share/words { Name }
+import ./respelling
 import ./state { database, Person, State }
 
 pub fn name_of(db: State, user_id: Str) -> Text { db.people.get(user_id)?.name else "" }
 
-// What the sign-in library is given for a typed address, since it takes some spellings of one for
-// two names. That's the saved spelling, unless the account is from an earlier release, which kept
-// the one that it joined with. Those could join twice, and then each has its own spelling.
+// What the sign-in library is given for a typed address. It would take some spellings of one for
+// two names, so it's always given the same one.
 pub fn login_name(typed: Str) -> Text {
   address = addresses.read(typed) else return typed
-  ids = database.state().people.all_with_key(it => it.email, address).keys()
-  members = database.members()
-  if members.by_name(unicode.trim(typed)) is some(own) and addresses.read(own.name) == address {
-    return own.name
-  }
-
-  oldest = ids.min() else return address
-  members.get(oldest)?.name else panic("each person is a member")
+  respelling.account_name(typed, address) else address
 }
 
 export query my_name(user: User, db: State) -> Text { name_of(db, user.id) }

@@ -22,9 +22,6 @@ pub fn read(typed: Str) -> Text? {
   none
 }
 
-// An address that was saved, perhaps by an earlier release, as it's spelled today.
-pub fn respelled(saved: Str) -> Text { read(saved) else saved }
-
 // These are the tests that `backend.sign_up_with_code` makes.
 fn can_join(address: Str) -> Bool {
   accounts.is_email(address) and smtp.Address.parse_international(address) is not none

@@ -8,8 +8,8 @@ import server/backend { Tx }
 import server/jobs
 import server/mail
 import ./account
-import ./addresses
 import ./mail_settings { Mailer }
+import ./respelling
 import ./state { State, database }
 
 pub type Topic = invitation | update(number: Int, adviser_id: Text)
@@ -44,11 +44,10 @@ fn letter_for(db: State, notice: Notice, site_url: Href) -> Letter? {
   company = try db.companies.get(notice.company_id)
   founder = account.name_of(db, company.founder_id)
   match notice.topic {
-    :invitation
-      if db.invitations.has((notice.company_id, addresses.respelled(notice.address))) => Letter {
-        subject: "{founder} has invited you to advise {company.name}",
-        text: "To accept, and read their weekly updates, sign in or create an account with this address.\n\n{site_url}\n",
-      }
+    :invitation if is_still_invited(db, notice) => Letter {
+      subject: "{founder} has invited you to advise {company.name}",
+      text: "To accept, and read their weekly updates, sign in or create an account with this address.\n\n{site_url}\n",
+    }
     :update(number, adviser_id) if db.is_adviser(notice.company_id, adviser_id) => {
       link: Href = "{site_url}/c/{notice.company_id}/updates/{number}"
       Letter {
@@ -58,6 +57,11 @@ fn letter_for(db: State, notice: Notice, site_url: Href) -> Letter? {
     }
     else => none
   }
+}
+
+// If an earlier release queued the notice, its invitation may since have been respelled.
+fn is_still_invited(db: State, notice: Notice) -> Bool {
+  db.invitations.has((notice.company_id, respelling.respelled(notice.address)))
 }
 
 // If this fails, it's called again later.

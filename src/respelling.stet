@@ -1,8 +1,35 @@
-// Converts the addresses that an earlier release saved to the spelling that this one reads, so that
-// everything else can compare them as they're saved.
+// All that's allowed for the addresses that an earlier release spelled differently. A start
+// converts those in the State, so that everything else can compare them as they're saved. It can't
+// reach the sign-in library's accounts or the mail that's queued, so those are looked up through
+// here.
+import unicode
 import server/rules
 import ./addresses
 import ./state { Person, State, Tally, database, max_per_address }
+
+// A saved address, as it's spelled today.
+pub fn respelled(saved: Str) -> Text { addresses.read(saved) else saved }
+
+// ## Accounts
+
+// The name that the sign-in library has for the account at this address, if there is one. An
+// earlier release gave it the spelling that was typed, and so could let one address join twice.
+// Then each account has its own spelling, and any other means the older one.
+pub fn account_name(typed: Str, address: Str) -> Text? {
+  joined_as(typed, address) else try oldest_account(address)
+}
+
+fn joined_as(typed: Str, address: Str) -> Text? {
+  member = try database.members().by_name(unicode.trim(typed))
+  if addresses.read(member.name) == address { member.name } else { none }
+}
+
+fn oldest_account(address: Str) -> Text? {
+  oldest = try database.state().people.all_with_key(it => it.email, address).keys().min()
+  database.members().get(oldest)?.name else panic("each person is a member")
+}
+
+// ## The conversion
 
 // This saves nothing unless an address needs it, so that the earlier release can still start.
 pub fn run_if_due() {
@@ -16,7 +43,7 @@ fn is_due(db: State) -> Bool {
     or (db.invitations.all().keys() + db.tallies.all().keys()).any(key => is_outdated(key.1))
 }
 
-fn is_outdated(saved: Str) -> Bool { addresses.respelled(saved) != saved }
+fn is_outdated(saved: Str) -> Bool { respelled(saved) != saved }
 
 // The change and the rule that checks it both call this, which is how the rule is proved.
 pub fn converted(before: State) -> State {
@@ -34,7 +61,7 @@ pub fn converted(before: State) -> State {
   db.respellings += 1
   for (id, person) in db.people.all().to_list() {
     if is_outdated(person.email) {
-      db.people.put(id, Person { ..person, email: addresses.respelled(person.email) })
+      db.people.put(id, Person { ..person, email: respelled(person.email) })
     }
   }
 
@@ -47,7 +74,7 @@ pub fn converted(before: State) -> State {
 // company goes, since it could bring them back after they were removed.
 fn merge_invitations(edit db: State) {
   for ((company_id, saved), invitation) in db.invitations.all().to_list() {
-    address = addresses.respelled(saved)
+    address = respelled(saved)
     is_in = db.people
       .all_with_key(it => it.email, address)
       .keys()
@@ -65,7 +92,7 @@ fn merge_invitations(edit db: State) {
 fn merge_tallies(edit db: State) {
   for ((founder_id, saved), tally) in db.tallies.all().to_list() {
     if not is_outdated(saved) { continue }
-    key = (founder_id, addresses.respelled(saved))
+    key = (founder_id, respelled(saved))
     sent = (tally.sent + (db.tallies.get(key)?.sent else [])).sorted_by(it => it.at)
     db.tallies.remove((founder_id, saved))
     db.tallies.put(key, Tally { sent: sent[max(0, sent.size - max_per_address)..] })
