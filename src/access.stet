@@ -127,13 +127,6 @@ pub fn Member.invitations(self, db: State) -> List<(Text, Invitation)> {
   rows.map(((key, invitation)) => (key.1, invitation))
 }
 
-pub fn Member.invited_emails(self, db: State) -> List<Text> {
-  claim @role == :founder or result.is_empty()
-
-  if @role != :founder { return [] }
-  db.invitations.all().under(@company_id).map(row => row.key().1)
-}
-
 pub fn Member.published(self, db: State) -> List<Update> {
   db.published(private_rows.read_as(@company_id))
 }

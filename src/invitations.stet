@@ -2,7 +2,7 @@
 // tells the founder whether it has an account.
 import calls { Seen }
 import server/backend { Now, Tx, User }
-import ./access
+import ./access { Member }
 import ./account
 import ./addresses
 import ./advisers { Invited }
@@ -25,7 +25,8 @@ export mutation send(
   address = addresses.read(email)
     else fail calls.invalid("That isn't a valid email address.", field: "email")
   if refusal(db, founder, address) is some(reason) { fail calls.invalid(reason, field: "email") }
-  count_and_mail(edit db, edit tx, founder, address, now, field: "email")
+  count_toward_limits(edit db, founder, address, now, field: "email")
+  save_and_mail(edit db, edit tx, founder, address, now)
 }
 
 // `seen` is the row that the founder pressed. Its date tells it from a later invitation to the same
@@ -72,32 +73,23 @@ export mutation send_again(
     Invited { address, sent_at: waiting.sent_at },
     message: "You've sent them an invitation since this screen was drawn, so no other was sent.",
   )
-  count_and_mail(edit db, edit tx, founder, address, now, field: none)
+  count_toward_limits(edit db, founder, address, now, field: none)
+  save_and_mail(edit db, edit tx, founder, address, now)
 }
 
-// Every invitation's mail counts toward both limits. `field` is where the address was typed.
-fn count_and_mail(
-  edit db: State,
-  edit tx: Tx,
-  founder: access.Member,
-  address: Str,
-  now: Moment,
-  field: Str?,
-) {
-  count_for_address(edit db, founder, address, now, field)
-  count_for_day(edit db, founder.id, now)
+fn save_and_mail(edit db: State, edit tx: Tx, founder: Member, address: Str, now: Moment) {
   db.invitations.put((founder.company_id, address), Invitation { sent_at: now })
   notices.queue(edit tx, Notice { company_id: founder.company_id, address, topic: :invitation })
 }
 
+// Fails if either limit has been reached. `field` is where the address was typed.
+fn count_toward_limits(edit db: State, founder: Member, address: Str, now: Moment, field: Str?) {
+  count_for_address(edit db, founder, address, now, field)
+  count_for_day(edit db, founder.id, now)
+}
+
 // Otherwise saying no wouldn't stop the mail.
-fn count_for_address(
-  edit db: State,
-  founder: access.Member,
-  address: Str,
-  now: Moment,
-  field: Str?,
-) {
+fn count_for_address(edit db: State, founder: Member, address: Str, now: Moment, field: Str?) {
   var sent = db.counted(founder.id, address, now)
   if sent.size >= max_per_address {
     oldest = sent.map(it => it.at).min() else panic("there are several")
@@ -124,11 +116,11 @@ fn count_for_day(edit db: State, user_id: Str, now: Moment) {
   db.people.put(user_id, person)
 }
 
-fn refusal(db: State, founder: access.Member, address: Str) -> Text? {
-  (seats, invited) = (founder.seats(db), founder.invited_emails(db))
+fn refusal(db: State, founder: Member, address: Str) -> Text? {
+  (seats, invited) = (founder.seats(db), founder.invitations(db))
   if db.email_of(founder.id) == address { return "You can't advise your own company." }
   if is_advised_by(db, founder, address) { return "They already advise you." }
-  if invited.has(address) { return "You've already invited them." }
+  if is_waiting(db, founder, address) { return "You've already invited them." }
   if seats.size + invited.size >= max_advisers {
     return "There's only room for {max_advisers} advisers, counting those you've invited."
   }
@@ -142,7 +134,11 @@ fn refusal(db: State, founder: access.Member, address: Str) -> Text? {
   none
 }
 
-fn is_advised_by(db: State, founder: access.Member, address: Str) -> Bool {
+fn is_waiting(db: State, founder: Member, address: Str) -> Bool {
+  db.invitations.has((founder.company_id, address))
+}
+
+fn is_advised_by(db: State, founder: Member, address: Str) -> Bool {
   claim result == any id: Text {
     db.seats.row((founder.company_id, id)) is not none and db.people.row(id)?.email == address
   }
@@ -151,10 +147,8 @@ fn is_advised_by(db: State, founder: access.Member, address: Str) -> Bool {
 }
 
 export mutation withdraw(user: User, edit db: State, company_id: Text, address: Text) {
-  if not access.founder(db, user, company_id).invited_emails(db).has(address) {
-    fail calls.invalid(already_gone)
-  }
-
+  founder = access.founder(db, user, company_id)
+  if not is_waiting(db, founder, address) { fail calls.invalid(already_gone) }
   db.invitations.remove((company_id, address))
 }
 
