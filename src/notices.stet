@@ -6,9 +6,8 @@ import smtp
 import unicode
 import server/backend { Tx }
 import server/jobs
-import server/mail
 import ./account
-import ./mail_settings { Mailer }
+import ./mailer { Mailer }
 import ./respelling
 import ./state { State, database }
 
@@ -29,12 +28,16 @@ pub fn queue(edit tx: Tx, notice: Notice) { Notices {}.add(edit tx, notice.compa
 
 // Runs until the server stops. `account_mail.send_links` logs what's wrong with the settings.
 pub fn send_queued() {
-  (mailer, site_url) = (mail_settings.mailer(), mail_settings.site_url()) catch _ { return }
-  Notices {}.run_calls(database, :one_peer, job => {
-    if letter_for(database.state(), job.value, site_url) is some(letter) {
-      send(mailer, job.value.address, letter)
-    }
-  })
+  mailer = Mailer.from_settings() catch _ { return }
+  Notices {}.run_calls(database, :one_peer, job => send(mailer, job.value))
+}
+
+fn send(mailer: Mailer, notice: Notice) {
+  letter = letter_for(database.state(), notice, mailer.site_url) else return
+  address = smtp.Address.parse_international(notice.address)
+    else fail jobs.give_up(error.other("bad address"))
+  subject = unicode.words(letter.subject).join(" ")  // A name could have a line break in it.
+  mailer.send(address, subject, letter.text)
 }
 
 data Letter { subject: Text, text: Text }
@@ -62,17 +65,4 @@ fn letter_for(db: State, notice: Notice, site_url: Href) -> Letter? {
 // If an earlier release queued the notice, its invitation may since have been respelled.
 fn is_still_invited(db: State, notice: Notice) -> Bool {
   db.invitations.has((notice.company_id, respelling.respelled(notice.address)))
-}
-
-// If this fails, it's called again later.
-fn send(mailer: Mailer, to: Str, letter: Letter) {
-  address = smtp.Address.parse_international(to) else fail jobs.give_up(error.other("bad address"))
-  message = smtp.Mail {
-    sender: smtp.Mailbox { name: "", address: mailer.sender },
-    to: [smtp.Mailbox { name: "", address }],
-    subject: unicode.words(letter.subject).join(" "),  // A name could have a line break in it.
-    text: letter.text,
-  }
-
-  with mail.Transport = mailer.relay { jobs.require_sent(mail.try_send("", message)) }
 }
