@@ -3,9 +3,9 @@
 import server/private_rows { Private }
 import server/store
 import ./as_saved { Updates, lines_in, said, said_up_to }
+import ./lines { Line }
 import ./names { meant_by }
 import ./state { Draft }
-import ./story { Line }
 
 pub spec fn are_apart(updates: Updates, drafts: store.Table<Text, Private<Draft>>) -> Bool {
   every company_id: Text {
@@ -26,7 +26,7 @@ pub spec fn has_one_line_each(updates: Updates, company_id: Str) -> Bool {
 spec fn are_distinct(earlier: [Line], lines: [Line]) -> Bool {
   every i, one in lines {
     every j, other in lines {
-      i == j or meant_by(earlier, one.prospect) != meant_by(earlier, other.prospect)
+      i == j or meant_by(earlier, one.name_key) != meant_by(earlier, other.name_key)
     }
   }
 }
@@ -44,16 +44,16 @@ spec fn are_separate(earlier: [Line], lines: [Line]) -> Bool {
 }
 
 pub spec fn overlap(earlier: [Line], one: Line, other: Line) -> Bool {
-  is_about(earlier, one, other.prospect) or is_about(earlier, one, former_key(other))
+  is_about(earlier, one, other.name_key) or is_about(earlier, one, former_key(other))
 }
 
-pub spec fn is_about(earlier: [Line], line: Line, key: Str) -> Bool {
-  meant_by(earlier, line.prospect) == meant_by(earlier, key)
-    or meant_by(earlier, former_key(line)) == meant_by(earlier, key)
+pub spec fn is_about(earlier: [Line], line: Line, name_key: Str) -> Bool {
+  meant_by(earlier, line.name_key) == meant_by(earlier, name_key)
+    or meant_by(earlier, former_key(line)) == meant_by(earlier, name_key)
 }
 
 spec fn former_key(line: Line) -> Str {
-  if line.formerly is some(former) { former.prospect } else { line.prospect }
+  if line.formerly is some(former) { former.name_key } else { line.name_key }
 }
 
 pub spec fn may_join(updates: Updates, company_id: Str, line: Line) -> Bool {
@@ -63,10 +63,10 @@ pub spec fn may_join(updates: Updates, company_id: Str, line: Line) -> Bool {
 }
 
 spec fn joins_two_of(earlier: [Line], line: Line, lines: [Line]) -> Bool {
-  (own, former) = (meant_by(earlier, line.prospect), meant_by(earlier, former_key(line)))
+  (own, former) = (meant_by(earlier, line.name_key), meant_by(earlier, former_key(line)))
   own != former
-    and any one in lines { meant_by(earlier, one.prospect) == own }
-    and any other in lines { meant_by(earlier, other.prospect) == former }
+    and any one in lines { meant_by(earlier, one.name_key) == own }
+    and any other in lines { meant_by(earlier, other.name_key) == former }
 }
 
 // `after` is `before` with one more update, which has these lines.
@@ -115,32 +115,32 @@ proof fn stay_distinct(earlier: [Line], added: [Line], lines: [Line]) {
   require every line in added { not joins_two_of(earlier, line, lines) }
   claim are_distinct(earlier + added, lines)
 
-  prove every line in lines { moves_once(earlier, added, line.prospect) } by {
-    names_move_once(earlier, added, line.prospect)
+  prove every line in lines { moves_once(earlier, added, line.name_key) } by {
+    names_move_once(earlier, added, line.name_key)
   }
 }
 
 // A name comes to mean the former prospect of the one line that has its own, if there is such a
 // line.
-spec fn moves_once(earlier: [Line], added: [Line], key: Str) -> Bool {
-  (was, now) = (meant_by(earlier, key), meant_by(earlier + added, key))
-  (now == was or any line in added { meant_by(earlier, line.prospect) == was })
+spec fn moves_once(earlier: [Line], added: [Line], name_key: Str) -> Bool {
+  (was, now) = (meant_by(earlier, name_key), meant_by(earlier + added, name_key))
+  (now == was or any line in added { meant_by(earlier, line.name_key) == was })
     and every line in added {
-      if meant_by(earlier, line.prospect) == was { now == meant_by(earlier, former_key(line)) }
+      if meant_by(earlier, line.name_key) == was { now == meant_by(earlier, former_key(line)) }
     }
 }
 
-proof fn names_move_once(earlier: [Line], added: [Line], key: Str) {
+proof fn names_move_once(earlier: [Line], added: [Line], name_key: Str) {
   require are_separate(earlier, added)
-  claim moves_once(earlier, added, key)
+  claim moves_once(earlier, added, name_key)
 
   if added.last() is some(last) {
     rest = added[..added.size - 1]
-    names_move_once(earlier, rest, key)
-    names_move_once(earlier, rest, last.prospect)
+    names_move_once(earlier, rest, name_key)
+    names_move_once(earlier, rest, last.name_key)
     names_move_once(earlier, rest, former_key(last))
     prove identical((earlier + added)[..earlier.size + added.size - 1], earlier + rest)
-    prove meant_by(earlier + rest, last.prospect) == meant_by(earlier, last.prospect)
+    prove meant_by(earlier + rest, last.name_key) == meant_by(earlier, last.name_key)
     prove meant_by(earlier + rest, former_key(last)) == meant_by(earlier, former_key(last))
   }
 }

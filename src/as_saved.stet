@@ -2,10 +2,11 @@
 // against these, so nothing here may call the code that they check.
 import server/private_rows { Private }
 import server/store
+import ./lines { Line }
 import ./names { in_order, meant_by }
 import ./shown { Summary, Wording }
 import ./state { State, Update }
-import ./story { GoodNews, Line, Mention }
+import ./story { GoodNews, Mention }
 
 pub type Updates = store.Table<(Text, Int), Private<Update>>
 
@@ -41,8 +42,8 @@ pub proof fn said_is_in_order(updates: Updates, company_id: Str, found: [List<Li
 }
 
 // The key of the prospect that the name with this key means today.
-pub spec fn prospect(db: State, company_id: Str, key: Str) -> Str {
-  meant_by(said(db.updates, company_id), key)
+pub spec fn prospect(db: State, company_id: Str, name_key: Str) -> Str {
+  meant_by(said(db.updates, company_id), name_key)
 }
 
 pub spec fn is_wording_of(wording: Wording, line: Line) -> Bool {
@@ -51,12 +52,12 @@ pub spec fn is_wording_of(wording: Wording, line: Line) -> Bool {
 }
 
 pub spec fn mentions(db: State, company_id: Str, number: Int, key: Str) -> Bool {
-  any line in lines(db, company_id, number) { prospect(db, company_id, line.prospect) == key }
+  any line in lines(db, company_id, number) { prospect(db, company_id, line.name_key) == key }
 }
 
 pub spec fn is_last_mention(db: State, company_id: Str, key: Str, last: Mention) -> Bool {
   was_said = any line in lines(db, company_id, last.update) {
-    prospect(db, company_id, line.prospect) == key
+    prospect(db, company_id, line.name_key) == key
       and line.mark == last.mark
       and line.news == last.news
   }
@@ -79,9 +80,9 @@ pub spec fn is_true(db: State, company_id: Str, shown: Summary) -> Bool {
     and (shown.standing == :vanished_warming) == (has_vanished and shown.last.mark == :warmer)
 }
 
-pub spec fn is_brand_new(db: State, company_id: Str, number: Int, key: Str) -> Bool {
+pub spec fn is_brand_new(db: State, company_id: Str, number: Int, name_key: Str) -> Bool {
   every earlier in 1..number {
-    not mentions(db, company_id, earlier, prospect(db, company_id, key))
+    not mentions(db, company_id, earlier, prospect(db, company_id, name_key))
   }
 }
 
@@ -89,7 +90,7 @@ pub spec fn is_good_news_of(db: State, company_id: Str, number: Int, counts: Goo
   saved = lines(db, company_id, number)
   counts.total == saved.count(is_good)
     and counts.from_new_names
-      == saved.count(line => is_good(line) and is_brand_new(db, company_id, number, line.prospect))
+      == saved.count(line => is_good(line) and is_brand_new(db, company_id, number, line.name_key))
 }
 
 spec fn is_good(line: Line) -> Bool { line.mark == :warmer or line.mark == :won }

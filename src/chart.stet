@@ -24,7 +24,7 @@ export query around(user: User, db: State, company_id: Text, number: Int?) -> Ch
     every update: Int {
       every line in as_saved.lines(db, company_id, update) {
         any trail in result.trails {
-          trail.prospect.key == as_saved.prospect(db, company_id, line.prospect)
+          trail.prospect.key == as_saved.prospect(db, company_id, line.name_key)
         }
       }
     }

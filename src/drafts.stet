@@ -8,11 +8,12 @@ import ./apart
 import ./as_saved
 import ./invariants { has_no_gaps, has_true_names, is_valid }
 import ./invisible
+import ./lines { Former, Line, NameKey, is_key_of, key_of }
 import ./lookalikes { Lookalikes }
 import ./names { Names }
 import ./shown { Ask, Record, ShownLine, Summary, Wording, wording_of }
 import ./state { Draft, Lines, State, Update, max_lines }
-import ./story { Former, GoodNews, Line, Story, is_key_of, prospect_key }
+import ./story { GoodNews, Story }
 
 // All that publishing would make public, for the founder to send back as what they reviewed.
 pub data Contents { number: Int, wordings: List<Wording>, asks: List<Ask> }
@@ -26,11 +27,11 @@ pub fn contents(db: State, founder: Member) -> Contents {
 }
 
 // Each published prospect is either `mentioned` by the draft, or `left_out`. `offers` has the
-// names that a brand-new one resembles, by its line's `prospect`.
+// names that a brand-new one resembles, by its key.
 pub data Desk {
   contents: Contents,
   lines: List<ShownLine>,
-  offers: Map<Text, List<Name>>,
+  offers: Map<NameKey, List<Name>>,
   good_news: GoodNews,
   mentioned: List<Summary>,
   left_out: List<Summary>,
@@ -40,21 +41,21 @@ export query desk(user: User, db: State, company_id: Text) -> Desk {
   founder = access.founder(db, user, company_id)
   (record, lines, number) = (Record(db, founder), founder.draft(db), db.next_number(company_id))
   prospects = record.summaries()
-  keys = Set.of(lines.flat_map(line => record.story.names.prospects_of(line)))
+  mentioned = Set.of(lines.flat_map(line => record.story.names.prospects_of(line)))
   Desk {
     contents: contents(db, founder),
     lines: record.lines(number, lines, record.asks),
     offers: offers(record.story, lines.filter(line => record.story.introduces(number, line))),
     good_news: record.story.good_news(number, lines),
-    mentioned: prospects.filter(prospect => keys.has(prospect.key)),
-    left_out: prospects.filter(prospect => not keys.has(prospect.key)),
+    mentioned: prospects.filter(prospect => mentioned.has(prospect.key)),
+    left_out: prospects.filter(prospect => not mentioned.has(prospect.key)),
   }
 }
 
-fn offers(story: Story, new_lines: [Line]) -> Map<Text, List<Name>> {
+fn offers(story: Story, new_lines: [Line]) -> Map<NameKey, List<Name>> {
   if new_lines.is_empty() { return Map() }
   lookalikes = Lookalikes(story)
-  Map.of(new_lines, line => (line.prospect, lookalikes.of(line.prospect)))
+  Map.of(new_lines, line => (line.name_key, lookalikes.of(line.name_key)))
 }
 
 export mutation add_line(user: User, edit db: State, company_id: Text, wording: Wording) {
@@ -78,11 +79,12 @@ export mutation add_line(user: User, edit db: State, company_id: Text, wording: 
   save(edit db, founder, lines + [line_for(db, founder, wording, lines)])
 }
 
+// `prospect` is the line's `name_key`. A page sends it under this name, so that has to stay.
 export mutation change_line(
   user: User,
   edit db: State,
   company_id: Text,
-  prospect: Text,
+  prospect: NameKey,
   change: Edit<Wording>,
 ) -> Wording {
   claim if succeeds and is_valid(old db) { is_valid(db) }
@@ -108,13 +110,13 @@ export mutation change_line(
 export mutation remove_line(user: User, edit db: State, company_id: Text, seen: Seen<Wording>) {
   founder = access.founder(db, user, company_id)
   var lines: List<Line> = founder.draft(db)
-  removed = lines.remove(position(lines, prospect_key(seen.value.name)))
+  removed = lines.remove(position(lines, key_of(seen.value.name)))
   seen.check_unchanged(wording_of(removed))
   save(edit db, founder, lines)
 }
 
-fn position(lines: [Line], prospect: Str) -> Size {
-  lines.find_where(line => line.prospect == prospect)
+fn position(lines: [Line], name_key: Str) -> Size {
+  lines.find_where(line => line.name_key == name_key)
     else fail calls.not_found("That line is no longer in the draft. It was removed or published.")
 }
 
@@ -133,14 +135,14 @@ fn line_for(db: State, founder: Member, wording: Wording, others: [Line]) -> Lin
 
   record = Record(db, founder)
   var line = Line {
-    prospect: prospect_key(wording.name),
+    name_key: key_of(wording.name),
     name: wording.name,
     mark: wording.mark,
     news: wording.news,
   }
 
-  if wording.formerly is none and record.story.find(line.prospect) is some(known) {
-    (line.prospect, line.name) = (known.name_key, known.name)
+  if wording.formerly is none and record.story.find(line.name_key) is some(known) {
+    (line.name_key, line.name) = (known.name_key, known.name)
   } else {
     check_new_name(wording.name)
   }
@@ -152,7 +154,7 @@ fn line_for(db: State, founder: Member, wording: Wording, others: [Line]) -> Lin
 
   if wording.formerly is some(typed) {
     former = former_for(record, line, typed)
-    check_is_alone(record.story.names, others, former.prospect, field: "formerly")
+    check_is_alone(record.story.names, others, former.name_key, field: "formerly")
     line.formerly = former
     prove if has_no_gaps(db) {
       every number: Int {
@@ -165,13 +167,13 @@ fn line_for(db: State, founder: Member, wording: Wording, others: [Line]) -> Lin
     prove if has_no_gaps(db) { apart.may_join(db.updates, id, line) }
   }
 
-  check_is_alone(record.story.names, others, line.prospect, field: "name")
+  check_is_alone(record.story.names, others, line.name_key, field: "name")
   line
 }
 
 // Whichever of a prospect's names is typed, the line shows the one that advisers know it by.
 fn former_for(record: Record, line: Line, typed: Str) -> Former {
-  known = record.story.find(prospect_key(typed))
+  known = record.story.find(key_of(typed))
     else fail calls.invalid("No published prospect has that name.", field: "formerly")
   if known.name == line.name {
     fail calls.invalid(
@@ -180,7 +182,7 @@ fn former_for(record: Record, line: Line, typed: Str) -> Former {
     )
   }
 
-  if first_shared(record.story.names, record.updates, line.prospect, known.name_key)
+  if first_shared(record.story.names, record.updates, line.name_key, known.name_key)
       is some(number) {
     fail calls.invalid(
       "Update {number} has a line about each of them, so they can't be joined.",
@@ -188,25 +190,27 @@ fn former_for(record: Record, line: Line, typed: Str) -> Former {
     )
   }
 
-  Former { prospect: known.name_key, name: known.name }
+  Former { name_key: known.name_key, name: known.name }
 }
 
 // The earliest update that has a line about each of two different prospects.
-fn first_shared(names: Names, updates: [Update], key: Str, other_key: Str) -> Int? {
+fn first_shared(names: Names, updates: [Update], name_key: Str, other_name_key: Str) -> Int? {
   claim (result is none)
-    == (names.prospect_of(key) == names.prospect_of(other_key) or every update in updates {
-      not (names.mentions(update.lines, key) and names.mentions(update.lines, other_key))
-    })
+    == (names.prospect_of(name_key) == names.prospect_of(other_name_key)
+      or every update in updates {
+        not (names.mentions(update.lines, name_key)
+          and names.mentions(update.lines, other_name_key))
+      })
 
-  if names.prospect_of(key) == names.prospect_of(other_key) { return none }
+  if names.prospect_of(name_key) == names.prospect_of(other_name_key) { return none }
   at = try updates.find_where(
-    it => names.mentions(it.lines, key) and names.mentions(it.lines, other_key)
+    it => names.mentions(it.lines, name_key) and names.mentions(it.lines, other_name_key)
   )
   at + 1
 }
 
-fn check_is_alone(names: Names, others: [Line], key: Str, field: Str) {
-  if names.mentions(others, key) {
+fn check_is_alone(names: Names, others: [Line], name_key: Str, field: Str) {
+  if names.mentions(others, name_key) {
     fail calls.invalid("The draft already has a line about them. Edit that one.", field: field)
   }
 }
@@ -225,44 +229,43 @@ fn check_new_name(name: Str) {
 spec fn is_taken(wording: Wording, record: Record, others: [Line]) -> Bool {
   is_readable(wording, record.story)
     and others.size < max_lines
-    and every other in others {
-      not record.story.names.is_about(other, prospect_key(wording.name))
-    }
+    and every other in others { not record.story.names.is_about(other, key_of(wording.name)) }
     and if wording.formerly is some(former) {
-      can_become(record, prospect_key(former), wording.name)
-        and every other in others { not record.story.names.is_about(other, prospect_key(former)) }
+      can_become(record, key_of(former), wording.name)
+        and every other in others { not record.story.names.is_about(other, key_of(former)) }
     }
 }
 
 // With no "formerly", a name that has been published always passes, so that a pin can be answered.
 spec fn is_readable(wording: Wording, story: Story) -> Bool {
   invisible.shows(wording.news)
-    and ((wording.formerly is none and story.find(prospect_key(wording.name)) is not none)
+    and ((wording.formerly is none and story.find(key_of(wording.name)) is not none)
       or (invisible.shows(wording.name) and invisible.hides_nothing(wording.name)))
 }
 
 spec fn can_become(record: Record, former_key: Str, name: Str) -> Bool {
-  (names, key) = (record.story.names, prospect_key(name))
+  (names, name_key) = (record.story.names, key_of(name))
   record.story.find(former_key) is some(former)
     and former.name != name
-    and (names.prospect_of(key) == names.prospect_of(former_key) or every update in record.updates {
-      not (names.mentions(update.lines, key) and names.mentions(update.lines, former_key))
-    })
+    and (names.prospect_of(name_key) == names.prospect_of(former_key)
+      or every update in record.updates {
+        not (names.mentions(update.lines, name_key) and names.mentions(update.lines, former_key))
+      })
 }
 
 // The line is about the prospects that were named, and with a "formerly" its name is as typed.
 spec fn has_names_of(db: State, company_id: Str, line: Line, wording: Wording) -> Bool {
   typed = wording.formerly
-    else return line.formerly is none and means(db, company_id, line.prospect, wording.name)
+    else return line.formerly is none and means(db, company_id, line.name_key, wording.name)
   line.name == wording.name
-    and is_key_of(line.prospect, wording.name)
+    and is_key_of(line.name_key, wording.name)
     and line.formerly is some(former)
-    and means(db, company_id, former.prospect, typed)
+    and means(db, company_id, former.name_key, typed)
 }
 
-spec fn means(db: State, company_id: Str, key: Str, name: Str) -> Bool {
-  if prospect_key(name) returns named {
-    as_saved.prospect(db, company_id, key) == as_saved.prospect(db, company_id, named)
+spec fn means(db: State, company_id: Str, name_key: Str, name: Str) -> Bool {
+  if key_of(name) returns named {
+    as_saved.prospect(db, company_id, name_key) == as_saved.prospect(db, company_id, named)
   }
 }
 

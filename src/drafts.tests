@@ -20,7 +20,7 @@ test "a draft has one line for each prospect, however its name is typed" {
     renaming = Edit.of(acme, Wording { ..acme, name: "birch" })
     expect team.founder.send(Server.drafts.change_line(team.id, "acme", renaming)) fails e
       and e.message.contains("already has a line")
-    expect team.desk().lines.map(line => line.prospect) == ["acme", "birch"]
+    expect team.desk().lines.map(line => line.name_key) == ["acme", "birch"]
   })
 }
 

@@ -1,7 +1,7 @@
 // These tests break each invariant on purpose, in rows that a new release might be started on.
 import server/private_rows { Private }
+import ./lines { line }
 import ./state { Update }
-import ./story { line }
 
 fn with_updates(numbers: [Int], owner: Str = "co") -> State {
   var db = State {}

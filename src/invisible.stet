@@ -12,7 +12,7 @@ pub fn check_name(name: Str) {
 
 pub fn shows(text: Str) -> Bool { not unicode.trim_where(text, is_shapeless).is_empty() }
 
-// Whether `prospect_key` goes by just what a reader sees of this name.
+// Whether `key_of` goes by just what a reader sees of this name.
 pub fn hides_nothing(name: Str) -> Bool { unicode.trim_where(name, is_harmless).is_empty() }
 
 fn is_shapeless(c: Char) -> Bool {

@@ -9,11 +9,11 @@ import ./account
 import ./companies
 import ./drafts
 import ./helpers { tidewater }
+import ./lines { key_of }
 import ./main { play }
 import ./rules
 import ./shown { Wording }
 import ./state { State }
-import ./story { prospect_key }
 
 test "a character that can't be seen doesn't make an old name a new one" with scenarios {
   play(() => {
@@ -51,7 +51,7 @@ fn ranges_of(property: Str) -> List<Int> {
 }
 
 // Writes a line in place of the sample's line about Acme, both by editing it and by adding it anew.
-// Returns the prospect that it's filed under, or none if it's refused.
+// Returns the name's key that it's filed under, or none if it's refused.
 fn filed_under(db: State, name: Name, news: News = "Some news.") -> Text? {
   (fay, wording) = (fake_user("fay"), Wording { name, mark: :warmer, news })
   var edited = copy db, added = copy db
@@ -60,7 +60,7 @@ fn filed_under(db: State, name: Name, news: News = "Some news.") -> Text? {
   by_editing = some(drafts.change_line(fay, edit edited, "co", "acme", change)) catch _ { none }
   by_adding = some(drafts.add_line(fay, edit added, "co", wording)) catch _ { none }
   expect (by_editing is none) == (by_adding is none)
-  drafts.desk(fay, added, "co").lines.first()?.prospect
+  drafts.desk(fay, added, "co").lines.first()?.name_key
 }
 
 test "no character without a shape makes a second Acme" {
@@ -126,5 +126,5 @@ test "a prospect that an earlier release let in with a hidden character can stil
   var db = rules.sample()
   name: Name = each("Fir\u{fffc}", "\u{202e}riF", "\u{200e}")
   rules.save_update(edit db, 4, [name])
-  expect filed_under(db, name) == prospect_key(name)
+  expect filed_under(db, name) == key_of(name)
 }

@@ -22,8 +22,8 @@ pub fn Lookalikes.new(story: Story) -> Lookalikes {
 }
 
 // What the first few prospects that resemble the name with this key are called today.
-pub fn Lookalikes.of(self, key: Str) -> List<Name> {
-  wanted = stem(key)
+pub fn Lookalikes.of(self, name_key: Str) -> List<Name> {
+  wanted = stem(name_key)
   var found = List<Name>()
   for candidate in @candidates {
     if found.size == max_offers { break }
@@ -35,8 +35,8 @@ pub fn Lookalikes.of(self, key: Str) -> List<Name> {
 
 // A key's letters and digits, without their accents. It has no capitals already, but an I may have
 // stood for an i or an ı.
-fn stem(key: Str) -> Text {
-  pieces = unicode.nfd(key).replace("ı", "i")
+fn stem(name_key: Str) -> Text {
+  pieces = unicode.nfd(name_key).replace("ı", "i")
   kept = unicode.split_where(pieces, c => not unicode.is_letter(c) and not unicode.is_digit(c))
   unicode.nfc(kept.join(""))  // Korean syllables were taken apart too.
 }

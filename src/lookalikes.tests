@@ -3,12 +3,12 @@ import test_tabs { css }
 import server/scenarios
 import ../share/marks { Mark }
 import ./helpers { tidewater }
+import ./lines { Line, line, line_formerly, key_of }
 import ./main { play }
 import ./prospects
-import ./story { Line, line, line_formerly, prospect_key }
 
 fn offered(updates: [List<Line>], name: Str) -> List<Name> {
-  Lookalikes(Story.of(updates)).of(prospect_key(name))
+  Lookalikes(Story.of(updates)).of(key_of(name))
 }
 
 fn lines(names: [Name]) -> List<Line> { names.map(name => line(name, :warmer)) }
@@ -74,7 +74,7 @@ test "any of the usual accents can be left off any letter, or put on it" {
 test "a letter of its own isn't an accented one, and half of a syllable doesn't begin it" {
   (published, typed) = each(("Ørsted", "Orsted"), ("Łódź", "Lodz"), ("한국", "하"))
   expect not is_offered(published, typed)
-  expect prospect_key("Weiß") == prospect_key("Weiss")
+  expect key_of("Weiß") == key_of("Weiss")
 }
 
 // ## On the page

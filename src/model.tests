@@ -165,7 +165,7 @@ fn Model.wording(self, lead: Lead) -> Wording {
 }
 
 // The key that the page has for the lead's prospect.
-fn key_of(db: State, seen: Model, lead: Lead) -> Text {
+fn page_key(db: State, seen: Model, lead: Lead) -> Text {
   trails = chart.around(fake_user("ada"), db, "co", none).trails
   trails.first_where(it => seen.name(lead)?.text() == it.prospect.name)?.prospect.key else lead.name
 }
@@ -179,11 +179,11 @@ fn send(edit db: State, seen: Model, step: Step) {
       drafts.change_line(fay, edit db, "co", lead.name, Edit.of(seen.wording(lead), to.wording()))
     :remove(lead) => drafts.remove_line(fay, edit db, "co", Seen.of(seen.wording(lead)))
     :pin(adviser, lead) => {
-      replacing = seen.pins.get(adviser).map(it => key_of(db, seen, it))
+      replacing = seen.pins.get(adviser).map(it => page_key(db, seen, it))
       pins.put(fake_user(adviser.name), edit db, "co", lead.name, replacing, "")
     }
     :unpin(adviser, lead) => {
-      key = key_of(db, seen, lead)
+      key = page_key(db, seen, lead)
       pins.take_back(fake_user(adviser.name), edit db, "co", key)
     }
     :publish => {

@@ -1,23 +1,26 @@
 // Which names mean one prospect. Each name means a prospect of its own, until a published line says
 // that it was formerly another.
 import ../share/words { Name }
-import ./story { Line }
+import ./lines { Line, NameKey }
 
-// Everything here goes by a name's `prospect_key`. A prospect's key is that of one of its names. It
-// keeps that when it's renamed, and a join keeps the former prospect's.
+// What stands for a prospect, whichever of its names is used. It's the key of one of those, so it
+// can be passed as a name's key, but a name's has to go through `prospect_of` to become one. A
+// prospect keeps its key when it's renamed, and a join keeps the former prospect's.
+pub type ProspectKey = Text
+
 pub type Names {
   // The latest spelling of each published name, in the order that they came up.
-  pub readonly spellings: Map<Text, Name> = Map(),
+  pub readonly spellings: Map<NameKey, Name> = Map(),
 
   // The prospect of each name that isn't its key, and those same names by prospect.
-  prospects: Map<Text, Text> = Map(),
-  aliases: Map<Text, List<Text>> = Map(),
+  prospects: Map<NameKey, ProspectKey> = Map(),
+  aliases: Map<ProspectKey, List<NameKey>> = Map(),
 }
-  claim every key, prospect in @prospects {
-    not @prospects.has(prospect) and @aliases.get(prospect) is some(keys) and keys.has(key)
+  claim every name_key, prospect in @prospects {
+    not @prospects.has(prospect) and @aliases.get(prospect) is some(keys) and keys.has(name_key)
   }
   claim every prospect, keys in @aliases {
-    every key in keys { @prospects.get(key) == prospect }
+    every name_key in keys { @prospects.get(name_key) == prospect }
   }
 
 // Takes the lines of each update, oldest first.
@@ -52,23 +55,23 @@ pub fn Names.of(updates: [List<Line>]) -> Names {
 }
 
 fn Names.add(edit self, line: Line) {
-  claim @spellings.keys() == with_key((old @spellings).keys(), line.prospect)
-  claim every key: Text {
-    @prospect_of(key)
+  claim @spellings.keys() == with_key((old @spellings).keys(), line.name_key)
+  claim every name_key: Text {
+    @prospect_of(name_key)
       == if line.formerly is some(former)
-          and (old self).prospect_of(key) == (old self).prospect_of(line.prospect) {
-            (old self).prospect_of(former.prospect)
+          and (old self).prospect_of(name_key) == (old self).prospect_of(line.name_key) {
+            (old self).prospect_of(former.name_key)
           } else {
-            (old self).prospect_of(key)
+            (old self).prospect_of(name_key)
           }
   }
 
-  if line.formerly is not none or not @spellings.has(line.prospect) {
-    @spellings[line.prospect] = line.name
+  if line.formerly is not none or not @spellings.has(line.name_key) {
+    @spellings[line.name_key] = line.name
   }
 
   if line.formerly is some(former) {
-    (kept, gone) = (Text(@prospect_of(former.prospect)), Text(@prospect_of(line.prospect)))
+    (kept, gone) = (Text(@prospect_of(former.name_key)), Text(@prospect_of(line.name_key)))
     if kept != gone { @join(kept, gone) }
   }
 }
@@ -76,9 +79,13 @@ fn Names.add(edit self, line: Line) {
 fn Names.join(edit self, kept: Str, gone: Str) {
   proved require kept != gone and not @prospects.has(kept) and not @prospects.has(gone)
   claim identical(@spellings, old @spellings)
-  claim every key: Text {
-    @prospect_of(key)
-      == if (old self).prospect_of(key) == gone { kept } else { (old self).prospect_of(key) }
+  claim every name_key: Text {
+    @prospect_of(name_key)
+      == if (old self).prospect_of(name_key) == gone {
+        kept
+      } else {
+        (old self).prospect_of(name_key)
+      }
   }
 
   var moved = @aliases.swap_remove(gone) else []
@@ -87,40 +94,41 @@ fn Names.join(edit self, kept: Str, gone: Str) {
   @aliases.get_or_insert(kept, []).append(moved)
 }
 
-fn assign(edit prospects: Map<Text, Text>, keys: [Text], prospect: Str) {
-  claim every key: Text {
-    prospects.get(key) == if keys.has(key) { some(prospect) } else { (old prospects).get(key) }
+fn assign(edit prospects: Map<NameKey, ProspectKey>, keys: [NameKey], prospect: Str) {
+  claim every name_key: Text {
+    prospects.get(name_key)
+      == if keys.has(name_key) { some(prospect) } else { (old prospects).get(name_key) }
   }
 
-  for key in keys { prospects[key] = prospect }
+  for name_key in keys { prospects[name_key] = prospect }
 }
 
 // The key of the prospect that a name means.
-pub fn Names.prospect_of(self, key: Str) -> Str { @prospects.get(key) else key }
+pub fn Names.prospect_of(self, name_key: Str) -> Str { @prospects.get(name_key) else name_key }
 
 // A draft's line may be about two prospects, which are one once it's published.
-pub fn Names.prospects_of(self, line: Line) -> List<Text> {
-  line.keys().map(key => Text(@prospect_of(key)))
+pub fn Names.prospects_of(self, line: Line) -> List<ProspectKey> {
+  line.name_keys().map(name_key => Text(@prospect_of(name_key)))
 }
 
-pub fn Names.is_about(self, line: Line, key: Str) -> Bool {
-  prospect = @prospect_of(key)
-  @prospect_of(line.prospect) == prospect
-    or (line.formerly is some(former) and @prospect_of(former.prospect) == prospect)
+pub fn Names.is_about(self, line: Line, name_key: Str) -> Bool {
+  prospect = @prospect_of(name_key)
+  @prospect_of(line.name_key) == prospect
+    or (line.formerly is some(former) and @prospect_of(former.name_key) == prospect)
 }
 
-pub fn Names.mentions(self, lines: [Line], key: Str) -> Bool {
-  claim result == any line in lines { @is_about(line, key) }
+pub fn Names.mentions(self, lines: [Line], name_key: Str) -> Bool {
+  claim result == any line in lines { @is_about(line, name_key) }
 
-  lines.any(line => @is_about(line, key))
+  lines.any(line => @is_about(line, name_key))
 }
 
 // Each name has a number, which counts them in the order that they came up, so it never changes.
-pub fn Names.number_of(self, key: Str) -> Int {
-  proved require @spellings.has(key)
-  claim @numbered(result) == @prospect_of(key)
+pub fn Names.number_of(self, name_key: Str) -> Int {
+  proved require @spellings.has(name_key)
+  claim @numbered(result) == @prospect_of(name_key)
 
-  (@spellings.position(key) else panic("the name has been published")) + 1
+  (@spellings.position(name_key) else panic("the name has been published")) + 1
 }
 
 // The key of the prospect that has the name with this number.
@@ -129,10 +137,10 @@ pub fn Names.numbered(self, number: Int) -> Str? {
 }
 
 // The keys of all of a prospect's names, in the order that they came up.
-pub fn Names.keys_of(self, prospect: Str) -> List<Text> {
+pub fn Names.keys_of(self, prospect: Str) -> List<NameKey> {
   aliases = @aliases.get(prospect) else return [prospect]
   (aliases + [prospect]).sorted_by(
-    key => @spellings.position(key) else panic("each has been published")
+    name_key => @spellings.position(name_key) else panic("each has been published")
   )
 }
 
@@ -140,14 +148,15 @@ pub fn Names.keys_of(self, prospect: Str) -> List<Text> {
 // `said` is every published line, oldest first.
 
 pub spec fn Names.are_true_to(self, said: [Line]) -> Bool {
-  @spellings.keys() == debuts(said) and every key: Text { @prospect_of(key) == meant_by(said, key) }
+  @spellings.keys() == debuts(said)
+    and every name_key: Text { @prospect_of(name_key) == meant_by(said, name_key) }
 }
 
 // The line's name is known, and means the same prospect as its former one.
 pub spec fn Names.have_taken(self, line: Line) -> Bool {
-  @spellings.has(line.prospect)
+  @spellings.has(line.name_key)
     and if line.formerly is some(former) {
-      @prospect_of(former.prospect) == @prospect_of(line.prospect)
+      @prospect_of(former.name_key) == @prospect_of(line.name_key)
     }
 }
 
@@ -158,31 +167,32 @@ pub spec fn in_order(updates: [List<Line>]) -> [Line] {
 
 // The key of the prospect that a name means. A line with a "formerly" gives the former prospect
 // every name of its own.
-pub spec fn meant_by(said: [Line], key: Str) -> Str {
-  last = said.last() else return key
+pub spec fn meant_by(said: [Line], name_key: Str) -> Str {
+  last = said.last() else return name_key
   earlier = said[..said.size - 1]
-  if last.formerly is some(former) and meant_by(earlier, key) == meant_by(earlier, last.prospect) {
-    meant_by(earlier, former.prospect)
+  if last.formerly is some(former)
+      and meant_by(earlier, name_key) == meant_by(earlier, last.name_key) {
+    meant_by(earlier, former.name_key)
   } else {
-    meant_by(earlier, key)
+    meant_by(earlier, name_key)
   }
 }
 
 // The key of each published name, in the order that they came up.
 spec fn debuts(said: [Line]) -> [Text] {
   last = said.last() else return []
-  with_key(debuts(said[..said.size - 1]), last.prospect)
+  with_key(debuts(said[..said.size - 1]), last.name_key)
 }
 
-spec fn with_key(keys: [Text], key: Text) -> [Text] {
-  if keys.has(key) { keys } else { keys + [key] }
+spec fn with_key(keys: [Text], name_key: Text) -> [Text] {
+  if keys.has(name_key) { keys } else { keys + [name_key] }
 }
 
 // A line's two names mean one prospect from then on.
 pub proof fn lines_join_for_good(said: [Line], at: Int) {
   require 0 <= at < said.size
   claim if said[at].formerly is some(former) {
-    meant_by(said, said[at].prospect) == meant_by(said, former.prospect)
+    meant_by(said, said[at].name_key) == meant_by(said, former.name_key)
   }
 
   if at < said.size - 1 { lines_join_for_good(said[..said.size - 1], at) }
@@ -190,18 +200,18 @@ pub proof fn lines_join_for_good(said: [Line], at: Int) {
 
 // Nothing else joins names. Take any group of them. Unless some line links a name that's in it with
 // one that isn't, no prospect has names of both kinds.
-pub proof fn only_lines_join(said: [Line], group: [Text], key: Str) {
+pub proof fn only_lines_join(said: [Line], group: [Text], name_key: Str) {
   require every line in said {
-    if line.formerly is some(former) { group.has(line.prospect) == group.has(former.prospect) }
+    if line.formerly is some(former) { group.has(line.name_key) == group.has(former.name_key) }
   }
 
-  claim group.has(meant_by(said, key)) == group.has(key)
+  claim group.has(meant_by(said, name_key)) == group.has(name_key)
 
   if said.last() is some(last) {
     earlier = said[..said.size - 1]
-    only_lines_join(earlier, group, key)
-    only_lines_join(earlier, group, last.prospect)
-    if last.formerly is some(former) { only_lines_join(earlier, group, former.prospect) }
+    only_lines_join(earlier, group, name_key)
+    only_lines_join(earlier, group, last.name_key)
+    if last.formerly is some(former) { only_lines_join(earlier, group, former.name_key) }
   }
 }
 
@@ -214,7 +224,9 @@ pub proof fn numbers_still_lead_there(
   number: Int,
 ) {
   require 0 <= so_far <= said.size and then.are_true_to(said[..so_far]) and today.are_true_to(said)
-  claim if then.numbered(number) is some(key) { today.numbered(number) == today.prospect_of(key) }
+  claim if then.numbered(number) is some(name_key) {
+    today.numbered(number) == today.prospect_of(name_key)
+  }
 
   debuts_only_grow(said, so_far)
   if 1 <= number <= then.spellings.size {
@@ -229,13 +241,13 @@ pub proof fn numbers_still_lead_there(
 }
 
 // Every name that a prospect has had still means it.
-pub proof fn names_never_part(said: [Line], so_far: Int, key: Str, other_key: Str) {
+pub proof fn names_never_part(said: [Line], so_far: Int, name_key: Str, other_name_key: Str) {
   require 0 <= so_far <= said.size
-  require meant_by(said[..so_far], key) == meant_by(said[..so_far], other_key)
-  claim meant_by(said, key) == meant_by(said, other_key)
+  require meant_by(said[..so_far], name_key) == meant_by(said[..so_far], other_name_key)
+  claim meant_by(said, name_key) == meant_by(said, other_name_key)
 
   if so_far < said.size {
-    names_never_part(said[..said.size - 1], so_far, key, other_key)
+    names_never_part(said[..said.size - 1], so_far, name_key, other_name_key)
   }
 }
 

@@ -5,6 +5,7 @@ import ../share/words { Question }
 import ./access
 import ./as_saved
 import ./invariants { has_no_gaps }
+import ./names { ProspectKey }
 import ./shown { Record }
 import ./state { Pin, State, max_pins }
 import ./story { Mention, Story }
@@ -15,8 +16,8 @@ export mutation put(
   user: User,
   edit db: State,
   company_id: Text,
-  prospect: Text,
-  replacing: Text?,
+  prospect: ProspectKey,
+  replacing: ProspectKey?,
   question: Question,
 ) {
   spec placed = (old db).pins.row((company_id, user.id))
@@ -75,7 +76,7 @@ fn why_not_missing(story: Story, key: Str) -> Text {
   "{prospect.name} isn't missing. It was {what} in update {prospect.last.update}."
 }
 
-export mutation take_back(user: User, edit db: State, company_id: Text, prospect: Text) {
+export mutation take_back(user: User, edit db: State, company_id: Text, prospect: ProspectKey) {
   key = (company_id, access.adviser(db, user, company_id).id)
   if db.pins.get(key)?.prospect != prospect {
     fail calls.invalid("That pin has already been answered, moved or taken back.")

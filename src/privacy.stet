@@ -71,7 +71,7 @@ pub type Mutation =
   | pin(prospect: Text, replacing: Text?, question: Question)
   | unpin(prospect: Text)
   | add_line(Wording)
-  | change_line(prospect: Text, change: Edit<Wording>)
+  | change_line(name_key: Text, change: Edit<Wording>)
   | remove_line(Seen<Wording>)
   | publish(Seen<Contents>)
 
@@ -114,8 +114,8 @@ pub fn no_mutation_reveals_a_draft(
       ignores(secret, db, it => pins.put(user, edit it, id, prospect, replacing, question))
     :unpin(prospect) => ignores(secret, db, it => pins.take_back(user, edit it, id, prospect))
     :add_line(wording) => ignores(secret, db, it => drafts.add_line(user, edit it, id, wording))
-    :change_line(prospect, change) =>
-      ignores(secret, db, it => drafts.change_line(user, edit it, id, prospect, change))
+    :change_line(name_key, change) =>
+      ignores(secret, db, it => drafts.change_line(user, edit it, id, name_key, change))
     :remove_line(seen) => ignores(secret, db, it => drafts.remove_line(user, edit it, id, seen))
     :publish(seen) => ignores(secret, db, it => {
       var own = copy tx

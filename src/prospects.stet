@@ -6,9 +6,9 @@ import ../share/marks { Mark, Standing }
 import ./access
 import ./as_saved
 import ./invariants { has_no_gaps }
+import ./lines { Line }
 import ./shown { Ask, Record, Summary, Wording, wording_of }
 import ./state { State }
-import ./story { Line }
 
 pub data Listed {
   number: Int,
@@ -57,7 +57,7 @@ export query history(user: User, db: State, company_id: Text, number: Int) -> Hi
   claim if succeeds and has_no_gaps(db) {
     every update: Int {
       every line in as_saved.lines(db, company_id, update) {
-        if as_saved.prospect(db, company_id, line.prospect) == result.today.key {
+        if as_saved.prospect(db, company_id, line.name_key) == result.today.key {
           any entry in result.entries {
             entry.update == update and as_saved.is_wording_of(entry.wording, line)
           }
@@ -69,7 +69,7 @@ export query history(user: User, db: State, company_id: Text, number: Int) -> Hi
   claim if succeeds and has_no_gaps(db) {
     every entry in result.entries {
       any line in as_saved.lines(db, company_id, entry.update) {
-        as_saved.prospect(db, company_id, line.prospect) == result.today.key
+        as_saved.prospect(db, company_id, line.name_key) == result.today.key
           and as_saved.is_wording_of(entry.wording, line)
       }
     }
@@ -122,20 +122,20 @@ export query history(user: User, db: State, company_id: Text, number: Int) -> Hi
 fn lines_about(record: Record, key: Str) -> List<(Size, Line)> {
   claim every at, update in record.updates {
     every line in update.lines {
-      if record.story.names.prospect_of(line.prospect) == key { result.has((at, line)) }
+      if record.story.names.prospect_of(line.name_key) == key { result.has((at, line)) }
     }
   }
 
   claim every (at, line) in result {
     at < record.updates.size
       and record.updates[at].lines.has(line)
-      and record.story.names.prospect_of(line.prospect) == key
+      and record.story.names.prospect_of(line.name_key) == key
   }
 
   var found = List<(Size, Line)>()
   for at, update in record.updates {
     for line in update.lines {
-      if record.story.names.prospect_of(line.prospect) == key { found.push((at, line)) }
+      if record.story.names.prospect_of(line.name_key) == key { found.push((at, line)) }
     }
   }
 

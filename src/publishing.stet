@@ -7,10 +7,10 @@ import ./apart
 import ./as_saved
 import ./drafts { Contents }
 import ./invariants { has_no_gaps }
-import ./names { Names }
+import ./lines { Line }
+import ./names { Names, ProspectKey }
 import ./notices { Notice }
 import ./state { Lines, Pin, State, Update, names_of, story_of }
-import ./story { Line }
 
 export mutation publish(
   user: User,
@@ -89,8 +89,8 @@ fn tell_advisers(db: State, edit tx: Tx, founder: Member, number: Int) {
   }
 }
 
-// What keeps a draft from being published. `unanswered` has the keys of the pinned prospects.
-type Obstacle = empty | unanswered(List<Text>)
+// What keeps a draft from being published. `unanswered` has the pinned prospects.
+type Obstacle = empty | unanswered(List<ProspectKey>)
 
 fn obstacle(names: Names, lines: [Line], pins: [Pin]) -> Obstacle? {
   claim (result is none)

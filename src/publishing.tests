@@ -131,8 +131,8 @@ test "when two screens publish while a third adds a line, no line is lost or goe
     replies = simulate(only: [], () => tasks.map_index(3, i => team.founder.post_call(sent[i])))
     published = team.founder.send(Server.updates.one(team.id, none))
     expect replies[..2].count(reply => reply.status() == 200) == (published?.number else 0)
-    expect published is none or published?.lines.map(line => line.prospect) == some(["acme"])
-    left = team.desk().lines.map(line => line.prospect).join(" ")
+    expect published is none or published?.lines.map(line => line.name_key) == some(["acme"])
+    left = team.desk().lines.map(line => line.name_key).join(" ")
     expect left == if published is none { "acme fir" } else { "fir" }
   })
 }

@@ -5,9 +5,9 @@
 // Only `State.rules` may make a Reader for any company, so it passes in `reader_for`.
 import server/private_rows { Reader }
 import server/saved_state { Tx }
+import ./lines { Line, key_of }
 import ./respelling
 import ./state { Sent, State, max_lines, names_of, story_of }
-import ./story { Line, prospect_key }
 
 // ## People, their addresses and invitations
 
@@ -224,7 +224,7 @@ fn updates_keep_prospects_apart(
     updates = after.published(reader_for(company_id))
     names = names_of(updates)
     updates.all(
-      it => Set.of(it.lines.map(line => names.prospect_of(line.prospect))).size == it.lines.size
+      it => Set.of(it.lines.map(line => names.prospect_of(line.name_key))).size == it.lines.size
     )
   })
 }
@@ -329,7 +329,7 @@ fn are_filed_by_name(lines: [Line]) -> Bool {
   claim result == every line in lines { line.has_true_keys() }
 
   lines.all(line => {
-    line.prospect == prospect_key(line.name)
-      and line.formerly?.prospect == line.formerly.map(former => prospect_key(former.name))
+    line.name_key == key_of(line.name)
+      and line.formerly?.name_key == line.formerly.map(former => key_of(former.name))
   })
 }

@@ -3,8 +3,8 @@
 import server/private_rows { Private }
 import server/saved_state
 import ../share/words { Name }
+import ./lines { Former, line, line_formerly }
 import ./state { Company, Draft, Invitation, Lines, Person, Pin, Seat, Sent, Tally, Update }
-import ./story { Former, line, line_formerly }
 
 const drafted: List<Name> = ["Acme", "Elm"]
 
@@ -270,8 +270,8 @@ test "a pin stays until it's taken back or answered" {
 test "a line is filed under the prospect that it names" {
   rule = "a line is filed under the prospect that it names"
   misfiled = each(
-    Line { ..line("Fir", :won), prospect: "acme" },
-    Line { ..line("Fir", :won), formerly: Former { prospect: "acme", name: "Birch" } },
+    Line { ..line("Fir", :won), name_key: "acme" },
+    Line { ..line("Fir", :won), formerly: Former { name_key: "acme", name: "Birch" } },
   )
   draft = Private("fay", Draft { lines: [line("Elm", :won), misfiled] })
   expect broken_by("fay", db => db.drafts.put("co", draft)) == rule

@@ -1,12 +1,15 @@
 // Prospects, lines and pins in the forms that the page is sent.
+import json { Json }
 import ../share/marks { Mark, Standing }
 import ../share/words { Name, News }
 import ./access { Member }
 import ./account
 import ./as_saved
 import ./invariants { has_no_gaps, has_true_names }
+import ./lines { Line, NameKey, is_key_of }
+import ./names { ProspectKey }
 import ./state { Pin, State, Update, story_of }
-import ./story { Line, Mention, Prospect, Quote, Story, is_key_of }
+import ./story { Mention, Prospect, Quote, Story }
 
 // What a founder writes on one line.
 pub data Wording { name: Name, mark: Mark, news: News, formerly: Name? = none }
@@ -16,7 +19,13 @@ pub fn wording_of(line: Line) -> Wording {
 }
 
 // A pin, as everyone in the company sees it.
-pub data Ask { key adviser_id: Text, adviser: Text, prospect: Text, question: Text, is_mine: Bool }
+pub data Ask {
+  key adviser_id: Text,
+  adviser: Text,
+  prospect: ProspectKey,
+  question: Text,
+  is_mine: Bool,
+}
 
 pub fn asks_of(db: State, member: Member, pins: [Pin]) -> List<Ask> {
   pins.map(pin => Ask {
@@ -32,7 +41,7 @@ pub fn asks_of(db: State, member: Member, pins: [Pin]) -> List<Ask> {
 // are the pins that are on it.
 pub data Summary {
   key number: Int,
-  key: Text,
+  key: ProspectKey,
   name: Name,
   other_names: List<Name>,
   standing: Standing,
@@ -45,7 +54,7 @@ pub data Summary {
 // is none for a name that's only in the draft. If the line joins two prospects, `joined` quotes
 // them as they were just before.
 pub data ShownLine {
-  key prospect: Text,
+  key name_key: NameKey,
   wording: Wording,
   is_new: Bool,
   previous: Mention?,
@@ -53,6 +62,9 @@ pub data ShownLine {
   asks: List<Ask>,
   today: Summary?,
 }
+
+// Pages that are already open know the field by its first name.
+pub ShownLine is Json { name_key as "prospect" }
 
 // All that a company has published, what that adds up to, and the pins that wait for an answer.
 pub data Record { updates: List<Update>, story: Story, asks: List<Ask> }
@@ -73,15 +85,15 @@ pub fn Record.new(db: State, member: Member) -> Record {
   }
 
   claim if has_no_gaps(db) {
-    every key: Text {
-      result.story.names.prospect_of(key) == as_saved.prospect(db, id, key)
+    every name_key: Text {
+      result.story.names.prospect_of(name_key) == as_saved.prospect(db, id, name_key)
     }
   }
 
   claim if has_no_gaps(db) {
     every number: Int {
       every line in as_saved.lines(db, id, number) {
-        result.story.prospects.has(as_saved.prospect(db, id, line.prospect))
+        result.story.prospects.has(as_saved.prospect(db, id, line.name_key))
       }
     }
   }
@@ -96,7 +108,7 @@ pub fn Record.new(db: State, member: Member) -> Record {
     every at, update in result.updates {
       every line in update.lines {
         result.story.introduces(at + 1, line)
-          == as_saved.is_brand_new(db, id, at + 1, line.prospect)
+          == as_saved.is_brand_new(db, id, at + 1, line.name_key)
       }
     }
   }
@@ -146,10 +158,10 @@ pub fn Record.lines(self, number: Int, lines: [Line], asks: [Ask]) -> List<Shown
 }
 
 fn Record.line(self, number: Int, line: Line, asks: [Ask], joined: List<Quote>) -> ShownLine {
-  key = @story.names.prospect_of(line.prospect)
-  mentions = line.keys().flat_map(it => @story.find(it)?.mentions() else [])
+  key = @story.names.prospect_of(line.name_key)
+  mentions = line.name_keys().flat_map(it => @story.find(it)?.mentions() else [])
   ShownLine {
-    prospect: line.prospect,
+    name_key: line.name_key,
     wording: wording_of(line),
     is_new: @story.introduces(number, line),
     previous: mentions.filter(it => it.update < number).max_by(it => it.update),

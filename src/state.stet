@@ -5,9 +5,10 @@ import server/saved_state
 import server/store
 import ../share/words { Name, Question }
 import ./invariants { has_no_gaps, is_valid }
-import ./names { Names }
+import ./lines { Line }
+import ./names { Names, ProspectKey }
 import ./rules
-import ./story { Line, Story }
+import ./story { Story }
 
 // The address has been confirmed by a mailed code, and is spelled as `addresses.read` gives it.
 // `invited_at` has the times of the last invitations that this person sent.
@@ -54,19 +55,20 @@ pub const max_lines = 200
 // Each pin may need a line of its own, so with any more a company might never publish again.
 pub const max_pins = max_lines
 
-// The lines of a draft or an update. No two are about the same prospect.
+// The lines of a draft or an update. No two have the same name. apart.stet proves that no two are
+// about the same prospect.
 pub type Lines = List<Line> where it.size <= max_lines and are_distinct(it)
 
 fn are_distinct(lines: [Line]) -> Bool {
-  claim result == lines.all_distinct(line => line.prospect)
+  claim result == lines.all_distinct(line => line.name_key)
 
-  Set.of(lines.map(line => line.prospect)).size == lines.size
+  Set.of(lines.map(line => line.name_key)).size == lines.size
 }
 
 pub data Draft { lines: Lines }
 
-// `prospect` is a key, as a Line's is.
-pub data Pin { adviser_id: Text, prospect: Text, question: Question }
+// `prospect` is the key that the prospect had when it was pinned, which a later join may replace.
+pub data Pin { adviser_id: Text, prospect: ProspectKey, question: Question }
 
 // `pins` are those that the update answered.
 pub data Update { published_at: Moment, lines: Lines, pins: List<Pin> } where not lines.is_empty()

@@ -1,47 +1,18 @@
 // What a run of updates adds up to: each prospect that they mention, and what has become of it.
 // Nothing here is saved, so it can't disagree with what was published.
-import unicode
 import ../share/marks { Mark, Standing }
-import ../share/words { Name, News }
-import ./names { Names, in_order, meant_by }
-
-// `prospect` is the name's `prospect_key`. Names says which keys mean one prospect.
-pub data Line { prospect: Text, name: Name, mark: Mark, news: News, formerly: Former? = none }
-
-// What the prospect that a line renames or joins was called until then, with that name's key.
-pub data Former { prospect: Text, name: Name }
-
-// The keys of the line's one or two names.
-pub fn Line.keys(self) -> List<Text> {
-  if @formerly is some(former) { [@prospect, former.prospect] } else { [@prospect] }
-}
-
-// Capitals, spacing and invisible characters can't make an old name pass for a new one.
-pub fn prospect_key(name: Str) -> Text {
-  visible = unicode.split_where(name, unicode.is_default_ignorable).join("")
-  unicode.name_key(unicode.words(visible).join(" "))
-}
-
-// This is opaque since no proof needs to know how a key is worked out.
-pub spec fn is_key_of(key: Str, name: Str) -> Bool {
-  opaque
-  if prospect_key(name) returns expected { key == expected }
-}
-
-pub spec fn Line.has_true_keys(self) -> Bool {
-  is_key_of(@prospect, @name)
-    and if @formerly is some(former) { is_key_of(former.prospect, former.name) }
-}
+import ../share/words { Name }
+import ./lines { Line, NameKey }
+import ./names { Names, ProspectKey, in_order, meant_by }
 
 // Updates are numbered from 1.
 pub data Mention { update: Size, mark: Mark, news: Text }
 
-// `number` is that of its first name, and `name` is what it's called today, whose key is
-// `name_key`.
+// `number` is that of its first name, and `name` is what it's called today.
 pub data Prospect {
   number: Int,
   name: Name,
-  name_key: Text,
+  name_key: NameKey,
   first_update: Size,
   last: Mention,
   earlier: List<Mention>,
@@ -49,11 +20,11 @@ pub data Prospect {
 
 pub fn Prospect.mentions(self) -> List<Mention> { @earlier + [@last] }
 
-// `latest` is the number of the last update, or 0 if there's none. The prospects are by key.
+// `latest` is the number of the last update, or 0 if there's none.
 pub type Story {
   pub readonly latest: Size,
   pub readonly names: Names,
-  pub readonly prospects: Map<Text, Prospect>,
+  pub readonly prospects: Map<ProspectKey, Prospect>,
 }
 
 // Takes the lines of each update, oldest first. The names are settled first, so that the story is
@@ -70,7 +41,7 @@ pub fn Story.of(updates: [List<Line>]) -> Story {
   }
 
   names = Names.of(updates)
-  var prospects = Map<Text, Prospect>()
+  var prospects = Map<ProspectKey, Prospect>()
   for at, lines in updates {
     invariant every key: Text { is_true_to(updates[..at], names, key, prospects.get(key)) }
 
@@ -80,8 +51,13 @@ pub fn Story.of(updates: [List<Line>]) -> Story {
   Story { latest: updates.size, names, prospects }
 }
 
-fn add_update(edit prospects: Map<Text, Prospect>, names: Names, update: Size, lines: [Line]) {
-  proved require every line in lines { names.spellings.has(line.prospect) }
+fn add_update(
+  edit prospects: Map<ProspectKey, Prospect>,
+  names: Names,
+  update: Size,
+  lines: [Line],
+) {
+  proved require every line in lines { names.spellings.has(line.name_key) }
   claim every key: Text {
     follows(old prospects.get(key), names, update, lines, key, prospects.get(key))
   }
@@ -95,21 +71,21 @@ fn add_update(edit prospects: Map<Text, Prospect>, names: Names, update: Size, l
   }
 }
 
-fn add_line(edit prospects: Map<Text, Prospect>, names: Names, update: Size, line: Line) {
-  proved require names.spellings.has(line.prospect)
+fn add_line(edit prospects: Map<ProspectKey, Prospect>, names: Names, update: Size, line: Line) {
+  proved require names.spellings.has(line.name_key)
 
-  key = names.prospect_of(line.prospect)
+  key = names.prospect_of(line.name_key)
   last = Mention { update, mark: line.mark, news: line.news }
   if edit prospects.get(key) is some(known) {
     known.earlier.push(replace(edit known.last, last))
-    if line.formerly is not none { (known.name, known.name_key) = (line.name, line.prospect) }
+    if line.formerly is not none { (known.name, known.name_key) = (line.name, line.name_key) }
     return
   }
 
   prospects[key] = Prospect {
-    number: names.number_of(line.prospect),
+    number: names.number_of(line.name_key),
     name: line.name,
-    name_key: line.prospect,
+    name_key: line.name_key,
     first_update: update,
     last,
     earlier: [],
@@ -117,10 +93,10 @@ fn add_line(edit prospects: Map<Text, Prospect>, names: Names, update: Size, lin
 }
 
 // The prospect that has, or has had, the name with this key.
-pub fn Story.find(self, key: Str) -> read Prospect? {
+pub fn Story.find(self, name_key: Str) -> read Prospect? {
   from self
 
-  @prospects.get(@names.prospect_of(key))
+  @prospects.get(@names.prospect_of(name_key))
 }
 
 // What a prospect was called just before it was joined to another, and its last mention until then.
@@ -132,10 +108,10 @@ fn Prospect.quote(self) -> Quote { Quote { name: @name, last: @last } }
 // other one too if the line calls that by an earlier name.
 pub fn Story.quotes_for(self, line: Line) -> List<Quote> {
   formerly = line.formerly else return []
-  if @names.prospect_of(line.prospect) == @names.prospect_of(formerly.prospect) { return [] }
-  former = @find(formerly.prospect) else return []
-  own = @find(line.prospect) else return []
-  if own.name_key == line.prospect { [former.quote()] } else { [former.quote(), own.quote()] }
+  if @names.prospect_of(line.name_key) == @names.prospect_of(formerly.name_key) { return [] }
+  former = @find(formerly.name_key) else return []
+  own = @find(line.name_key) else return []
+  if own.name_key == line.name_key { [former.quote()] } else { [former.quote(), own.quote()] }
 }
 
 pub fn Story.other_names(self, key: Str, prospect: Prospect) -> List<Name> {
@@ -151,15 +127,15 @@ pub fn Story.has_vanished(self, key: Str) -> Bool {
 }
 
 // Whether no update before this one mentions the prospect. The update may be one that's to come.
-pub fn Story.is_new_in(self, update: Int, key: Str) -> Bool {
-  prospect = @find(key) else return true
+pub fn Story.is_new_in(self, update: Int, name_key: Str) -> Bool {
+  prospect = @find(name_key) else return true
   prospect.first_update >= update
 }
 
 // Whether no update before this one mentions a prospect that the line is about.
 pub fn Story.introduces(self, update: Int, line: Line) -> Bool {
-  @is_new_in(update, line.prospect)
-    and (if line.formerly is some(former) { @is_new_in(update, former.prospect) } else { true })
+  @is_new_in(update, line.name_key)
+    and (if line.formerly is some(former) { @is_new_in(update, former.name_key) } else { true })
 }
 
 // How many of an update's lines are good news, and how many of those are about brand-new names.
@@ -177,7 +153,7 @@ pub fn Story.good_news(self, update: Int, lines: [Line]) -> GoodNews {
 // by `meant_by`, in names.stet, which has the claims about that.
 
 spec fn is_filed_under(updates: [List<Line>], line: Line, key: Str) -> Bool {
-  meant_by(in_order(updates), line.prospect) == key
+  meant_by(in_order(updates), line.name_key) == key
 }
 
 spec fn is_mentioned(updates: [List<Line>], at: Int, key: Str) -> Bool {
@@ -214,9 +190,9 @@ pub proof fn nobody_is_forgotten(updates: [List<Line>], key: Str) {
 }
 
 // A name is brand-new in an update just when no earlier one mentions its prospect.
-pub proof fn names_are_new_once(updates: [List<Line>], key: Str, at: Size) {
+pub proof fn names_are_new_once(updates: [List<Line>], name_key: Str, at: Size) {
   require at <= updates.size
-  claim Story.of(updates).is_new_in(at + 1, key) == is_unheard_of(updates, at, key)
+  claim Story.of(updates).is_new_in(at + 1, name_key) == is_unheard_of(updates, at, name_key)
 }
 
 // Good news is the lines marked warmer or won, and a line's is from a new name just when no earlier
@@ -228,8 +204,8 @@ pub proof fn good_news_is_counted(updates: [List<Line>], at: Size, lines: [Line]
   }
 
   if Story.of(updates) returns story {
-    prove every key: Text {
-      story.is_new_in(at + 1, key) == is_unheard_of(updates, at, key)
+    prove every name_key: Text {
+      story.is_new_in(at + 1, name_key) == is_unheard_of(updates, at, name_key)
     }
 
     prove every line in lines {
@@ -247,13 +223,13 @@ spec fn is_good_news_of(counts: GoodNews, lines: [Line], updates: [List<Line>], 
 spec fn is_good(line: Line) -> Bool { line.mark == :warmer or line.mark == :won }
 
 spec fn is_about_nobody_known(updates: [List<Line>], at: Int, line: Line) -> Bool {
-  is_unheard_of(updates, at, line.prospect)
-    and if line.formerly is some(former) { is_unheard_of(updates, at, former.prospect) }
+  is_unheard_of(updates, at, line.name_key)
+    and if line.formerly is some(former) { is_unheard_of(updates, at, former.name_key) }
 }
 
-spec fn is_unheard_of(updates: [List<Line>], at: Int, key: Str) -> Bool {
+spec fn is_unheard_of(updates: [List<Line>], at: Int, name_key: Str) -> Bool {
   every earlier in 0..at {
-    not is_mentioned(updates, earlier, meant_by(in_order(updates), key))
+    not is_mentioned(updates, earlier, meant_by(in_order(updates), name_key))
   }
 }
 
@@ -263,7 +239,7 @@ pub spec fn Story.hides_nobody(self, line: Line, quotes: [Quote]) -> Bool {
   every key, one in @prospects {
     every other_key, _ in @prospects {
       if key != other_key and @names.is_about(line, key) and @names.is_about(line, other_key) {
-        one.name_key == line.prospect or quotes.has(Quote { name: one.name, last: one.last })
+        one.name_key == line.name_key or quotes.has(Quote { name: one.name, last: one.last })
       }
     }
   }
@@ -364,18 +340,18 @@ spec fn follows(
 }
 
 spec fn has(lines: [Line], names: Names, key: Str) -> Bool {
-  any line in lines { names.prospect_of(line.prospect) == key }
+  any line in lines { names.prospect_of(line.name_key) == key }
 }
 
 spec fn renames(lines: [Line], names: Names, key: Str) -> Bool {
   any line in lines {
-    names.prospect_of(line.prospect) == key and line.formerly is not none
+    names.prospect_of(line.name_key) == key and line.formerly is not none
   }
 }
 
 spec fn says(lines: [Line], names: Names, key: Str, mention: Mention) -> Bool {
   any line in lines {
-    names.prospect_of(line.prospect) == key
+    names.prospect_of(line.name_key) == key
       and line.mark == mention.mark
       and line.news == mention.news
   }
@@ -383,18 +359,18 @@ spec fn says(lines: [Line], names: Names, key: Str, mention: Mention) -> Bool {
 
 spec fn spells(lines: [Line], names: Names, key: Str, prospect: Prospect) -> Bool {
   any line in lines {
-    names.prospect_of(line.prospect) == key and has_name_of(line, prospect)
+    names.prospect_of(line.name_key) == key and has_name_of(line, prospect)
   }
 }
 
 spec fn respells(lines: [Line], names: Names, key: Str, prospect: Prospect) -> Bool {
   any line in lines {
-    names.prospect_of(line.prospect) == key
+    names.prospect_of(line.name_key) == key
       and line.formerly is not none
       and has_name_of(line, prospect)
   }
 }
 
 spec fn has_name_of(line: Line, prospect: Prospect) -> Bool {
-  line.name == prospect.name and line.prospect == prospect.name_key
+  line.name == prospect.name and line.name_key == prospect.name_key
 }

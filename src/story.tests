@@ -1,6 +1,4 @@
-pub fn line(name: Name, mark: Mark) -> Line {
-  Line { prospect: prospect_key(name), name, mark, news: "Some news." }
-}
+import ./lines { line, line_formerly }
 
 // Where Acme stands after updates that give it these marks, or leave it out.
 fn standing_after(given: [Mark?]) -> Standing {
@@ -59,10 +57,6 @@ test "a prospect's mentions are all of its lines, in order" (given: List<(Mark?,
 }
 
 // ## Names
-
-pub fn line_formerly(name: Name, former: Name, mark: Mark = :warmer) -> Line {
-  Line { ..line(name, mark), formerly: Former { prospect: prospect_key(former), name: former } }
-}
 
 // Each prospect, as its name, its other names and the updates that mention it.
 fn told(story: Story) -> List<Text> {

@@ -24,8 +24,8 @@ view DraftScreen(company_id: Text) at "/c/{company_id}/draft" in CompanyLayout {
   // While a line is being edited, nothing else may close its editor or publish the old wording.
   // Coming back to the screen opens an editor that was left with a correction in it.
   var editing: Text? =
-    @desk.lines.first_where(line => has_unsaved_correction(@desk.contents.number, line))?.prospect
-  live edited = @desk.lines.first_where(line => @editing == line.prospect)
+    @desk.lines.first_where(line => has_unsaved_correction(@desk.contents.number, line))?.name_key
+  live edited = @desk.lines.first_where(line => @editing == line.name_key)
 
   // Another screen may have removed or published the line.
   task forget_missing_line {
@@ -94,7 +94,7 @@ view DraftLines(company_id: Text, desk: Desk, edit editing: Text?) {
   <ul class="lines draft" tabindex="-1">
     for line in desk.lines {
       <li tabindex="-1">
-        if @editing == line.prospect {
+        if @editing == line.name_key {
           <LineEditor
             company_id={company_id}
             number={desk.contents.number}
@@ -109,7 +109,7 @@ view DraftLines(company_id: Text, desk: Desk, edit editing: Text?) {
                 "{previous.mark.label} in update {previous.update}: “{previous.news}”"
               </small>
             }
-            if desk.offers.get(line.prospect) is some(names) and not names.is_empty() {
+            if desk.offers.get(line.name_key) is some(names) and not names.is_empty() {
               <Offers company_id={company_id} line={line} names={names}/>
             }
           </LineView>
@@ -117,7 +117,7 @@ view DraftLines(company_id: Text, desk: Desk, edit editing: Text?) {
             company_id={company_id}
             line={line}
             can_edit={@editing is none}
-            on.edit={@editing = line.prospect}
+            on.edit={@editing = line.name_key}
           />
         }
       </li>
@@ -141,7 +141,7 @@ view Offers(company_id: Text, line: ShownLine, names: List<Name>) {
         aria-label="Change {line.wording.name} to {name}"
         on.click={
           change = Edit.of(line.wording, Wording { ..line.wording, name })
-          _ = await Server.drafts.change_line(company_id, line.prospect, change)
+          _ = await Server.drafts.change_line(company_id, line.name_key, change)
         }
       >
         "{name}?"

@@ -108,7 +108,7 @@ pub view LineEditor(
 
   // A form that's being saved takes no entry. It quotes what's typed, but says nothing of a mark.
   fn warn_if_too_late(mark: Mark) {
-    is_saving = Server.drafts.change_line.pending.any(it => it.args.prospect == line.prospect)
+    is_saving = Server.drafts.change_line.pending.any(it => it.args.prospect == line.name_key)
     if is_saving and @wording.mark.value() != mark {
       toasts.show(
         "{line.wording.name} wasn't marked {mark.name}, since the line was being saved.",
@@ -121,9 +121,9 @@ pub view LineEditor(
   <form
     aria-label="Edit the line"
     edits={edit @wording}
-    key={line.prospect}
+    key={line.name_key}
     on.submit={
-      await Server.drafts.change_line(company_id, line.prospect, form)
+      await Server.drafts.change_line(company_id, line.name_key, form)
       await on.close()
     }
   >
@@ -151,7 +151,7 @@ pub view LineEditor(
 }
 
 // The number keeps a correction to one update's line out of the next one's.
-fn correction_name(number: Int, line: ShownLine) -> Text { "update {number}: {line.prospect}" }
+fn correction_name(number: Int, line: ShownLine) -> Text { "update {number}: {line.name_key}" }
 
 pub fn has_unsaved_correction(number: Int, line: ShownLine) -> Bool {
   kept.exists(correction_name(number, line))
