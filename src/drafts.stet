@@ -120,6 +120,13 @@ fn position(lines: [Line], name_key: Str) -> Size {
     else fail calls.not_found("That line is no longer in the draft. It was removed or published.")
 }
 
+fn save(edit db: State, founder: Member, wanted: List<Line>) {
+  lines = Lines.of(wanted) else panic("each line was checked against the others")
+  db.drafts.put(founder.company_id, Private(founder.id, Draft { lines }))
+}
+
+// ## From what was typed to a line
+
 // `others` are the draft's other lines.
 fn line_for(db: State, founder: Member, wording: Wording, others: [Line]) -> Line {
   spec id = founder.company_id
@@ -134,6 +141,19 @@ fn line_for(db: State, founder: Member, wording: Wording, others: [Line]) -> Lin
   }
 
   record = Record(db, founder)
+  line = named_line(record.story, wording)
+  check_is_readable(record.story, wording)
+  check_has_room(others)
+  if wording.formerly is not none { check_formerly(record, line, others) }
+  check_is_alone(record.story.names, others, line.name_key, field: "name")
+  proof if has_no_gaps(db) { unshared_prospects_may_join(db, id, record, line) }
+  line
+}
+
+// Whichever of a prospect's names is typed, the line shows the one that advisers know it by. The
+// exception is the line's own name beside a "formerly", which is the name to come. A "formerly"
+// that means nobody is left out.
+fn named_line(story: Story, wording: Wording) -> Line {
   var line = Line {
     name_key: key_of(wording.name),
     name: wording.name,
@@ -141,56 +161,58 @@ fn line_for(db: State, founder: Member, wording: Wording, others: [Line]) -> Lin
     news: wording.news,
   }
 
-  if wording.formerly is none and record.story.find(line.name_key) is some(known) {
-    (line.name_key, line.name) = (known.name_key, known.name)
-  } else {
-    check_new_name(wording.name)
-  }
-
-  if not invisible.shows(wording.news) { fail calls.invalid("Say what happened.", field: "news") }
-  if others.size >= max_lines {
-    fail calls.invalid("An update only has room for {max_lines} lines.")
-  }
-
   if wording.formerly is some(typed) {
-    former = former_for(record, line, typed)
-    check_is_alone(record.story.names, others, former.name_key, field: "formerly")
-    line.formerly = former
-    prove if has_no_gaps(db) {
-      every number: Int {
-        as_saved.lines(db, id, number).is_empty()
-          or (1 <= number <= record.updates.size
-            and identical(as_saved.lines(db, id, number), record.updates[number - 1].lines[..]))
-      }
+    if story.find(key_of(typed)) is some(known) {
+      line.formerly = Former { name_key: known.name_key, name: known.name }
     }
-
-    prove if has_no_gaps(db) { apart.may_join(db.updates, id, line) }
+  } else if story.find(line.name_key) is some(known) {
+    (line.name_key, line.name) = (known.name_key, known.name)
   }
 
-  check_is_alone(record.story.names, others, line.name_key, field: "name")
   line
 }
 
-// Whichever of a prospect's names is typed, the line shows the one that advisers know it by.
-fn former_for(record: Record, line: Line, typed: Str) -> Former {
-  known = record.story.find(key_of(typed))
-    else fail calls.invalid("No published prospect has that name.", field: "formerly")
-  if known.name == line.name {
+fn check_is_readable(story: Story, wording: Wording) {
+  is_known = wording.formerly is none and story.find(key_of(wording.name)) is not none
+  if not is_known { check_new_name(wording.name) }
+  if not invisible.shows(wording.news) { fail calls.invalid("Say what happened.", field: "news") }
+}
+
+fn check_new_name(name: Str) {
+  invisible.check_name(name)
+  if not invisible.hides_nothing(name) {
     fail calls.invalid(
-      "That would change nothing, since they're already called {known.name}.",
+      "That name has a hidden character in it, or one that we don't know. Please type it afresh.",
+      field: "name",
+    )
+  }
+}
+
+fn check_has_room(others: [Line]) {
+  if others.size >= max_lines {
+    fail calls.invalid("An update only has room for {max_lines} lines.")
+  }
+}
+
+fn check_formerly(record: Record, line: Line, others: [Line]) {
+  former =
+    line.formerly else fail calls.invalid("No published prospect has that name.", field: "formerly")
+  if former.name == line.name {
+    fail calls.invalid(
+      "That would change nothing, since they're already called {former.name}.",
       field: "formerly",
     )
   }
 
-  if first_shared(record.story.names, record.updates, line.name_key, known.name_key)
-      is some(number) {
+  names = record.story.names
+  if first_shared(names, record.updates, line.name_key, former.name_key) is some(number) {
     fail calls.invalid(
       "Update {number} has a line about each of them, so they can't be joined.",
       field: "formerly",
     )
   }
 
-  Former { name_key: known.name_key, name: known.name }
+  check_is_alone(names, others, former.name_key, field: "formerly")
 }
 
 // The earliest update that has a line about each of two different prospects.
@@ -215,15 +237,7 @@ fn check_is_alone(names: Names, others: [Line], name_key: Str, field: Str) {
   }
 }
 
-fn check_new_name(name: Str) {
-  invisible.check_name(name)
-  if not invisible.hides_nothing(name) {
-    fail calls.invalid(
-      "That name has a hidden character in it, or one that we don't know. Please type it afresh.",
-      field: "name",
-    )
-  }
-}
+// ## What's proved
 
 // Just when a line is taken into a draft that has these others.
 spec fn is_taken(wording: Wording, record: Record, others: [Line]) -> Bool {
@@ -269,7 +283,28 @@ spec fn means(db: State, company_id: Str, name_key: Str, name: Str) -> Bool {
   }
 }
 
-fn save(edit db: State, founder: Member, wanted: List<Line>) {
-  lines = Lines.of(wanted) else panic("each line was checked against the others")
-  db.drafts.put(founder.company_id, Private(founder.id, Draft { lines }))
+// What `check_formerly` finds in the record is true of the saved updates.
+proof fn unshared_prospects_may_join(db: State, company_id: Str, record: Record, line: Line) {
+  spec names = record.story.names
+
+  require has_no_gaps(db) and db.has_published(company_id, record.updates.size)
+  require every at, update in record.updates {
+    identical(update.lines[..], as_saved.lines(db, company_id, at + 1))
+  }
+
+  require every name_key: Text {
+    names.prospect_of(name_key) == as_saved.prospect(db, company_id, name_key)
+  }
+
+  require if line.formerly is some(former) {
+    first_shared(names, record.updates, line.name_key, former.name_key) is none
+  }
+
+  claim apart.may_join(db.updates, company_id, line)
+
+  prove every number: Int {
+    as_saved.lines(db, company_id, number).is_empty()
+      or (1 <= number <= record.updates.size
+        and identical(as_saved.lines(db, company_id, number), record.updates[number - 1].lines[..]))
+  }
 }
