@@ -66,8 +66,9 @@ button, th, .badge { overflow-wrap: normal }
 .lines { margin: 0; padding: 0; list-style: none }
 .lines > li { margin: 0; padding-block: 0.9rem; border-top: 1px solid var(--border) }
 
-/* What Stet says of a correction that was kept and hasn't been saved. */
-:not(ul).draft:has(button) {
+/* Stet gives the class "draft" to its note on a correction that it keeps. The note only has a button
+   when there's something for the founder to decide, and then it should stand out. */
+.draft:has(button) {
   display: grid;
   gap: 0.5rem;
   justify-items: start;

@@ -96,7 +96,7 @@ test "the founder is reminded of each open prospect until the draft mentions it"
     tab.type("Prospect", "du")
     tab.click(css(".suggestion", text: "Dune"))
     add_line(tab, mark: "Won", news: "Signed.")
-    expect tab.texts(css(".draft h3")) == ["Birch", "Dune"]
+    expect tab.texts(css(".draft-lines h3")) == ["Birch", "Dune"]
     expect tab.is_visible("Warmer in update 2: “Some news.”")
     expect tab.texts(css("aside strong")) == ["Elm", "Acme"]
 

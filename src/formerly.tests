@@ -196,7 +196,9 @@ test "when several screens each write about one prospect at once, just one line 
 
 const formerly_field = "Formerly (optional)"
 
-fn draft_names(tab: BrowserTab) -> List<Text> { tab.texts(css(".draft h3, .draft .also")) }
+fn draft_names(tab: BrowserTab) -> List<Text> {
+  tab.texts(css(".draft-lines h3, .draft-lines .also"))
+}
 
 fn edit_formerly(tab: BrowserTab, name: Str, former_name: Str) {
   tab.click("Edit {name}")
@@ -435,7 +437,7 @@ test "a join under an earlier name names and quotes both prospects, for good" wi
     ]
     fay = team.open_draft()
     add_line(fay, "HF", formerly: "Birch")
-    expect fay.texts(css(".draft :is(.also, small)")) == ["formerly Birch"] + quotes
+    expect fay.texts(css(".draft-lines :is(.also, small)")) == ["formerly Birch"] + quotes
     fay.click("Review and publish")
     expect fay.texts(css("dialog :is(.also, .joined)")) == ["formerly Birch"] + quotes
     fay.click("Publish update 5")

@@ -148,7 +148,7 @@ pub fn add_line(
 }
 
 pub fn draft_lines(tab: BrowserTab) -> List<Text> {
-  tab.texts(css(".draft h3, .draft .word, .draft .news"))
+  tab.texts(css(".draft-lines h3, .draft-lines .word, .draft-lines .news"))
 }
 
 pub fn invited_rows(tab: BrowserTab) -> List<Text> {
@@ -156,4 +156,4 @@ pub fn invited_rows(tab: BrowserTab) -> List<Text> {
 }
 
 // One of the marks in the line that's being edited.
-pub fn mark_button(mark: Str) -> Text { css(".draft input[value={mark}]") }
+pub fn mark_button(mark: Str) -> Text { css(".draft-lines input[value={mark}]") }

@@ -87,7 +87,7 @@ test "a brand-new name offers the prospects that it resembles, and the offer can
     typed: List<Name> = ["vantage", "McDonald’s Corp", "Advantage", "???"]
     for name in typed { team.write(name, :warmer) }
     tab = team.open_draft()
-    expect tab.texts(css(".draft h3, .offers button"))
+    expect tab.texts(css(".draft-lines h3, .offers button"))
       == ["vantage", "Vantage Pharma?", "McDonald’s Corp", "McDonald's?", "Advantage", "???"]
 
     tab.click("Change vantage to Vantage Pharma")
@@ -109,10 +109,10 @@ test "only a brand-new name has an offer, and taking it can't make a second line
     team.write_formerly("Elm Two", "Fir")
     team.write("Elms", :warmer)
     tab = team.open_draft()
-    expect tab.texts(css(".draft h3, .offers button")) == ["Elm", "Elm Two", "Elms", "Elm?"]
+    expect tab.texts(css(".draft-lines h3, .offers button")) == ["Elm", "Elm Two", "Elms", "Elm?"]
     tab.click("Change Elms to Elm")
     expect tab.screen().contains("The draft already has a line about them.")
-    expect tab.texts(css(".draft h3")) == ["Elm", "Elm Two", "Elms"]
+    expect tab.texts(css(".draft-lines h3")) == ["Elm", "Elm Two", "Elms"]
   })
 }
 
@@ -125,7 +125,7 @@ test "a name in capitals or without its accents is offered its prospect, and is 
     typed: List<Name> = ["YILDIZ HOLDING", "İŞ BANKASI", "Nestle", "ΠΑΠΑΣ", "Orsted"]
     for name in typed { team.write(name, :warmer) }
     tab = team.open_draft()
-    expect tab.texts(css(".draft h3, .offers button")) == [
+    expect tab.texts(css(".draft-lines h3, .offers button")) == [
       "YILDIZ HOLDING", "Yıldız Holding?", "İŞ BANKASI", "İş Bankası?", "Nestle", "Nestlé?",
       "ΠΑΠΑΣ", "Παπάς?", "Orsted",
     ]

@@ -1,6 +1,5 @@
 // Where the founder writes the next update.
 import calls { Edit, Seen }
-import drafts as kept { UnsavedDrafts }
 import icons { Icon }
 import locale
 import widgets/toasts
@@ -8,9 +7,11 @@ import ../../share/words { Name }
 import ../../src/drafts { Desk }
 import ../../src/shown { ShownLine, Summary, Wording }
 import ./company_layout { CompanyLayout }
+import ./corrections { StrandedCorrections, has_unsaved_correction }
 import ./left_out { LeftOut }
-import ./line_forms { LineEditor, NewLineForm, focus_on_news, has_unsaved_correction }
+import ./line_editor { LineEditor }
 import ./line_views { LineView }
+import ./new_line_form { NewLineForm, focus_on_news }
 import ./review_dialog { ReviewDialog }
 
 view DraftScreen(company_id: Text) at "/c/{company_id}/draft" in CompanyLayout {
@@ -68,7 +69,7 @@ view DraftScreen(company_id: Text) at "/c/{company_id}/draft" in CompanyLayout {
           "You can't publish until you say what happened to {locale.list(@unanswered)}."
         </p>
       }
-      <UnsavedDrafts/>
+      <StrandedCorrections/>
       <NewLineForm
         company_id={company_id}
         known={@desk.left_out}
@@ -91,7 +92,7 @@ view DraftLines(company_id: Text, desk: Desk, edit editing: Text?) {
   if desk.lines.is_empty() {
     <p class="empty">"Write one short line for each prospect, and mark which way it moved."</p>
   }
-  <ul class="lines draft" tabindex="-1">
+  <ul class="lines draft-lines" tabindex="-1">
     for line in desk.lines {
       <li tabindex="-1">
         if @editing == line.name_key {

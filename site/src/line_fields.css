@@ -22,5 +22,4 @@
 }
 
 .marks :global(.field-error) { flex-basis: 100% }
-.suggestion { flex: 1; margin-inline-end: 1rem }
 footer { margin: 0; padding: 0; border: 0 }

@@ -1,0 +1,1 @@
+.suggestion { flex: 1; margin-inline-end: 1rem }
