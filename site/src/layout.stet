@@ -67,6 +67,15 @@ pub view Shell(user_name: Str, bar: view(), children: view()) {
 // the div.
 pub view Field(label: Str, ...input) {<div><label>{label} <input .../></label></div>}
 
-// A browser refuses an address such as josé@example.com, so a form with one leaves it to the
-// server.
-pub fn baffles_browsers(email: Str) -> Bool { email.bytes.any(byte => byte >= 128) }
+// A browser refuses an address such as josé@example.com, so that has to be left to the server. The
+// form passes `skips_checks` on as its `novalidate`.
+pub view EmailField(edit skips_checks: Bool, ...input) {
+  <Field
+    label="Email"
+    name="email"
+    type="email"
+    required
+    on.input={@skips_checks = value.bytes.any(byte => byte >= 128)}
+    ...
+  />
+}

@@ -1,7 +1,7 @@
 // A form that asks for a link by email, and the form that a reset link opens.
 import router
 import ../../src/reset
-import ./layout { Field, Narrow, baffles_browsers }
+import ./layout { EmailField, Field, Narrow }
 
 view ForgotPassword() at "/forgot-password" in Narrow {
   var is_sent = false
@@ -18,15 +18,7 @@ view ForgotPassword() at "/forgot-password" in Narrow {
       @is_sent = true
     }
   >
-    <Field
-      label="Email"
-      name="email"
-      type="email"
-      required
-      autocomplete="email"
-      autofocus
-      on.input={@skips_checks = baffles_browsers(value)}
-    />
+    <EmailField skips_checks={edit @skips_checks} autocomplete="email" autofocus/>
     <button class="primary">"Send a link"</button>
     <p role="status">
       if @is_sent {

@@ -2,7 +2,7 @@
 import calls
 import ../../share/words { Name }
 import ../../src/account
-import ./layout { Field, baffles_browsers }
+import ./layout { EmailField, Field }
 
 pub view SignInForm() {
   var is_joining = false
@@ -16,14 +16,7 @@ pub view SignInForm() {
       <JoinForm/>
     } else {
       <form novalidate={@skips_checks} on.submit={await Server.account.sign_in(form)}>
-        <Field
-          label="Email"
-          name="email"
-          type="email"
-          required
-          autocomplete="username"
-          on.input={@skips_checks = baffles_browsers(value)}
-        />
+        <EmailField skips_checks={edit @skips_checks} autocomplete="username"/>
         <Field
           label="Password"
           name="password"
@@ -62,15 +55,11 @@ view JoinForm() {
   }
 
   <form novalidate={@skips_checks} on.submit={join(form)}>
-    <Field
-      label="Email"
-      name="email"
-      type="email"
-      required
+    <EmailField
+      skips_checks={edit @skips_checks}
       readonly={@needs_code}
       autocomplete="username"
       autofocus
-      on.input={@skips_checks = baffles_browsers(value)}
     />
     <Field label="Name" name="name" required autocomplete="name"/>
     <Field label="Password" name="password" type="password" required autocomplete="new-password"/>
