@@ -4,7 +4,7 @@ import server/request_search
 import server/scenarios
 import ./account { joined }
 import ./advisers
-import ./helpers { Team, founded, tidewater }
+import ./helpers { founded }
 import ./pins
 import ./shown { Wording }
 import ./main { play }

@@ -8,8 +8,7 @@ pub fn play(scene: fn()) {
   play_after(() => {}, scene)
 }
 
-// The same, on the data that `prepare` saves. Put any settings that the server needs here, as in
-// "LIMIT=5".
+// The same, on the data that `prepare` saves.
 pub fn play_after(prepare: concurrent fn(), scene: fn()) {
   settings: [Str] = [
     "SMTP={scenarios.mail_relay_address("smtp")}",

@@ -10,7 +10,7 @@ import ./invariants { has_no_gaps }
 import ./lines { Line }
 import ./names { Names, ProspectKey }
 import ./notices { Notice }
-import ./state { Lines, Pin, State, Update, names_of, story_of }
+import ./state { Pin, State, Update, names_of, story_of }
 
 export mutation publish(
   user: User,

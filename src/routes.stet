@@ -16,7 +16,6 @@ import ./reset
 import ./state { database }
 import ./updates
 
-// To keep one user from filling the server, add `calls_per_tenant` (`stet doc OVERLOAD`).
 pub fn config() -> http.Config {
   http.Config {
     logged_params: ["company_id"],  // The log shows this, so it must never list a name.
