@@ -1,7 +1,9 @@
 // Joining, signing in and passwords, with the helpers that scenes use for them.
 import calls { ExportCall }
 import test_tabs { BrowserTab, open_tab }
-import server/scenarios { Checkpoint, TestClient, anonymous, as_user, checkpoint, wait }
+import server/scenarios {
+  Checkpoint, TestClient, anonymous, as_user, becomes_true, checkpoint, wait,
+}
 import ./main { play }
 import ./reset
 
@@ -11,10 +13,12 @@ pub table CodeMail | subject: Str          | before_code: Str {
   reset            | "Reset your password" | "https://app.example/reset#"
 }
 
-// There has to be just one such mail. `mailbox` is where it has to go, if that's given.
+// There has to be just one such mail. `mailbox` is where it has to go. Without one, this waits in
+// case another goes to some other spelling.
 pub fn mailed_code(kind: CodeMail, since: Checkpoint, mailbox: Str? = none) -> Text {
-  wait(20s)
+  if mailbox is none { wait(20s) }
   prefix: Text = if mailbox is some(to) { "MAIL {to}" } else { "MAIL" }
+  expect becomes_true(20s, () => not since.outgoing_calls(prefix).is_empty())
   mails = since.outgoing_calls(prefix).filter(it => it.header("subject") == kind.subject)
   expect mails.size == 1
   line = copy mails[0].body.lines()[0]

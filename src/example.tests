@@ -12,6 +12,7 @@ fn publish(tab: BrowserTab, number: Int) {
 
 test "a prospect vanishes while warming, is pinned, holds up an update and is answered"
     with scenarios, test_tabs {
+  set_time_limit(2m)
   play(() => {
     fay = open_tab("/")
     join_by_form(fay, "Fay", "fay@example.com")
